@@ -1,0 +1,42 @@
+// Signing up, logging in and giving roles. A new account is a customer who has no domains yet.
+import json { Json }
+import server/http { Anyone, NoLimit, Request, Response, SignedIn, Staff }
+import server/members
+import server/verbs { Verbs }
+import ../access
+import ../roles { Role }
+import ../state { database }
+
+pub fn add_routes(edit router: http.Router<Text>) {
+  router.write("POST /logout", log_out)
+  router.write("PUT /accounts/:id/role", set_role)
+
+  // These hash a password, so they get a longer time limit.
+  router.with(members.slow, group => {
+    group.write("POST /join", join)
+    group.write("POST /login", log_in)
+  })
+}
+
+// server/members limits the rate of these two itself.
+fn join(_: Anyone<NoLimit>, request: Request) -> Response {
+  members.sign_up_by_name(request, database)
+}
+
+fn log_in(_: Anyone<NoLimit>, request: Request) -> Response {
+  members.log_in_by_name(request, database)
+}
+
+fn log_out(caller: SignedIn<Text>, request: Request) -> Response {
+  members.log_out(request, caller, database)
+}
+
+data NewRole is Json { role: Role }
+
+fn set_role(caller: Staff<Text>, request: Request, id: Str, new: NewRole) -> Response {
+  access.require_administrator(caller)
+  database.write(request, caller, (_, tx) => {
+    members.set_role(edit tx, id, new.role.level, members.as_staff(caller), database)
+    http.empty(204)
+  })
+}
