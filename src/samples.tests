@@ -1,0 +1,15 @@
+// Short ways to write values in tests.
+import addr { Addr }
+import ./records { Kind, RecordSet, Ttl }
+
+pub fn ip(text: Str) -> Addr {
+  addr.parse(text) else panic("the test's address is malformed")
+}
+
+pub fn mapping(pairs: [(Str, Str)]) -> Map<Addr, Addr> {
+  Map.of(pairs, ((from, to)) => (ip(from), ip(to)))
+}
+
+pub fn record_set(kind: Kind, ttl: Ttl, values: [Text]) -> RecordSet {
+  RecordSet.read(kind, ttl, values)
+}
