@@ -16,3 +16,7 @@
 6. A finished move leaves each record with the lifetime that it had, and changes nothing but the addresses that were uploaded.
 
 ## Other rules
+- Names are written in full, in ASCII (`xn--mller-kva.de` for müller.de). Case and a final dot don't matter.
+- A domain needs an NS record at its own name, and a CNAME can't share its name with another record.
+- Staff read every domain, but change its records only by a move.
+- A lifetime is 0 to 30 days, so that no customer can delay a move for longer. A record has up to 100 values and 8,000 bytes, and a domain about 1 MB of records.

@@ -1,10 +1,47 @@
 // Who may do what, where a handler's first parameter doesn't settle it.
 import error
-import server/http { Staff }
+import server/http { SignedIn, Staff }
+import server/saved_state { Tx }
+import server/store
+import ./names { Name }
 import ./roles { Role }
+import ./state { Domain, State }
 
 pub fn require_administrator(caller: Staff<Text>) {
   if caller.role < Role.administrator.level {
     fail error.forbidden("only an administrator may do that")
   }
+}
+
+fn sees_every_domain(caller: SignedIn<Text>) -> Bool { caller.role >= Role.operator.level }
+
+// Someone else's domain gets 404, as if it didn't exist.
+pub fn visible_domain(state: State, caller: SignedIn<Text>, text: Str) -> Name {
+  name = error.found(Name.read(text))
+  domain = error.found(state.domains.get(name))
+  if domain.owner != caller.id and not sees_every_domain(caller) { fail error.not_found() }
+  name
+}
+
+pub fn visible_domains(
+  state: State,
+  caller: SignedIn<Text>,
+  from: Str,
+  limit: Int,
+) -> store.Page<(Name, Domain)> {
+  if sees_every_domain(caller) {
+    return state.domains.all().page(from, limit, (name, domain) => (name, domain))
+  }
+
+  state.domains
+    .all_with_key(it => it.owner, caller.id)
+    .page(from, limit, (name, domain) => (name, domain))
+}
+
+// A domain whose records the caller may edit. Staff may not, since they could overwrite an edit of
+// the customer's that they hadn't seen.
+pub fn own_domain(state: State, tx: Tx, text: Str) -> Name {
+  name = error.found(Name.read(text))
+  if error.found(state.domains.get(name)).owner != tx.user_id { fail error.not_found() }
+  name
 }

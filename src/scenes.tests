@@ -1,6 +1,6 @@
 // Steps that the scenario tests share. They run the real server on a simulated network, disk and
 // clock.
-import json
+import json { Json }
 import server/scenarios { Reply, TestClient, anonymous, as_user }
 import ./main
 
@@ -28,6 +28,41 @@ pub fn add_operator(admin: TestClient, name: Str) -> TestClient {
   client
 }
 
-pub fn register(staff: TestClient, name: Str, customer_id: Str) -> Reply {
-  staff.post("/domains", json.object().put("name", name).put("customer", customer_id).finish())
+data RecordJson is Json { name: Text, type: Text, ttl: Int, values: List<Text> }
+
+// Reads a line such as "www.ann.de 3600 A 192.0.2.1,192.0.2.2".
+fn RecordJson.new(line: Str) -> RecordJson {
+  words = line.words().list()
+  ttl = words[1].to_int() else panic("the test's record has no lifetime")
+  values = words[3..].join(" ").split(',').map(value => "{value}")
+  RecordJson { name: words[0], type: words[2], ttl, values }
+}
+
+// The domain gets an NS record, and then those in `lines`.
+pub fn register(staff: TestClient, name: Str, customer_id: Str, lines: [Str] = []) -> Reply {
+  var records: List<RecordJson> = [RecordJson("{name} 86400 NS ns.hoster.de")]
+  for line in lines { records.push(RecordJson(line)) }
+  body = json.object().put("name", name).put("customer", customer_id).put("records", records)
+  staff.post("/domains", body.finish())
+}
+
+// Adds a customer whose domain is their name and ".de".
+pub fn add_customer(staff: TestClient, name: Str, lines: [Str]) -> TestClient {
+  (client, id) = sign_up(name)
+  expect register(staff, "{name}.de", id, lines).status() == 201
+  client
+}
+
+pub fn put(customer: TestClient, line: Str) -> Reply {
+  record = RecordJson(line)
+  body = json.object().put("ttl", record.ttl).put("values", record.values).finish()
+  customer.put("/domains/{customer.name}.de/records/{record.name}/{record.type}", body)
+}
+
+// The customer's records as lines, apart from NS.
+pub fn shown(customer: TestClient) -> List<Text> {
+  items = customer.get("/domains/{customer.name}.de/records").json_at("items")
+  json.decode<List<RecordJson>>(items)
+    .filter(record => record.type != "NS")
+    .map(record => "{record.name} {record.ttl} {record.type} {record.values.join(",")}")
 }

@@ -1,25 +1,122 @@
-// Registering customers' domains.
+// Registering customers' domains, and reading and editing their records.
 import error
 import json { Json }
-import server/http { Request, Response, Staff }
+import server/http { Request, Response, SignedIn, Staff }
 import server/verbs { Verbs }
+import ../access
+import ../domains
 import ../names { Name }
-import ../state { database, Domain }
+import ../records { Kind, RecordSet, Ttl }
+import ../state { database, Domain, RecordKey }
+import ./views { Listing, Paging, RecordView, listing }
 
-pub fn add_routes(edit router: http.Router<Text>) { router.write("POST /domains", register) }
+pub fn add_routes(edit router: http.Router<Text>) {
+  router.with(http.Options { max_body: 2_000_000, cpu: 2s }, group => {
+    group.write("POST /domains", register)
+  })
 
-data DomainView is Json { name: Name, customer: Text }
-data NewDomain is Json { name: Text, customer: Text }
+  router.read("GET /domains", list_domains)
+  router.read("GET /domains/:domain/records", list_records)
+  router.write("PUT /domains/:domain/records/:name/:kind", put_record)
+  router.write("DELETE /domains/:domain/records/:name/:kind", delete_record)
+}
+
+data DomainView is Json { name: Name, customer: Text, serial: Int }
+
+fn DomainView.new(name: Name, domain: Domain) -> DomainView {
+  DomainView { name, customer: domain.owner, serial: domain.serial }
+}
+
+fn read_key(domain: Name, name: Str, kind: Str) -> RecordKey {
+  full_name = error.check_field("name", Name.read(name), "must be a domain name in ASCII")
+  error.check(full_name.is_within(domain), "a record's name has to end with its domain")
+  known_kind =
+    error.check_field("type", Kind.read(kind), "must be A, AAAA, CNAME, MX, NS, SRV, TXT or CAA")
+  RecordKey(domain, full_name, known_kind)
+}
+
+data FirstRecord { name: Text, type: Text, ttl: Ttl, values: List<Text> }
+data NewDomain is Json { name: Text, customer: Text, serial: u32 = 0, records: List<FirstRecord> }
+
+fn read_first_records(domain: Name, records: [FirstRecord]) -> Map<RecordKey, RecordSet> {
+  var sets = Map<RecordKey, RecordSet>()
+  for index, record in records {
+    {
+      key = read_key(domain, record.name, record.type)
+      error.check(not sets.has(key), "list all the values of one name and type together")
+      sets[key] = RecordSet.read(key.kind(), record.ttl, record.values)
+    } catch e {
+      fail error.with_field(e, "records[{index}]")
+    }
+  }
+
+  error.check(sets.has(RecordKey.of_name_servers(domain)), "a domain needs its NS record")
+  sets
+}
 
 fn register(caller: Staff<Text>, request: Request, new: NewDomain) -> Response {
   name = error.check_field("name", Name.read_host(new.name), "must be a domain name in ASCII")
+  sets = read_first_records(name, new.records)
   database.write(request, caller, (state, tx) => {
     _ = error.check_field("customer", tx.members.get(new.customer), "must be an account's id")
     if state.domains.has(name) {
       fail error.conflict("that domain is already registered", code: "domain_taken")
     }
 
-    state.domains.insert(name, Domain { owner: new.customer })
-    http.json_of(201, DomainView { name, customer: new.customer })
+    state.domains.insert(name, Domain { owner: new.customer, serial: new.serial })
+    for key, set in sets { domains.put_record(edit state, key, set) }
+    http.json_of(201, DomainView(name, state.domain(name)))
+  })
+}
+
+fn list_domains(caller: SignedIn<Text>, request: Request, paging: Paging) -> Listing<DomainView> {
+  database.read(request, state => {
+    page = access.visible_domains(state, caller, paging.from, paging.limit)
+    Listing { items: page.items.map(((name, domain)) => DomainView(name, domain)), next: page.next }
+  })
+}
+
+fn list_records(
+  caller: SignedIn<Text>,
+  request: Request,
+  domain: Str,
+  paging: Paging,
+) -> Listing<RecordView> {
+  database.read(request, state => {
+    name = access.visible_domain(state, caller, domain)
+    rows = state.records.all_with_key(it => it.domain, name)
+    listing(rows.page(paging.from, paging.limit, (key, record) => RecordView(key, record.set)))
+  })
+}
+
+data NewValues is Json { ttl: Ttl, values: List<Text> }
+
+fn put_record(
+  caller: SignedIn<Text>,
+  request: Request,
+  domain: Str,
+  name: Str,
+  kind: Str,
+  new: NewValues,
+) -> Response {
+  database.write(request, caller, (state, tx) => {
+    key = read_key(access.own_domain(state, tx, domain), name, kind)
+    set = RecordSet.read(key.kind(), new.ttl, new.values)
+    domains.put_record(edit state, key, set)
+    http.json_of(200, RecordView(key, set))
+  })
+}
+
+fn delete_record(
+  caller: SignedIn<Text>,
+  request: Request,
+  domain: Str,
+  name: Str,
+  kind: Str,
+) -> Response {
+  database.write(request, caller, (state, tx) => {
+    key = read_key(access.own_domain(state, tx, domain), name, kind)
+    domains.delete_record(edit state, key)
+    http.empty(204)
   })
 }

@@ -1,7 +1,9 @@
 import server/scenarios { kill, start }
-import ../scenes { add_operator, administrator, sign_up, with_server }
+import ../scenes { add_customer, add_operator, administrator, put, shown, sign_up, with_server }
 
-test "an operator registers a domain once, for an account that exists" with scenarios {
+with scenarios
+
+test "an operator registers a domain once, for an account that exists" {
   with_server(() => {
     otto = add_operator(administrator(), "otto")
     (ann, ann_id) = sign_up("ann")
@@ -13,5 +15,51 @@ test "an operator registers a domain once, for an account that exists" with scen
     kill()
     start([])
     expect scenes.register(otto, "ann.de", ann_id).text_at("error") == "domain_taken"
+  })
+}
+
+test "a domain with a bad record isn't registered at all" {
+  with_server(() => {
+    ada = administrator()
+    (_, id) = sign_up("ann")
+    for bad in ["bo.de 60 A 192.0.2.1", "ann.de 60 A x", "ann.de 60 X x", "ann.de 60 NS b.de"] {
+      expect scenes.register(ada, "ann.de", id, [bad]).text_at("field") == "records[1]"
+    }
+
+    expect scenes.register(ada, "ann.de", id, ["ann.de 60 CNAME bo.de"]).status() == 409
+    expect ada.post("/domains", `{"name":"ann.de","records":[],"customer":"` + id + `"}`)
+        .text_at("message")
+      == "a domain needs its NS record"
+    expect ada.get("/domains").int_at("items.size") == 0
+  })
+}
+
+test "a customer adds, replaces and deletes a record" {
+  with_server(() => {
+    ann = add_customer(administrator(), "ann", [])
+    expect put(ann, "WWW.ann.de. 60 a 192.0.2.1").status() == 200
+    expect put(ann, "www.ann.de 90 A 192.0.2.2").status() == 200
+    expect shown(ann) == ["www.ann.de 90 A 192.0.2.2"]
+    expect put(ann, "www.ann.de 60 CNAME ann.de").text_at("error") == "alias_clash"
+    expect put(ann, "www.ann.de -1 A 192.0.2.2").status() == 400
+    expect ann.delete("/domains/ann.de/records/www.ann.de/A").status() == 204
+    expect ann.delete("/domains/ann.de/records/www.ann.de/A").status() == 404
+    expect ann.delete("/domains/ann.de/records/ann.de/NS").status() == 409
+    expect shown(ann).is_empty()
+  })
+}
+
+test "staff can read a customer's records, but only the customer can edit them" {
+  with_server(() => {
+    ada = administrator()
+    _ = add_customer(ada, "ann", ["ann.de 60 A 192.0.2.1"])
+    bo = add_customer(ada, "bo", [])
+    expect ada.get("/domains").int_at("items.size") == 2
+    expect bo.get("/domains").int_at("items.size") == 1
+    expect ada.get("/domains/ann.de/records").contains("192.0.2.1")
+    expect bo.get("/domains/ann.de/records").status() == 404
+    for client in [ada, bo] {
+      expect client.delete("/domains/ann.de/records/ann.de/A").status() == 404
+    }
   })
 }
