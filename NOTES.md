@@ -20,3 +20,5 @@
 - A domain needs an NS record at its own name, and a CNAME can't share its name with another record.
 - Staff read every domain, but change its records only by a move.
 - A lifetime is 0 to 30 days, so that no customer can delay a move for longer. A record has up to 100 values and 8,000 bytes, and a domain about 1 MB of records.
+- A zone's SOA record is generated, from its first name server and `hostmaster@` the domain. Its serial goes up by one for each record written, from the `serial` given at registration.
+- Confirming a serial that's older than the last confirmed one, or that doesn't exist yet, is refused.

@@ -17,9 +17,11 @@ fn sees_every_domain(caller: SignedIn<Text>) -> Bool { caller.role >= Role.opera
 
 // Someone else's domain gets 404, as if it didn't exist.
 pub fn visible_domain(state: State, caller: SignedIn<Text>, text: Str) -> Name {
-  name = error.found(Name.read(text))
-  domain = error.found(state.domains.get(name))
-  if domain.owner != caller.id and not sees_every_domain(caller) { fail error.not_found() }
+  name = error.found(state.registered_name(text))
+  if state.domain(name).owner != caller.id and not sees_every_domain(caller) {
+    fail error.not_found()
+  }
+
   name
 }
 
@@ -41,7 +43,7 @@ pub fn visible_domains(
 // A domain whose records the caller may edit. Staff may not, since they could overwrite an edit of
 // the customer's that they hadn't seen.
 pub fn own_domain(state: State, tx: Tx, text: Str) -> Name {
-  name = error.found(Name.read(text))
-  if error.found(state.domains.get(name)).owner != tx.user_id { fail error.not_found() }
+  name = error.found(state.registered_name(text))
+  if state.domain(name).owner != tx.user_id { fail error.not_found() }
   name
 }

@@ -1,5 +1,6 @@
-// Editing a domain's records.
+// Editing a domain's records, and keeping track of what its name servers have loaded.
 import error
+import ./names { Name }
 import ./records { Kind, RecordSet }
 import ./state { Record, RecordKey, State }
 
@@ -45,4 +46,18 @@ fn write_record(edit state: State, key: RecordKey, set: RecordSet?) {
   } else {
     state.records.remove(key)
   }
+}
+
+// Records that every name server has loaded the export that had this serial.
+pub fn confirm_published(edit state: State, name: Name, serial: Int) {
+  var domain = state.domain(name)
+  if serial < domain.published_serial or serial > domain.serial {
+    fail error.conflict(
+      "the serial must be {domain.published_serial} to {domain.serial}",
+      code: "bad_serial",
+    )
+  }
+
+  domain.published_serial = serial
+  state.domains.put(name, domain)
 }

@@ -66,3 +66,8 @@ pub fn shown(customer: TestClient) -> List<Text> {
     .filter(record => record.type != "NS")
     .map(record => "{record.name} {record.ttl} {record.type} {record.values.join(",")}")
 }
+
+pub fn confirm(admin: TestClient, domain: Str, serial: Int) -> Reply {
+  zone = json.object().put("domain", domain).put("serial", serial).finish()
+  admin.post("/publications", "\{\"zones\":[{zone}]}")
+}

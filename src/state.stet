@@ -5,13 +5,17 @@ import ./names { Name }
 import ./records { Kind, RecordSet }
 import ./roles { Role }
 
-// `serial` goes up with every write to one of the domain's records.
-pub data Domain { owner: Text, serial: Int }
+// `serial` goes up with every write to one of the domain's records. `published_serial` is the
+// latest that the name servers are known to have loaded.
+pub data Domain { owner: Text, serial: Int, published_serial: Int = 0 }
 
-pub data DomainIndexes { owner: store.Index<Text> }
+pub data DomainIndexes { owner: store.Index<Text>, unpublished: store.Index<Name> }
 
 pub DomainIndexes is store.Indexes<Name, Domain> {
-  fn add_keys(edit self, _name: Name, domain: Domain) { @owner.add(domain.owner) }
+  fn add_keys(edit self, name: Name, domain: Domain) {
+    @owner.add(domain.owner)
+    if domain.published_serial < domain.serial { @unpublished.add(name) }
+  }
 }
 
 pub data RecordKey { domain: Name, name: Name, kind_name: Text }
@@ -54,6 +58,11 @@ pub type State {
 pub State is store.Tables
 
 pub const database = saved_state.Database<State>.new()
+
+pub fn State.registered_name(self, text: Str) -> Name? {
+  name = try Name.read(text)
+  if @domains.has(name) { name } else { none }
+}
 
 // For a name that's known to be registered.
 pub fn State.domain(self, name: Name) -> Domain {
