@@ -22,3 +22,4 @@
 - A lifetime is 0 to 30 days, so that no customer can delay a move for longer. A record has up to 100 values and 8,000 bytes, and a domain about 1 MB of records.
 - A zone's SOA record is generated, from its first name server and `hostmaster@` the domain. Its serial goes up by one for each record written, from the `serial` given at registration.
 - Confirming a serial that's older than the last confirmed one, or that doesn't exist yet, is refused.
+- A customer's edits are refused while 50,000 replaced addresses of that domain could still be remembered.

@@ -1,18 +1,23 @@
 // Editing a domain's records, and keeping track of what its name servers have loaded.
 import error
 import ./names { Name }
+import ./old_versions { OldVersion }
 import ./records { Kind, RecordSet }
 import ./state { Record, RecordKey, State }
 
 // The quota for a domain's records, as `RecordKey.bytes_for` counts them.
 const max_domain_bytes = 1_000_000
 
+// A customer's edits are refused while the domain's old versions have this many addresses.
+const max_remembered_addresses = 50_000
+
 // Saves a customer's record set, in place of any that has its key.
-pub fn put_record(edit state: State, key: RecordKey, set: RecordSet) {
+pub fn put_record(edit state: State, key: RecordKey, set: RecordSet, now: Moment) {
   if clashes_with_alias(state, key) {
     fail error.conflict("a CNAME can't share its name with other records", code: "alias_clash")
   }
 
+  make_room_for_old_version(edit state, key.domain, now)
   bytes_before = state.records.sum_by(it => it.domain, key.domain)
   write_record(edit state, key, set)
   if state.records.sum_by(it => it.domain, key.domain) > max(max_domain_bytes, bytes_before) {
@@ -27,13 +32,34 @@ fn clashes_with_alias(state: State, key: RecordKey) -> Bool {
   })
 }
 
-pub fn delete_record(edit state: State, key: RecordKey) {
+pub fn delete_record(edit state: State, key: RecordKey, now: Moment) {
   if not state.records.has(key) { fail error.not_found() }
   if key == RecordKey.of_name_servers(key.domain) {
     fail error.conflict("a domain needs its NS record", code: "needs_name_server")
   }
 
+  make_room_for_old_version(edit state, key.domain, now)
   write_record(edit state, key, none)
+}
+
+fn make_room_for_old_version(edit state: State, name: Name, now: Moment) {
+  if has_room_for_old_version(state, name) { return }
+  remove_forgotten(edit state, name, now)
+  if not has_room_for_old_version(state, name) {
+    fail error.conflict("too many earlier edits could still be remembered", code: "too_many_edits")
+  }
+}
+
+fn has_room_for_old_version(state: State, name: Name) -> Bool {
+  state.old_versions.sum_by(it => it.domain, name) < max_remembered_addresses
+}
+
+fn remove_forgotten(edit state: State, name: Name, now: Moment) {
+  for key in state.old_versions.all_with_key(it => it.domain, name).keys() {
+    if state.old_versions.get(key) is some(version) and version.is_forgotten(now) {
+      state.old_versions.remove(key)
+    }
+  }
 }
 
 // Every write to a record goes through here. A `set` of none deletes it.
@@ -41,6 +67,14 @@ fn write_record(edit state: State, key: RecordKey, set: RecordSet?) {
   var domain = state.domain(key.domain)
   domain.serial += 1
   state.domains.put(key.domain, domain)
+  if state.records.get(key) is some(replaced) {
+    addresses = replaced.set.addresses()
+    if not addresses.is_empty() {
+      version = OldVersion { addresses, ttl: replaced.set.ttl, replaced_in: domain.serial }
+      state.old_versions.insert((key, replaced.revision), version)
+    }
+  }
+
   if set is some(kept) {
     state.records.put(key, Record { set: kept, revision: domain.serial })
   } else {
@@ -48,8 +82,9 @@ fn write_record(edit state: State, key: RecordKey, set: RecordSet?) {
   }
 }
 
-// Records that every name server has loaded the export that had this serial.
-pub fn confirm_published(edit state: State, name: Name, serial: Int) {
+// Records that every name server has loaded the export that had this serial. The lifetimes of what
+// it replaced start to run out now.
+pub fn confirm_published(edit state: State, name: Name, serial: Int, now: Moment) {
   var domain = state.domain(name)
   if serial < domain.published_serial or serial > domain.serial {
     fail error.conflict(
@@ -60,4 +95,12 @@ pub fn confirm_published(edit state: State, name: Name, serial: Int) {
 
   domain.published_serial = serial
   state.domains.put(name, domain)
+  remove_forgotten(edit state, name, now)
+  for key in state.old_versions.all_with_key(it => it.domain, name).keys() {
+    if state.old_versions.get(key) is some(version)
+        and version.withdrawn_at is none
+        and version.replaced_in <= serial {
+      state.old_versions.put(key, OldVersion { ..version, withdrawn_at: now })
+    }
+  }
 }

@@ -2,6 +2,7 @@
 import server/saved_state { Tx }
 import server/store
 import ./names { Name }
+import ./old_versions { OldVersion }
 import ./records { Kind, RecordSet }
 import ./roles { Role }
 
@@ -50,9 +51,22 @@ pub RecordIndexes is store.Indexes<RecordKey, Record> {
   }
 }
 
+// A record's key, and the revision that the version had.
+pub type VersionKey = (RecordKey, Int)
+
+pub data VersionIndexes { domain: store.Index<Name> }
+
+pub VersionIndexes is store.Indexes<VersionKey, OldVersion> {
+  fn add_keys(edit self, key: VersionKey, version: OldVersion) {
+    @domain.add_amount(key.0.domain, version.addresses.size)
+  }
+}
+
 pub type State {
   pub domains: store.Table<Name, Domain, store.InMemory, DomainIndexes> = store.Table(),
   pub records: store.Table<RecordKey, Record, store.InMemory, RecordIndexes> = store.Table(),
+  pub old_versions: store.Table<VersionKey, OldVersion, store.InMemory, VersionIndexes> =
+    store.Table(),
 }
 
 pub State is store.Tables
@@ -73,7 +87,7 @@ pub State is saved_state.Stored {
   keeps_members = true
 
   fn rules(before: State, after: State, edit tx: Tx) {
-    State { domains, records } = after
+    State { domains, records, old_versions } = after
 
     owners_stay = domains.all_changes(before.domains, (_, earlier, later) => {
       if earlier is none { tx.role >= Role.operator.level } else { later?.owner == earlier?.owner }
@@ -90,5 +104,35 @@ pub State is saved_state.Stored {
     })
 
     tx.guard_rule("once a domain is registered, only its customer edits it", only_by_owner)
+
+    keeps_old_version = records.all_changes(before.records, (key, earlier, _) => {
+      Record { set, revision } = earlier else return true
+      version = old_versions.get((key, revision)) else return set.addresses().is_empty()
+      version.addresses == set.addresses()
+        and version.ttl == set.ttl
+        and version.withdrawn_at is none
+    })
+
+    tx.guard_rule("a replaced record's addresses are kept as an old version", keeps_old_version)
+
+    stays_until_forgotten = old_versions.all_changes(
+      before.old_versions,
+      ((key, _), earlier, later) => {
+        version = earlier else return true
+        if version.withdrawn_at is not none {
+          return later is none and version.is_forgotten(tx.now)
+        }
+
+        withdrawn = OldVersion { ..version, withdrawn_at: tx.now }
+        domains.get(key.domain) is some(domain)
+          and domain.published_serial >= version.replaced_in
+          and (later == withdrawn or (later is none and withdrawn.is_forgotten(tx.now)))
+      },
+    )
+
+    tx.guard_rule(
+      "an old version counts for its whole lifetime after a publication",
+      stays_until_forgotten,
+    )
   }
 }

@@ -1,8 +1,15 @@
 // These tests break each rule in `State.rules` on purpose. The routes never do, so nothing else
 // would notice if a rule were weakened or removed.
+import error
+import ./domains
 import ./samples { record_set }
 
-fn is_allowed(before: State, user_id: Str, role: Role, make_edit: fn(edit State)) -> Bool {
+fn is_allowed(
+  before: State,
+  user_id: Str,
+  role: Role,
+  make_edit: fn(edit State) fails error.Error,
+) -> Bool {
   var after = copy before, tx = saved_state.fake_tx(user_id, Moment.epoch(), role.level)
   make_edit(edit after)
   saved_state.run_rules(before, after, edit tx)
@@ -37,4 +44,41 @@ test "once a domain is registered, only its customer edits it" {
     each(Role.all),
     state => state.records.put(www, record),
   )
+}
+
+// The record www was written twice, so it has an old version with the revision 2.
+fn with_edited_record() -> State {
+  var state = with_domain()
+  for address in ["192.0.2.1", "192.0.2.2"] {
+    domains.put_record(edit state, www, record_set(:a, 60, [address]), Moment.epoch())
+  }
+
+  state
+}
+
+test "a replaced record's addresses are kept as an old version" {
+  before = with_edited_record()
+  expect is_allowed(
+    before,
+    "ann",
+    :customer,
+    state => domains.delete_record(edit state, www, Moment.epoch()),
+  )
+  expect not is_allowed(before, "ann", :customer, state => state.records.remove(www))
+}
+
+test "an old version isn't withdrawn without a publication" {
+  expect not is_allowed(with_edited_record(), "ada", :administrator, state => {
+    _ = state.old_versions.update((www, 2), version => { version.withdrawn_at = Moment.epoch() })
+  })
+}
+
+test "an old version counts for its whole lifetime after a publication" {
+  var before = with_edited_record()
+  expect not is_allowed(before, "ada", :administrator, state => state.old_versions.remove((www, 2)))
+  age = each(59s, 60s)
+  domains.confirm_published(edit before, "ann.de", 3, Moment.epoch() - age)
+  may_remove =
+    is_allowed(before, "ada", :administrator, state => state.old_versions.remove((www, 2)))
+  expect may_remove == (age == 60s)
 }

@@ -64,7 +64,7 @@ fn register(caller: Staff<Text>, request: Request, new: NewDomain) -> Response {
     }
 
     state.domains.insert(name, Domain { owner: new.customer, serial: new.serial })
-    for key, set in sets { domains.put_record(edit state, key, set) }
+    for key, set in sets { domains.put_record(edit state, key, set, tx.now) }
     http.json_of(201, DomainView(name, state.domain(name)))
   })
 }
@@ -102,7 +102,7 @@ fn put_record(
   database.write(request, caller, (state, tx) => {
     key = read_key(access.own_domain(state, tx, domain), name, kind)
     set = RecordSet.read(key.kind(), new.ttl, new.values)
-    domains.put_record(edit state, key, set)
+    domains.put_record(edit state, key, set, tx.now)
     http.json_of(200, RecordView(key, set))
   })
 }
@@ -116,7 +116,7 @@ fn delete_record(
 ) -> Response {
   database.write(request, caller, (state, tx) => {
     key = read_key(access.own_domain(state, tx, domain), name, kind)
-    domains.delete_record(edit state, key)
+    domains.delete_record(edit state, key, tx.now)
     http.empty(204)
   })
 }

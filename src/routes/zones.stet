@@ -43,11 +43,11 @@ data Publication is Json { zones: LoadedZones }
 
 fn confirm_published(caller: Staff<Text>, request: Request, publication: Publication) -> Response {
   access.require_administrator(caller)
-  database.write(request, caller, (state, _) => {
+  database.write(request, caller, (state, tx) => {
     for index, zone in publication.zones {
       {
         name = error.found(state.registered_name(zone.domain))
-        domains.confirm_published(edit state, name, zone.serial)
+        domains.confirm_published(edit state, name, zone.serial, tx.now)
       } catch e {
         fail error.with_field(e, "zones[{index}]")
       }
