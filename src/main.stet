@@ -10,12 +10,14 @@ import server/members
 import server/saved_state
 import ./roles { Role }
 import ./routes/accounts
+import ./routes/addresses
 import ./routes/domains
 import ./routes/zones
 import ./state { database }
 
 fn add_routes(edit router: http.Router<Text>) {
   accounts.add_routes(edit router)
+  addresses.add_routes(edit router)
   domains.add_routes(edit router)
   zones.add_routes(edit router)
   router.health("/healthz", () => true)

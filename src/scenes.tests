@@ -71,3 +71,16 @@ pub fn confirm(admin: TestClient, domain: Str, serial: Int) -> Reply {
   zone = json.object().put("domain", domain).put("serial", serial).finish()
   admin.post("/publications", "\{\"zones\":[{zone}]}")
 }
+
+// Exports every zone that has changed, and confirms that the name servers have loaded it.
+pub fn publish(admin: TestClient) {
+  zones = admin.get("/zones")
+  for i in 0..zones.int_at("items.size") {
+    reply = confirm(admin, zones.text_at("items.{i}.domain"), zones.int_at("items.{i}.serial"))
+    expect reply.status() == 204
+  }
+}
+
+pub fn status_of(staff: TestClient, address: Str) -> Text {
+  staff.get("/addresses/{address}").text_at("status")
+}

@@ -1,4 +1,5 @@
 // The stored data, and the rules that every change to it has to follow.
+import addr { Addr }
 import server/saved_state { Tx }
 import server/store
 import ./names { Name }
@@ -43,22 +44,38 @@ const other_bytes_per_line = 20
 // the record is deleted and added again.
 pub data Record { set: RecordSet, revision: Int }
 
-pub data RecordIndexes { domain: store.Index<Name> }
+// An address in a form that an index can sort.
+pub type AddressKey = (u8, u64, u64)
+
+pub fn address_key(address: Addr) -> AddressKey {
+  match address {
+    :v4(bits) => (4, 0, bits)
+    :v6(high, low) => (6, high, low)
+  }
+}
+
+pub data RecordIndexes { domain: store.Index<Name>, address: store.Index<AddressKey> }
 
 pub RecordIndexes is store.Indexes<RecordKey, Record> {
   fn add_keys(edit self, key: RecordKey, record: Record) {
+    claim every address in record.set.addresses() { @address.has(address_key(address)) }
+
     @domain.add_amount(key.domain, key.bytes_for(record.set))
+    for address in record.set.addresses() { @address.add(address_key(address)) }
   }
 }
 
 // A record's key, and the revision that the version had.
 pub type VersionKey = (RecordKey, Int)
 
-pub data VersionIndexes { domain: store.Index<Name> }
+pub data VersionIndexes { domain: store.Index<Name>, address: store.Index<AddressKey> }
 
 pub VersionIndexes is store.Indexes<VersionKey, OldVersion> {
   fn add_keys(edit self, key: VersionKey, version: OldVersion) {
+    claim every address in version.addresses { @address.has(address_key(address)) }
+
     @domain.add_amount(key.0.domain, version.addresses.size)
+    for address in version.addresses { @address.add(address_key(address)) }
   }
 }
 

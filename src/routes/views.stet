@@ -16,9 +16,9 @@ pub fn listing<T: Owned>(take page: store.Page<T>) -> Listing<T> {
   Listing { items: page.items, next: page.next }
 }
 
-pub data RecordView is Json { name: Name, type: Text, ttl: Ttl, values: List<Text> }
+pub data RecordView is Json { domain: Name, name: Name, type: Text, ttl: Ttl, values: List<Text> }
 
 pub fn RecordView.new(key: RecordKey, set: RecordSet) -> RecordView {
   values = set.values.map(value => value.written())
-  RecordView { name: key.name, type: key.kind().code, ttl: set.ttl, values }
+  RecordView { domain: key.domain, name: key.name, type: key.kind().code, ttl: set.ttl, values }
 }

@@ -1,0 +1,50 @@
+import server/scenarios { move_clock }
+import ../scenes { add_customer, administrator, publish, put, status_of, with_server }
+
+with scenarios
+
+test "an address is free a lifetime after its last record's removal is published" {
+  with_server(() => {
+    ada = administrator()
+    ann = add_customer(ada, "ann", ["www.ann.de 3600 A 192.0.2.1"])
+    expect ann.get("/addresses/192.0.2.1").status() == 403
+    expect status_of(ada, "192.0.2.1") == "in_use"
+    expect ada.get("/addresses/192.0.2.1/records").text_at("items.0.name") == "www.ann.de"
+
+    _ = ann.delete("/domains/ann.de/records/www.ann.de/A")
+    move_clock(48h)
+    expect status_of(ada, "192.0.2.1") == "unpublished"
+    publish(ada)
+    move_clock(59m)
+    expect status_of(ada, "192.0.2.1") == "remembered"
+    move_clock(1m)
+    expect status_of(ada, "192.0.2.1") == "free"
+  })
+}
+
+test "a short lifetime doesn't hide a longer one that came before it" {
+  with_server(() => {
+    ada = administrator()
+    ann = add_customer(ada, "ann", ["ann.de 86400 A 192.0.2.1"])
+    _ = put(ann, "ann.de 60 A 192.0.2.1")
+    _ = put(ann, "ann.de 60 A 192.0.2.2")
+    publish(ada)
+    move_clock(23h)
+    expect status_of(ada, "192.0.2.1") == "remembered"
+  })
+}
+
+test "an address is in use however it's spelled, and in an SPF policy too" {
+  with_server(() => {
+    ada = administrator()
+    _ = add_customer(ada, "ann", [
+      "ann.de 60 AAAA 2001:db8::1",
+      "ann.de 60 TXT v=spf1 ip4:192.0.2.1",
+    ])
+    for address in ["2001:DB8:0::01", "192.0.2.1", "::ffff:192.0.2.1"] {
+      expect status_of(ada, address) == "in_use"
+    }
+
+    expect ada.get("/addresses/192.0.2.01").status() == 404
+  })
+}
