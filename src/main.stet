@@ -12,6 +12,7 @@ import ./roles { Role }
 import ./routes/accounts
 import ./routes/addresses
 import ./routes/domains
+import ./routes/moves
 import ./routes/zones
 import ./state { database }
 
@@ -19,6 +20,7 @@ fn add_routes(edit router: http.Router<Text>) {
   accounts.add_routes(edit router)
   addresses.add_routes(edit router)
   domains.add_routes(edit router)
+  moves.add_routes(edit router)
   zones.add_routes(edit router)
   router.health("/healthz", () => true)
 }

@@ -84,3 +84,13 @@ pub fn publish(admin: TestClient) {
 pub fn status_of(staff: TestClient, address: Str) -> Text {
   staff.get("/addresses/{address}").text_at("status")
 }
+
+pub fn upload(staff: TestClient, changes: [(Str, Str)]) -> Reply {
+  items = changes.map(((from, to)) => json.object().put("from", from).put("to", to).finish())
+  staff.post("/moves", "\{\"changes\":[{items.join(",")}]}")
+}
+
+// Uploads a move from 192.0.2.1 to 198.51.100.1, and returns its path.
+pub fn plan(staff: TestClient) -> Text {
+  "/moves/{upload(staff, [("192.0.2.1", "198.51.100.1")]).text_at("id")}"
+}

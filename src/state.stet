@@ -4,6 +4,7 @@ import server/saved_state { Tx }
 import server/store
 import ./names { Name }
 import ./old_versions { OldVersion }
+import ./plans { AddressChange, Move, Step }
 import ./records { Kind, RecordSet }
 import ./roles { Role }
 
@@ -79,11 +80,24 @@ pub VersionIndexes is store.Indexes<VersionKey, OldVersion> {
   }
 }
 
+// A move's id, and a record's key.
+pub type PlanKey = (Text, RecordKey)
+
+pub data StepIndexes { record: store.Index<RecordKey> }
+
+pub StepIndexes is store.Indexes<PlanKey, Step> {
+  fn add_keys(edit self, key: PlanKey, _step: Step) { @record.add(key.1) }
+}
+
 pub type State {
   pub domains: store.Table<Name, Domain, store.InMemory, DomainIndexes> = store.Table(),
   pub records: store.Table<RecordKey, Record, store.InMemory, RecordIndexes> = store.Table(),
   pub old_versions: store.Table<VersionKey, OldVersion, store.InMemory, VersionIndexes> =
     store.Table(),
+  pub moves: store.Table<Text, Move> = store.Table(),
+  // by the move's id, and the change's place in the upload
+  pub address_changes: store.Table<(Text, Int), AddressChange> = store.Table(),
+  pub steps: store.Table<PlanKey, Step, store.InMemory, StepIndexes> = store.Table(),
 }
 
 pub State is store.Tables
@@ -100,11 +114,24 @@ pub fn State.domain(self, name: Name) -> Domain {
   @domains.get(name) else panic("a domain is never removed")
 }
 
+// For an id that's part of a stored key.
+pub fn State.move(self, id: Str) -> Move { @moves.get(id) else panic("a move is never removed") }
+
+// Whether the record is still as its move last saw it.
+pub fn State.is_unedited(self, key: RecordKey, step: Step) -> Bool {
+  @records.get(key) is some(record) and record.revision == step.revision
+}
+
+// Whether a stage has skipped the record, or the next one will.
+pub fn State.is_skipped(self, move: Move, key: RecordKey, step: Step) -> Bool {
+  if move.stage.is_open { not @is_unedited(key, step) } else { step.reached != move.stage }
+}
+
 pub State is saved_state.Stored {
   keeps_members = true
 
   fn rules(before: State, after: State, edit tx: Tx) {
-    State { domains, records, old_versions } = after
+    State { domains, records, old_versions, moves: _, address_changes: _, steps: _ } = after
 
     owners_stay = domains.all_changes(before.domains, (_, earlier, later) => {
       if earlier is none { tx.role >= Role.operator.level } else { later?.owner == earlier?.owner }

@@ -3,8 +3,9 @@ import json { Json }
 import server/http
 import server/store
 import ../names { Name }
+import ../plans { Stage, Step }
 import ../records { RecordSet, Ttl }
-import ../state { RecordKey }
+import ../state { PlanKey, RecordKey, State }
 
 pub type PageSize = Int where 1 <= it <= 1_000
 pub data Paging is http.Query { from: Text = "", limit: PageSize = 100 }
@@ -21,4 +22,34 @@ pub data RecordView is Json { domain: Name, name: Name, type: Text, ttl: Ttl, va
 pub fn RecordView.new(key: RecordKey, set: RecordSet) -> RecordView {
   values = set.values.map(value => value.written())
   RecordView { domain: key.domain, name: key.name, type: key.kind().code, ttl: set.ttl, values }
+}
+
+pub data StepView is Json {
+  move: Text,
+  domain: Name,
+  name: Name,
+  type: Text,
+  ttl: Ttl,
+  short_ttl: Ttl,
+  old_values: List<Text>,
+  new_values: List<Text>,
+  reached: Stage,
+  skipped: Bool,
+}
+
+pub fn StepView.new(state: State, plan_key: PlanKey, step: Step) -> StepView {
+  (move_id, key) = plan_key
+  move = state.move(move_id)
+  StepView {
+    move: move_id,
+    domain: key.domain,
+    name: key.name,
+    type: key.kind().code,
+    ttl: step.original.ttl,
+    short_ttl: step.set_after(:shortened, move.short_ttl).ttl,
+    old_values: step.original.values.map(value => value.written()),
+    new_values: step.new_values.map(value => value.written()),
+    reached: step.reached,
+    skipped: state.is_skipped(move, key, step),
+  }
 }

@@ -1,0 +1,61 @@
+// Turns a list of address changes into a move, by finding the records that they affect.
+import addr { Addr }
+import error
+import ./plans { AddressChange, Move, Step }
+import ./state { address_key, RecordKey, State }
+
+// Each stage is saved as one change, so that it's all or nothing. These keep it small enough.
+const max_steps = 10_000
+const max_move_bytes = 2_000_000
+
+// A second move would take the shortened lifetime for the one to restore.
+pub data RecordInOpenMove { key: RecordKey, move_id: Text }
+
+pub fn plan_move(edit state: State, id: Str, move: Move, new_addresses: Map<Addr, Addr>) {
+  keys = affected_records(state, new_addresses)
+  var bytes = 0
+  for key in keys {
+    if open_move_of(state, key) is some(move_id) { fail RecordInOpenMove { key, move_id } }
+    record = state.records.get(key) else panic("the index has just found it")
+    bytes += key.bytes_for(record.set)
+    if bytes > max_move_bytes { fail too_large() }
+    new_values = record.set.moved(new_addresses).values
+    step = Step { original: record.set, new_values, revision: record.revision }
+    state.steps.insert((id, key), step)
+  }
+
+  for index, entry in new_addresses.entry_list() {
+    state.address_changes.insert((id, index), AddressChange { from: entry.key, to: entry.value })
+  }
+
+  state.moves.insert(id, move)
+}
+
+fn affected_records(state: State, new_addresses: Map<Addr, Addr>) -> Set<RecordKey> {
+  var keys = Set<RecordKey>()
+  for from, _ in new_addresses {
+    for row in state.records.all_with_key(it => it.address, address_key(from)) {
+      keys.add(row.key())
+      if keys.size > max_steps { fail too_large() }
+    }
+  }
+
+  keys
+}
+
+fn open_move_of(state: State, key: RecordKey) -> Text? {
+  for row in state.steps.all_with_key(it => it.record, key) {
+    move_id = row.key().0
+    if state.move(move_id).stage.is_open and state.is_unedited(key, row.value()) { return move_id }
+  }
+
+  none
+}
+
+fn too_large() -> error.Error {
+  error.new(
+    422,
+    "a move has at most {max_steps} records and {max_move_bytes} bytes",
+    code: "move_too_large",
+  )
+}

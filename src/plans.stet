@@ -1,0 +1,38 @@
+// A move's plan: its stages, and what each record holds after each of them.
+import addr { Addr }
+import ./records { RecordSet, Ttl, Value }
+
+// How far a move has got.
+pub table Stage | is_open: Bool | awaits_switch: Bool {
+  planned       | true          | true
+  shortened     | true          | true
+  switched      | true          | false
+  restored      | false         | false
+}
+
+pub data Move { uploaded_at: Moment, short_ttl: Ttl, stage: Stage = :planned }
+
+pub data AddressChange { from: Addr, to: Addr }
+
+// One record's part in a move. `revision` is the record's as the move last saw it, and `reached` is
+// the last stage that was applied to it.
+pub data Step {
+  original: RecordSet,
+  new_values: List<Value>,
+  revision: Int,
+  reached: Stage = :planned,
+}
+
+pub fn Step.set_after(self, stage: Stage, short_ttl: Ttl) -> RecordSet {
+  // No stage lengthens a lifetime, and a finished move leaves it as it was.
+  claim result.ttl <= @original.ttl
+  claim if not stage.is_open { result.ttl == @original.ttl }
+
+  ttl = min(@original.ttl, short_ttl)
+  match stage {
+    :planned => @original
+    :shortened => RecordSet { ttl, values: @original.values }
+    :switched => RecordSet { ttl, values: @new_values }
+    :restored => RecordSet { ttl: @original.ttl, values: @new_values }
+  }
+}

@@ -1,0 +1,128 @@
+// Uploading a move, and looking at its plan.
+import addr { Addr }
+import error
+import json { Json }
+import server/http { Request, Response, Staff }
+import server/verbs { Verbs }
+import ../planner { RecordInOpenMove }
+import ../plans { Move, Stage }
+import ../records { Ttl }
+import ../state { database, State }
+import ./addresses { AddressView }
+import ./views { Listing, Paging, StepView, listing }
+
+pub fn add_routes(edit router: http.Router<Text>) {
+  router.with(http.Options { max_body: 2_000_000, cpu: 2s }, group => {
+    group.write("POST /moves", upload)
+  })
+
+  router.read("GET /moves", list_moves)
+  router.read("GET /moves/:id", show_move)
+  router.read("GET /moves/:id/records", list_steps)
+  router.read("GET /moves/:id/addresses", list_addresses)
+}
+
+data MoveView {
+  id: Text,
+  stage: Stage,
+  uploaded_at: Moment,
+  short_ttl: Ttl,
+  records: Int,
+  skipped: Int,
+}
+
+MoveView is Json { writes_null = true }
+
+fn MoveView.new(state: State, id: Str) -> MoveView {
+  move = error.found(state.moves.get(id))
+  steps = state.steps.all().under(id).to_list()
+  MoveView {
+    id,
+    stage: move.stage,
+    uploaded_at: move.uploaded_at,
+    short_ttl: move.short_ttl,
+    records: steps.size,
+    skipped: steps.count((((_, key), step)) => state.is_skipped(move, key, step)),
+  }
+}
+
+data NewChange { from: Addr, to: Addr }
+type NewChanges = List<NewChange> where 1 <= it.size <= 10_000
+data NewMove is Json { changes: NewChanges, short_ttl: Ttl = 300 }
+
+fn read_changes(changes: [NewChange]) -> Map<Addr, Addr> {
+  leaving = Set.of(changes.map(change => change.from.unmapped()))
+  var new_addresses = Map<Addr, Addr>()
+  for index, change in changes {
+    (from, to) = (change.from.unmapped(), change.to.unmapped())
+    {
+      error.check((from is :v4(_)) == (to is :v4(_)), "both must be IPv4, or both IPv6")
+      error.check(not new_addresses.has(from), "the old address is listed twice")
+      error.check(not leaving.has(to), "the new address is also an old one")
+    } catch e {
+      fail error.with_field(e, "changes[{index}]")
+    }
+
+    new_addresses[from] = to
+  }
+
+  new_addresses
+}
+
+fn upload(caller: Staff<Text>, request: Request, new: NewMove) -> Response {
+  new_addresses = read_changes(new.changes)
+  database.write(request, caller, (state, tx) => {
+    id = tx.new_id()
+    move = Move { uploaded_at: tx.now, short_ttl: new.short_ttl }
+    planner.plan_move(edit state, id, move, new_addresses) catch RecordInOpenMove(held) {
+      return overlap_response(held)
+    }
+
+    http.json_of(201, MoveView(state, id))
+  })
+}
+
+fn overlap_response(held: RecordInOpenMove) -> Response {
+  message = "{held.key.name} {held.key.kind().code} is in a move that isn't finished"
+  body = json.object().put("error", "overlap").put("message", message).put("move", held.move_id)
+  http.json(409, body.finish())
+}
+
+data MoveSummary is Json { id: Text, stage: Stage, uploaded_at: Moment }
+
+fn list_moves(_: Staff<Text>, request: Request, paging: Paging) -> Listing<MoveSummary> {
+  database.read(request, state => {
+    listing(state.moves.all().reversed().page(paging.from, paging.limit, (id, move) => {
+      MoveSummary { id, stage: move.stage, uploaded_at: move.uploaded_at }
+    }))
+  })
+}
+
+fn show_move(_: Staff<Text>, request: Request, id: Str) -> MoveView {
+  database.read(request, state => MoveView(state, id))
+}
+
+fn list_steps(_: Staff<Text>, request: Request, id: Str, paging: Paging) -> Listing<StepView> {
+  database.read(request, state => {
+    if not state.moves.has(id) { fail error.not_found() }
+    rows = state.steps.all().under(id)
+    listing(rows.page(paging.from, paging.limit, (key, step) => StepView(state, key, step)))
+  })
+}
+
+data ChangeView is Json { from: AddressView, to: Addr }
+
+fn list_addresses(
+  _: Staff<Text>,
+  request: Request,
+  id: Str,
+  paging: Paging,
+) -> Listing<ChangeView> {
+  now = Clock.now()
+  database.read(request, state => {
+    if not state.moves.has(id) { fail error.not_found() }
+    listing(state.address_changes.all().under(id).page(paging.from, paging.limit, (_, change) => {
+      ChangeView { from: AddressView(state, change.from, now), to: change.to }
+    }))
+  })
+}

@@ -1,0 +1,56 @@
+import server/scenarios
+import ../scenes { add_customer, add_operator, administrator, plan, with_server }
+
+with scenarios
+
+test "an upload finds each record that points to an old address, and changes none" {
+  with_server(() => {
+    otto = add_operator(administrator(), "otto")
+    lines = [
+      "ann.de 3600 A 192.0.2.1,192.0.2.9",
+      "ann.de 60 TXT v=spf1 ip4:192.0.2.1 -all",
+      "other.ann.de 3600 A 192.0.2.10",
+    ]
+    ann = add_customer(otto, "ann", lines)
+    move = plan(otto)
+    expect otto.get(move).int_at("records") == 2
+    expect otto.get("/moves").text_at("items.0.stage") == "planned"
+
+    steps = otto.get("{move}/records")
+    expect steps.json_at("items.0.new_values") == `["198.51.100.1","192.0.2.9"]`
+    expect steps.int_at("items.0.short_ttl") == 300
+    expect steps.json_at("items.1.new_values") == `["v=spf1 ip4:198.51.100.1 -all"]`
+    expect steps.int_at("items.1.short_ttl") == 60
+    expect otto.get("{move}/addresses").text_at("items.0.from.status") == "in_use"
+    expect scenes.shown(ann).join("\n") == lines.join("\n")
+    expect ann.get(move).status() == 403
+  })
+}
+
+test "changes that are ambiguous or mix IPv4 with IPv6 are refused" {
+  with_server(() => {
+    ada = administrator()
+    for second in [
+      ("::ffff:192.0.2.1", "198.51.100.2"),
+      ("192.0.2.2", "192.0.2.1"),
+      ("192.0.2.2", "192.0.2.2"),
+      ("192.0.2.2", "2001:db8::1"),
+    ] {
+      reply = scenes.upload(ada, [("192.0.2.1", "198.51.100.1"), second])
+      expect reply.status() == 400 and reply.text_at("field") == "changes[1]"
+    }
+
+    expect ada.post("/moves", `{"changes":[]}`).status() == 400
+  })
+}
+
+test "a record is in one open move at a time" {
+  with_server(() => {
+    ada = administrator()
+    _ = add_customer(ada, "ann", ["a.ann.de 60 A 192.0.2.2", "ann.de 60 A 192.0.2.1,192.0.2.2"])
+    first = plan(ada)
+    second = scenes.upload(ada, [("192.0.2.2", "198.51.100.2")])
+    expect second.status() == 409 and first == "/moves/{second.text_at("move")}"
+    expect scenarios.stored_rows("steps").size == 1
+  })
+}
