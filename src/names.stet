@@ -33,3 +33,6 @@ pub fn Name.is_wildcard(self) -> Bool { Text(self).starts_with("*.") }
 pub fn Name.is_within(self, domain: Name) -> Bool {
   self == domain or Text(self).ends_with(".{domain}")
 }
+
+// Its labels from the top down, as in "de.example.www.", so that the names below it start the same.
+pub fn Name.path(self) -> Text { Text(self).split('.').list().reversed().join(".") + "." }

@@ -1,7 +1,8 @@
 // Turns a list of address changes into a move, by finding the records that they affect.
 import addr { Addr }
 import error
-import ./plans { AddressChange, Move, Step }
+import ./aliases
+import ./plans { AddressChange, Alias, Move, Step }
 import ./state { address_key, RecordKey, State }
 
 // Each stage is saved as one change, so that it's all or nothing. These keep it small enough.
@@ -16,12 +17,17 @@ pub fn plan_move(edit state: State, id: Str, move: Move, new_addresses: Map<Addr
   var bytes = 0
   for key in keys {
     if open_move_of(state, key) is some(move_id) { fail RecordInOpenMove { key, move_id } }
-    record = state.records.get(key) else panic("the index has just found it")
+    record = state.record(key)
     bytes += key.bytes_for(record.set)
     if bytes > max_move_bytes { fail too_large() }
     new_values = record.set.moved(new_addresses).values
     step = Step { original: record.set, new_values, revision: record.revision }
     state.steps.insert((id, key), step)
+  }
+
+  hosts = keys.filter_map(key => if key.kind() is :a | :aaaa { some(key.name) } else { none })
+  for key, target in aliases.leading_to(state, hosts) {
+    state.aliases.insert((id, key), Alias { target })
   }
 
   for index, entry in new_addresses.entry_list() {

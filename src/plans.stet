@@ -1,5 +1,6 @@
 // A move's plan: its stages, and what each record holds after each of them.
 import addr { Addr }
+import ./names { Name }
 import ./records { RecordSet, Ttl, Value }
 
 // How far a move has got.
@@ -13,6 +14,9 @@ pub table Stage | is_open: Bool | awaits_switch: Bool {
 pub data Move { uploaded_at: Moment, short_ttl: Ttl, stage: Stage = :planned }
 
 pub data AddressChange { from: Addr, to: Addr }
+
+// A record that leads to a moved one through `target`. The move doesn't have to change it.
+pub data Alias { target: Name }
 
 // One record's part in a move. `revision` is the record's as the move last saw it, and `reached` is
 // the last stage that was applied to it.

@@ -128,6 +128,11 @@ fn without_repeats(values: [Value]) -> List<Value> {
 // The addresses that it points to.
 pub fn RecordSet.addresses(self) -> List<Addr> { @values.flat_map(value => value.addresses()) }
 
+// The names that it's an alias for.
+pub fn RecordSet.targets(self) -> List<Name> {
+  @values.filter_map(value => if value is :host(_, target) { some(target) } else { none })
+}
+
 pub fn RecordSet.moved(self, new_addresses: Map<Addr, Addr>) -> RecordSet {
   RecordSet { ttl: @ttl, values: without_repeats(@values.map(value => value.moved(new_addresses))) }
 }

@@ -4,7 +4,7 @@ import server/saved_state { Tx }
 import server/store
 import ./names { Name }
 import ./old_versions { OldVersion }
-import ./plans { AddressChange, Move, Step }
+import ./plans { AddressChange, Alias, Move, Step }
 import ./records { Kind, RecordSet }
 import ./roles { Role }
 
@@ -55,13 +55,20 @@ pub fn address_key(address: Addr) -> AddressKey {
   }
 }
 
-pub data RecordIndexes { domain: store.Index<Name>, address: store.Index<AddressKey> }
+pub data RecordIndexes {
+  domain: store.Index<Name>,
+  address: store.Index<AddressKey>,
+  name: store.Index<Text>,    // by `Name.path`
+  target: store.Index<Text>,  // by `Name.path`
+}
 
 pub RecordIndexes is store.Indexes<RecordKey, Record> {
   fn add_keys(edit self, key: RecordKey, record: Record) {
     claim every address in record.set.addresses() { @address.has(address_key(address)) }
 
     @domain.add_amount(key.domain, key.bytes_for(record.set))
+    @name.add(key.name.path())
+    for target in record.set.targets() { @target.add(target.path()) }
     for address in record.set.addresses() { @address.add(address_key(address)) }
   }
 }
@@ -98,6 +105,7 @@ pub type State {
   // by the move's id, and the change's place in the upload
   pub address_changes: store.Table<(Text, Int), AddressChange> = store.Table(),
   pub steps: store.Table<PlanKey, Step, store.InMemory, StepIndexes> = store.Table(),
+  pub aliases: store.Table<PlanKey, Alias> = store.Table(),
 }
 
 pub State is store.Tables
@@ -112,6 +120,11 @@ pub fn State.registered_name(self, text: Str) -> Name? {
 // For a name that's known to be registered.
 pub fn State.domain(self, name: Name) -> Domain {
   @domains.get(name) else panic("a domain is never removed")
+}
+
+// For a key that's known to have a record, as when an index has just given it.
+pub fn State.record(self, key: RecordKey) -> Record {
+  @records.get(key) else panic("the key has a record")
 }
 
 // For an id that's part of a stored key.
@@ -131,7 +144,8 @@ pub State is saved_state.Stored {
   keeps_members = true
 
   fn rules(before: State, after: State, edit tx: Tx) {
-    State { domains, records, old_versions, moves: _, address_changes: _, steps: _ } = after
+    State { domains, records, old_versions, moves: _, address_changes: _, steps: _, aliases: _ } =
+      after
 
     owners_stay = domains.all_changes(before.domains, (_, earlier, later) => {
       if earlier is none { tx.role >= Role.operator.level } else { later?.owner == earlier?.owner }

@@ -20,7 +20,7 @@ pub fn export_zone(state: State, domain: Name) -> Text {
 }
 
 fn soa_line(state: State, domain: Name) -> Text {
-  servers = state.records.get(RecordKey.of_name_servers(domain)) else panic("a domain keeps its NS")
+  servers = state.record(RecordKey.of_name_servers(domain))
   mailbox = if Name.of("hostmaster.{domain}") is some(name) { "{name}." } else { "." }
   serial = u32.wrap(state.domain(domain).serial)  // Serials are meant to wrap (RFC 1982).
   "{domain}. {soa_ttl} IN SOA {servers.set.values[0].written()} {mailbox} {serial} {soa_timers}\n"

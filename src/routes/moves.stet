@@ -9,7 +9,7 @@ import ../plans { Move, Stage }
 import ../records { Ttl }
 import ../state { database, State }
 import ./addresses { AddressView }
-import ./views { Listing, Paging, StepView, listing }
+import ./views { AliasView, Listing, Paging, StepView, listing }
 
 pub fn add_routes(edit router: http.Router<Text>) {
   router.with(http.Options { max_body: 2_000_000, cpu: 2s }, group => {
@@ -19,6 +19,7 @@ pub fn add_routes(edit router: http.Router<Text>) {
   router.read("GET /moves", list_moves)
   router.read("GET /moves/:id", show_move)
   router.read("GET /moves/:id/records", list_steps)
+  router.read("GET /moves/:id/aliases", list_aliases)
   router.read("GET /moves/:id/addresses", list_addresses)
 }
 
@@ -28,6 +29,7 @@ data MoveView {
   uploaded_at: Moment,
   short_ttl: Ttl,
   records: Int,
+  aliases: Int,
   skipped: Int,
 }
 
@@ -42,6 +44,7 @@ fn MoveView.new(state: State, id: Str) -> MoveView {
     uploaded_at: move.uploaded_at,
     short_ttl: move.short_ttl,
     records: steps.size,
+    aliases: state.aliases.count_under(id),
     skipped: steps.count((((_, key), step)) => state.is_skipped(move, key, step)),
   }
 }
@@ -107,6 +110,14 @@ fn list_steps(_: Staff<Text>, request: Request, id: Str, paging: Paging) -> List
     if not state.moves.has(id) { fail error.not_found() }
     rows = state.steps.all().under(id)
     listing(rows.page(paging.from, paging.limit, (key, step) => StepView(state, key, step)))
+  })
+}
+
+fn list_aliases(_: Staff<Text>, request: Request, id: Str, paging: Paging) -> Listing<AliasView> {
+  database.read(request, state => {
+    if not state.moves.has(id) { fail error.not_found() }
+    rows = state.aliases.all().under(id)
+    listing(rows.page(paging.from, paging.limit, (key, alias) => AliasView(key, alias)))
   })
 }
 

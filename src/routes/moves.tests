@@ -54,3 +54,20 @@ test "a record is in one open move at a time" {
     expect scenarios.stored_rows("steps").size == 1
   })
 }
+
+test "an upload follows aliases from one customer's domain into another's" {
+  with_server(() => {
+    ada = administrator()
+    _ = add_customer(ada, "ann", [
+      "ann.de 60 A 192.0.2.1",
+      "www.ann.de 60 CNAME ann.de",
+      "spf.ann.de 60 TXT v=spf1 ip4:192.0.2.1",
+    ])
+    _ = add_customer(ada, "bo", ["bo.de 60 MX 10 www.ann.de", "x.bo.de 60 MX 10 spf.ann.de"])
+    aliases = ada.get("{plan(ada)}/aliases")
+    expect aliases.int_at("items.size") == 2
+    expect aliases.text_at("items.0.name") == "www.ann.de"
+    expect aliases.text_at("items.1.name") == "bo.de"
+    expect aliases.text_at("items.1.target") == "www.ann.de"
+  })
+}

@@ -3,7 +3,7 @@ import json { Json }
 import server/http
 import server/store
 import ../names { Name }
-import ../plans { Stage, Step }
+import ../plans { Alias, Stage, Step }
 import ../records { RecordSet, Ttl }
 import ../state { PlanKey, RecordKey, State }
 
@@ -51,5 +51,18 @@ pub fn StepView.new(state: State, plan_key: PlanKey, step: Step) -> StepView {
     new_values: step.new_values.map(value => value.written()),
     reached: step.reached,
     skipped: state.is_skipped(move, key, step),
+  }
+}
+
+pub data AliasView is Json { move: Text, domain: Name, name: Name, type: Text, target: Name }
+
+pub fn AliasView.new(plan_key: PlanKey, alias: Alias) -> AliasView {
+  (move, key) = plan_key
+  AliasView {
+    move,
+    domain: key.domain,
+    name: key.name,
+    type: key.kind().code,
+    target: alias.target,
   }
 }
