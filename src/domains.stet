@@ -63,7 +63,7 @@ fn remove_forgotten(edit state: State, name: Name, now: Moment) {
 }
 
 // Every write to a record goes through here. A `set` of none deletes it.
-fn write_record(edit state: State, key: RecordKey, set: RecordSet?) {
+pub fn write_record(edit state: State, key: RecordKey, set: RecordSet?, move_id: Str? = none) {
   var domain = state.domain(key.domain)
   domain.serial += 1
   state.domains.put(key.domain, domain)
@@ -76,7 +76,7 @@ fn write_record(edit state: State, key: RecordKey, set: RecordSet?) {
   }
 
   if set is some(kept) {
-    state.records.put(key, Record { set: kept, revision: domain.serial })
+    state.records.put(key, Record { set: kept, revision: domain.serial, move_id })
   } else {
     state.records.remove(key)
   }

@@ -13,6 +13,7 @@ import ./routes/accounts
 import ./routes/addresses
 import ./routes/domains
 import ./routes/moves
+import ./routes/stages
 import ./routes/zones
 import ./state { database }
 
@@ -21,6 +22,7 @@ fn add_routes(edit router: http.Router<Text>) {
   addresses.add_routes(edit router)
   domains.add_routes(edit router)
   moves.add_routes(edit router)
+  stages.add_routes(edit router)
   zones.add_routes(edit router)
   router.health("/healthz", () => true)
 }

@@ -11,6 +11,13 @@ pub table Stage | is_open: Bool | awaits_switch: Bool {
   restored      | false         | false
 }
 
+pub table may_follow(earlier: Stage, later: Stage) -> Bool {
+  :planned   | :shortened => true
+  :shortened | :switched  => true
+  :switched  | :restored  => true
+  _          | _          => false
+}
+
 pub data Move { uploaded_at: Moment, short_ttl: Ttl, stage: Stage = :planned }
 
 pub data AddressChange { from: Addr, to: Addr }

@@ -4,7 +4,7 @@ import server/saved_state { Tx }
 import server/store
 import ./names { Name }
 import ./old_versions { OldVersion }
-import ./plans { AddressChange, Alias, Move, Step }
+import ./plans { AddressChange, Alias, Move, Step, may_follow }
 import ./records { Kind, RecordSet }
 import ./roles { Role }
 
@@ -42,8 +42,8 @@ pub fn RecordKey.bytes_for(self, set: RecordSet) -> Size {
 const other_bytes_per_line = 20
 
 // `revision` is the domain's serial when the record was written, so it's never used twice, even if
-// the record is deleted and added again.
-pub data Record { set: RecordSet, revision: Int }
+// the record is deleted and added again. `move_id` is the move that wrote it, if one did.
+pub data Record { set: RecordSet, revision: Int, move_id: Text? = none }
 
 // An address in a form that an index can sort.
 pub type AddressKey = (u8, u64, u64)
@@ -130,9 +130,27 @@ pub fn State.record(self, key: RecordKey) -> Record {
 // For an id that's part of a stored key.
 pub fn State.move(self, id: Str) -> Move { @moves.get(id) else panic("a move is never removed") }
 
+pub fn State.step(self, key: PlanKey) -> Step {
+  @steps.get(key) else panic("a step is never removed")
+}
+
 // Whether the record is still as its move last saw it.
 pub fn State.is_unedited(self, key: RecordKey, step: Step) -> Bool {
   @records.get(key) is some(record) and record.revision == step.revision
+}
+
+// The old versions that the switch has to wait for: those with a longer lifetime than the record
+// has by then. It needn't wait for a record that it will skip.
+pub fn State.versions_to_outlast(self, plan_key: PlanKey) -> List<OldVersion> {
+  (move_id, key) = plan_key
+  step = @step(plan_key)
+  if not @is_unedited(key, step) { return [] }
+  ttl = step.set_after(:shortened, @move(move_id).short_ttl).ttl
+  @old_versions.all().under(key).values().filter(version => version.ttl > ttl)
+}
+
+pub fn State.may_switch(self, plan_key: PlanKey, now: Moment) -> Bool {
+  @versions_to_outlast(plan_key).all(version => version.is_forgotten(now))
 }
 
 // Whether a stage has skipped the record, or the next one will.
@@ -144,7 +162,7 @@ pub State is saved_state.Stored {
   keeps_members = true
 
   fn rules(before: State, after: State, edit tx: Tx) {
-    State { domains, records, old_versions, moves: _, address_changes: _, steps: _, aliases: _ } =
+    State { domains, records, old_versions, moves, address_changes: _, steps: _, aliases: _ } =
       after
 
     owners_stay = domains.all_changes(before.domains, (_, earlier, later) => {
@@ -153,18 +171,35 @@ pub State is saved_state.Stored {
 
     tx.guard_rule("an operator registers a domain, and it stays with its customer", owners_stay)
 
-    only_by_owner = records.all_changes(before.records, (key, _, _) => {
-      if before.domains.get(key.domain) is some(domain) {
+    only_by_owner = records.all_changes(before.records, (key, earlier, later) => {
+      if later?.move_id is some(move_id) {
+        earlier is some(replaced)
+          and before.steps.get((move_id, key))?.revision == replaced.revision
+      } else if before.domains.get(key.domain) is some(domain) {
         domain.owner == tx.user_id
       } else {
         domains.has(key.domain)
       }
     })
 
-    tx.guard_rule("once a domain is registered, only its customer edits it", only_by_owner)
+    tx.guard_rule(
+      "only its customer edits a record, or a move that has seen its latest edit",
+      only_by_owner,
+    )
+
+    in_order = moves.all_changes(before.moves, (_, earlier, later) => match (earlier, later) {
+      (none, some(move)) => move.stage == :planned
+      (some(was), some(move)) => may_follow(was.stage, move.stage)
+      (_, none) => false
+    })
+
+    tx.guard_rule("a move's stages go in order", in_order)
+
+    by_administrator = moves.all_old_rows(before.moves, _ => tx.role >= Role.administrator.level)
+    tx.guard_rule("only an administrator commits a stage", by_administrator)
 
     keeps_old_version = records.all_changes(before.records, (key, earlier, _) => {
-      Record { set, revision } = earlier else return true
+      Record { set, revision, .. } = earlier else return true
       version = old_versions.get((key, revision)) else return set.addresses().is_empty()
       version.addresses == set.addresses()
         and version.ttl == set.ttl

@@ -2,6 +2,8 @@
 // would notice if a rule were weakened or removed.
 import error
 import ./domains
+import ./planner
+import ./plans
 import ./samples { record_set }
 
 fn is_allowed(
@@ -81,4 +83,35 @@ test "an old version counts for its whole lifetime after a publication" {
   may_remove =
     is_allowed(before, "ada", :administrator, state => state.old_versions.remove((www, 2)))
   expect may_remove == (age == 60s)
+}
+
+// The move "m" takes www from 192.0.2.2 to 198.51.100.1, with a lifetime of 10 s meanwhile.
+fn with_move() -> State {
+  var state = with_edited_record()
+  move = Move { uploaded_at: Moment.epoch(), short_ttl: 10 }
+  planner.plan_move(edit state, "m", move, samples.mapping([("192.0.2.2", "198.51.100.1")]))
+  state
+}
+
+test "a move edits a record only if it has seen its latest edit" {
+  var before = with_move()
+  set = record_set(:a, 10, ["192.0.2.2"])
+  is_edited = each(false, true)
+  if is_edited { domains.put_record(edit before, www, set, Moment.epoch()) }
+  may_write = is_allowed(
+    before,
+    "ada",
+    :administrator,
+    state => domains.write_record(edit state, www, set, "m"),
+  )
+  expect may_write == not is_edited
+}
+
+test "only an administrator commits a stage, and only the next one" {
+  (role, stage) = (each(Role.all), each(plans.Stage.shortened, :switched, :restored))
+  may_commit = is_allowed(with_move(), "ada", role, state => {
+    _ = state.moves.update("m", move => { move.stage = stage })
+  })
+
+  expect may_commit == (role == :administrator and stage == :shortened)
 }

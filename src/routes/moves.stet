@@ -23,7 +23,7 @@ pub fn add_routes(edit router: http.Router<Text>) {
   router.read("GET /moves/:id/addresses", list_addresses)
 }
 
-data MoveView {
+pub data MoveView {
   id: Text,
   stage: Stage,
   uploaded_at: Moment,
@@ -33,9 +33,9 @@ data MoveView {
   skipped: Int,
 }
 
-MoveView is Json { writes_null = true }
+pub MoveView is Json { writes_null = true }
 
-fn MoveView.new(state: State, id: Str) -> MoveView {
+pub fn MoveView.new(state: State, id: Str) -> MoveView {
   move = error.found(state.moves.get(id))
   steps = state.steps.all().under(id).to_list()
   MoveView {

@@ -1,0 +1,36 @@
+// Committing the stages of a move.
+import server/http { Request, Response, Staff }
+import server/verbs { Verbs }
+import ../access
+import ../plans { Stage }
+import ../stages
+import ../state { database }
+import ./moves { MoveView }
+
+pub fn add_routes(edit router: http.Router<Text>) {
+  router.with(http.Options { cpu: 2s }, group => {
+    group.write("POST /moves/:id/shorten", shorten)
+    group.write("POST /moves/:id/switch", switch)
+    group.write("POST /moves/:id/restore", restore)
+  })
+}
+
+fn shorten(caller: Staff<Text>, request: Request, id: Str) -> Response {
+  commit(caller, request, id, :shortened)
+}
+
+fn switch(caller: Staff<Text>, request: Request, id: Str) -> Response {
+  commit(caller, request, id, :switched)
+}
+
+fn restore(caller: Staff<Text>, request: Request, id: Str) -> Response {
+  commit(caller, request, id, :restored)
+}
+
+fn commit(caller: Staff<Text>, request: Request, id: Str, stage: Stage) -> Response {
+  access.require_administrator(caller)
+  database.write(request, caller, (state, tx) => {
+    stages.commit(edit state, id, stage, tx.now)
+    http.json_of(200, MoveView(state, id))
+  })
+}

@@ -1,0 +1,111 @@
+import server/scenarios { TestClient, kill, move_clock, start }
+import ../scenes {
+  add_customer, add_operator, administrator, plan, publish, put, shown, status_of, with_server,
+}
+
+with scenarios
+
+const website = "ann.de 3600 A 192.0.2.1"
+
+// Returns the stage that the move reached, or else the error's code.
+fn send(client: TestClient, move: Str, action: Str) -> Text {
+  reply = client.post("{move}/{action}", "")
+  reply.text_at(if reply.status() == 200 { "stage" } else { "error" })
+}
+
+test "a move shortens, switches and restores, and then the old address is free" {
+  with_server(() => {
+    ada = administrator()
+    ann = add_customer(ada, "ann", [website])
+    move = plan(ada)
+    expect send(ada, move, "shorten") == "shortened"
+    expect shown(ann) == ["ann.de 300 A 192.0.2.1"]
+    publish(ada)
+
+    kill()
+    start([])
+    move_clock(59m)
+    expect send(ada, move, "switch") == "too_early"
+    move_clock(1m)
+    expect send(ada, move, "switch") == "switched"
+    expect shown(ann) == ["ann.de 300 A 198.51.100.1"]
+    publish(ada)
+
+    move_clock(4m)
+    expect status_of(ada, "192.0.2.1") == "remembered"
+    expect send(ada, move, "restore") == "restored"
+    expect ada.get("/zones/ann.de").contains("ann.de. 3600 IN A 198.51.100.1")
+    move_clock(1m)
+    expect status_of(ada, "192.0.2.1") == "free"
+  })
+}
+
+test "the wait for a switch doesn't start until the short lifetimes are published" {
+  with_server(() => {
+    ada = administrator()
+    _ = add_customer(ada, "ann", [website])
+    move = plan(ada)
+    stale_serial = ada.get("/zones").int_at("items.0.serial")
+    _ = send(ada, move, "shorten")
+    expect scenes.confirm(ada, "ann.de", stale_serial).status() == 204
+    move_clock(48h)
+    expect send(ada, move, "switch") == "too_early"
+  })
+}
+
+test "a switch also waits for a lifetime that the customer had just shortened" {
+  with_server(() => {
+    ada = administrator()
+    ann = add_customer(ada, "ann", [website])
+    _ = put(ann, "ann.de 60 A 192.0.2.1")
+    move = plan(ada)
+    _ = send(ada, move, "shorten")
+    expect shown(ann) == ["ann.de 60 A 192.0.2.1"]
+    publish(ada)
+    move_clock(59m)
+    expect send(ada, move, "switch") == "too_early"
+  })
+}
+
+test "only an administrator commits the stages, in order and once each" {
+  with_server(() => {
+    ada = administrator()
+    otto = add_operator(ada, "otto")
+    move = plan(otto)
+    actions = ["shorten", "switch", "restore"]
+    for next in actions {
+      expect otto.post("{move}/{next}", "").status() == 403
+      for other in actions {
+        if other != next { expect send(ada, move, other) == "wrong_stage" }
+      }
+
+      expect ada.post("{move}/{next}", "").status() == 200
+    }
+  })
+}
+
+test "a customer's edit before any stage is kept, while the other records move" {
+  edited_before = each("shorten", "switch", "restore")
+  with_server(() => {
+    ada = administrator()
+    ann = add_customer(ada, "ann", [website, "gone.ann.de 3600 A 192.0.2.1"])
+    bo = add_customer(ada, "bo", ["bo.de 3600 A 192.0.2.1"])
+    move = plan(ada)
+    for action in ["shorten", "switch", "restore"] {
+      if action == edited_before {
+        _ = put(ann, "ann.de 900 A 192.0.2.1")
+        _ = ann.delete("/domains/ann.de/records/gone.ann.de/A")
+      }
+
+      _ = send(ada, move, action)
+      publish(ada)
+      move_clock(1h)
+    }
+
+    expect shown(ann) == ["ann.de 900 A 192.0.2.1"]
+    expect shown(bo) == ["bo.de 3600 A 198.51.100.1"]
+    expect ada.get(move).int_at("skipped") == 2
+    expect status_of(ada, "192.0.2.1") == "in_use"
+    expect ada.get(plan(ada)).int_at("records") == 1
+  })
+}
