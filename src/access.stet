@@ -4,14 +4,21 @@ import server/http { SignedIn, Staff }
 import server/saved_state { Tx }
 import server/store
 import ./names { Name }
+import ./plans { Stage }
 import ./roles { Role }
 import ./state { Domain, State }
 
 pub fn require_administrator(caller: Staff<Text>) {
-  if caller.role < Role.administrator.level {
-    fail error.forbidden("only an administrator may do that")
-  }
+  if caller.role < Role.administrator.level { fail not_administrator() }
 }
+
+// An operator may only take back an upload, before it has changed any record.
+pub fn require_may_commit(state: State, tx: Tx, move_id: Str, stage: Stage) {
+  if stage == :canceled and error.found(state.moves.get(move_id)).stage == :planned { return }
+  if tx.role < Role.administrator.level { fail not_administrator() }
+}
+
+fn not_administrator() -> error.Error { error.forbidden("only an administrator may do that") }
 
 fn sees_every_domain(caller: SignedIn<Text>) -> Bool { caller.role >= Role.operator.level }
 

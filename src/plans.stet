@@ -9,13 +9,15 @@ pub table Stage | is_open: Bool | awaits_switch: Bool {
   shortened     | true          | true
   switched      | true          | false
   restored      | false         | false
+  canceled      | false         | false
 }
 
 pub table may_follow(earlier: Stage, later: Stage) -> Bool {
-  :planned   | :shortened => true
-  :shortened | :switched  => true
-  :switched  | :restored  => true
-  _          | _          => false
+  :planned               | :shortened => true
+  :shortened             | :switched  => true
+  :switched              | :restored  => true
+  :planned or :shortened | :canceled  => true
+  _                      | _          => false
 }
 
 pub data Move { uploaded_at: Moment, short_ttl: Ttl, stage: Stage = :planned }
@@ -41,7 +43,7 @@ pub fn Step.set_after(self, stage: Stage, short_ttl: Ttl) -> RecordSet {
 
   ttl = min(@original.ttl, short_ttl)
   match stage {
-    :planned => @original
+    :planned | :canceled => @original
     :shortened => RecordSet { ttl, values: @original.values }
     :switched => RecordSet { ttl, values: @new_values }
     :restored => RecordSet { ttl: @original.ttl, values: @new_values }

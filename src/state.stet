@@ -195,7 +195,11 @@ pub State is saved_state.Stored {
 
     tx.guard_rule("a move's stages go in order", in_order)
 
-    by_administrator = moves.all_old_rows(before.moves, _ => tx.role >= Role.administrator.level)
+    by_administrator = moves.all_changes(before.moves, (_, earlier, later) => {
+      (earlier?.stage, later?.stage) is (none, _) | (some(:planned), some(:canceled))
+        or tx.role >= Role.administrator.level
+    })
+
     tx.guard_rule("only an administrator commits a stage", by_administrator)
 
     keeps_old_version = records.all_changes(before.records, (key, earlier, _) => {

@@ -12,6 +12,7 @@ pub fn add_routes(edit router: http.Router<Text>) {
     group.write("POST /moves/:id/shorten", shorten)
     group.write("POST /moves/:id/switch", switch)
     group.write("POST /moves/:id/restore", restore)
+    group.write("POST /moves/:id/cancel", cancel)
   })
 }
 
@@ -27,9 +28,13 @@ fn restore(caller: Staff<Text>, request: Request, id: Str) -> Response {
   commit(caller, request, id, :restored)
 }
 
+fn cancel(caller: Staff<Text>, request: Request, id: Str) -> Response {
+  commit(caller, request, id, :canceled)
+}
+
 fn commit(caller: Staff<Text>, request: Request, id: Str, stage: Stage) -> Response {
-  access.require_administrator(caller)
   database.write(request, caller, (state, tx) => {
+    access.require_may_commit(state, tx, id, stage)
     stages.commit(edit state, id, stage, tx.now)
     http.json_of(200, MoveView(state, id))
   })

@@ -109,3 +109,37 @@ test "a customer's edit before any stage is kept, while the other records move" 
     expect ada.get(plan(ada)).int_at("records") == 1
   })
 }
+
+test "an operator takes back an upload, which frees its records for another" {
+  with_server(() => {
+    otto = add_operator(administrator(), "otto")
+    _ = add_customer(otto, "ann", [website])
+    expect send(otto, plan(otto), "cancel") == "canceled"
+    expect otto.get(plan(otto)).int_at("records") == 1
+  })
+}
+
+test "an administrator cancels a shortened move, which puts back the unedited lifetimes" {
+  with_server(() => {
+    ada = administrator()
+    ann = add_customer(ada, "ann", [website, "www.ann.de 3600 A 192.0.2.1"])
+    move = plan(ada)
+    _ = send(ada, move, "shorten")
+
+    // She asks for the lifetime that it happens to have.
+    _ = put(ann, "www.ann.de 300 A 192.0.2.1")
+    expect add_operator(ada, "otto").post("{move}/cancel", "").status() == 403
+    expect send(ada, move, "cancel") == "canceled"
+    expect shown(ann) == [website, "www.ann.de 300 A 192.0.2.1"]
+    expect send(ada, move, "switch") == "wrong_stage"
+  })
+}
+
+test "a switched move can't be canceled" {
+  with_server(() => {
+    ada = administrator()
+    move = plan(ada)
+    for action in ["shorten", "switch"] { _ = send(ada, move, action) }
+    expect send(ada, move, "cancel") == "wrong_stage"
+  })
+}
