@@ -4,7 +4,8 @@ import ./state { address_key, RecordKey, State, VersionKey }
 
 pub type Standing =
   | in_use       // A record points to it.
-  | unpublished  // None does here, but the name servers may still serve one that did.
+  | reserved     // A move is going to switch records to it.
+  | unpublished  // No record here points to it, but the name servers may still serve one that did.
   | remembered   // They don't, but outside servers could still remember one.
   | free
 
@@ -27,8 +28,16 @@ pub fn standing(state: State, address: Addr, now: Moment) -> Standing {
 
   if state.records.count_by(it => it.address, address_key(address)) > 0 { return :in_use }
 
+  if is_reserved(state, address) { return :reserved }
   versions = state.old_versions.all_with_key(it => it.address, address_key(address)).values()
   if versions.any(version => version.withdrawn_at is none) { return :unpublished }
   if versions.any(version => not version.is_forgotten(now)) { return :remembered }
   :free
+}
+
+pub fn is_reserved(state: State, address: Addr) -> Bool {
+  state.address_changes
+    .all_with_key(it => it.to, address_key(address))
+    .keys()
+    .any(((move_id, _)) => state.move(move_id).stage.awaits_switch)
 }

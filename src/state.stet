@@ -87,6 +87,14 @@ pub VersionIndexes is store.Indexes<VersionKey, OldVersion> {
   }
 }
 
+pub data ChangeIndexes { to: store.Index<AddressKey> }
+
+pub ChangeIndexes is store.Indexes<(Text, Int), AddressChange> {
+  fn add_keys(edit self, _key: (Text, Int), change: AddressChange) {
+    @to.add(address_key(change.to))
+  }
+}
+
 // A move's id, and a record's key.
 pub type PlanKey = (Text, RecordKey)
 
@@ -103,7 +111,8 @@ pub type State {
     store.Table(),
   pub moves: store.Table<Text, Move> = store.Table(),
   // by the move's id, and the change's place in the upload
-  pub address_changes: store.Table<(Text, Int), AddressChange> = store.Table(),
+  pub address_changes: store.Table<(Text, Int), AddressChange, store.InMemory, ChangeIndexes> =
+    store.Table(),
   pub steps: store.Table<PlanKey, Step, store.InMemory, StepIndexes> = store.Table(),
   pub aliases: store.Table<PlanKey, Alias> = store.Table(),
 }

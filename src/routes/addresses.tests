@@ -48,3 +48,13 @@ test "an address is in use however it's spelled, and in an SPF policy too" {
     expect ada.get("/addresses/192.0.2.01").status() == 404
   })
 }
+
+test "an address isn't free while a move is going to switch to it" {
+  with_server(() => {
+    ada = administrator()
+    move = scenes.plan(ada)
+    expect status_of(ada, "198.51.100.1") == "reserved"
+    _ = ada.post("{move}/cancel", "")
+    expect status_of(ada, "198.51.100.1") == "free"
+  })
+}
