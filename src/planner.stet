@@ -16,7 +16,7 @@ pub fn plan_move(edit state: State, id: Str, move: Move, new_addresses: Map<Addr
   keys = affected_records(state, new_addresses)
   var bytes = 0
   for key in keys {
-    if open_move_of(state, key) is some(move_id) { fail RecordInOpenMove { key, move_id } }
+    if state.open_move_of(key) is some(move_id) { fail RecordInOpenMove { key, move_id } }
     record = state.record(key)
     bytes += key.bytes_for(record.set)
     if bytes > max_move_bytes { fail too_large() }
@@ -47,15 +47,6 @@ fn affected_records(state: State, new_addresses: Map<Addr, Addr>) -> Set<RecordK
   }
 
   keys
-}
-
-fn open_move_of(state: State, key: RecordKey) -> Text? {
-  for row in state.steps.all_with_key(it => it.record, key) {
-    move_id = row.key().0
-    if state.move(move_id).stage.is_open and state.is_unedited(key, row.value()) { return move_id }
-  }
-
-  none
 }
 
 fn too_large() -> error.Error {

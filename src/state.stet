@@ -148,6 +148,16 @@ pub fn State.is_unedited(self, key: RecordKey, step: Step) -> Bool {
   @records.get(key) is some(record) and record.revision == step.revision
 }
 
+// The move that still has a stage to apply to this record.
+pub fn State.open_move_of(self, key: RecordKey) -> Text? {
+  for row in @steps.all_with_key(it => it.record, key) {
+    move_id = row.key().0
+    if @move(move_id).stage.is_open and @is_unedited(key, row.value()) { return move_id }
+  }
+
+  none
+}
+
 // The old versions that the switch has to wait for: those with a longer lifetime than the record
 // has by then. It needn't wait for a record that it will skip.
 pub fn State.versions_to_outlast(self, plan_key: PlanKey) -> List<OldVersion> {

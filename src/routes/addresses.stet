@@ -4,6 +4,7 @@ import error
 import json { Json }
 import server/http { Request, Staff }
 import server/verbs { Verbs }
+import ../forecast { Forecast }
 import ../records { read_address }
 import ../retirement { Standing }
 import ../state { address_key, database, State }
@@ -14,20 +15,24 @@ pub fn add_routes(edit router: http.Router<Text>) {
   router.read("GET /addresses/:address/records", list_records)
 }
 
-pub data AddressView { address: Addr, status: Standing, records: Int }
+pub data AddressView { address: Addr, status: Standing, records: Int, earliest_free: Moment? }
 pub AddressView is Json { writes_null = true }
 
-pub fn AddressView.new(state: State, address: Addr, now: Moment) -> AddressView {
+pub fn AddressView.new(state: State, address: Addr, edit forecast: Forecast) -> AddressView {
   AddressView {
     address,
-    status: retirement.standing(state, address, now),
+    status: retirement.standing(state, address, forecast.now),
     records: state.records.count_by(it => it.address, address_key(address)),
+    earliest_free: forecast.earliest_free(state, address),
   }
 }
 
 fn show_address(_: Staff<Text>, request: Request, address: Str) -> AddressView {
   now = Clock.now()
-  database.read(request, state => AddressView(state, error.found(read_address(address)), now))
+  database.read(request, state => {
+    var forecast = Forecast(now)
+    AddressView(state, error.found(read_address(address)), edit forecast)
+  })
 }
 
 fn list_records(

@@ -4,6 +4,7 @@ import error
 import json { Json }
 import server/http { Request, Response, Staff }
 import server/verbs { Verbs }
+import ../forecast { Forecast }
 import ../planner { RecordInOpenMove }
 import ../plans { Move, Stage }
 import ../records { Ttl }
@@ -31,13 +32,16 @@ pub data MoveView {
   records: Int,
   aliases: Int,
   skipped: Int,
+  earliest_switch: Moment?,
+  earliest_retirement: Moment?,
 }
 
 pub MoveView is Json { writes_null = true }
 
-pub fn MoveView.new(state: State, id: Str) -> MoveView {
+pub fn MoveView.new(state: State, id: Str, now: Moment) -> MoveView {
   move = error.found(state.moves.get(id))
   steps = state.steps.all().under(id).to_list()
+  var forecast = Forecast(now)
   MoveView {
     id,
     stage: move.stage,
@@ -46,6 +50,8 @@ pub fn MoveView.new(state: State, id: Str) -> MoveView {
     records: steps.size,
     aliases: state.aliases.count_under(id),
     skipped: steps.count((((_, key), step)) => state.is_skipped(move, key, step)),
+    earliest_switch: forecast.earliest_switch(state, id),
+    earliest_retirement: forecast.earliest_retirement(state, id),
   }
 }
 
@@ -81,7 +87,7 @@ fn upload(caller: Staff<Text>, request: Request, new: NewMove) -> Response {
       return overlap_response(held)
     }
 
-    http.json_of(201, MoveView(state, id))
+    http.json_of(201, MoveView(state, id, tx.now))
   })
 }
 
@@ -102,7 +108,8 @@ fn list_moves(_: Staff<Text>, request: Request, paging: Paging) -> Listing<MoveS
 }
 
 fn show_move(_: Staff<Text>, request: Request, id: Str) -> MoveView {
-  database.read(request, state => MoveView(state, id))
+  now = Clock.now()
+  database.read(request, state => MoveView(state, id, now))
 }
 
 fn list_steps(_: Staff<Text>, request: Request, id: Str, paging: Paging) -> Listing<StepView> {
@@ -132,8 +139,9 @@ fn list_addresses(
   now = Clock.now()
   database.read(request, state => {
     if not state.moves.has(id) { fail error.not_found() }
+    var forecast = Forecast(now)
     listing(state.address_changes.all().under(id).page(paging.from, paging.limit, (_, change) => {
-      ChangeView { from: AddressView(state, change.from, now), to: change.to }
+      ChangeView { from: AddressView(state, change.from, edit forecast), to: change.to }
     }))
   })
 }

@@ -1,3 +1,4 @@
+import time
 import server/scenarios
 import ../scenes { add_customer, add_operator, administrator, plan, with_server }
 
@@ -69,5 +70,16 @@ test "an upload follows aliases from one customer's domain into another's" {
     expect aliases.text_at("items.0.name") == "www.ann.de"
     expect aliases.text_at("items.1.name") == "bo.de"
     expect aliases.text_at("items.1.target") == "www.ann.de"
+  })
+}
+
+test "an upload's reply has the earliest switch and retirement" {
+  with_server(() => {
+    ada = administrator()
+    _ = add_customer(ada, "ann", ["ann.de 3600 A 192.0.2.1"])
+    reply = scenes.upload(ada, [("192.0.2.1", "198.51.100.1")])
+    uploaded_at = time.parse(reply.text_at("uploaded_at")) else panic("it isn't a time")
+    expect reply.text_at("earliest_switch") == "{uploaded_at + 1h}"
+    expect reply.text_at("earliest_retirement") == "{uploaded_at + 1h + 5m}"
   })
 }

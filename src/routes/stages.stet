@@ -36,6 +36,6 @@ fn commit(caller: Staff<Text>, request: Request, id: Str, stage: Stage) -> Respo
   database.write(request, caller, (state, tx) => {
     access.require_may_commit(state, tx, id, stage)
     stages.commit(edit state, id, stage, tx.now)
-    http.json_of(200, MoveView(state, id))
+    http.json_of(200, MoveView(state, id, tx.now))
   })
 }
