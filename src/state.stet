@@ -98,10 +98,19 @@ pub ChangeIndexes is store.Indexes<(Text, Int), AddressChange> {
 // A move's id, and a record's key.
 pub type PlanKey = (Text, RecordKey)
 
-pub data StepIndexes { record: store.Index<RecordKey> }
+pub data StepIndexes { record: store.Index<RecordKey>, domain: store.Index<Name> }
 
 pub StepIndexes is store.Indexes<PlanKey, Step> {
-  fn add_keys(edit self, key: PlanKey, _step: Step) { @record.add(key.1) }
+  fn add_keys(edit self, key: PlanKey, _step: Step) {
+    @record.add(key.1)
+    @domain.add(key.1.domain)
+  }
+}
+
+pub data AliasIndexes { domain: store.Index<Name> }
+
+pub AliasIndexes is store.Indexes<PlanKey, Alias> {
+  fn add_keys(edit self, key: PlanKey, _alias: Alias) { @domain.add(key.1.domain) }
 }
 
 pub type State {
@@ -114,7 +123,7 @@ pub type State {
   pub address_changes: store.Table<(Text, Int), AddressChange, store.InMemory, ChangeIndexes> =
     store.Table(),
   pub steps: store.Table<PlanKey, Step, store.InMemory, StepIndexes> = store.Table(),
-  pub aliases: store.Table<PlanKey, Alias> = store.Table(),
+  pub aliases: store.Table<PlanKey, Alias, store.InMemory, AliasIndexes> = store.Table(),
 }
 
 pub State is store.Tables

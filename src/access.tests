@@ -1,0 +1,40 @@
+// These tests find each route by themselves, including any that's added later.
+import server/access_test { Customer }
+import server/request_search
+import server/scenarios
+import ./scenes { add_customer, administrator, log_in, publish, put, with_server }
+
+with scenarios
+
+// A customer who has been through one move, and had another canceled. They end with no record at
+// the old address, so that the next customer's moves, and their ids, have nothing to do with them.
+fn set_up_customer(name: Str) -> Customer {
+  ada = administrator()
+  (first, second) = ("192.0.2.1", "198.51.100.1")
+  owner = add_customer(ada, name, ["{name}.de 60 A {first}", "www.{name}.de 60 CNAME {name}.de"])
+  canceled = scenes.upload(ada, [(first, second)]).text_at("id")
+  _ = ada.post("/moves/{canceled}/cancel", "")
+  move = scenes.upload(ada, [(first, second)]).text_at("id")
+  for action in ["shorten", "switch", "restore"] { _ = ada.post("/moves/{move}/{action}", "") }
+  _ = scenes.confirm(ada, "{name}.de", owner.get("/domains").int_at("items.0.serial"))
+  for host in ["shop", "old"] { _ = put(owner, "{host}.{name}.de 3600 A {second}") }
+  _ = owner.delete("/domains/{name}.de/records/old.{name}.de/A")
+  spare = log_in(name)
+  Customer {
+    people: [owner],
+    leavers: [(spare, spare.new_request("POST", "/logout", ""))],
+    staff: [ada],
+    staff_only: [
+      "/accounts/*", "/addresses/*", "/moves/*", "/publications", "/zones/*", "POST /domains",
+    ],
+  }
+}
+
+test "each route keeps customers apart" {
+  set_time_limit(5m)
+  access_test.run(with_server, set_up_customer)
+}
+
+test "no sequence of requests breaks a rule or causes a panic" (seed: request_search.Seed) {
+  request_search.run(with_server, seed, set_up_customer)
+}
