@@ -16,3 +16,12 @@ test "only an administrator gives a role or takes it away" with scenarios {
     expect register(ann, "second.de", id).status() == 403
   })
 }
+
+test "logging out ends the session" with scenarios {
+  with_server(() => {
+    (ann, _) = sign_up("ann")
+    expect ann.get("/domains").status() == 200
+    _ = ann.post("/logout", "")
+    expect ann.get("/domains").status() == 401
+  })
+}

@@ -1,0 +1,66 @@
+// Callers who act at the same time, and a server that fails while they do.
+import tasks
+import server/scenarios { TestClient, move_clock }
+import ./scenes { add_customer, administrator, plan, publish, put, shown, with_server }
+
+with scenarios
+
+// Plans a move, and returns its path once it may be switched.
+fn ready_to_switch(ada: TestClient) -> Text {
+  move = plan(ada)
+  _ = ada.post("{move}/shorten", "")
+  publish(ada)
+  move_clock(1h)
+  move
+}
+
+test "when an edit races with two switches, the edit is kept and one switch succeeds" {
+  with_server(() => {
+    ada = administrator()
+    ann = add_customer(ada, "ann", ["ann.de 3600 A 192.0.2.1"])
+    move = ready_to_switch(ada)
+    statuses = simulate(only: [], () => tasks.map_index(3, i => {
+      reply = if i == 1 {
+        put(ann, "ann.de 900 A 203.0.113.1")
+      } else {
+        ada.post("{move}/switch", "")
+      }
+
+      reply.status()
+    }))
+
+    expect statuses == [200, 200, 409] or statuses == [409, 200, 200]
+    expect ada.post("{move}/restore", "").status() == 200
+    expect shown(ann) == ["ann.de 900 A 203.0.113.1"]
+  })
+}
+
+test "when two uploads race for a record, one gets it" {
+  with_server(() => {
+    ada = administrator()
+    _ = add_customer(ada, "ann", ["ann.de 3600 A 192.0.2.1"])
+    statuses = simulate(only: [], () => tasks.map_index(2, i => {
+      scenes.upload(ada, [("192.0.2.1", "198.51.100.{i}")]).status()
+    }))
+
+    expect statuses.sorted() == [201, 409]
+  })
+}
+
+test "whatever fails, a switch is saved whole or not at all, and a retry completes it" {
+  with_server(() => {
+    ada = administrator()
+    _ = add_customer(ada, "ann", ["ann.de 3600 A 192.0.2.1", "www.ann.de 3600 A 192.0.2.1"])
+    move = ready_to_switch(ada)
+    retrying = ada.with_header("idempotency-key", "switch")
+    reply = simulate(() => retrying.post("{move}/switch", ""))
+
+    stage = ada.get(move).text_at("stage")
+    moved = ada.get("/addresses/198.51.100.1").int_at("records")
+    expect (stage, moved) is ("switched", 2) | ("shortened", 0)
+    if reply.end is :status(200) { expect stage == "switched" }
+
+    expect retrying.post("{move}/switch", "").text_at("stage") == "switched"
+    expect scenes.status_of(ada, "192.0.2.1") == "unpublished"
+  })
+}
