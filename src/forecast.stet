@@ -5,8 +5,16 @@ import addr { Addr }
 import ./retirement
 import ./state { address_key, RecordKey, State }
 
-// Use one with a single State. It keeps each move's switch time, since many records share it.
-pub type Forecast { pub readonly now: Moment, switch_times: Map<Text, Moment> = Map() }
+// The addresses that a record has after its switch, and when nobody will remember any other.
+data Release { kept: Set<Addr>, at: Moment }
+
+// Use one with a single State, because it keeps what it has worked out. Thousands of records can
+// share a switch, and hundreds of addresses can share a record.
+pub type Forecast {
+  pub readonly now: Moment,
+  switch_times: Map<Text, Moment> = Map(),
+  releases: Map<RecordKey, Release> = Map(),
+}
 
 pub fn Forecast.new(now: Moment) -> Forecast { Forecast { now } }
 
@@ -49,10 +57,17 @@ pub fn Forecast.earliest_free(edit self, state: State, address: Addr) -> Moment?
 
 // When nobody will remember that this record pointed to the address.
 fn Forecast.earliest_release(edit self, state: State, key: RecordKey, address: Addr) -> Moment? {
+  if not @releases.has(key) { @releases[key] = try @find_release(state, key) }
+  release = @releases.get(key) else panic("it has just been added")
+  if release.kept.has(address) { none } else { release.at }
+}
+
+// Returns none if the record has no switch ahead of it.
+fn Forecast.find_release(edit self, state: State, key: RecordKey) -> Release? {
   move_id = try state.open_move_of(key)
   switched = state.step((move_id, key)).set_after(:switched, state.move(move_id).short_ttl)
-  if switched.addresses().has(address) { return none }
-  (try @earliest_switch(state, move_id)) + Duration.from_seconds(switched.ttl)
+  at = (try @earliest_switch(state, move_id)) + Duration.from_seconds(switched.ttl)
+  Release { kept: Set.of(switched.addresses()), at }
 }
 
 // When the last of the move's old addresses can be free, or none if one of them can't.

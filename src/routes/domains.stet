@@ -11,7 +11,7 @@ import ../state { database, Domain, RecordKey }
 import ./views { Listing, Paging, RecordView, listing }
 
 pub fn add_routes(edit router: http.Router<Text>) {
-  router.with(http.Options { max_body: 2_000_000, cpu: 2s }, group => {
+  router.with(http.Options { max_body: 2_000_000, cpu: 10s }, group => {
     group.write("POST /domains", register)
   })
 

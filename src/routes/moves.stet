@@ -13,7 +13,7 @@ import ./addresses { AddressView }
 import ./views { AliasView, Listing, Paging, StepView, listing }
 
 pub fn add_routes(edit router: http.Router<Text>) {
-  router.with(http.Options { max_body: 2_000_000, cpu: 2s }, group => {
+  router.with(http.Options { max_body: 2_000_000, cpu: 10s }, group => {
     group.write("POST /moves", upload)
   })
 

@@ -8,7 +8,8 @@ import ../state { database }
 import ./moves { MoveView }
 
 pub fn add_routes(edit router: http.Router<Text>) {
-  router.with(http.Options { cpu: 2s }, group => {
+  // The largest move takes about a second to switch.
+  router.with(http.Options { cpu: 10s }, group => {
     group.write("POST /moves/:id/shorten", shorten)
     group.write("POST /moves/:id/switch", switch)
     group.write("POST /moves/:id/restore", restore)

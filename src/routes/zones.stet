@@ -13,7 +13,7 @@ import ./views { Listing, Paging, listing }
 pub fn add_routes(edit router: http.Router<Text>) {
   router.read("GET /zones", list_unpublished)
   router.read("GET /zones/:domain", show_zone)
-  router.with(http.Options { max_body: 500_000, cpu: 2s }, group => {
+  router.with(http.Options { max_body: 500_000, cpu: 10s }, group => {
     group.write("POST /publications", confirm_published)
   })
 }
