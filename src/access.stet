@@ -50,6 +50,8 @@ pub fn visible_domains(
 // A domain whose records the caller may edit. Staff may not, since they could overwrite an edit of
 // the customer's that they hadn't seen.
 pub fn own_domain(state: State, tx: Tx, text: Str) -> Name {
+  claim if succeeds { state.domains.row(result)?.owner == tx.user_id }
+
   name = error.found(state.registered_name(text))
   if state.domain(name).owner != tx.user_id { fail error.not_found() }
   name

@@ -3,7 +3,7 @@ import error
 import ./names { Name }
 import ./old_versions { OldVersion }
 import ./records { Kind, RecordSet }
-import ./state { Record, RecordKey, State }
+import ./state { Record, RecordKey, State, VersionKey }
 
 // The quota for a domain's records, as `RecordKey.bytes_for` counts them.
 const max_domain_bytes = 1_000_000
@@ -55,6 +55,14 @@ fn has_room_for_old_version(state: State, name: Name) -> Bool {
 }
 
 fn remove_forgotten(edit state: State, name: Name, now: Moment) {
+  claim identical(state, State { ..old state, old_versions: state.old_versions })
+  claim every key: VersionKey {
+    state.old_versions.row(key) == (old state).old_versions.row(key)
+      or (state.old_versions.row(key) is none
+        and (old state).old_versions.row(key) is some(version)
+        and version.is_forgotten(now))
+  }
+
   for key in state.old_versions.all_with_key(it => it.domain, name).keys() {
     if state.old_versions.get(key) is some(version) and version.is_forgotten(now) {
       state.old_versions.remove(key)
@@ -64,6 +72,14 @@ fn remove_forgotten(edit state: State, name: Name, now: Moment) {
 
 // Every write to a record goes through here. A `set` of none deletes it.
 pub fn write_record(edit state: State, key: RecordKey, set: RecordSet?, move_id: Str? = none) {
+  // The addresses that it replaces go on counting, with their lifetime, as still being served.
+  claim if (old state).records.row(key) is some(was) and not was.set.addresses().is_empty() {
+    state.old_versions.row((key, was.revision)) is some(version)
+      and version.addresses == was.set.addresses()
+      and version.ttl == was.set.ttl
+      and version.withdrawn_at is none
+  }
+
   var domain = state.domain(key.domain)
   domain.serial += 1
   state.domains.put(key.domain, domain)

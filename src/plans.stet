@@ -41,6 +41,10 @@ pub fn Step.set_after(self, stage: Stage, short_ttl: Ttl) -> RecordSet {
   claim result.ttl <= @original.ttl
   claim if not stage.is_open { result.ttl == @original.ttl }
 
+  // The lifetime is short on both sides of the switch, and no value changes before it.
+  claim if stage is :shortened | :switched { result.ttl <= short_ttl }
+  claim result.values == if stage is :switched | :restored { @new_values } else { @original.values }
+
   ttl = min(@original.ttl, short_ttl)
   match stage {
     :planned | :canceled => @original

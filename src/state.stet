@@ -1,12 +1,13 @@
-// The stored data, and the rules that every change to it has to follow.
+// The stored data. rules.stet says how it may change.
+part rules
+
 import addr { Addr }
-import server/saved_state { Tx }
+import server/saved_state
 import server/store
 import ./names { Name }
 import ./old_versions { OldVersion }
-import ./plans { AddressChange, Alias, Move, Step, may_follow }
+import ./plans { AddressChange, Alias, Move, Step }
 import ./records { Kind, RecordSet }
-import ./roles { Role }
 
 // `serial` goes up with every write to one of the domain's records. `published_serial` is the
 // latest that the name servers are known to have loaded.
@@ -177,87 +178,29 @@ pub fn State.versions_to_outlast(self, plan_key: PlanKey) -> List<OldVersion> {
   @old_versions.all().under(key).values().filter(version => version.ttl > ttl)
 }
 
-pub fn State.may_switch(self, plan_key: PlanKey, now: Moment) -> Bool {
+pub fn State.may_switch(self, move_id: Str, now: Moment) -> Bool {
+  claim result == every key: RecordKey {
+    if @steps.row((move_id, key)) is not none { @has_waited((move_id, key), now) }
+  }
+
+  @steps.keys_in(:under(move_id)).all(key => @has_waited(key, now))
+}
+
+fn State.has_waited(self, plan_key: PlanKey, now: Moment) -> Bool {
+  // Every version with more than the move's short lifetime was withdrawn at least that long ago.
+  claim if result and @is_unedited(plan_key.1, @step(plan_key)) {
+    every revision: Int {
+      if @old_versions.row((plan_key.1, revision)) is some(version)
+          and version.ttl > @move(plan_key.0).short_ttl {
+        version.withdrawn_at is some(withdrawn) and withdrawn + 1s * version.ttl <= now
+      }
+    }
+  }
+
   @versions_to_outlast(plan_key).all(version => version.is_forgotten(now))
 }
 
 // Whether a stage has skipped the record, or the next one will.
 pub fn State.is_skipped(self, move: Move, key: RecordKey, step: Step) -> Bool {
   if move.stage.is_open { not @is_unedited(key, step) } else { step.reached != move.stage }
-}
-
-pub State is saved_state.Stored {
-  keeps_members = true
-
-  fn rules(before: State, after: State, edit tx: Tx) {
-    State { domains, records, old_versions, moves, address_changes: _, steps: _, aliases: _ } =
-      after
-
-    owners_stay = domains.all_changes(before.domains, (_, earlier, later) => {
-      if earlier is none { tx.role >= Role.operator.level } else { later?.owner == earlier?.owner }
-    })
-
-    tx.guard_rule("an operator registers a domain, and it stays with its customer", owners_stay)
-
-    only_by_owner = records.all_changes(before.records, (key, earlier, later) => {
-      if later?.move_id is some(move_id) {
-        earlier is some(replaced)
-          and before.steps.get((move_id, key))?.revision == replaced.revision
-      } else if before.domains.get(key.domain) is some(domain) {
-        domain.owner == tx.user_id
-      } else {
-        domains.has(key.domain)
-      }
-    })
-
-    tx.guard_rule(
-      "only its customer edits a record, or a move that has seen its latest edit",
-      only_by_owner,
-    )
-
-    in_order = moves.all_changes(before.moves, (_, earlier, later) => match (earlier, later) {
-      (none, some(move)) => move.stage == :planned
-      (some(was), some(move)) => may_follow(was.stage, move.stage)
-      (_, none) => false
-    })
-
-    tx.guard_rule("a move's stages go in order", in_order)
-
-    by_administrator = moves.all_changes(before.moves, (_, earlier, later) => {
-      (earlier?.stage, later?.stage) is (none, _) | (some(:planned), some(:canceled))
-        or tx.role >= Role.administrator.level
-    })
-
-    tx.guard_rule("only an administrator commits a stage", by_administrator)
-
-    keeps_old_version = records.all_changes(before.records, (key, earlier, _) => {
-      Record { set, revision, .. } = earlier else return true
-      version = old_versions.get((key, revision)) else return set.addresses().is_empty()
-      version.addresses == set.addresses()
-        and version.ttl == set.ttl
-        and version.withdrawn_at is none
-    })
-
-    tx.guard_rule("a replaced record's addresses are kept as an old version", keeps_old_version)
-
-    stays_until_forgotten = old_versions.all_changes(
-      before.old_versions,
-      ((key, _), earlier, later) => {
-        version = earlier else return true
-        if version.withdrawn_at is not none {
-          return later is none and version.is_forgotten(tx.now)
-        }
-
-        withdrawn = OldVersion { ..version, withdrawn_at: tx.now }
-        domains.get(key.domain) is some(domain)
-          and domain.published_serial >= version.replaced_in
-          and (later == withdrawn or (later is none and withdrawn.is_forgotten(tx.now)))
-      },
-    )
-
-    tx.guard_rule(
-      "an old version counts for its whole lifetime after a publication",
-      stays_until_forgotten,
-    )
-  }
 }

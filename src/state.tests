@@ -5,6 +5,7 @@ import ./domains
 import ./planner
 import ./plans
 import ./samples { record_set }
+import ./stages
 
 fn is_allowed(
   before: State,
@@ -114,4 +115,24 @@ test "only an administrator commits a stage, and only the next one" {
   })
 
   expect may_commit == (role == :administrator and stage == :shortened)
+}
+
+test "a move never takes up a record again once its customer has edited it" {
+  var before = with_move()
+  domains.put_record(edit before, www, record_set(:a, 60, ["192.0.2.2"]), Moment.epoch())
+  expect not is_allowed(before, "ada", :administrator, state => {
+    _ = state.steps.update(("m", www), step => { step.revision = before.record(www).revision })
+  })
+}
+
+test "a switch waits for the longer lifetimes to run out" {
+  var before = with_move()
+  age = each(59s, 60s)
+  stages.commit(edit before, "m", :shortened, Moment.epoch() - age)
+  domains.confirm_published(edit before, "ann.de", 4, Moment.epoch() - age)
+  may_switch = is_allowed(before, "ada", :administrator, state => {
+    _ = state.moves.update("m", move => { move.stage = :switched })
+  })
+
+  expect may_switch == (age == 60s)
 }

@@ -1,0 +1,117 @@
+// The rules that every change to the stored data follows. Each is checked before a change is saved.
+// Those with a `proved require` are also proved for every route.
+part of state
+
+import server/saved_state { Tx }
+import ./plans { may_follow }
+import ./roles { Role }
+
+pub State is saved_state.Stored {
+  keeps_members = true
+
+  fn rules(before: State, after: State, edit tx: Tx) {
+    // A new table won't compile until it's listed here. Give it a rule, or write `name: _`.
+    State { domains, records, old_versions, moves, address_changes: _, steps, aliases: _ } = after
+
+    tx.guard_rule(
+      "an operator registers a domain, and it stays with its customer",
+      domains.all_changes(before.domains, (_, earlier, later) => {
+        if earlier is none {
+          tx.role >= Role.operator.level
+        } else {
+          later?.owner == earlier?.owner
+        }
+      }),
+    )
+
+    tx.guard_rule(
+      "only its customer edits a record, or a move that has seen its latest edit",
+      records.all_changes(
+        before.records,
+        (key, _, later) => may_write(before, after, key, later, tx.user_id),
+      ),
+    )
+
+    tx.guard_rule(
+      "a move never takes up a record again once its customer has edited it",
+      steps.all_changes(before.steps, ((_, key), earlier, _) => {
+        if earlier is some(step) { before.is_unedited(key, step) } else { true }
+      }),
+    )
+
+    kept_order = tx.keeps_rule(
+      "a move's stages go in order",
+      moves.all_changes(before.moves, (_, earlier, later) => match (earlier, later) {
+        (none, some(move)) => move.stage == :planned
+        (some(was), some(move)) => may_follow(was.stage, move.stage)
+        (_, none) => false
+      }),
+    )
+    proved require kept_order
+
+    kept_administrator = tx.keeps_rule(
+      "only an administrator commits a stage",
+      moves.all_changes(before.moves, (_, earlier, later) => {
+        (earlier?.stage, later?.stage) is (none, _) | (some(:planned), some(:canceled))
+          or tx.role >= Role.administrator.level
+      }),
+    )
+    proved require kept_administrator
+
+    kept_wait = tx.keeps_rule(
+      "a switch waits for the longer lifetimes to run out",
+      moves.all_changes(before.moves, (id, _, later) => {
+        later?.stage != :switched or before.may_switch(id, tx.now)
+      }),
+    )
+    proved require kept_wait
+
+    tx.guard_rule(
+      "a replaced record's addresses are kept as an old version",
+      records.all_changes(before.records, (key, earlier, _) => {
+        if earlier is some(replaced) { has_old_version(after, key, replaced) } else { true }
+      }),
+    )
+
+    tx.guard_rule(
+      "an old version counts for its whole lifetime after a publication",
+      old_versions.all_changes(before.old_versions, ((key, _), earlier, later) => {
+        if earlier is some(version) { may_become(after, key, version, later, tx.now) } else { true }
+      }),
+    )
+  }
+}
+
+fn may_write(before: State, after: State, key: RecordKey, later: Record?, user_id: Str) -> Bool {
+  if later?.move_id is some(move_id) {
+    return before.steps.get((move_id, key)) is some(step) and before.is_unedited(key, step)
+  }
+
+  // A new domain's first records come from the operator who registers it.
+  domain = before.domains.get(key.domain) else return after.domains.has(key.domain)
+  domain.owner == user_id
+}
+
+fn has_old_version(after: State, key: RecordKey, replaced: Record) -> Bool {
+  addresses = replaced.set.addresses()
+  version = after.old_versions.get((key, replaced.revision)) else return addresses.is_empty()
+  version.addresses == addresses
+    and version.ttl == replaced.set.ttl
+    and version.withdrawn_at is none
+}
+
+// An old version can be withdrawn once its replacement is published, and removed once it's
+// forgotten.
+fn may_become(
+  after: State,
+  key: RecordKey,
+  version: OldVersion,
+  later: OldVersion?,
+  now: Moment,
+) -> Bool {
+  if version.withdrawn_at is not none { return later is none and version.is_forgotten(now) }
+  withdrawn = OldVersion { ..version, withdrawn_at: now }
+  after.domains.get(key.domain) is some(domain)
+    and domain.published_serial >= version.replaced_in
+    and (later == withdrawn or (later is none and withdrawn.is_forgotten(now)))
+}
