@@ -2,10 +2,11 @@
 
 ## Open questions about the spec
 - **When does a lifetime start to run out?** This service isn't a name server, and outside servers go on fetching the old records until an export has been loaded. So no wait starts at a commit or an export. It starts when an administrator confirms that every name server has the export.
-- **What becomes of a record that its customer edits during a move?** The remaining stages skip it and report that, so one customer can't hold up the others. If it still has an old address, that address stays in use until the customer or a further move changes it.
+- **What becomes of a record that its customer edits during a move?** The remaining stages skip it and report that, so one customer can't hold up the others. It keeps the lifetime that they saved, even a short one. If it still has an old address, that address stays in use until the customer or a further move changes it.
 - **Are aliases shortened too?** No, they're found and listed. An alias holds a name, and outside servers remember the address behind that name for the address record's own lifetime.
 - **Does an SPF policy point to an address?** Yes, if it names that single address (`ip4:192.0.2.1`), since mail from the new machine would be refused otherwise. It's switched with the other records, so the old machine should stop sending then. A range such as `ip4:192.0.2.0/24` is neither counted nor changed.
 - **Who stores the domains?** An operator registers each one for a customer, with the records that it's serving, and from then on the customer edits them. What it served before that is unknown here. The spec has no removal or transfer of a domain or an account, so there's none.
+- **Which record types are needed?** A, AAAA, CNAME, MX, NS, SRV, TXT and CAA are stored. Any other is refused, so a domain that needs one, or DNSSEC, has to have it added to the export.
 
 ## Rules that must always hold
 1. A switch isn't committed until the earlier, longer lifetime of each record that it changes has run out.
@@ -29,3 +30,4 @@
 - An alias is a CNAME, MX, NS or SRV record that leads to a moved address record when the move is uploaded, through any CNAMEs and wildcards. A chain isn't followed through a domain that's stored elsewhere.
 - Any save of a record counts as an edit, even with the same values.
 - A switched move can't be canceled. To go back, restore it and upload the opposite changes.
+- An address that no stored record has ever pointed to is free.
