@@ -1,6 +1,6 @@
 // Callers who act at the same time, and a server that fails while they do.
 import tasks
-import server/scenarios { TestClient, move_clock }
+import server/scenarios { TestClient, checkpoint, move_clock }
 import ./scenes { add_customer, administrator, plan, publish, put, shown, with_server }
 
 with scenarios
@@ -53,6 +53,7 @@ test "whatever fails, a switch is saved whole or not at all, and a retry complet
     _ = add_customer(ada, "ann", ["ann.de 3600 A 192.0.2.1", "www.ann.de 3600 A 192.0.2.1"])
     move = ready_to_switch(ada)
     retrying = ada.with_header("idempotency-key", "switch")
+    ready_at = checkpoint().at
     reply = simulate(() => retrying.post("{move}/switch", ""))
 
     stage = ada.get(move).text_at("stage")
@@ -60,6 +61,9 @@ test "whatever fails, a switch is saved whole or not at all, and a retry complet
     expect (stage, moved) is ("switched", 2) | ("shortened", 0)
     if reply.end is :status(200) { expect stage == "switched" }
 
+    // One fault sets the clock back, and a switch is then rightly too early until it catches up.
+    set_back = Duration.from_ms(ready_at - checkpoint().at)
+    if set_back > 0s { move_clock(set_back) }
     expect retrying.post("{move}/switch", "").text_at("stage") == "switched"
     expect scenes.status_of(ada, "192.0.2.1") == "unpublished"
   })
