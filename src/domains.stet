@@ -8,7 +8,8 @@ import ./state { Record, RecordKey, State, VersionKey }
 // The quota for a domain's records, as `RecordKey.bytes_for` counts them.
 const max_domain_bytes = 1_000_000
 
-// A customer's edits are refused while the domain's old versions have this many addresses.
+// A customer's edits are refused while the domain's old versions have this many addresses. A
+// version that has none counts as one.
 const max_remembered_addresses = 50_000
 
 // Saves a customer's record set, in place of any that has its key.
@@ -72,8 +73,8 @@ fn remove_forgotten(edit state: State, name: Name, now: Moment) {
 
 // Every write to a record goes through here. A `set` of none deletes it.
 pub fn write_record(edit state: State, key: RecordKey, set: RecordSet?, move_id: Str? = none) {
-  // The addresses that it replaces go on counting, with their lifetime, as still being served.
-  claim if (old state).records.row(key) is some(was) and not was.set.addresses().is_empty() {
+  // What it replaces goes on counting, with its addresses and lifetime, as still being served.
+  claim if (old state).records.row(key) is some(was) {
     state.old_versions.row((key, was.revision)) is some(version)
       and version.addresses == was.set.addresses()
       and version.ttl == was.set.ttl
@@ -84,11 +85,10 @@ pub fn write_record(edit state: State, key: RecordKey, set: RecordSet?, move_id:
   domain.serial += 1
   state.domains.put(key.domain, domain)
   if state.records.get(key) is some(replaced) {
+    // A version with no addresses is kept too, since a later switch has to outlast its lifetime.
     addresses = replaced.set.addresses()
-    if not addresses.is_empty() {
-      version = OldVersion { addresses, ttl: replaced.set.ttl, replaced_in: domain.serial }
-      state.old_versions.insert((key, replaced.revision), version)
-    }
+    version = OldVersion { addresses, ttl: replaced.set.ttl, replaced_in: domain.serial }
+    state.old_versions.insert((key, replaced.revision), version)
   }
 
   if set is some(kept) {

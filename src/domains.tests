@@ -48,3 +48,13 @@ test "edits are refused while too many addresses could be remembered" {
   put_record(edit state, www, set, start + 60s)
   expect state.old_versions.size() == 1
 }
+
+test "a replaced record that had no address counts toward that limit too" {
+  var state = with_domain()
+  key = RecordKey("ann.de", "ann.de", :txt)
+  for _ in 0..=3 {
+    put_record(edit state, key, record_set(:txt, 60, ["hello"]), start)
+  }
+
+  expect state.old_versions.sum_by(it => it.domain, "ann.de") == 3
+}

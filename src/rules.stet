@@ -67,7 +67,7 @@ pub State is saved_state.Stored {
     proved require kept_wait
 
     tx.guard_rule(
-      "a replaced record's addresses are kept as an old version",
+      "a replaced record is kept as an old version",
       records.all_changes(before.records, (key, earlier, _) => {
         if earlier is some(replaced) { has_old_version(after, key, replaced) } else { true }
       }),
@@ -93,9 +93,8 @@ fn may_write(before: State, after: State, key: RecordKey, later: Record?, user_i
 }
 
 fn has_old_version(after: State, key: RecordKey, replaced: Record) -> Bool {
-  addresses = replaced.set.addresses()
-  version = after.old_versions.get((key, replaced.revision)) else return addresses.is_empty()
-  version.addresses == addresses
+  version = after.old_versions.get((key, replaced.revision)) else return false
+  version.addresses == replaced.set.addresses()
     and version.ttl == replaced.set.ttl
     and version.withdrawn_at is none
 }

@@ -83,7 +83,7 @@ pub VersionIndexes is store.Indexes<VersionKey, OldVersion> {
   fn add_keys(edit self, key: VersionKey, version: OldVersion) {
     claim every address in version.addresses { @address.has(address_key(address)) }
 
-    @domain.add_amount(key.0.domain, version.addresses.size)
+    @domain.add_amount(key.0.domain, max(version.addresses.size, 1))
     for address in version.addresses { @address.add(address_key(address)) }
   }
 }

@@ -59,7 +59,7 @@ fn with_edited_record() -> State {
   state
 }
 
-test "a replaced record's addresses are kept as an old version" {
+test "a replaced record is kept as an old version" {
   before = with_edited_record()
   expect is_allowed(
     before,

@@ -67,6 +67,23 @@ test "a switch also waits for a lifetime that the customer had just shortened" {
   })
 }
 
+test "a switch also waits for an earlier version that named no single address" {
+  with_server(() => {
+    ada = administrator()
+
+    // Whoever remembers this policy would refuse mail from the new machine.
+    ann = add_customer(ada, "ann", ["ann.de 3600 TXT v=spf1 ip4:192.0.2.0/24 -all"])
+    _ = put(ann, "ann.de 60 TXT v=spf1 ip4:192.0.2.1 -all")
+    move = plan(ada)
+    _ = send(ada, move, "shorten")
+    publish(ada)
+    move_clock(59m)
+    expect send(ada, move, "switch") == "too_early"
+    move_clock(1m)
+    expect send(ada, move, "switch") == "switched"
+  })
+}
+
 test "only an administrator commits the stages, in order and once each" {
   with_server(() => {
     ada = administrator()
