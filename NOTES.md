@@ -18,6 +18,7 @@
 
 ## Other rules
 - Names are written in full, in ASCII (`xn--mller-kva.de` for müller.de). Case and a final dot don't matter.
+- An IPv4-mapped address (`::ffff:192.0.2.1`) is that IPv4 address. In an SPF policy, it keeps that form when it's moved.
 - A domain needs an NS record at its own name, and a CNAME can't share its name with another record.
 - Staff read every domain, but change its records only by a move.
 - A lifetime is 0 to 30 days, so that no customer can delay a move for longer. A record has up to 100 values and 8,000 bytes, and a domain about 1 MB of records.

@@ -12,7 +12,10 @@ fn read_term(term: Str) -> AddressTerm? {
   if mechanism.trim_chars(qualifiers).lower_ascii() != keyword { return none }
   if prefix_length is some(length) and length != full_length { return none }
   after = if prefix_length is none { "" } else { "/{full_length}" }
-  AddressTerm { before: "{mechanism}:", address, after }
+
+  // Everywhere else, an IPv4-mapped address is read as IPv4.
+  before = if address.unmapped() == address { "{mechanism}:" } else { "{mechanism}:::ffff:" }
+  AddressTerm { before, address: address.unmapped(), after }
 }
 
 const qualifiers = ascii_set("+-~?")

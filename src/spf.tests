@@ -17,3 +17,10 @@ test "other text names no address, and is left alone" {
   expect addresses(text).is_empty()
   expect moved(text, mapping([("192.0.2.1", "198.51.100.1")])) == text
 }
+
+test "an IPv4-mapped address is that IPv4 address, and stays mapped when it's moved" {
+  text = "v=spf1 ip6:{each("::ffff:192.0.2.1", "::FFFF:c000:201")}/128 -all"
+  expect addresses(text) == [ip("192.0.2.1")]
+  expect moved(text, mapping([("192.0.2.1", "198.51.100.1")]))
+    == "v=spf1 ip6:::ffff:198.51.100.1/128 -all"
+}

@@ -49,6 +49,14 @@ test "an address is in use however it's spelled, and in an SPF policy too" {
   })
 }
 
+test "an address that an SPF policy names in its IPv4-mapped form isn't free" {
+  with_server(() => {
+    ada = administrator()
+    _ = add_customer(ada, "ann", ["ann.de 60 TXT v=spf1 ip6:::ffff:192.0.2.1"])
+    for address in ["::ffff:192.0.2.1", "192.0.2.1"] { expect status_of(ada, address) == "in_use" }
+  })
+}
+
 test "an address isn't free while a move is going to switch to it" {
   with_server(() => {
     ada = administrator()
