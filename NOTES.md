@@ -28,7 +28,7 @@
 - In one move, each old address has one new address of the same family, and no address is both old and new. Several may go to the same new one.
 - A record is in one unfinished move at a time. An upload that needs it for a second is refused whole.
 - A move covers the records that exist when it's uploaded: up to 10,000 of them and about 2 MB, for up to 10,000 address changes.
-- An alias is a CNAME, MX, NS or SRV record that leads to a moved address record when the move is uploaded, through any CNAMEs and wildcards. A chain isn't followed through a domain that's stored elsewhere.
+- An alias is a CNAME, MX, NS or SRV record that leads to a moved address record when the move is uploaded, through any CNAMEs and wildcards. A chain isn't followed through a domain that's stored elsewhere. If one stored domain is inside another, the records of both count.
 - Any save of a record counts as an edit, even with the same values.
 - A switched move can't be canceled. To go back, restore it and upload the opposite changes.
 - An address that no stored record has ever pointed to is free.

@@ -1,6 +1,8 @@
+import random { Rng }
 import ./domains
+import ./lookups { PlainRecord, leads_to }
 import ./records { Kind }
-import ./samples { record_set }
+import ./samples { pick, record_set }
 import ./state { Domain }
 
 // The names of the aliases that lead to `host`, among records that are each a name, type and value.
@@ -43,4 +45,73 @@ test "a wildcard covers only the branches in which no name exists" {
     ("no3.a.de", :cname, "x.own.web.a.de"),
   ])
   expect found == ["yes1.a.de", "yes2.a.de"]
+}
+
+// The third is inside the first, and the second only ends with the same letters.
+const some_domains: List<Text> = ["a.de", "aa.de", "x.a.de"]
+
+// There are few names, so that they often meet. "x" and "xx" start and end alike.
+fn random_name(edit rng: Rng, domain: Str) -> Text {
+  pick(edit rng, ["", "", "x.", "x.", "xx.", "y.x."]) + domain
+}
+
+// Returns its key, its values and the names that they lead to.
+fn random_record(edit rng: Rng) -> (RecordKey, List<Text>, List<Text>) {
+  domain = pick(edit rng, some_domains)
+  name = pick(edit rng, ["", "", "*."]) + random_name(edit rng, domain)
+  kinds: List<Kind> = [:a, :a, :cname, :cname, :cname, :mx, :ns, :srv, :txt]
+  kind = kinds[rng.below(kinds.size)]
+  key = RecordKey(Name(domain), Name(name), kind)
+  if kind is :a | :txt { return (key, ["192.0.2.1"], []) }
+
+  var targets = List<Text>()
+  for _ in 0..if kind == :cname { 1 } else { 2 } {
+    target_domain = pick(edit rng, some_domains)
+    targets.push(random_name(edit rng, target_domain))
+  }
+
+  numbers = if kind == :mx { "10 " } else if kind == :srv { "0 1 993 " } else { "" }
+  (key, targets.map(target => numbers + target), targets)
+}
+
+// Returns how many aliases there were.
+fn compare_with_lookups(seed: Int) -> Size {
+  var rng = random.new(seed), state = State {}, plain = Map<RecordKey, PlainRecord>()
+  for name in some_domains {
+    state.domains.put(Name(name), Domain { owner: "ann", serial: 0 })
+  }
+
+  for _ in 0..rng.below(16) {
+    (key, values, targets) = random_record(edit rng)
+    domains.put_record(
+      edit state,
+      key,
+      record_set(key.kind(), 60, values),
+      Moment.epoch(),
+    ) catch e {
+      expect e.code == "alias_clash"
+      continue
+    }
+
+    plain[key] = PlainRecord { name: Text(key.name), is_cname: key.kind() == :cname, targets }
+  }
+
+  moved = plain.keys().filter(key => key.kind() == :a and rng.below(4) > 0).map(key => key.name)
+  (records, hosts) = (plain.values(), moved.map(name => Text(name)))
+  found = leading_to(state, moved)
+  for key, record in plain {
+    leading = record.targets.filter(target => leads_to(records, target, hosts))
+    expect found.has(key) == not leading.is_empty()
+    if found.get(key) is some(target) { expect leading.has(Text(target)) }
+  }
+
+  expect found.all((key, _) => plain.has(key))
+  found.size
+}
+
+test "the aliases found are those whose lookup ends at a moved name" {
+  set_time_limit(120s)
+  var alias_count = 0
+  for seed in 0..1_500 { alias_count += compare_with_lookups(seed) }
+  expect alias_count >= 500  // so that the runs are known to have aliases
 }

@@ -7,7 +7,7 @@ import ./names { Name }
 import ./planner
 import ./plans { Move, Stage }
 import ./retirement
-import ./samples { ip, mapping, record_set }
+import ./samples { ip, mapping, pick, record_set }
 import ./stages
 import ./state { Domain, RecordKey, State }
 import ./zone_file { export_zone }
@@ -153,8 +153,6 @@ fn World.is_needed(self, address: Str) -> Bool {
 fn World.is_declared_free(self, address: Str) -> Bool {
   retirement.standing(@state, ip(address), @now()) == :free
 }
-
-fn pick(edit rng: Rng, choices: [Text]) -> Text { choices[rng.below(choices.size)] }
 
 fn World.take_random_step(edit self, edit rng: Rng) {
   (first, second) = (pick(edit rng, machines), pick(edit rng, machines))

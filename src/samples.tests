@@ -1,5 +1,6 @@
 // Short ways to write values in tests.
 import addr { Addr }
+import random { Rng }
 import ./records { Kind, RecordSet, Ttl }
 
 pub fn ip(text: Str) -> Addr {
@@ -13,3 +14,5 @@ pub fn mapping(pairs: [(Str, Str)]) -> Map<Addr, Addr> {
 pub fn record_set(kind: Kind, ttl: Ttl, values: [Text]) -> RecordSet {
   RecordSet.read(kind, ttl, values)
 }
+
+pub fn pick(edit rng: Rng, choices: [Text]) -> Text { choices[rng.below(choices.size)] }
