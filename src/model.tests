@@ -1,117 +1,180 @@
 // Plays random edits, moves, exports and delays against a model of the outside world. The model
-// reads only zone files, and supposes that some outside server fetched each record at the last
-// moment that it was served.
+// checks its records against the zone files, and supposes that some outside server fetched each
+// record at the last moment that it was served.
 import random { Rng }
+import server/saved_state
 import ./domains
+import ./lookups { PlainRecord, leads_to }
+import ./model_records { Answer, Key, ipv4_machines, ipv6_machines, longest_ttl, zone_names }
 import ./names { Name }
-import ./planner
+import ./planner { RecordInOpenMove }
 import ./plans { Move, Stage }
+import ./records { Kind }
 import ./retirement
-import ./samples { ip, mapping, pick, record_set }
+import ./roles { Role }
+import ./samples { ip, pick, record_set }
 import ./stages
 import ./state { Domain, RecordKey, State }
 import ./zone_file { export_zone }
 
-const machines: List<Text> = ["192.0.2.1", "192.0.2.2", "192.0.2.3", "192.0.2.4"]
-const hosts: List<Text> = ["ann.de", "www.ann.de", "mail.ann.de"]
-const short_ttl = 20
+const machines: List<Text> = ipv4_machines + ipv6_machines
 
-data Answer { ttl: Int, addresses: Set<Text> }
-type Zone = Map<Text, Answer>  // by host
-data Export { serial: Int = 0, zone: Zone = Map() }
-data Cached { host: Text, answer: Answer, until: Int }
-data ModelMove { from: Text, to: Text, unedited: Zone, stage: Stage = :planned }
+type Records = Map<Key, Answer>
+data Export { serial: Int = 0, records: Records = Map() }
+data Cached { key: Key, answer: Answer, until: Int }
+data ModelMove { changes: Map<Text, Text>, short_ttl: Int, unedited: Records, stage: Stage }
+
+// One domain, on its way to the name servers.
+data Zone { serial: Int = 1, exported: Export = Export {}, served: Export = Export {} }
 
 type World {
-  state: State,
+  state: State = State {},
   seconds: Int = 0,
-  expected: Zone = Map(),
-  exported: Export = Export {},
-  served: Export = Export {},
+  expected: Records = Map(),
+  zones: Map<Text, Zone> = Map(),
   cache: List<Cached> = [],
   moves: List<ModelMove> = [],
-  switched_records: Int = 0,
+  seen: List<Text> = [],  // what the run has got as far as trying
 }
 
+// Each domain's customer has the domain's name for an id.
 fn World.new() -> World {
-  var state = State {}
-  state.domains.put("ann.de", Domain { owner: "ann", serial: 0 })
-  servers = record_set(:ns, 60, ["ns.hoster.de"])
-  domains.put_record(edit state, RecordKey.of_name_servers("ann.de"), servers, Moment.epoch())
-  World { state }
+  var world = World {}
+  for zone in zone_names {
+    world.zones[zone] = Zone {}
+    world.change("otto", :operator, (state, now) => {
+      state.domains.put(Name(zone), Domain { owner: zone, serial: 0 })
+      servers = record_set(:ns, 60, ["ns.hoster.de"])
+      domains.put_record(edit state, RecordKey.of_name_servers(Name(zone)), servers, now)
+    })
+  }
+
+  world
 }
 
 fn World.now(self) -> Moment { Moment.from_seconds(@seconds) }
 
-fn World.export_now(self) -> Export {
-  var zone = Zone()
-  for line in export_zone(@state, "ann.de").lines() {
-    [host, ttl, "IN", "A", address] = line.words().list() else continue
-    empty = Answer { ttl: ttl.to_int() else panic("a lifetime is a number"), addresses: Set() }
-    zone.get_or_insert(host.trim_suffix("."), empty).addresses.add(address)
-  }
-
-  Export { serial: @state.domain("ann.de").serial, zone }
+// Makes a change as the server would. The stored data's rules mustn't refuse a legitimate one.
+fn World.change<E>(edit self, user_id: Str, role: Role, f: fn(edit State, Moment) fails E) fails E {
+  var after = copy @state, tx = saved_state.fake_tx(user_id, @now(), role.level)
+  f(edit after, @now())
+  saved_state.run_rules(@state, after, edit tx)
+  expect tx.broken_rule is none
+  @state = after
 }
 
-fn World.load(edit self) {
-  for host, answer in @served.zone {
-    @cache.push(Cached { host, answer, until: @seconds + answer.ttl })
-  }
-
-  @served = @exported
+fn stored_key(key: Key) -> RecordKey {
+  RecordKey(Name(key.zone), Name(key.host), Kind.read(key.type) else panic("it's a known type"))
 }
 
-fn World.confirm(edit self) {
-  now = @now()
-  domains.confirm_published(edit @state, "ann.de", @served.serial, now)
+fn World.zone(self, name: Str) -> edit Zone { @zones.get(name) else panic("it's registered") }
+
+fn World.export_now(self, zone: Str) -> Export {
+  var records = copy @expected
+  records.retain((key, _) => key.zone == zone)
+  Export { serial: @zone(zone).serial, records }
+}
+
+fn World.check_zone_file(self, zone: Str) {
+  lines = export_zone(@state, Name("{zone}")).lines().map(line => "{line}")
+  var wanted: List<Text> = ["{zone}. 60 IN NS ns.hoster.de."]
+  for key, answer in @export_now(zone).records { wanted.append(answer.zone_lines(key)) }
+  expect lines[0].contains(" {@zone(zone).serial} ")
+  expect lines[1..].sorted() == wanted.sorted()
+}
+
+fn World.make_export(edit self, zone: Str) { @zone(zone).exported = @export_now(zone) }
+
+fn World.load(edit self, zone: Str) {
+  @cache.retain(cached => cached.until > @seconds)
+  for key, answer in copy @zone(zone).served.records {
+    @cache.push(Cached { key, answer, until: @seconds + answer.ttl })
+  }
+
+  @zone(zone).served = @zone(zone).exported
+}
+
+fn World.confirm(edit self, zone: Str) {
+  serial = @zone(zone).served.serial
+  @change("ada", :administrator, (state, now) => {
+    domains.confirm_published(edit state, Name("{zone}"), serial, now)
+  })
 }
 
 fn World.publish(edit self) {
-  @exported = @export_now()
-  @load()
-  @confirm()
+  for zone in zone_names {
+    @make_export(zone)
+    @load(zone)
+    @confirm(zone)
+  }
 }
 
 // Whether someone outside has such an answer, or could still get one without another export.
-fn World.is_out_there(self, matches: fn(Str, Answer) -> Bool) -> Bool {
-  @served.zone.any((host, answer) => matches(host, answer))
-    or @exported.zone.any((host, answer) => matches(host, answer))
-    or @cache.any(cached => cached.until > @seconds and matches(cached.host, cached.answer))
+fn World.is_out_there(self, matches: fn(Key, Answer) -> Bool) -> Bool {
+  @zones.any((_, zone) => zone.served.records.any(matches) or zone.exported.records.any(matches))
+    or @cache.any(cached => cached.until > @seconds and matches(cached.key, cached.answer))
 }
 
-fn World.edit_record(edit self, host: Str, ttl: Int, addresses: [Text]) {
-  (key, now) = (RecordKey("ann.de", Name("{host}"), :a), @now())
-  if addresses.is_empty() {
-    if @expected.swap_remove(host) is not none { domains.delete_record(edit @state, key, now) }
-  } else {
-    domains.put_record(edit @state, key, record_set(:a, ttl, addresses), now)
-    @expected[host] = Answer { ttl, addresses: Set.of(addresses) }
-  }
-
-  for edit move in @moves { _ = move.unedited.swap_remove(host) }
+fn World.expect_written(edit self, key: Key, answer: Answer?) {
+  @zone(key.zone).serial += 1
+  if answer is some(kept) { @expected[key] = kept } else { _ = @expected.swap_remove(key) }
 }
 
-fn World.upload(edit self, from: Str, to: Str) {
-  if from == to { return }
-  var unedited = copy @expected
-  unedited.retain((_, answer) => answer.addresses.has(from))
-  overlaps = @moves.any(move => {
-    move.stage is not :restored | :canceled and move.unedited.any((host, _) => unedited.has(host))
+fn World.edit_record(edit self, key: Key, answer: Answer?) {
+  if answer is none and not @expected.has(key) { return }
+  stored = stored_key(key)
+  @change(key.zone, :customer, (state, now) => {
+    saved = answer else return domains.delete_record(edit state, stored, now)
+    domains.put_record(edit state, stored, record_set(stored.kind(), saved.ttl, saved.texts()), now)
   })
 
-  var draft = copy @state
-  (id, move) = ("{@moves.size}", Move { uploaded_at: @now(), short_ttl })
-  if overlaps {
-    expect planner.plan_move(edit draft, id, move, mapping([(from, to)])) fails _
-  } else {
-    planner.plan_move(edit @state, id, move, mapping([(from, to)]))
-    @moves.push(ModelMove { from, to, unedited })
+  @expect_written(key, answer)
+  for edit move in @moves {
+    if move.unedited.swap_remove(key) is not none and move.is_open() { @seen.push("an edit") }
   }
 }
 
-fn World.advance(edit self, wants_cancel: Bool) {
-  index = @moves.find_where(move => move.stage is not :restored | :canceled) else return
+fn ModelMove.is_open(self) -> Bool { @stage is not :restored | :canceled }
+
+fn World.upload(edit self, changes: Map<Text, Text>, short_ttl: Int) {
+  var unedited = copy @expected
+  unedited.retain((_, answer) => changes.any((from, _) => answer.names(from)))
+  overlaps = @moves.any(move => move.is_open() and move.unedited.any((key, _) => unedited.has(key)))
+  id = "{@moves.size}"
+  new_addresses = Map.of(changes.entry_list(), entry => (ip(entry.key), ip(entry.value)))
+  @change("otto", :operator, (state, now) => {
+    planner.plan_move(edit state, id, Move { uploaded_at: now, short_ttl }, new_addresses)
+  }) catch RecordInOpenMove(_) {
+    expect overlaps
+    return
+  }
+
+  expect not overlaps
+  @moves.push(ModelMove { changes, short_ttl, unedited, stage: :planned })
+  expect @state.steps.all().under(id).keys().map(key => key.1)
+    == unedited.keys().map(stored_key).sorted()
+
+  aliases = @aliases_of(unedited)
+  expect @state.aliases.all().under(id).keys().map(key => key.1) == aliases.map(stored_key).sorted()
+  if not aliases.is_empty() { @seen.push("an alias") }
+}
+
+fn World.aliases_of(self, moved: Records) -> List<Key> {
+  hosts = moved.keys().filter(key => key.type is "A" | "AAAA").map(key => key.host)
+  records = @expected.map((key, answer) => {
+    PlainRecord { name: key.host, is_cname: key.type == "CNAME", targets: answer.targets(key) }
+  })
+
+  @expected.filter_map((key, answer) => {
+    if answer.targets(key).any(target => leads_to(records, target, hosts)) {
+      some(key)
+    } else {
+      none
+    }
+  })
+}
+
+fn World.advance(edit self, index: Int, wants_cancel: Bool) {
   move = @moves[index]
   stage: Stage = match move.stage {
     :switched => :restored
@@ -120,79 +183,115 @@ fn World.advance(edit self, wants_cancel: Bool) {
     else => :switched
   }
 
-  now = @now()
-  stages.commit(edit @state, "{index}", stage, now) catch e {
+  @change("ada", :administrator, (state, now) => {
+    stages.commit(edit state, "{index}", stage, now)
+  }) catch e {
     expect stage == :switched and e.code == "too_early"
     return
   }
 
   @moves[index].stage = stage
-  for host, original in move.unedited {
-    ttl = if stage is :shortened | :switched { min(original.ttl, short_ttl) } else { original.ttl }
-    moved = Set.of(original.addresses.map(address => if address == move.from {
-      move.to
-    } else {
-      address
-    }))
-
-    addresses = if stage is :switched | :restored { moved } else { original.addresses }
-    @expected[host] = Answer { ttl, addresses }
+  for key, original in move.unedited {
+    is_short = stage is :shortened | :switched
+    ttl = if is_short { min(original.ttl, move.short_ttl) } else { original.ttl }
+    values = if stage is :switched | :restored { original.moved(move.changes) } else { original }
+    answer = values.with_ttl(ttl)
+    if @expected.get(key) != answer { @expect_written(key, answer) }
     if stage == :switched {
-      expect not @is_out_there((name, answer) => name == host and answer.ttl > ttl)
-      @switched_records += 1
+      expect not @is_out_there((other, earlier) => other == key and earlier.ttl > ttl)
+      @seen.push("a switch of {key.type} in {key.zone}")
     }
   }
 }
 
-fn World.is_needed(self, address: Str) -> Bool {
-  @expected.any((_, answer) => answer.addresses.has(address))
-    or @is_out_there((_, answer) => answer.addresses.has(address))
-    or @moves.any(move => move.to == address and move.stage is :planned | :shortened)
+fn World.is_reserved(self, machine: Str) -> Bool {
+  @moves.any(move => move.stage is :planned | :shortened and move.changes.values().has(machine))
 }
 
-fn World.is_declared_free(self, address: Str) -> Bool {
-  retirement.standing(@state, ip(address), @now()) == :free
+fn World.is_needed(self, machine: Str) -> Bool {
+  @expected.any((_, answer) => answer.names(machine))
+    or @is_out_there((_, answer) => answer.names(machine))
+    or @is_reserved(machine)
+}
+
+fn World.is_declared_free(self, machine: Str) -> Bool {
+  retirement.standing(@state, ip(machine), @now()) == :free
+}
+
+// Up to three changes that an upload would accept. Several may have the same new address.
+fn random_changes(edit rng: Rng) -> Map<Text, Text> {
+  var changes = Map<Text, Text>()
+  for _ in 0..3 {
+    family = if rng.below(2) == 0 { ipv4_machines } else { ipv6_machines }
+    (from, to) = (pick(edit rng, family), pick(edit rng, family))
+    if from != to and not changes.has(to) and not changes.values().has(from) { changes[from] = to }
+  }
+
+  changes
 }
 
 fn World.take_random_step(edit self, edit rng: Rng) {
-  (first, second) = (pick(edit rng, machines), pick(edit rng, machines))
-  match rng.below(16) {
-    0..=1 => {
-      addresses: List<Text> = [first, second]
-      @edit_record(pick(edit rng, hosts), rng.below(7) * 10, addresses[..rng.below(3)])
+  zone = pick(edit rng, zone_names)
+  match rng.below(26) {
+    0..=3 => {
+      key = model_records.random_key(edit rng)
+      match rng.below(8) {
+        0..=2 => @edit_record(key, none)
+        3 => @edit_record(key, @expected.get(key))  // Saving the same values is an edit too.
+        else => @edit_record(key, model_records.random_answer(edit rng, key))
+      }
     }
-    2 => @upload(first, second)
-    3..=7 => @advance(wants_cancel: rng.below(12) == 0)
-    8 => @exported = @export_now()
-    9 => @load()
-    10 => @confirm()
-    11 => @publish()
-    else => @seconds += rng.below(25)
+    4..=6 => {
+      changes = random_changes(edit rng)
+      if not changes.is_empty() { @upload(changes, short_ttl: rng.below(4)) }
+    }
+    7..=14 => {
+      open = @open_moves()
+      if rng.choice(open) is some(index) { @advance(index, wants_cancel: rng.below(24) == 0) }
+    }
+    15 => @make_export(zone)
+    16 => @load(zone)
+    17 => @confirm(zone)
+    18..=19 => @publish()
+    else => @seconds += rng.below(3)
   }
 }
 
-test "nothing is switched or freed early, and no edit is lost" {
-  set_time_limit(120s)
-  var switched_records = 0
-  for seed in 0..150 {
-    var world = World(), rng = random.new(seed)
-    for _ in 0..400 {
-      world.take_random_step(edit rng)
-      expect world.export_now().zone == world.expected
-      for address in machines {
-        expect not (world.is_declared_free(address) and world.is_needed(address))
-      }
-    }
+fn World.open_moves(self) -> List<Int> {
+  List.filled_by(@moves.size, index => index).filter(index => @moves[index].is_open())
+}
 
-    // Nor is an address held for ever.
-    world.publish()
-    world.seconds += 60
-    for address in machines {
-      expect world.is_declared_free(address) != world.is_needed(address)
+// Returns what the run got as far as trying.
+fn play(seed: Int) -> List<Text> {
+  var world = World(), rng = random.new(seed)
+  for _ in 0..400 {
+    world.take_random_step(edit rng)
+    for zone in zone_names { world.check_zone_file(zone) }
+    for machine in machines {
+      expect not (world.is_declared_free(machine) and world.is_needed(machine))
     }
-
-    switched_records += world.switched_records
   }
 
-  expect switched_records >= 200  // so that the runs are known to get that far
+  // Nor is an address held for ever.
+  world.publish()
+  world.seconds += longest_ttl
+  for machine in machines {
+    expect world.is_declared_free(machine) != world.is_needed(machine)
+  }
+
+  world.seen
+}
+
+test "nothing is switched or freed early, and no edit is lost" {
+  set_time_limit(5m)
+  var seen = List<Text>()
+  for seed in 0..150 { seen.append(play(seed)) }
+
+  // The runs are known to get this far.
+  for event in ["an edit", "an alias"] { expect seen.count(other => other == event) >= 200 }
+  for zone in zone_names {
+    for type in ["A", "AAAA", "TXT"] {
+      expect seen.count(event => event == "a switch of {type} in {zone}") >= 100
+    }
+  }
 }
