@@ -4,13 +4,14 @@
 import random { Rng }
 import server/saved_state
 import ./domains
+import ./forecast { Forecast }
 import ./lookups { PlainRecord, leads_to }
 import ./model_records { Answer, Key, ipv4_machines, ipv6_machines, longest_ttl, zone_names }
 import ./names { Name }
 import ./planner { RecordInOpenMove }
 import ./plans { Move, Stage }
 import ./records { Kind }
-import ./retirement
+import ./retirement { Standing }
 import ./roles { Role }
 import ./samples { ip, pick, record_set }
 import ./stages
@@ -24,6 +25,10 @@ data Export { serial: Int = 0, records: Records = Map() }
 data Cached { key: Key, answer: Answer, until: Int }
 data ModelMove { changes: Map<Text, Text>, short_ttl: Int, unedited: Records, stage: Stage }
 
+// An answer that was replaced when its domain got this serial. The service can't see the name
+// servers, so it has to count the answer until a lifetime after that serial is confirmed.
+data Replaced { key: Key, answer: Answer, serial: Int, counts_until: Int? = none }
+
 // One domain, on its way to the name servers.
 data Zone { serial: Int = 1, exported: Export = Export {}, served: Export = Export {} }
 
@@ -33,6 +38,7 @@ type World {
   expected: Records = Map(),
   zones: Map<Text, Zone> = Map(),
   cache: List<Cached> = [],
+  replaced: List<Replaced> = [],
   moves: List<ModelMove> = [],
   seen: List<Text> = [],  // what the run has got as far as trying
 }
@@ -99,6 +105,16 @@ fn World.confirm(edit self, zone: Str) {
   @change("ada", :administrator, (state, now) => {
     domains.confirm_published(edit state, Name("{zone}"), serial, now)
   })
+
+  for edit it in @replaced {
+    if it.key.zone == zone and it.serial <= serial and it.counts_until is none {
+      it.counts_until = @seconds + it.answer.ttl
+    }
+  }
+}
+
+fn World.still_counted(self) -> List<Replaced> {
+  @replaced.filter(it => if it.counts_until is some(until) { until > @seconds } else { true })
 }
 
 fn World.publish(edit self) {
@@ -117,6 +133,11 @@ fn World.is_out_there(self, matches: fn(Key, Answer) -> Bool) -> Bool {
 
 fn World.expect_written(edit self, key: Key, answer: Answer?) {
   @zone(key.zone).serial += 1
+  @replaced = @still_counted()
+  if @expected.get(key) is some(earlier) {
+    @replaced.push(Replaced { key, answer: earlier, serial: @zone(key.zone).serial })
+  }
+
   if answer is some(kept) { @expected[key] = kept } else { _ = @expected.swap_remove(key) }
 }
 
@@ -174,6 +195,13 @@ fn World.aliases_of(self, moved: Records) -> List<Key> {
   })
 }
 
+fn World.is_wait_over(self, move: ModelMove) -> Bool {
+  @still_counted().all(it => {
+    original = move.unedited.get(it.key) else return true
+    it.answer.ttl <= min(original.ttl, move.short_ttl)
+  })
+}
+
 fn World.advance(edit self, index: Int, wants_cancel: Bool) {
   move = @moves[index]
   stage: Stage = match move.stage {
@@ -186,10 +214,11 @@ fn World.advance(edit self, index: Int, wants_cancel: Bool) {
   @change("ada", :administrator, (state, now) => {
     stages.commit(edit state, "{index}", stage, now)
   }) catch e {
-    expect stage == :switched and e.code == "too_early"
+    expect stage == :switched and e.code == "too_early" and not @is_wait_over(move)
     return
   }
 
+  expect stage != :switched or @is_wait_over(move)
   @moves[index].stage = stage
   for key, original in move.unedited {
     is_short = stage is :shortened | :switched
@@ -216,6 +245,61 @@ fn World.is_needed(self, machine: Str) -> Bool {
 
 fn World.is_declared_free(self, machine: Str) -> Bool {
   retirement.standing(@state, ip(machine), @now()) == :free
+}
+
+fn World.expected_standing(self, machine: Str) -> Standing {
+  if @expected.any((_, answer) => answer.names(machine)) { return :in_use }
+  if @is_reserved(machine) { return :reserved }
+  counted = @still_counted().filter(it => it.answer.names(machine))
+  if counted.any(it => it.counts_until is none) { return :unpublished }
+  if counted.is_empty() { :free } else { :remembered }
+}
+
+// When each move is switched, and when each machine is first free.
+data Outcome { switched_at: Map<Int, Moment> = Map(), free_at: Map<Text, Moment> = Map() }
+
+// Commits and publishes every remaining stage as soon as the service allows it.
+fn World.hurry(take self) -> Outcome {
+  var world = self, outcome = Outcome {}
+  for _ in 0..=2 * longest_ttl {
+    for _ in 0..2 {  // A move that has nothing to wait for is shortened and switched at once.
+      world.publish()
+      for index in world.open_moves() {
+        world.advance(index, wants_cancel: false)
+        if world.moves[index].stage == :switched { outcome.switched_at[index] = world.now() }
+      }
+    }
+
+    world.publish()
+    for machine in machines {
+      if world.is_declared_free(machine) { _ = outcome.free_at.get_or_insert(machine, world.now()) }
+    }
+
+    world.seconds += 1
+  }
+
+  outcome
+}
+
+fn World.check_forecasts(edit self) {
+  outcome = (copy self).hurry()
+  var forecast = Forecast(@now())
+  for machine in machines {
+    // A reserved address gets no date, even if no record turns out to be switched to it.
+    wanted = if @is_reserved(machine) { none } else { outcome.free_at.get(machine) }
+    expect forecast.earliest_free(@state, ip(machine)) == wanted
+    if wanted is some(at) and at > @now() { @seen.push("a later retirement") }
+  }
+
+  for index, move in copy @moves {
+    expect forecast.earliest_switch(@state, "{index}") == outcome.switched_at.get(index)
+    if outcome.switched_at.get(index) is some(at) and at > @now() { @seen.push("a later switch") }
+    dates = move.changes.keys()
+      .filter(from => not @is_reserved(from))
+      .filter_map(from => outcome.free_at.get(from))
+    last = if dates.size == move.changes.size { dates.max() } else { none }
+    expect forecast.earliest_retirement(@state, "{index}") == last
+  }
 }
 
 // Up to three changes that an upload would accept. Several may have the same new address.
@@ -264,12 +348,16 @@ fn World.open_moves(self) -> List<Int> {
 // Returns what the run got as far as trying.
 fn play(seed: Int) -> List<Text> {
   var world = World(), rng = random.new(seed)
-  for _ in 0..400 {
+  for step in 0..400 {
     world.take_random_step(edit rng)
     for zone in zone_names { world.check_zone_file(zone) }
     for machine in machines {
       expect not (world.is_declared_free(machine) and world.is_needed(machine))
+      standing = retirement.standing(world.state, ip(machine), world.now())
+      expect standing == world.expected_standing(machine)
     }
+
+    if step % 40 == 20 { world.check_forecasts() }
   }
 
   // Nor is an address held for ever.
@@ -282,16 +370,25 @@ fn play(seed: Int) -> List<Text> {
   world.seen
 }
 
-test "nothing is switched or freed early, and no edit is lost" {
+test "nothing is switched or freed early or late, and no edit is lost" {
   set_time_limit(5m)
   var seen = List<Text>()
   for seed in 0..150 { seen.append(play(seed)) }
 
   // The runs are known to get this far.
-  for event in ["an edit", "an alias"] { expect seen.count(other => other == event) >= 200 }
+  for event in ["an edit", "an alias", "a later switch", "a later retirement"] {
+    expect seen.count(other => other == event) >= 200
+  }
+
   for zone in zone_names {
     for type in ["A", "AAAA", "TXT"] {
       expect seen.count(event => event == "a switch of {type} in {zone}") >= 100
     }
   }
+}
+
+// `stet test --for 5m` goes on to seeds that the test above never tries.
+test "the same holds for any seed" (seed: Int) {
+  set_time_limit(5m)
+  _ = play(seed)
 }
