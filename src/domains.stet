@@ -1,4 +1,5 @@
 // Editing a domain's records, and keeping track of what its name servers have loaded.
+import addr { Addr }
 import error
 import ./names { Name }
 import ./old_versions { OldVersion }
@@ -76,9 +77,9 @@ pub fn write_record(edit state: State, key: RecordKey, set: RecordSet?, move_id:
   // What it replaces goes on counting, with its addresses and lifetime, as still being served.
   claim if (old state).records.row(key) is some(was) {
     state.old_versions.row((key, was.revision)) is some(version)
-      and version.addresses == was.set.addresses()
       and version.ttl == was.set.ttl
       and version.withdrawn_at is none
+      and every address: Addr { version.addresses.has(address) == was.set.points_to(address) }
   }
 
   var domain = state.domain(key.domain)

@@ -91,7 +91,13 @@ pub fn Value.written(self) -> Text {
 
 fn spaced(numbers: [u16]) -> Text { numbers.map(number => "{number} ").join("") }
 
+spec fn Value.points_to(self, address: Addr) -> Bool {
+  (self is :address(own) and own == address) or (self is :text(text) and spf.names(text, address))
+}
+
 fn Value.addresses(self) -> List<Addr> {
+  claim every address: Addr { result.has(address) == @points_to(address) }
+
   match self {
     :address(address) => [address]
     :text(text) => spf.addresses(text)
@@ -125,8 +131,15 @@ fn without_repeats(values: [Value]) -> List<Value> {
   unique
 }
 
-// The addresses that it points to.
-pub fn RecordSet.addresses(self) -> List<Addr> { @values.flat_map(value => value.addresses()) }
+pub spec fn RecordSet.points_to(self, address: Addr) -> Bool {
+  any value in @values { value.points_to(address) }
+}
+
+pub fn RecordSet.addresses(self) -> List<Addr> {
+  claim every address: Addr { result.has(address) == @points_to(address) }
+
+  @values.flat_map(value => value.addresses())
+}
 
 // The names that it's an alias for.
 pub fn RecordSet.targets(self) -> List<Name> {

@@ -13,7 +13,7 @@ pub fn standing(state: State, address: Addr, now: Moment) -> Standing {
   // No known record points to a free address.
   claim if result == :free {
     every key: RecordKey {
-      if state.records.row(key) is some(record) { not record.set.addresses().has(address) }
+      if state.records.row(key) is some(record) { not record.set.points_to(address) }
     }
   }
 

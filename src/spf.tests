@@ -24,3 +24,8 @@ test "an IPv4-mapped address is that IPv4 address, and stays mapped when it's mo
   expect moved(text, mapping([("192.0.2.1", "198.51.100.1")]))
     == "v=spf1 ip6:::ffff:198.51.100.1/128 -all"
 }
+
+test "a term has one qualifier at most, at its start" {
+  expect addresses("v=spf1 {each("+", "-", "~", "?")}ip4:192.0.2.1") == [ip("192.0.2.1")]
+  expect addresses("v=spf1 +-ip4:192.0.2.1 ip4+:192.0.2.1").is_empty()
+}

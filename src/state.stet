@@ -65,12 +65,19 @@ pub data RecordIndexes {
 
 pub RecordIndexes is store.Indexes<RecordKey, Record> {
   fn add_keys(edit self, key: RecordKey, record: Record) {
-    claim every address in record.set.addresses() { @address.has(address_key(address)) }
+    claim every address: Addr {
+      if record.set.points_to(address) { @address.has(address_key(address)) }
+    }
 
     @domain.add_amount(key.domain, key.bytes_for(record.set))
     @name.add(key.name.path())
     for target in record.set.targets() { @target.add(target.path()) }
-    for address in record.set.addresses() { @address.add(address_key(address)) }
+    addresses = record.set.addresses()
+    for done, address in addresses {
+      invariant every earlier in addresses[..done] { @address.has(address_key(earlier)) }
+
+      @address.add(address_key(address))
+    }
   }
 }
 
