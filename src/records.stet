@@ -1,5 +1,7 @@
 // Domain records. The unit is a record set, which is all the values of one type at one name,
 // because outside servers remember those together and for one lifetime (RFC 2181).
+part proofs/records
+
 import addr { Addr }
 import error
 import ./names { Name }
@@ -105,7 +107,18 @@ fn Value.addresses(self) -> List<Addr> {
   }
 }
 
+// Whether `now` is this value, with no difference but the new addresses.
+spec fn Value.moves_to(self, now: Value, new_addresses: Map<Addr, Addr>) -> Bool {
+  match (self, now) {
+    (:address(from), :address(to)) => to == (new_addresses.get(from) else from)
+    (:text(old_text), :text(new_text)) => spf.is_moved(old_text, new_text, new_addresses)
+    else => now == self and self is not :address(_) | :text(_)
+  }
+}
+
 fn Value.moved(self, new_addresses: Map<Addr, Addr>) -> Value {
+  claim if spf.keeps_families(new_addresses) { @moves_to(result, new_addresses) }
+
   match self {
     :address(address) => :address(new_addresses.get(address) else address)
     :text(text) => :text(spf.moved(text, new_addresses))
@@ -126,6 +139,8 @@ pub fn RecordSet.read(kind: Kind, ttl: Ttl, texts: [Text]) -> RecordSet {
 }
 
 fn without_repeats(values: [Value]) -> List<Value> {
+  claim every value: Value { result.has(value) == values.has(value) }
+
   var unique = List<Value>()
   for value in values { unique.push_unique(value) }
   unique
@@ -146,6 +161,18 @@ pub fn RecordSet.targets(self) -> List<Name> {
   @values.filter_map(value => if value is :host(_, target) { some(target) } else { none })
 }
 
+// Whether `new_values` are this set's values with the new addresses: none is lost or made up.
+pub spec fn RecordSet.moves_to(self, new_values: [Value], new_addresses: Map<Addr, Addr>) -> Bool {
+  (every was in @values {
+    any now in new_values { was.moves_to(now, new_addresses) }
+  })
+    and every now in new_values {
+      any was in @values { was.moves_to(now, new_addresses) }
+    }
+}
+
 pub fn RecordSet.moved(self, new_addresses: Map<Addr, Addr>) -> RecordSet {
+  claim if spf.keeps_families(new_addresses) { @moves_to(result.values, new_addresses) }
+
   RecordSet { ttl: @ttl, values: without_repeats(@values.map(value => value.moved(new_addresses))) }
 }

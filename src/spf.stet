@@ -70,13 +70,66 @@ pub fn addresses(text: Str) -> List<Addr> {
   text.split(' ').filter_map(term => read_term(term)?.address)
 }
 
-// Replaces each address that has a new one, and keeps every other byte.
-pub fn moved(text: Str, new_addresses: Map<Addr, Addr>) -> Text {
-  if not is_policy(text) { return text }
-  text.split(' ').map(term => moved_term(term, new_addresses) else "{term}").join(" ")
+// Each new address is in its old one's family, and isn't IPv4-mapped.
+pub spec fn keeps_families(new_addresses: Map<Addr, Addr>) -> Bool {
+  every from, to in new_addresses { (from is :v4(_)) == (to is :v4(_)) and to.unmapped() == to }
 }
 
-fn moved_term(text: Str, new_addresses: Map<Addr, Addr>) -> Text? {
-  term = try read_term(text)
-  "{term.before}{try new_addresses.get(term.address)}{term.after}"
+// Whether `now` is the text `was`, with no difference but the new addresses.
+pub spec fn is_moved(was: [u8], now: [u8], new_addresses: Map<Addr, Addr>) -> Bool {
+  (old_terms, new_terms) = (was.parts(' '), now.parts(' '))
+  if not old_terms[0].equals_no_case_ascii("v=spf1") { return now == was }
+  new_terms.size == old_terms.size
+    and every i in 0..old_terms.size { is_moved_term(old_terms[i], new_terms[i], new_addresses) }
+}
+
+// A term that named an old address names the new one, with the same qualifier and keyword. Any
+// other term keeps every byte.
+spec fn is_moved_term(was: [u8], now: [u8], new_addresses: Map<Addr, Addr>) -> Bool {
+  from = named_by(was) else return now == was
+  to = new_addresses.get(from) else return now == was
+  named_by(now) == to and now.cut(':').0 == was.cut(':').0
+}
+
+pub fn moved(text: Str, new_addresses: Map<Addr, Addr>) -> Text {
+  claim if keeps_families(new_addresses) { is_moved(text, result, new_addresses) }
+
+  if not is_policy(text) { return text }
+  terms = text.split(' ').map(term => moved_term(term, new_addresses))
+  proof terms_have_no_space(text)
+  prove if keeps_families(new_addresses) {
+    every i in 0..terms.size {
+      is_moved_term(text.parts(' ')[i], terms[i], new_addresses) and not terms[i].has(' ')
+    }
+  }
+
+  prove if keeps_families(new_addresses) { terms.join(" ").parts(' ') == terms } by {
+    joined_terms_split(terms)
+  }
+
+  terms.join(" ")
+}
+
+fn moved_term(text: Str, new_addresses: Map<Addr, Addr>) -> Text {
+  claim if keeps_families(new_addresses) {
+    is_moved_term(text, result, new_addresses) and (text.has(' ') or not result.has(' '))
+  }
+
+  term = read_term(text) else return text
+  to = new_addresses.get(term.address) else return text
+  spec mechanism = text.cut(':').0
+  spec host = (if term.before == mechanism + ":" { "" } else { "::ffff:" }) + addr.text_of(to)
+  spec written = mechanism + ":" + host + term.after
+  prove term.before + addr.text_of(to) + term.after == written
+  prove if keeps_families(new_addresses) {
+    is_moved_term(text, written, new_addresses) and (text.has(' ') or not written.has(' '))
+  } by {
+    address_reads_back(to)
+    cut_is(text, ':')
+    if addr.parse_spec(host) is some(address) {
+      term_reads_back(mechanism, host, term.after, address)
+    }
+  }
+
+  "{term.before}{to}{term.after}"
 }

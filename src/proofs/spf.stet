@@ -1,4 +1,4 @@
-// Lemmas that connect the cuts in `read_term` with the grammar in `named_by`.
+// Lemmas that connect the code's cuts and joins with the grammar in `named_by`.
 part of spf
 
 proof fn address_has_no_separator(host: [u8]) {
@@ -43,4 +43,70 @@ proof fn keyword_is_cut(term: [u8], digit: u8) {
     prove not term[..colon].has(':')
     cut_join(term[..colon], ':', term[colon + 1..])
   }
+}
+
+proof fn terms_have_no_space(text: [u8]) {
+  claim every term in text.parts(' ') { not term.has(' ') }
+}
+
+proof fn joined_terms_split(terms: [[u8]]) {
+  require terms.size > 0, every term in terms { not term.has(' ') }
+  claim terms.join(" ").parts(' ') == terms
+
+  if terms.size == 1 {
+    parts_one(terms[0], ' ')
+  } else {
+    joined_terms_split(terms[..terms.size - 1])
+    parts_join(terms[..terms.size - 1].join(" "), ' ', terms[terms.size - 1])
+  }
+}
+
+proof fn address_reads_back(address: Addr) {
+  claim addr.parse_spec(addr.text_of(address)) == address
+  claim if address is :v4(_) {
+    addr.parse_spec("::ffff:" + addr.text_of(address)) is some(mapped)
+      and mapped is :v6(_, _)
+      and mapped.unmapped() == address
+  }
+
+  addr.text_round_trip(address)
+  if address is :v4(bits) { ip_reads_mapped(Int(bits)) }
+}
+
+proof fn term_reads_back(mechanism: [u8], host: [u8], after: [u8], address: Addr) {
+  require not mechanism.has(':'), addr.parse_spec(host) == address
+  require unqualified(mechanism).equals_no_case_ascii(if address is :v4(_) { "ip4" } else { "ip6" })
+  require after == "" or after == if address is :v4(_) { "/32" } else { "/128" }
+
+  spec term = mechanism + ":" + host + after
+  claim named_by(term) == address.unmapped() and term.cut(':').0 == mechanism
+  claim mechanism.has(' ') or not term.has(' ')
+
+  prove term == mechanism + [':'] + (host + after)
+  cut_join(mechanism, ':', host + after)
+  keyword_is_cut(term, '4')
+  keyword_is_cut(term, '6')
+  address_has_no_separator(host)
+  cut_join(host, '/', "32")
+  cut_join(host, '/', "128")
+  length_is_cut(host + after, "32")
+  length_is_cut(host + after, "128")
+}
+
+// After a move, a policy names each of its addresses' successors, and no other address.
+pub proof fn moved_policy_names(
+  was: [u8],
+  now: [u8],
+  new_addresses: Map<Addr, Addr>,
+  address: Addr,
+) {
+  require is_moved(was, now, new_addresses)
+  claim if names(was, address) { names(now, new_addresses.get(address) else address) }
+  claim if names(now, address) {
+    any from: Addr {
+      names(was, from) and (new_addresses.get(from) else from) == address
+    }
+  }
+
+  prove if was.parts(' ')[0].equals_no_case_ascii("v=spf1") { named_by(was.parts(' ')[0]) is none }
 }
