@@ -9,10 +9,57 @@ import ./state { address_key, RecordKey, State }
 const max_steps = 10_000
 const max_move_bytes = 2_000_000
 
+// The new address for each old one. It's of the same family, and isn't an old one itself.
+pub type NewAddresses = Map<Addr, Addr>
+  where it.all((from, to) => {
+    (from is :v4(_)) == (to is :v4(_)) and to.unmapped() == to and not it.has(to)
+  })
+
 // A second move would take the shortened lifetime for the one to restore.
 pub data RecordInOpenMove { key: RecordKey, move_id: Text }
 
-pub fn plan_move(edit state: State, id: Str, move: Move, new_addresses: Map<Addr, Addr>) {
+spec fn is_affected(state: State, key: RecordKey, new_addresses: Map<Addr, Addr>) -> Bool {
+  state.records.row(key) is some(record)
+    and any from, _ in new_addresses { record.set.points_to(from) }
+}
+
+// Whether the step starts from the record as it is, and changes nothing but the old addresses.
+spec fn is_faithful(
+  state: State,
+  key: RecordKey,
+  step: Step,
+  new_addresses: Map<Addr, Addr>,
+) -> Bool {
+  state.records.row(key) is some(record)
+    and step.original == record.set
+    and step.revision == record.revision
+    and record.set.moves_to(step.new_values, new_addresses)
+}
+
+pub fn plan_move(edit state: State, id: Str, move: Move, new_addresses: NewAddresses) {
+  // Every record that points to an old address gets a step.
+  claim if succeeds {
+    every key: RecordKey {
+      if is_affected(old state, key, new_addresses) { state.steps.row((id, key)) is not none }
+    }
+  }
+
+  // Each step differs from its record only by the uploaded changes.
+  claim if succeeds {
+    every key: RecordKey {
+      if (old state).steps.row((id, key)) is none and state.steps.row((id, key)) is some(step) {
+        is_faithful(old state, key, step, new_addresses)
+      }
+    }
+  }
+
+  // The move is stored as it was uploaded.
+  claim if succeeds {
+    state.moves.row(id) == move and every index, entry in new_addresses.entry_list() {
+      state.address_changes.row((id, index)) == AddressChange { from: entry.key, to: entry.value }
+    }
+  }
+
   keys = affected_records(state, new_addresses)
   var bytes = 0
   for key in keys {
@@ -38,6 +85,12 @@ pub fn plan_move(edit state: State, id: Str, move: Move, new_addresses: Map<Addr
 }
 
 fn affected_records(state: State, new_addresses: Map<Addr, Addr>) -> Set<RecordKey> {
+  claim if succeeds {
+    every key: RecordKey {
+      if is_affected(state, key, new_addresses) { result.has(key) }
+    }
+  }
+
   var keys = Set<RecordKey>()
   for from, _ in new_addresses {
     for row in state.records.all_with_key(it => it.address, address_key(from)) {

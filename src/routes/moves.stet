@@ -5,7 +5,7 @@ import json { Json }
 import server/http { Request, Response, Staff }
 import server/verbs { Verbs }
 import ../forecast { Forecast }
-import ../planner { RecordInOpenMove }
+import ../planner { NewAddresses, RecordInOpenMove }
 import ../plans { Move, Stage }
 import ../records { Ttl }
 import ../state { database, State }
@@ -59,7 +59,18 @@ data NewChange { from: Addr, to: Addr }
 type NewChanges = List<NewChange> where 1 <= it.size <= 10_000
 data NewMove is Json { changes: NewChanges, short_ttl: Ttl = 300 }
 
-fn read_changes(changes: [NewChange]) -> Map<Addr, Addr> {
+fn read_changes(changes: [NewChange]) -> NewAddresses {
+  // It has each uploaded change, and no other.
+  claim if succeeds {
+    every change in changes { result.get(change.from.unmapped()) == change.to.unmapped() }
+  }
+
+  claim if succeeds {
+    every from, _ in result {
+      any change in changes { change.from.unmapped() == from }
+    }
+  }
+
   leaving = Set.of(changes.map(change => change.from.unmapped()))
   var new_addresses = Map<Addr, Addr>()
   for index, change in changes {
