@@ -15,6 +15,11 @@ pub fn require_administrator(caller: Staff<Text>) {
 // An operator may only take back an upload, before it has changed any record.
 pub fn require_may_commit(state: State, tx: Tx, move_id: Str, stage: Stage) {
   if stage == :canceled and error.found(state.moves.get(move_id)).stage == :planned { return }
+  require_administrator_in(tx)
+}
+
+// Tests the role that the store's rules see.
+pub fn require_administrator_in(tx: Tx) {
   if tx.role < Role.administrator.level { fail not_administrator() }
 }
 

@@ -25,6 +25,23 @@ pub State is saved_state.Stored {
     )
 
     tx.guard_rule(
+      "only an administrator confirms a publication",
+      domains.all_changes(before.domains, (_, earlier, later) => {
+        (later?.published_serial else 0) == (earlier?.published_serial else 0)
+          or tx.role >= Role.administrator.level
+      }),
+    )
+
+    tx.guard_rule(
+      "serials never go back, and only one that exists is confirmed",
+      domains.all_changes(before.domains, (_, earlier, later) => match (earlier, later) {
+        (none, some(domain)) => domain.published_serial == 0 and domain.serial >= 0
+        (some(was), some(domain)) => has_serials_in_order(was, domain)
+        (_, none) => false
+      }),
+    )
+
+    tx.guard_rule(
       "only its customer edits a record, or a move that has seen its latest edit",
       records.all_changes(
         before.records,
@@ -69,7 +86,7 @@ pub State is saved_state.Stored {
     tx.guard_rule(
       "a replaced record is kept as an old version",
       records.all_changes(before.records, (key, earlier, _) => {
-        if earlier is some(replaced) { has_old_version(after, key, replaced) } else { true }
+        if earlier is some(replaced) { has_old_version(before, after, key, replaced) } else { true }
       }),
     )
 
@@ -82,6 +99,12 @@ pub State is saved_state.Stored {
   }
 }
 
+fn has_serials_in_order(was: Domain, now: Domain) -> Bool {
+  was.serial <= now.serial
+    and (now.published_serial == was.published_serial
+      or was.published_serial < now.published_serial <= was.serial)
+}
+
 fn may_write(before: State, after: State, key: RecordKey, later: Record?, user_id: Str) -> Bool {
   if later?.move_id is some(move_id) {
     return before.steps.get((move_id, key)) is some(step) and before.is_unedited(key, step)
@@ -92,11 +115,13 @@ fn may_write(before: State, after: State, key: RecordKey, later: Record?, user_i
   domain.owner == user_id
 }
 
-fn has_old_version(after: State, key: RecordKey, replaced: Record) -> Bool {
+// No export that was made before this change can count as having replaced it.
+fn has_old_version(before: State, after: State, key: RecordKey, replaced: Record) -> Bool {
   version = after.old_versions.get((key, replaced.revision)) else return false
   version.addresses == replaced.set.addresses()
     and version.ttl == replaced.set.ttl
     and version.withdrawn_at is none
+    and before.is_new_serial(after, key.domain, version.replaced_in)
 }
 
 // An old version can be withdrawn once its replacement is published, and removed once it's
@@ -113,4 +138,10 @@ fn may_become(
   after.domains.get(key.domain) is some(domain)
     and domain.published_serial >= version.replaced_in
     and (later == withdrawn or (later is none and withdrawn.is_forgotten(now)))
+}
+
+// Whether the domain reached this serial in the change from this state to `after`.
+fn State.is_new_serial(self, after: State, name: Name, serial: Int) -> Bool {
+  after.domains.get(name) is some(domain)
+    and (@domains.get(name)?.serial else 0) < serial <= domain.serial
 }

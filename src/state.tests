@@ -59,6 +59,36 @@ fn with_edited_record() -> State {
   state
 }
 
+fn set_serials(edit state: State, serial: Int, published_serial: Int) {
+  state.domains.put("ann.de", Domain { owner: "ann", serial, published_serial })
+}
+
+test "only an administrator confirms a publication" {
+  role = each(Role.all)
+  may_confirm = is_allowed(with_domain(), "ann", role, state => set_serials(edit state, 1, 1))
+  expect may_confirm == (role == :administrator)
+}
+
+test "serials never go back, and only one that exists is confirmed" {
+  var before = State {}
+  expect not is_allowed(before, "ada", :administrator, state => set_serials(edit state, 5, 3))
+  set_serials(edit before, 5, 3)
+  (serial, published) = (each(4..=6), each(2..=6))
+  may_set =
+    is_allowed(before, "ada", :administrator, state => set_serials(edit state, serial, published))
+  expect may_set == (serial >= 5 and 3 <= published <= 5)
+}
+
+test "an earlier export doesn't count as having replaced a record" {
+  replaced_in = each(3, 4, 5)
+  may_delete = is_allowed(with_edited_record(), "ann", :customer, state => {
+    domains.delete_record(edit state, www, Moment.epoch())
+    _ = state.old_versions.update((www, 3), version => { version.replaced_in = replaced_in })
+  })
+
+  expect may_delete == (replaced_in == 4)
+}
+
 test "a replaced record is kept as an old version" {
   before = with_edited_record()
   expect is_allowed(

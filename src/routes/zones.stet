@@ -44,6 +44,7 @@ data Publication is Json { zones: LoadedZones }
 fn confirm_published(caller: Staff<Text>, request: Request, publication: Publication) -> Response {
   access.require_administrator(caller)
   database.write(request, caller, (state, tx) => {
+    access.require_administrator_in(tx)
     for index, zone in publication.zones {
       {
         name = error.found(state.registered_name(zone.domain))
