@@ -50,6 +50,24 @@ pub State is saved_state.Stored {
     )
 
     tx.guard_rule(
+      "each write gives a record a revision that was never used before",
+      records.all_changes(before.records, (key, _, later) => {
+        if later is some(record) {
+          before.is_new_serial(after, key.domain, record.revision)
+        } else {
+          true
+        }
+      }),
+    )
+
+    tx.guard_rule(
+      "a move has only seen a revision that its record had",
+      steps.all_changes(before.steps, ((_, key), _, later) => {
+        if later is some(step) { after.is_unedited(key, step) } else { true }
+      }),
+    )
+
+    tx.guard_rule(
       "a move never takes up a record again once its customer has edited it",
       steps.all_changes(before.steps, ((_, key), earlier, _) => {
         if earlier is some(step) { before.is_unedited(key, step) } else { true }

@@ -39,13 +39,18 @@ test "an operator registers a domain, and it stays with its customer" {
 const www = RecordKey("ann.de", "www.ann.de", :a)
 
 test "once a domain is registered, only its customer edits it" {
-  record = Record { set: record_set(:a, 60, ["192.0.2.1"]), revision: 1 }
-  expect is_allowed(with_domain(), "ann", :customer, state => state.records.put(www, record))
+  set = record_set(:a, 60, ["192.0.2.1"])
+  expect is_allowed(
+    with_domain(),
+    "ann",
+    :customer,
+    state => domains.write_record(edit state, www, set),
+  )
   expect not is_allowed(
     with_domain(),
     "bo",
     each(Role.all),
-    state => state.records.put(www, record),
+    state => domains.write_record(edit state, www, set),
   )
 }
 
@@ -87,6 +92,19 @@ test "an earlier export doesn't count as having replaced a record" {
   })
 
   expect may_delete == (replaced_in == 4)
+}
+
+test "each write gives a record a revision that was never used before" {
+  var before = with_edited_record()
+  is_deleted = each(false, true)
+  if is_deleted { domains.delete_record(edit before, www, Moment.epoch()) }
+  (serial, revision) = (before.domain("ann.de").serial, each(0..=6))
+  may_write = is_allowed(before, "ann", :customer, state => {
+    domains.write_record(edit state, www, record_set(:a, 60, ["192.0.2.3"]))
+    _ = state.records.update(www, record => { record.revision = revision })
+  })
+
+  expect may_write == (revision == serial + 1)
 }
 
 test "a replaced record is kept as an old version" {
@@ -145,6 +163,12 @@ test "only an administrator commits a stage, and only the next one" {
   })
 
   expect may_commit == (role == :administrator and stage == :shortened)
+}
+
+test "a move can't have seen the revision that the next edit will get" {
+  expect not is_allowed(with_move(), "ada", :administrator, state => {
+    _ = state.steps.update(("m", www), step => { step.revision += 1 })
+  })
 }
 
 test "a move never takes up a record again once its customer has edited it" {

@@ -127,6 +127,20 @@ test "a customer's edit before any stage is kept, while the other records move" 
   })
 }
 
+test "a record that's deleted and saved again with the same values counts as edited" {
+  with_server(() => {
+    ada = administrator()
+    ann = add_customer(ada, "ann", [website])
+    move = plan(ada)
+    _ = ann.delete("/domains/ann.de/records/ann.de/A")
+    _ = put(ann, website)
+    for action in ["shorten", "switch", "restore"] {
+      expect ada.post("{move}/{action}", "").int_at("skipped") == 1
+      expect shown(ann) == [website]
+    }
+  })
+}
+
 test "an operator takes back an upload, which frees its records for another" {
   with_server(() => {
     otto = add_operator(administrator(), "otto")
