@@ -11,7 +11,7 @@ pub State is saved_state.Stored {
 
   fn rules(before: State, after: State, edit tx: Tx) {
     // A new table won't compile until it's listed here. Give it a rule, or write `name: _`.
-    State { domains, records, old_versions, moves, address_changes: _, steps, aliases: _ } = after
+    State { domains, records, old_versions, moves, address_changes, steps, aliases } = after
 
     tx.guard_rule(
       "an operator registers a domain, and it stays with its customer",
@@ -74,6 +74,51 @@ pub State is saved_state.Stored {
       }),
     )
 
+    tx.guard_rule(
+      "an operator uploads a move, and it keeps its short lifetime",
+      moves.all_changes(before.moves, (_, earlier, later) => {
+        was = earlier else return tx.role >= Role.operator.level
+        later?.short_ttl == was.short_ttl and later?.uploaded_at == was.uploaded_at
+      }),
+    )
+
+    tx.guard_rule(
+      "a move's address changes and aliases stay as they were uploaded",
+      address_changes.all_changes(before.address_changes, ((id, _), earlier, _) => {
+        earlier is none and is_upload(before, after, id)
+      })
+        and aliases.all_changes(before.aliases, ((id, _), earlier, _) => {
+          earlier is none and is_upload(before, after, id)
+        }),
+    )
+
+    tx.guard_rule(
+      "a move's steps stay as they were uploaded",
+      steps.all_changes(before.steps, ((id, _), earlier, later) => {
+        was = earlier else return is_upload(before, after, id)
+        later is some(step) and step.original == was.original and step.new_values == was.new_values
+      }),
+    )
+
+    tx.guard_rule(
+      "a step starts from its record as it is, which no other move has shortened",
+      steps.all_changes(before.steps, ((_, key), earlier, later) => {
+        earlier is not none
+          or (later?.original == before.records.get(key)?.set and before.open_move_of(key) is none)
+      }),
+    )
+
+    tx.guard_rule(
+      "a stage gives each unedited record what the plan has for it",
+      moves.all_changes(before.moves, (id, earlier, later) => {
+        if earlier is not none and later is some(move) {
+          is_applied(before, after, id, move)
+        } else {
+          true
+        }
+      }),
+    )
+
     kept_order = tx.keeps_rule(
       "a move's stages go in order",
       moves.all_changes(before.moves, (_, earlier, later) => match (earlier, later) {
@@ -125,12 +170,28 @@ fn has_serials_in_order(was: Domain, now: Domain) -> Bool {
 
 fn may_write(before: State, after: State, key: RecordKey, later: Record?, user_id: Str) -> Bool {
   if later?.move_id is some(move_id) {
-    return before.steps.get((move_id, key)) is some(step) and before.is_unedited(key, step)
+    // A move only writes while one of its stages is being committed.
+    return before.steps.get((move_id, key)) is some(step)
+      and before.is_unedited(key, step)
+      and before.moves.get(move_id) is some(was)
+      and after.moves.get(move_id)?.stage != was.stage
   }
 
   // A new domain's first records come from the operator who registers it.
   domain = before.domains.get(key.domain) else return after.domains.has(key.domain)
   domain.owner == user_id
+}
+
+fn is_upload(before: State, after: State, move_id: Str) -> Bool {
+  not before.moves.has(move_id) and after.moves.has(move_id)
+}
+
+fn is_applied(before: State, after: State, move_id: Str, move: Move) -> Bool {
+  before.steps.keys_in(:under(move_id)).all(plan_key => {
+    step = before.step(plan_key)
+    not before.is_unedited(plan_key.1, step)
+      or after.records.get(plan_key.1)?.set == step.set_after(move.stage, move.short_ttl)
+  })
 }
 
 // No export that was made before this change can count as having replaced it.

@@ -137,9 +137,22 @@ test "an old version counts for its whole lifetime after a publication" {
 // The move "m" takes www from 192.0.2.2 to 198.51.100.1, with a lifetime of 10 s meanwhile.
 fn with_move() -> State {
   var state = with_edited_record()
-  move = Move { uploaded_at: Moment.epoch(), short_ttl: 10 }
-  planner.plan_move(edit state, "m", move, samples.mapping([("192.0.2.2", "198.51.100.1")]))
+  upload(edit state)
   state
+}
+
+fn upload(edit state: State) {
+  move = Move { uploaded_at: Moment.epoch(), short_ttl: 10 }
+  changes = samples.mapping([("192.0.2.2", "198.51.100.1")])
+  planner.plan_move(edit state, "m", move, changes) catch _ { panic("the upload was refused") }
+}
+
+// Gives the move "m" and its record this stage, without any of the tests that `stages.commit`
+// makes.
+fn force_stage(edit state: State, stage: plans.Stage) {
+  _ = state.moves.update("m", move => { move.stage = stage })
+  set = state.step(("m", www)).set_after(stage, 10)
+  domains.write_record(edit state, www, set, "m")
 }
 
 test "a move edits a record only if it has seen its latest edit" {
@@ -147,21 +160,14 @@ test "a move edits a record only if it has seen its latest edit" {
   set = record_set(:a, 10, ["192.0.2.2"])
   is_edited = each(false, true)
   if is_edited { domains.put_record(edit before, www, set, Moment.epoch()) }
-  may_write = is_allowed(
-    before,
-    "ada",
-    :administrator,
-    state => domains.write_record(edit state, www, set, "m"),
-  )
+  may_write =
+    is_allowed(before, "ada", :administrator, state => force_stage(edit state, :shortened))
   expect may_write == not is_edited
 }
 
 test "only an administrator commits a stage, and only the next one" {
   (role, stage) = (each(Role.all), each(plans.Stage.shortened, :switched, :restored))
-  may_commit = is_allowed(with_move(), "ada", role, state => {
-    _ = state.moves.update("m", move => { move.stage = stage })
-  })
-
+  may_commit = is_allowed(with_move(), "ada", role, state => force_stage(edit state, stage))
   expect may_commit == (role == :administrator and stage == :shortened)
 }
 
@@ -184,9 +190,68 @@ test "a switch waits for the longer lifetimes to run out" {
   age = each(59s, 60s)
   stages.commit(edit before, "m", :shortened, Moment.epoch() - age)
   domains.confirm_published(edit before, "ann.de", 4, Moment.epoch() - age)
-  may_switch = is_allowed(before, "ada", :administrator, state => {
-    _ = state.moves.update("m", move => { move.stage = :switched })
+  may_switch =
+    is_allowed(before, "ada", :administrator, state => force_stage(edit state, :switched))
+  expect may_switch == (age == 60s)
+}
+
+test "an operator uploads a move, and it keeps its short lifetime" {
+  role = each(Role.all)
+  may_upload = is_allowed(with_edited_record(), "otto", role, state => upload(edit state))
+  expect may_upload == (role != :customer)
+  expect not is_allowed(with_move(), "ada", :administrator, state => {
+    force_stage(edit state, :canceled)
+    _ = state.moves.update("m", move => { move.short_ttl = 60 })
+  })
+}
+
+test "a move's address changes and aliases stay as they were uploaded" {
+  change = AddressChange { from: samples.ip("192.0.2.2"), to: samples.ip("198.51.100.2") }
+  expect not is_allowed(with_move(), "ada", :administrator, state => match each(0..4) {
+    0 => state.address_changes.put(("m", 0), change)
+    1 => state.address_changes.put(("m", 1), change)
+    2 => state.address_changes.remove(("m", 0))
+    else => state.aliases.put(("m", www), Alias { target: "ann.de" })
+  })
+}
+
+test "a move's steps stay as they were uploaded" {
+  before = with_move()
+  key: PlanKey = ("m", www)
+  step = before.step(key)
+  expect not is_allowed(before, "ada", :administrator, state => match each(0..4) {
+    0 => state.steps.put(key, Step { ..step, new_values: step.original.values })
+    1 => state.steps.put(key, Step { ..step, original: RecordSet { ..step.original, ttl: 10 } })
+    2 => state.steps.put(("other", www), step)
+    else => state.steps.remove(key)
+  })
+}
+
+test "a step starts from its record as it is, which no other move has shortened" {
+  expect not is_allowed(with_edited_record(), "otto", :operator, state => {
+    upload(edit state)
+    _ = state.steps.update(("m", www), step => { step.original.ttl = 10 })
   })
 
-  expect may_switch == (age == 60s)
+  before = with_move()
+  expect not is_allowed(before, "otto", :operator, state => {
+    state.moves.put("other", before.move("m"))
+    state.steps.put(("other", www), before.step(("m", www)))
+  })
+}
+
+test "a stage gives each unedited record what the plan has for it" {
+  has_other_values = each(false, true)
+  expect not is_allowed(with_move(), "ada", :administrator, state => {
+    _ = state.moves.update("m", move => { move.stage = :shortened })
+    if has_other_values {
+      domains.write_record(edit state, www, record_set(:a, 10, ["192.0.2.9"]), "m")
+    }
+  })
+}
+
+test "a move writes no record between its stages" {
+  expect not is_allowed(with_move(), "ada", :administrator, state => {
+    domains.write_record(edit state, www, record_set(:a, 10, ["192.0.2.2"]), "m")
+  })
 }
