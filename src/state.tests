@@ -7,16 +7,22 @@ import ./plans
 import ./samples { record_set }
 import ./stages
 
-fn is_allowed(
+// The first rule that the edit breaks. A test has to name it, or another rule that happens to
+// refuse the same edit could hide its loss.
+fn broken_rule(
   before: State,
   user_id: Str,
   role: Role,
   make_edit: fn(edit State) fails error.Error,
-) -> Bool {
+) -> Text? {
   var after = copy before, tx = saved_state.fake_tx(user_id, Moment.epoch(), role.level)
   make_edit(edit after)
   saved_state.run_rules(before, after, edit tx)
-  tx.broken_rule is none
+  tx.broken_rule.map(rule => "{rule.text()}")
+}
+
+fn unless(is_allowed: Bool, rule: Str) -> Text? {
+  if is_allowed { none } else { rule }
 }
 
 fn give_domain(edit state: State, owner: Str) {
@@ -30,28 +36,32 @@ fn with_domain() -> State {
 }
 
 test "an operator registers a domain, and it stays with its customer" {
-  expect is_allowed(State {}, "otto", :operator, state => give_domain(edit state, "ann"))
-  expect not is_allowed(State {}, "ann", :customer, state => give_domain(edit state, "ann"))
-  expect not is_allowed(with_domain(), "otto", :operator, state => give_domain(edit state, "bo"))
-  expect not is_allowed(with_domain(), "otto", :operator, state => state.domains.remove("ann.de"))
+  rule = "an operator registers a domain, and it stays with its customer"
+  expect broken_rule(State {}, "otto", :operator, state => give_domain(edit state, "ann")) is none
+  expect broken_rule(State {}, "ann", :customer, state => give_domain(edit state, "ann")) == rule
+  expect broken_rule(with_domain(), "otto", :operator, state => give_domain(edit state, "bo"))
+    == rule
+  expect broken_rule(with_domain(), "otto", :operator, state => state.domains.remove("ann.de"))
+    == rule
 }
 
 const www = RecordKey("ann.de", "www.ann.de", :a)
 
 test "once a domain is registered, only its customer edits it" {
+  rule = "only its customer edits a record, or a move that has seen its latest edit"
   set = record_set(:a, 60, ["192.0.2.1"])
-  expect is_allowed(
+  expect broken_rule(
     with_domain(),
     "ann",
     :customer,
     state => domains.write_record(edit state, www, set),
-  )
-  expect not is_allowed(
+  ) is none
+  expect broken_rule(
     with_domain(),
     "bo",
     each(Role.all),
     state => domains.write_record(edit state, www, set),
-  )
+  ) == rule
 }
 
 // The record www was written twice, so it has an old version with the revision 2.
@@ -69,69 +79,76 @@ fn set_serials(edit state: State, serial: Int, published_serial: Int) {
 }
 
 test "only an administrator confirms a publication" {
+  rule = "only an administrator confirms a publication"
   role = each(Role.all)
-  may_confirm = is_allowed(with_domain(), "ann", role, state => set_serials(edit state, 1, 1))
-  expect may_confirm == (role == :administrator)
+  broken = broken_rule(with_domain(), "ann", role, state => set_serials(edit state, 1, 1))
+  expect broken == unless(role == :administrator, rule)
 }
 
 test "serials never go back, and only one that exists is confirmed" {
+  rule = "serials never go back, and only one that exists is confirmed"
   var before = State {}
-  expect not is_allowed(before, "ada", :administrator, state => set_serials(edit state, 5, 3))
+  expect broken_rule(before, "ada", :administrator, state => set_serials(edit state, 5, 3)) == rule
   set_serials(edit before, 5, 3)
   (serial, published) = (each(4..=6), each(2..=6))
-  may_set =
-    is_allowed(before, "ada", :administrator, state => set_serials(edit state, serial, published))
-  expect may_set == (serial >= 5 and 3 <= published <= 5)
+  broken =
+    broken_rule(before, "ada", :administrator, state => set_serials(edit state, serial, published))
+  expect broken == unless(serial >= 5 and 3 <= published <= 5, rule)
 }
 
 test "an earlier export doesn't count as having replaced a record" {
+  rule = "a replaced record is kept as an old version"
   replaced_in = each(3, 4, 5)
-  may_delete = is_allowed(with_edited_record(), "ann", :customer, state => {
+  broken = broken_rule(with_edited_record(), "ann", :customer, state => {
     domains.delete_record(edit state, www, Moment.epoch())
     _ = state.old_versions.update((www, 3), version => { version.replaced_in = replaced_in })
   })
 
-  expect may_delete == (replaced_in == 4)
+  expect broken == unless(replaced_in == 4, rule)
 }
 
 test "each write gives a record a revision that was never used before" {
+  rule = "each write gives a record a revision that was never used before"
   var before = with_edited_record()
   is_deleted = each(false, true)
   if is_deleted { domains.delete_record(edit before, www, Moment.epoch()) }
   (serial, revision) = (before.domain("ann.de").serial, each(0..=6))
-  may_write = is_allowed(before, "ann", :customer, state => {
+  broken = broken_rule(before, "ann", :customer, state => {
     domains.write_record(edit state, www, record_set(:a, 60, ["192.0.2.3"]))
     _ = state.records.update(www, record => { record.revision = revision })
   })
 
-  expect may_write == (revision == serial + 1)
+  expect broken == unless(revision == serial + 1, rule)
 }
 
 test "a replaced record is kept as an old version" {
+  rule = "a replaced record is kept as an old version"
   before = with_edited_record()
-  expect is_allowed(
+  expect broken_rule(
     before,
     "ann",
     :customer,
     state => domains.delete_record(edit state, www, Moment.epoch()),
-  )
-  expect not is_allowed(before, "ann", :customer, state => state.records.remove(www))
+  ) is none
+  expect broken_rule(before, "ann", :customer, state => state.records.remove(www)) == rule
 }
 
 test "an old version isn't withdrawn without a publication" {
-  expect not is_allowed(with_edited_record(), "ada", :administrator, state => {
+  rule = "an old version counts for its whole lifetime after a publication"
+  expect broken_rule(with_edited_record(), "ada", :administrator, state => {
     _ = state.old_versions.update((www, 2), version => { version.withdrawn_at = Moment.epoch() })
-  })
+  }) == rule
 }
 
 test "an old version counts for its whole lifetime after a publication" {
+  rule = "an old version counts for its whole lifetime after a publication"
   var before = with_edited_record()
-  expect not is_allowed(before, "ada", :administrator, state => state.old_versions.remove((www, 2)))
+  expect broken_rule(before, "ada", :administrator, state => state.old_versions.remove((www, 2)))
+    == rule
   age = each(59s, 60s)
   domains.confirm_published(edit before, "ann.de", 3, Moment.epoch() - age)
-  may_remove =
-    is_allowed(before, "ada", :administrator, state => state.old_versions.remove((www, 2)))
-  expect may_remove == (age == 60s)
+  broken = broken_rule(before, "ada", :administrator, state => state.old_versions.remove((www, 2)))
+  expect broken == unless(age == 60s, rule)
 }
 
 // The move "m" takes www from 192.0.2.2 to 198.51.100.1, with a lifetime of 10 s meanwhile.
@@ -156,102 +173,114 @@ fn force_stage(edit state: State, stage: plans.Stage) {
 }
 
 test "a move edits a record only if it has seen its latest edit" {
+  rule = "only its customer edits a record, or a move that has seen its latest edit"
   var before = with_move()
   set = record_set(:a, 10, ["192.0.2.2"])
   is_edited = each(false, true)
   if is_edited { domains.put_record(edit before, www, set, Moment.epoch()) }
-  may_write =
-    is_allowed(before, "ada", :administrator, state => force_stage(edit state, :shortened))
-  expect may_write == not is_edited
+  broken = broken_rule(before, "ada", :administrator, state => force_stage(edit state, :shortened))
+  expect broken == unless(not is_edited, rule)
 }
 
 test "only an administrator commits a stage, and only the next one" {
   (role, stage) = (each(Role.all), each(plans.Stage.shortened, :switched, :restored))
-  may_commit = is_allowed(with_move(), "ada", role, state => force_stage(edit state, stage))
-  expect may_commit == (role == :administrator and stage == :shortened)
+  broken = broken_rule(with_move(), "ada", role, state => force_stage(edit state, stage))
+  if stage == :shortened {
+    expect broken == unless(role == :administrator, "only an administrator commits a stage")
+  } else {
+    expect broken == "a move's stages go in order"
+  }
 }
 
 test "a move can't have seen the revision that the next edit will get" {
-  expect not is_allowed(with_move(), "ada", :administrator, state => {
+  rule = "a move has only seen a revision that its record had"
+  expect broken_rule(with_move(), "ada", :administrator, state => {
     _ = state.steps.update(("m", www), step => { step.revision += 1 })
-  })
+  }) == rule
 }
 
 test "a move never takes up a record again once its customer has edited it" {
+  rule = "a move never takes up a record again once its customer has edited it"
   var before = with_move()
   domains.put_record(edit before, www, record_set(:a, 60, ["192.0.2.2"]), Moment.epoch())
-  expect not is_allowed(before, "ada", :administrator, state => {
+  expect broken_rule(before, "ada", :administrator, state => {
     _ = state.steps.update(("m", www), step => { step.revision = before.record(www).revision })
-  })
+  }) == rule
 }
 
 test "a switch waits for the longer lifetimes to run out" {
+  rule = "a switch waits for the longer lifetimes to run out"
   var before = with_move()
   age = each(59s, 60s)
   stages.commit(edit before, "m", :shortened, Moment.epoch() - age)
   domains.confirm_published(edit before, "ann.de", 4, Moment.epoch() - age)
-  may_switch =
-    is_allowed(before, "ada", :administrator, state => force_stage(edit state, :switched))
-  expect may_switch == (age == 60s)
+  broken = broken_rule(before, "ada", :administrator, state => force_stage(edit state, :switched))
+  expect broken == unless(age == 60s, rule)
 }
 
 test "an operator uploads a move, and it keeps its short lifetime" {
+  rule = "an operator uploads a move, and it keeps its short lifetime"
   role = each(Role.all)
-  may_upload = is_allowed(with_edited_record(), "otto", role, state => upload(edit state))
-  expect may_upload == (role != :customer)
-  expect not is_allowed(with_move(), "ada", :administrator, state => {
+  broken = broken_rule(with_edited_record(), "otto", role, state => upload(edit state))
+  expect broken == unless(role != :customer, rule)
+  expect broken_rule(with_move(), "ada", :administrator, state => {
     force_stage(edit state, :canceled)
     _ = state.moves.update("m", move => { move.short_ttl = 60 })
-  })
+  }) == rule
 }
 
 test "a move's address changes and aliases stay as they were uploaded" {
+  rule = "a move's address changes and aliases stay as they were uploaded"
   change = AddressChange { from: samples.ip("192.0.2.2"), to: samples.ip("198.51.100.2") }
-  expect not is_allowed(with_move(), "ada", :administrator, state => match each(0..4) {
+  expect broken_rule(with_move(), "ada", :administrator, state => match each(0..4) {
     0 => state.address_changes.put(("m", 0), change)
     1 => state.address_changes.put(("m", 1), change)
     2 => state.address_changes.remove(("m", 0))
     else => state.aliases.put(("m", www), Alias { target: "ann.de" })
-  })
+  }) == rule
 }
 
 test "a move's steps stay as they were uploaded" {
+  rule = "a move's steps stay as they were uploaded"
   before = with_move()
   key: PlanKey = ("m", www)
   step = before.step(key)
-  expect not is_allowed(before, "ada", :administrator, state => match each(0..4) {
+  expect broken_rule(before, "ada", :administrator, state => match each(0..4) {
     0 => state.steps.put(key, Step { ..step, new_values: step.original.values })
     1 => state.steps.put(key, Step { ..step, original: RecordSet { ..step.original, ttl: 10 } })
     2 => state.steps.put(("other", www), step)
     else => state.steps.remove(key)
-  })
+  }) == rule
 }
 
 test "a step starts from its record as it is, which no other move has shortened" {
-  expect not is_allowed(with_edited_record(), "otto", :operator, state => {
+  rule = "a step starts from its record as it is, which no other move has shortened"
+  expect broken_rule(with_edited_record(), "otto", :operator, state => {
     upload(edit state)
     _ = state.steps.update(("m", www), step => { step.original.ttl = 10 })
-  })
+  }) == rule
 
   before = with_move()
-  expect not is_allowed(before, "otto", :operator, state => {
+  expect broken_rule(before, "otto", :operator, state => {
     state.moves.put("other", before.move("m"))
     state.steps.put(("other", www), before.step(("m", www)))
-  })
+  }) == rule
 }
 
 test "a stage gives each unedited record what the plan has for it" {
+  rule = "a stage gives each unedited record what the plan has for it"
   has_other_values = each(false, true)
-  expect not is_allowed(with_move(), "ada", :administrator, state => {
+  expect broken_rule(with_move(), "ada", :administrator, state => {
     _ = state.moves.update("m", move => { move.stage = :shortened })
     if has_other_values {
       domains.write_record(edit state, www, record_set(:a, 10, ["192.0.2.9"]), "m")
     }
-  })
+  }) == rule
 }
 
 test "a move writes no record between its stages" {
-  expect not is_allowed(with_move(), "ada", :administrator, state => {
+  rule = "only its customer edits a record, or a move that has seen its latest edit"
+  expect broken_rule(with_move(), "ada", :administrator, state => {
     domains.write_record(edit state, www, record_set(:a, 10, ["192.0.2.2"]), "m")
-  })
+  }) == rule
 }
