@@ -4,7 +4,9 @@ import error
 import ./names { Name }
 import ./old_versions { OldVersion }
 import ./records { Kind, RecordSet }
-import ./state { Record, RecordKey, State, VersionKey }
+import ./state {
+  Domain, Record, RecordKey, State, VersionKey, keeps_plans, only_confirms, only_writes,
+}
 
 // The quota for a domain's records, as `RecordKey.bytes_for` counts them.
 const max_domain_bytes = 1_000_000
@@ -13,8 +15,42 @@ const max_domain_bytes = 1_000_000
 // version that has none counts as one.
 const max_remembered_addresses = 50_000
 
+// Whether the one record that may have been written is this one, and not by a move.
+spec fn is_edit(before: State, after: State, key: RecordKey, now: Moment) -> Bool {
+  only_writes(before, after, none, now)
+    and keeps_plans(before, after)
+    and after.records.differs_only_at(before.records, key)
+}
+
+// Saves the records that a domain is serving when it's registered.
+pub fn put_first_records(
+  edit state: State,
+  name: Name,
+  sets: Map<RecordKey, RecordSet>,
+  now: Moment,
+) {
+  require sets.all((key, _) => key.domain == name)
+  claim if succeeds { only_edits_domain(old state, state, name, now) }
+
+  for key, set in sets {
+    invariant only_edits_domain(old state, state, name, now)
+
+    put_record(edit state, key, set, now)
+  }
+}
+
+spec fn only_edits_domain(before: State, after: State, name: Name, now: Moment) -> Bool {
+  only_writes(before, after, none, now) and keeps_plans(before, after) and every key: RecordKey {
+    key.domain == name or after.records.row(key) == before.records.row(key)
+  }
+}
+
 // Saves a customer's record set, in place of any that has its key.
 pub fn put_record(edit state: State, key: RecordKey, set: RecordSet, now: Moment) {
+  claim if succeeds {
+    is_edit(old state, state, key, now) and state.records.row(key)?.set == set
+  }
+
   if clashes_with_alias(state, key) {
     fail error.conflict("a CNAME can't share its name with other records", code: "alias_clash")
   }
@@ -35,6 +71,10 @@ fn clashes_with_alias(state: State, key: RecordKey) -> Bool {
 }
 
 pub fn delete_record(edit state: State, key: RecordKey, now: Moment) {
+  claim if succeeds {
+    is_edit(old state, state, key, now) and state.records.row(key) is none
+  }
+
   if not state.records.has(key) { fail error.not_found() }
   if key == RecordKey.of_name_servers(key.domain) {
     fail error.conflict("a domain needs its NS record", code: "needs_name_server")
@@ -82,6 +122,37 @@ pub fn write_record(edit state: State, key: RecordKey, set: RecordSet?, move_id:
       and every address: Addr { version.addresses.has(address) == was.set.points_to(address) }
   }
 
+  // The domain's serial goes up by one, and that's the record's revision.
+  claim (old state).domains.row(key.domain) is some(was)
+    and state.domains.row(key.domain) is some(now)
+    and now.serial == was.serial + 1
+    and now.owner == was.owner
+    and now.published_serial == was.published_serial
+  claim state.records.row(key)?.set == set
+  claim if state.records.row(key) is some(record) {
+    record.revision == state.domains.row(key.domain)?.serial and record.move_id == move_id
+  }
+
+  claim if (old state).records.row(key) is some(was) {
+    (old state).old_versions.row((key, was.revision)) is none
+      and state.old_versions.row((key, was.revision)) is some(version)
+      and version.addresses == was.set.addresses()
+      and version.replaced_in == state.domains.row(key.domain)?.serial
+      and state.old_versions.differs_only_at((old state).old_versions, (key, was.revision))
+  } else {
+    identical(state.old_versions, (old state).old_versions)
+  }
+
+  // Nothing else changes.
+  claim state.domains.differs_only_at((old state).domains, key.domain)
+  claim state.records.differs_only_at((old state).records, key)
+  claim identical(state, State {
+    ..old state,
+    domains: state.domains,
+    records: state.records,
+    old_versions: state.old_versions,
+  })
+
   var domain = state.domain(key.domain)
   domain.serial += 1
   state.domains.put(key.domain, domain)
@@ -102,6 +173,9 @@ pub fn write_record(edit state: State, key: RecordKey, set: RecordSet?, move_id:
 // Records that every name server has loaded the export that had this serial. The lifetimes of what
 // it replaced start to run out now.
 pub fn confirm_published(edit state: State, name: Name, serial: Int, now: Moment) {
+  claim only_confirms(old state, state, now)
+  claim if succeeds { state.domains.row(name)?.published_serial == serial }
+
   var domain = state.domain(name)
   if serial < domain.published_serial or serial > domain.serial {
     fail error.conflict(
@@ -113,6 +187,20 @@ pub fn confirm_published(edit state: State, name: Name, serial: Int, now: Moment
   domain.published_serial = serial
   state.domains.put(name, domain)
   remove_forgotten(edit state, name, now)
+  withdraw_replaced(edit state, name, serial, now)
+}
+
+fn withdraw_replaced(edit state: State, name: Name, serial: Int, now: Moment) {
+  claim identical(state, State { ..old state, old_versions: state.old_versions })
+  claim every key: VersionKey {
+    state.old_versions.row(key) == (old state).old_versions.row(key)
+      or ((old state).old_versions.row(key) is some(version)
+        and key.0.domain == name
+        and version.withdrawn_at is none
+        and version.replaced_in <= serial
+        and state.old_versions.row(key) == OldVersion { ..version, withdrawn_at: now })
+  }
+
   for key in state.old_versions.all_with_key(it => it.domain, name).keys() {
     if state.old_versions.get(key) is some(version)
         and version.withdrawn_at is none

@@ -3,7 +3,7 @@ import addr { Addr }
 import error
 import ./aliases
 import ./plans { AddressChange, Alias, Move, Step }
-import ./state { address_key, RecordKey, State }
+import ./state { address_key, PlanKey, RecordKey, State }
 
 // Each stage is saved as one change, so that it's all or nothing. These keep it small enough.
 const max_steps = 10_000
@@ -36,6 +36,38 @@ spec fn is_faithful(
     and record.set.moves_to(step.new_values, new_addresses)
 }
 
+spec fn only_plans(before: State, after: State, id: Text) -> Bool {
+  identical(after.domains, before.domains)
+    and identical(after.records, before.records)
+    and identical(after.old_versions, before.old_versions)
+    and before.moves.row(id) is none
+    and after.moves.differs_only_at(before.moves, id)
+    and only_adds_steps(before, after, id)
+    and only_adds_aliases(before, after, id)
+    and only_adds_changes(before, after, id)
+}
+
+spec fn only_adds_steps(before: State, after: State, id: Text) -> Bool {
+  every key: PlanKey {
+    after.steps.row(key) == before.steps.row(key)
+      or (key.0 == id and before.steps.row(key) is none and not before.is_in_open_move(key.1))
+  }
+}
+
+spec fn only_adds_aliases(before: State, after: State, id: Text) -> Bool {
+  every key: PlanKey {
+    after.aliases.row(key) == before.aliases.row(key)
+      or (key.0 == id and before.aliases.row(key) is none)
+  }
+}
+
+spec fn only_adds_changes(before: State, after: State, id: Text) -> Bool {
+  every key: (Text, Int) {
+    after.address_changes.row(key) == before.address_changes.row(key)
+      or (key.0 == id and before.address_changes.row(key) is none)
+  }
+}
+
 pub fn plan_move(edit state: State, id: Str, move: Move, new_addresses: NewAddresses) {
   // Every record that points to an old address gets a step.
   claim if succeeds {
@@ -60,13 +92,15 @@ pub fn plan_move(edit state: State, id: Str, move: Move, new_addresses: NewAddre
     }
   }
 
+  // It adds this move's plan and nothing else, and a refusal changes nothing.
+  claim if succeeds { only_plans(old state, state, id) } else { identical(state, old state) }
+
   keys = affected_records(state, new_addresses)
-  var bytes = 0
+  require_movable(state, keys)
   for key in keys {
-    if state.open_move_of(key) is some(move_id) { fail RecordInOpenMove { key, move_id } }
+    invariant only_adds_steps(old state, state, id)
+
     record = state.record(key)
-    bytes += key.bytes_for(record.set)
-    if bytes > max_move_bytes { fail too_large() }
     new_values = record.set.moved(new_addresses).values
     step = Step { original: record.set, new_values, revision: record.revision }
     state.steps.insert((id, key), step)
@@ -74,10 +108,14 @@ pub fn plan_move(edit state: State, id: Str, move: Move, new_addresses: NewAddre
 
   hosts = keys.filter_map(key => if key.kind() is :a | :aaaa { some(key.name) } else { none })
   for key, target in aliases.leading_to(state, hosts) {
+    invariant only_adds_aliases(old state, state, id)
+
     state.aliases.insert((id, key), Alias { target })
   }
 
   for index, entry in new_addresses.entry_list() {
+    invariant only_adds_changes(old state, state, id)
+
     state.address_changes.insert((id, index), AddressChange { from: entry.key, to: entry.value })
   }
 
@@ -100,6 +138,19 @@ fn affected_records(state: State, new_addresses: Map<Addr, Addr>) -> Set<RecordK
   }
 
   keys
+}
+
+fn require_movable(state: State, keys: Set<RecordKey>) {
+  claim if succeeds {
+    every key in keys { not state.is_in_open_move(key) }
+  }
+
+  var bytes = 0
+  for key in keys {
+    if state.open_move_of(key) is some(move_id) { fail RecordInOpenMove { key, move_id } }
+    bytes += key.bytes_for(state.record(key).set)
+    if bytes > max_move_bytes { fail too_large() }
+  }
 }
 
 fn too_large() -> error.Error {

@@ -13,7 +13,7 @@ pub State is saved_state.Stored {
     // A new table won't compile until it's listed here. Give it a rule, or write `name: _`.
     State { domains, records, old_versions, moves, address_changes, steps, aliases } = after
 
-    tx.guard_rule(
+    kept_owner = tx.keeps_rule(
       "an operator registers a domain, and it stays with its customer",
       domains.all_changes(before.domains, (_, earlier, later) => {
         if earlier is none {
@@ -23,16 +23,18 @@ pub State is saved_state.Stored {
         }
       }),
     )
+    proved require kept_owner
 
-    tx.guard_rule(
+    kept_confirmer = tx.keeps_rule(
       "only an administrator confirms a publication",
       domains.all_changes(before.domains, (_, earlier, later) => {
         (later?.published_serial else 0) == (earlier?.published_serial else 0)
           or tx.role >= Role.administrator.level
       }),
     )
+    proved require kept_confirmer
 
-    tx.guard_rule(
+    kept_serials = tx.keeps_rule(
       "serials never go back, and only one that exists is confirmed",
       domains.all_changes(before.domains, (_, earlier, later) => match (earlier, later) {
         (none, some(domain)) => domain.published_serial == 0 and domain.serial >= 0
@@ -40,16 +42,18 @@ pub State is saved_state.Stored {
         (_, none) => false
       }),
     )
+    proved require kept_serials
 
-    tx.guard_rule(
+    kept_writer = tx.keeps_rule(
       "only its customer edits a record, or a move that has seen its latest edit",
       records.all_changes(
         before.records,
         (key, _, later) => may_write(before, after, key, later, tx.user_id),
       ),
     )
+    proved require kept_writer
 
-    tx.guard_rule(
+    kept_revision = tx.keeps_rule(
       "each write gives a record a revision that was never used before",
       records.all_changes(before.records, (key, _, later) => {
         if later is some(record) {
@@ -59,30 +63,34 @@ pub State is saved_state.Stored {
         }
       }),
     )
+    proved require kept_revision
 
-    tx.guard_rule(
+    kept_seen = tx.keeps_rule(
       "a move has only seen a revision that its record had",
       steps.all_changes(before.steps, ((_, key), _, later) => {
         if later is some(step) { after.is_unedited(key, step) } else { true }
       }),
     )
+    proved require kept_seen
 
-    tx.guard_rule(
+    kept_edited = tx.keeps_rule(
       "a move never takes up a record again once its customer has edited it",
       steps.all_changes(before.steps, ((_, key), earlier, _) => {
         if earlier is some(step) { before.is_unedited(key, step) } else { true }
       }),
     )
+    proved require kept_edited
 
-    tx.guard_rule(
+    kept_short_ttl = tx.keeps_rule(
       "an operator uploads a move, and it keeps its short lifetime",
       moves.all_changes(before.moves, (_, earlier, later) => {
         was = earlier else return tx.role >= Role.operator.level
         later?.short_ttl == was.short_ttl and later?.uploaded_at == was.uploaded_at
       }),
     )
+    proved require kept_short_ttl
 
-    tx.guard_rule(
+    kept_changes = tx.keeps_rule(
       "a move's address changes and aliases stay as they were uploaded",
       address_changes.all_changes(before.address_changes, ((id, _), earlier, _) => {
         earlier is none and is_upload(before, after, id)
@@ -91,24 +99,27 @@ pub State is saved_state.Stored {
           earlier is none and is_upload(before, after, id)
         }),
     )
+    proved require kept_changes
 
-    tx.guard_rule(
+    kept_steps = tx.keeps_rule(
       "a move's steps stay as they were uploaded",
       steps.all_changes(before.steps, ((id, _), earlier, later) => {
         was = earlier else return is_upload(before, after, id)
         later is some(step) and step.original == was.original and step.new_values == was.new_values
       }),
     )
+    proved require kept_steps
 
-    tx.guard_rule(
+    kept_start = tx.keeps_rule(
       "a step starts from its record as it is, which no other move has shortened",
       steps.all_changes(before.steps, ((_, key), earlier, later) => {
         earlier is not none
           or (later?.original == before.records.get(key)?.set and before.open_move_of(key) is none)
       }),
     )
+    proved require kept_start
 
-    tx.guard_rule(
+    kept_stage = tx.keeps_rule(
       "a stage gives each unedited record what the plan has for it",
       moves.all_changes(before.moves, (id, earlier, later) => {
         if earlier is not none and later is some(move) {
@@ -118,6 +129,7 @@ pub State is saved_state.Stored {
         }
       }),
     )
+    proved require kept_stage
 
     kept_order = tx.keeps_rule(
       "a move's stages go in order",
@@ -146,12 +158,13 @@ pub State is saved_state.Stored {
     )
     proved require kept_wait
 
-    tx.guard_rule(
+    kept_old_version = tx.keeps_rule(
       "a replaced record is kept as an old version",
       records.all_changes(before.records, (key, earlier, _) => {
         if earlier is some(replaced) { has_old_version(before, after, key, replaced) } else { true }
       }),
     )
+    proved require kept_old_version
 
     tx.guard_rule(
       "an old version counts for its whole lifetime after a publication",

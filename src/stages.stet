@@ -2,28 +2,48 @@
 import error
 import ./domains
 import ./plans { Move, Stage, may_follow }
-import ./state { PlanKey, RecordKey, State }
+import ./state { PlanKey, RecordKey, State, only_writes }
 
-// Whether the move has a step for the record, and has seen the record's latest revision.
-spec fn is_in_hand(state: State, id: Text, key: RecordKey) -> Bool {
-  state.steps.row((id, key)) is some(step)
-    and state.records.row(key) is some(record)
-    and record.revision == step.revision
+// Nothing has happened but that the move has written records that it had in hand, and noted that.
+spec fn only_applies(before: State, after: State, id: Text, now: Moment) -> Bool {
+  only_writes(before, after, id, now)
+    and identical(after.address_changes, before.address_changes)
+    and identical(after.aliases, before.aliases)
+    and every key: PlanKey {
+      after.steps.row(key) == before.steps.row(key)
+        or (key.0 == id
+          and before.is_in_hand(id, key.1)
+          and after.is_in_hand(id, key.1)
+          and after.steps.row(key)?.original == before.steps.row(key)?.original
+          and after.steps.row(key)?.new_values == before.steps.row(key)?.new_values)
+    }
 }
 
 pub fn commit(edit state: State, id: Str, stage: Stage, now: Moment) {
   // A record that was edited, deleted or added since the move saw it is left as it is.
   claim every key: RecordKey {
-    if not is_in_hand(old state, id, key) { state.records.row(key) == (old state).records.row(key) }
+    if not (old state).is_in_hand(id, key) {
+      state.records.row(key) == (old state).records.row(key)
+    }
   }
 
   // Every other record of the move gets what the plan has for this stage.
   claim if succeeds {
     every key: RecordKey {
-      if is_in_hand(old state, id, key) and (old state).steps.row((id, key)) is some(step) {
+      if (old state).is_in_hand(id, key) and (old state).steps.row((id, key)) is some(step) {
         state.records.row(key)?.set == step.set_after(stage, (old state).move(id).short_ttl)
       }
     }
+  }
+
+  // Nothing else changes, but the move's stage.
+  claim if succeeds {
+    only_applies(old state, state, id, now)
+      and state.moves.differs_only_at((old state).moves, id)
+      and (old state).moves.row(id) is some(was)
+      and state.moves.row(id) == Move { ..was, stage }
+      and may_follow(was.stage, stage)
+      and (stage != :switched or (old state).may_switch(id, now))
   }
 
   earlier = error.found(state.moves.get(id))
@@ -42,19 +62,21 @@ pub fn commit(edit state: State, id: Str, stage: Stage, now: Moment) {
   keys = state.steps.keys_in(:under(id))
   for done, plan_key in keys {
     invariant every key: RecordKey {
-      if not is_in_hand(old state, id, key) or not keys[..done].has((id, key)) {
+      if not (old state).is_in_hand(id, key) or not keys[..done].has((id, key)) {
         state.records.row(key) == (old state).records.row(key)
           and state.steps.row((id, key)) == (old state).steps.row((id, key))
       }
     }
 
     invariant every key: RecordKey {
-      if is_in_hand(old state, id, key)
+      if (old state).is_in_hand(id, key)
           and keys[..done].has((id, key))
           and (old state).steps.row((id, key)) is some(step) {
         state.records.row(key)?.set == step.set_after(stage, move.short_ttl)
       }
     }
+
+    invariant only_applies(old state, state, id, now)
 
     apply_step(edit state, move, plan_key)
   }

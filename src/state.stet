@@ -1,5 +1,5 @@
 // The stored data. rules.stet says how it may change.
-part rules
+part effects, rules
 
 import addr { Addr }
 import server/saved_state
@@ -89,6 +89,9 @@ pub data VersionIndexes { domain: store.Index<Name>, address: store.Index<Addres
 pub VersionIndexes is store.Indexes<VersionKey, OldVersion> {
   fn add_keys(edit self, key: VersionKey, version: OldVersion) {
     claim every address in version.addresses { @address.has(address_key(address)) }
+    claim every name: Name {
+      @domain.has(name) == (name == key.0.domain or (old @domain).has(name))
+    }
 
     @domain.add_amount(key.0.domain, max(version.addresses.size, 1))
     for address in version.addresses { @address.add(address_key(address)) }
@@ -165,8 +168,23 @@ pub fn State.is_unedited(self, key: RecordKey, step: Step) -> Bool {
   @records.get(key) is some(record) and record.revision == step.revision
 }
 
+// Whether the move has a step for the record, and has seen the record's latest revision.
+pub spec fn State.is_in_hand(self, id: Text, key: RecordKey) -> Bool {
+  @steps.row((id, key)) is some(step)
+    and @records.row(key) is some(record)
+    and record.revision == step.revision
+}
+
+pub spec fn State.is_in_open_move(self, key: RecordKey) -> Bool {
+  any id: Text {
+    @is_in_hand(id, key) and @moves.row(id)?.stage is some(:planned | :shortened | :switched)
+  }
+}
+
 // The move that still has a stage to apply to this record.
 pub fn State.open_move_of(self, key: RecordKey) -> Text? {
+  claim (result is not none) == @is_in_open_move(key)
+
   for row in @steps.all_with_key(it => it.record, key) {
     move_id = row.key().0
     if @move(move_id).stage.is_open and @is_unedited(key, row.value()) { return move_id }

@@ -64,7 +64,7 @@ fn register(caller: Staff<Text>, request: Request, new: NewDomain) -> Response {
     }
 
     state.domains.insert(name, Domain { owner: new.customer, serial: new.serial })
-    for key, set in sets { domains.put_record(edit state, key, set, tx.now) }
+    domains.put_first_records(edit state, name, sets, tx.now)
     http.json_of(201, DomainView(name, state.domain(name)))
   })
 }

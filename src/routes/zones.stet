@@ -6,7 +6,7 @@ import server/verbs { Verbs }
 import ../access
 import ../domains
 import ../names { Name }
-import ../state { database }
+import ../state { database, only_confirms }
 import ../zone_file { export_zone }
 import ./views { Listing, Paging, listing }
 
@@ -45,7 +45,10 @@ fn confirm_published(caller: Staff<Text>, request: Request, publication: Publica
   access.require_administrator(caller)
   database.write(request, caller, (state, tx) => {
     access.require_administrator_in(tx)
+    spec before = state
     for index, zone in publication.zones {
+      invariant only_confirms(before, state, tx.now)
+
       {
         name = error.found(state.registered_name(zone.domain))
         domains.confirm_published(edit state, name, zone.serial, tx.now)

@@ -1,0 +1,77 @@
+// What each kind of edit may do to the stored data. The functions that edit it claim one of these,
+// and the proofs of `State.rules` go by that. Each also describes several such edits in a row.
+part of state
+
+// Nothing has happened but that records were written, by this move or by no move, and that
+// forgotten versions were removed. This says nothing of the plans.
+pub spec fn only_writes(before: State, after: State, move_id: Text?, now: Moment) -> Bool {
+  (every name: Name {
+    only_counts_up(before.domains.row(name), after.domains.row(name))
+  })
+    and (every key: RecordKey {
+      after.records.row(key) == before.records.row(key) or is_written(before, after, key, move_id)
+    })
+    and every key: VersionKey {
+      after.old_versions.row(key) == before.old_versions.row(key)
+        or is_added_or_dropped(before, after, key, now)
+    }
+}
+
+spec fn only_counts_up(earlier: Domain?, later: Domain?) -> Bool {
+  was = earlier else return later is none
+  later is some(domain)
+    and domain.owner == was.owner
+    and domain.published_serial == was.published_serial
+    and domain.serial >= was.serial
+}
+
+spec fn is_written(before: State, after: State, key: RecordKey, move_id: Text?) -> Bool {
+  if before.records.row(key) is some(replaced)
+      and not has_old_version(before, after, key, replaced) {
+    return false
+  }
+
+  record = after.records.row(key) else return move_id is none
+  record.move_id == move_id and before.is_new_serial(after, key.domain, record.revision)
+}
+
+spec fn is_added_or_dropped(before: State, after: State, key: VersionKey, now: Moment) -> Bool {
+  (record_key, revision) = key
+  if before.old_versions.row(key) is some(version) and not version.is_forgotten(now) {
+    return false
+  }
+
+  after.old_versions.row(key) is none
+    or before.records.row(record_key)?.revision == revision
+    or before.is_new_serial(after, record_key.domain, revision)
+}
+
+pub spec fn keeps_plans(before: State, after: State) -> Bool {
+  identical(after, State {
+    ..before,
+    domains: after.domains,
+    records: after.records,
+    old_versions: after.old_versions,
+  })
+}
+
+// Nothing has happened but that publications were confirmed.
+pub spec fn only_confirms(before: State, after: State, now: Moment) -> Bool {
+  identical(after, State { ..before, domains: after.domains, old_versions: after.old_versions })
+    and (every name: Name {
+      only_publishes(before.domains.row(name), after.domains.row(name))
+    })
+    and every key: VersionKey {
+      after.old_versions.row(key) == before.old_versions.row(key)
+        or (before.old_versions.row(key) is some(version)
+          and may_become(after, key.0, version, after.old_versions.row(key), now))
+    }
+}
+
+spec fn only_publishes(earlier: Domain?, later: Domain?) -> Bool {
+  was = earlier else return later is none
+  later is some(domain)
+    and domain.owner == was.owner
+    and domain.serial == was.serial
+    and has_serials_in_order(was, domain)
+}
