@@ -31,9 +31,11 @@ pub fn put_first_records(
 ) {
   require sets.all((key, _) => key.domain == name)
   claim if succeeds { only_edits_domain(old state, state, name, now) }
+  claim if succeeds and (old state).has_sound_revisions() { state.has_sound_revisions() }
 
   for key, set in sets {
     invariant only_edits_domain(old state, state, name, now)
+    invariant if (old state).has_sound_revisions() { state.has_sound_revisions() }
 
     put_record(edit state, key, set, now)
   }
@@ -49,6 +51,11 @@ spec fn only_edits_domain(before: State, after: State, name: Name, now: Moment) 
 pub fn put_record(edit state: State, key: RecordKey, set: RecordSet, now: Moment) {
   claim if succeeds {
     is_edit(old state, state, key, now) and state.records.row(key)?.set == set
+  }
+
+  // No move that was uploaded before this can write the record again.
+  claim if succeeds and (old state).has_sound_revisions() {
+    state.has_sound_revisions() and every id: Text { not state.is_in_hand(id, key) }
   }
 
   if clashes_with_alias(state, key) {
@@ -73,6 +80,11 @@ fn clashes_with_alias(state: State, key: RecordKey) -> Bool {
 pub fn delete_record(edit state: State, key: RecordKey, now: Moment) {
   claim if succeeds {
     is_edit(old state, state, key, now) and state.records.row(key) is none
+  }
+
+  // No move that was uploaded before this can write the record again.
+  claim if succeeds and (old state).has_sound_revisions() {
+    state.has_sound_revisions() and every id: Text { not state.is_in_hand(id, key) }
   }
 
   if not state.records.has(key) { fail error.not_found() }

@@ -166,12 +166,54 @@ pub State is saved_state.Stored {
     )
     proved require kept_old_version
 
+    keeps_lifetimes = old_versions.all_changes(before.old_versions, ((key, _), earlier, later) => {
+      if earlier is some(version) { may_become(after, key, version, later, tx.now) } else { true }
+    })
+
     tx.guard_rule(
       "an old version counts for its whole lifetime after a publication",
-      old_versions.all_changes(before.old_versions, ((key, _), earlier, later) => {
-        if earlier is some(version) { may_become(after, key, version, later, tx.now) } else { true }
-      }),
+      keeps_lifetimes,
     )
+
+    // These proofs need to know how the stored revisions came about.
+    if not tx.skips_proof {
+      proved require if before.has_sound_revisions() { after.has_sound_revisions() }
+      proved require if before.has_sound_revisions() { keeps_lifetimes }
+      proved require if before.has_sound_revisions() { notices_edits(before, after) }
+    }
+  }
+}
+
+// No revision is ahead of its domain's serial, and no old version has its record's present one.
+pub spec fn State.has_sound_revisions(self) -> Bool {
+  (every key: RecordKey {
+    if @records.row(key) is some(record) { @has_reached(key.domain, record.revision) }
+  })
+    and (every key: PlanKey {
+      if @steps.row(key) is some(step) { @has_reached(key.1.domain, step.revision) }
+    })
+    and every key: VersionKey {
+      if @old_versions.row(key) is not none {
+        @has_reached(key.0.domain, key.1) and @records.row(key.0)?.revision != key.1
+      }
+    }
+}
+
+spec fn State.has_reached(self, name: Name, serial: Int) -> Bool {
+  @domains.row(name) is some(domain) and serial <= domain.serial
+}
+
+pub proof fn new_state_has_sound_revisions() { claim State {}.has_sound_revisions() }
+
+// Once a record has been saved or deleted by anything but a move, that move never has it in hand
+// again, whatever is saved there later.
+spec fn notices_edits(before: State, after: State) -> Bool {
+  every id: Text, key: RecordKey {
+    if before.steps.row((id, key)) is not none and after.is_in_hand(id, key) {
+      before.is_in_hand(id, key)
+        and (after.records.row(key) == before.records.row(key)
+          or after.records.row(key)?.move_id == id)
+    }
   }
 }
 

@@ -46,6 +46,8 @@ pub fn commit(edit state: State, id: Str, stage: Stage, now: Moment) {
       and (stage != :switched or (old state).may_switch(id, now))
   }
 
+  claim if succeeds and (old state).has_sound_revisions() { state.has_sound_revisions() }
+
   earlier = error.found(state.moves.get(id))
   if not may_follow(earlier.stage, stage) {
     fail error.conflict("a move that's {earlier.stage} can't be {stage}", code: "wrong_stage")
@@ -77,6 +79,7 @@ pub fn commit(edit state: State, id: Str, stage: Stage, now: Moment) {
     }
 
     invariant only_applies(old state, state, id, now)
+    invariant if (old state).has_sound_revisions() { state.has_sound_revisions() }
 
     apply_step(edit state, move, plan_key)
   }
