@@ -20,6 +20,14 @@ pub table may_follow(earlier: Stage, later: Stage) -> Bool {
   _                      | _          => false
 }
 
+// No stage comes twice or is skipped, and there's no way back from a switch.
+claim every earlier: Stage, later: Stage {
+  if may_follow(earlier, later) {
+    earlier.is_open
+      and if later == :canceled { earlier.awaits_switch } else { Int(later) == Int(earlier) + 1 }
+  }
+}
+
 pub data Move { uploaded_at: Moment, short_ttl: Ttl, stage: Stage = :planned }
 
 pub data AddressChange { from: Addr, to: Addr }

@@ -20,6 +20,12 @@ spec fn only_applies(before: State, after: State, id: Text, now: Moment) -> Bool
 }
 
 pub fn commit(edit state: State, id: Str, stage: Stage, now: Moment) {
+  // A stage is refused only if it's out of order, or is a switch that has to wait.
+  claim succeeds
+    == ((old state).moves.row(id) is some(was)
+      and may_follow(was.stage, stage)
+      and (stage != :switched or (old state).may_switch(id, now)))
+
   // A record that was edited, deleted or added since the move saw it is left as it is.
   claim every key: RecordKey {
     if not (old state).is_in_hand(id, key) {
@@ -42,8 +48,6 @@ pub fn commit(edit state: State, id: Str, stage: Stage, now: Moment) {
       and state.moves.differs_only_at((old state).moves, id)
       and (old state).moves.row(id) is some(was)
       and state.moves.row(id) == Move { ..was, stage }
-      and may_follow(was.stage, stage)
-      and (stage != :switched or (old state).may_switch(id, now))
   }
 
   claim if succeeds and (old state).has_sound_revisions() { state.has_sound_revisions() }

@@ -212,11 +212,12 @@ pub fn State.may_switch(self, move_id: Str, now: Moment) -> Bool {
 }
 
 fn State.has_waited(self, plan_key: PlanKey, now: Moment) -> Bool {
-  // Every version with more than the move's short lifetime was withdrawn at least that long ago.
-  claim if result and @is_unedited(plan_key.1, @step(plan_key)) {
+  // Every version that had a longer lifetime than the shortened record was withdrawn at least that
+  // long ago.
+  claim if result and @is_in_hand(plan_key.0, plan_key.1) {
     every revision: Int {
       if @old_versions.row((plan_key.1, revision)) is some(version)
-          and version.ttl > @move(plan_key.0).short_ttl {
+          and version.ttl > min(@step(plan_key).original.ttl, @move(plan_key.0).short_ttl) {
         version.withdrawn_at is some(withdrawn) and withdrawn + 1s * version.ttl <= now
       }
     }
