@@ -69,6 +69,10 @@ pub RecordIndexes is store.Indexes<RecordKey, Record> {
       if record.set.points_to(address) { @address.has(address_key(address)) }
     }
 
+    claim every name: Name {
+      @domain.has(name) == (name == key.domain or (old @domain).has(name))
+    }
+
     @domain.add_amount(key.domain, key.bytes_for(record.set))
     @name.add(key.name.path())
     for target in record.set.targets() { @target.add(target.path()) }

@@ -17,9 +17,8 @@ fn list_changes(
   paging: Paging,
 ) -> Listing<StepView> {
   database.read(request, state => {
-    name = access.visible_domain(state, caller, domain)
-    rows = state.steps.all_with_key(it => it.domain, name).reversed()
-    listing(rows.page(paging.from, paging.limit, (key, step) => StepView(state, key, step)))
+    page = access.visible_steps(state, caller, domain, paging.from, paging.limit)
+    Listing { items: page.items.map(((key, step)) => StepView(state, key, step)), next: page.next }
   })
 }
 
@@ -30,8 +29,7 @@ fn list_aliases(
   paging: Paging,
 ) -> Listing<AliasView> {
   database.read(request, state => {
-    name = access.visible_domain(state, caller, domain)
-    rows = state.aliases.all_with_key(it => it.domain, name).reversed()
-    listing(rows.page(paging.from, paging.limit, (key, alias) => AliasView(key, alias)))
+    page = access.visible_aliases(state, caller, domain, paging.from, paging.limit)
+    Listing { items: page.items.map(((key, alias)) => AliasView(key, alias)), next: page.next }
   })
 }

@@ -83,9 +83,11 @@ fn list_records(
   paging: Paging,
 ) -> Listing<RecordView> {
   database.read(request, state => {
-    name = access.visible_domain(state, caller, domain)
-    rows = state.records.all_with_key(it => it.domain, name)
-    listing(rows.page(paging.from, paging.limit, (key, record) => RecordView(key, record.set)))
+    page = access.visible_records(state, caller, domain, paging.from, paging.limit)
+    Listing {
+      items: page.items.map(((key, record)) => RecordView(key, record.set)),
+      next: page.next,
+    }
   })
 }
 
