@@ -1,7 +1,8 @@
 // These tests find each route by themselves, including any that's added later.
 import server/access_test { Customer }
 import server/request_search
-import server/scenarios
+import server/scenarios { anonymous }
+import server/two_worlds
 import ./scenes { add_customer, administrator, log_in, publish, put, with_server }
 
 with scenarios
@@ -37,4 +38,42 @@ test "each route keeps customers apart" {
 
 test "no sequence of requests breaks a rule or causes a panic" (seed: request_search.Seed) {
   request_search.run(with_server, seed, set_up_customer)
+}
+
+const reads_of_ann: List<Text> = [
+  "/domains?limit=1", "/domains/ann.de/records", "/domains/ann.de/changes",
+  "/domains/ann.de/aliases",
+]
+
+test "Bo can't tell that Ann's domain is stored here" {
+  set_time_limit(5m)
+  two_worlds.run(with_server, worlds => {
+    ada = administrator()
+    bo = add_customer(ada, "bo", ["bo.de 60 A 192.0.2.1"])
+    (ann, id) = scenes.sign_up("ann")
+    _ = worlds.secretly(owner: ann, outsiders: [bo, anonymous()], () => {
+      scenes.register(ada, "ann.de", id, ["ann.de 60 A 192.0.2.1"])
+    })
+
+    _ = bo.put("/domains/ann.de/records/ann.de/A", `{"ttl":60,"values":["192.0.2.2"]}`)
+    _ = bo.delete("/domains/ann.de/records/ann.de/A")
+    worlds.also_get(reads_of_ann)
+  })
+}
+
+test "Bo can't tell what Ann edits, even in a move that they share" {
+  set_time_limit(5m)
+  two_worlds.run(with_server, worlds => {
+    ada = administrator()
+    ann = add_customer(ada, "ann", ["ann.de 3600 A 192.0.2.1"])
+    bo = add_customer(ada, "bo", ["bo.de 3600 A 192.0.2.1", "bo.de 60 MX 10 ann.de"])
+    move = scenes.plan(ada)
+    _ = worlds.secretly(
+      owner: ann,
+      outsiders: [bo, anonymous()],
+      () => put(ann, "ann.de 60 A 203.0.113.1"),
+    )
+    _ = ada.post("{move}/shorten", "")
+    worlds.also_get(reads_of_ann)
+  })
 }
