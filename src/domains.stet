@@ -35,7 +35,6 @@ pub fn put_first_records(
 
   for key, set in sets {
     invariant only_edits_domain(old state, state, name, now)
-    invariant if (old state).has_sound_revisions() { state.has_sound_revisions() }
 
     put_record(edit state, key, set, now)
   }

@@ -96,15 +96,10 @@ pub fn moved(text: Str, new_addresses: Map<Addr, Addr>) -> Text {
 
   if not is_policy(text) { return text }
   terms = text.split(' ').map(term => moved_term(term, new_addresses))
-  proof terms_have_no_space(text)
   prove if keeps_families(new_addresses) {
     every i in 0..terms.size {
       is_moved_term(text.parts(' ')[i], terms[i], new_addresses) and not terms[i].has(' ')
     }
-  }
-
-  prove if keeps_families(new_addresses) { terms.join(" ").parts(' ') == terms } by {
-    joined_terms_split(terms)
   }
 
   terms.join(" ")

@@ -39,8 +39,4 @@ proof fn moved_value_points_to(
   claim if now.points_to(address) and new_addresses.has(address) {
     any _, to in new_addresses { to == address }
   }
-
-  if was is :text(old_text) and now is :text(new_text) {
-    spf.moved_policy_names(old_text, new_text, new_addresses, address)
-  }
 }

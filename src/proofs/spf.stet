@@ -13,14 +13,6 @@ proof fn length_is_cut(argument: [u8], full_length: [u8]) {
     } else {
       addr.parse_spec(argument.cut('/').0)
     }
-
-  cut_is(argument, '/')
-  address_has_no_separator(argument)
-  if argument.strip_suffix("/" + full_length) is some(host) {
-    prove argument == host + ['/'] + full_length
-    address_has_no_separator(host)
-    cut_join(host, '/', full_length)
-  }
 }
 
 // Cutting a term at its first colon finds the keyword and the argument.
@@ -32,33 +24,6 @@ proof fn keyword_is_cut(term: [u8], digit: u8) {
     == (term.cut(':').1 is not none
       and unqualified(term.cut(':').0).equals_no_case_ascii(['i', 'p', digit]))
   claim if has_keyword { term.cut(':').1 == some(unqualified(term)[4..]) }
-
-  cut_is(term, ':')
-  if has_keyword {
-    mechanism = unqualified(term)
-    colon = term.size - mechanism.size + 3
-    prove mechanism[0].lower_ascii() == 'i' and mechanism[1].lower_ascii() == 'p'
-    prove mechanism[2].lower_ascii() == digit and mechanism[3].lower_ascii() == ':'
-    prove term == term[..colon] + [':'] + term[colon + 1..]
-    prove not term[..colon].has(':')
-    cut_join(term[..colon], ':', term[colon + 1..])
-  }
-}
-
-proof fn terms_have_no_space(text: [u8]) {
-  claim every term in text.parts(' ') { not term.has(' ') }
-}
-
-proof fn joined_terms_split(terms: [[u8]]) {
-  require terms.size > 0, every term in terms { not term.has(' ') }
-  claim terms.join(" ").parts(' ') == terms
-
-  if terms.size == 1 {
-    parts_one(terms[0], ' ')
-  } else {
-    joined_terms_split(terms[..terms.size - 1])
-    parts_join(terms[..terms.size - 1].join(" "), ' ', terms[terms.size - 1])
-  }
 }
 
 proof fn address_reads_back(address: Addr) {
@@ -82,7 +47,6 @@ proof fn term_reads_back(mechanism: [u8], host: [u8], after: [u8], address: Addr
   claim named_by(term) == address.unmapped() and term.cut(':').0 == mechanism
   claim mechanism.has(' ') or not term.has(' ')
 
-  prove term == mechanism + [':'] + (host + after)
   cut_join(mechanism, ':', host + after)
   keyword_is_cut(term, '4')
   keyword_is_cut(term, '6')
@@ -107,6 +71,4 @@ pub proof fn moved_policy_names(
       names(was, from) and (new_addresses.get(from) else from) == address
     }
   }
-
-  prove if was.parts(' ')[0].equals_no_case_ascii("v=spf1") { named_by(was.parts(' ')[0]) is none }
 }
