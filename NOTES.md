@@ -4,7 +4,8 @@
 - **When does a lifetime start to run out?** This service isn't a name server, and outside servers go on fetching the old records until an export has been loaded. So no wait starts at a commit or an export. It starts when an administrator confirms that every name server has the export.
 - **What becomes of a record that its customer edits during a move?** The remaining stages skip it and report that, so one customer can't hold up the others. It keeps the lifetime that they saved, even a short one. If it still has an old address, that address stays in use until the customer or a further move changes it.
 - **Are aliases shortened too?** No, they're found and listed. An alias holds a name, and outside servers remember the address behind that name for the address record's own lifetime.
-- **Does an SPF policy point to an address?** Yes, if it names that single address (`ip4:192.0.2.1`), since mail from the new machine would be refused otherwise. It's switched with the other records, so the old machine should stop sending then. A range such as `ip4:192.0.2.0/24` is neither counted nor changed.
+- **May a customer learn that another's host is moving?** Only through an alias of their own. If their record leads to a moved host in someone else's domain, it's listed for them, with the target that they wrote and nothing of the other domain's records.
+- **Does an SPF policy point to an address?** Yes, if it names that single address (`ip4:192.0.2.1`), since mail from the new machine would be refused otherwise. It's switched with the other records, so the old machine should stop sending then. A range such as `ip4:192.0.2.0/24` is neither counted nor changed, and nor is a malformed term.
 - **Who stores the domains?** An operator registers each one for a customer, with the records that it's serving, and from then on the customer edits them. What it served before that is unknown here. The spec has no removal or transfer of a domain or an account, so there's none.
 - **Which record types are needed?** A, AAAA, CNAME, MX, NS, SRV, TXT and CAA are stored. Any other is refused, so a domain that needs one, or DNSSEC, has to have it added to the export.
 
@@ -29,6 +30,7 @@
 - A record is in one unfinished move at a time. An upload that needs it for a second is refused whole.
 - A move covers the records that exist when it's uploaded: up to 10,000 of them and about 2 MB, for up to 10,000 address changes.
 - An alias is a CNAME, MX, NS or SRV record that leads to a moved address record when the move is uploaded, through any CNAMEs and wildcards. A chain isn't followed through a domain that's stored elsewhere. If one stored domain is inside another, the records of both count.
+- A switch waits for every earlier version of a record that had a longer lifetime, even one that named no old address.
 - Any save of a record counts as an edit, even with the same values.
 - A switched move can't be canceled. To go back, restore it and upload the opposite changes.
 - An address that no stored record has ever pointed to is free.

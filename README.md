@@ -57,20 +57,37 @@ api /zones/example.de
 
 An administrator may do all that an operator may. A list has `items` and `next`: pass that as `?from=` for the following page, and set the page's size with `?limit=`.
 
-An address is `in_use` (a record points to it), `reserved` (a move will switch to it), `unpublished` (the name servers may still serve it), `remembered` (outside servers may still have it) or `free`. **Retire a machine only when its addresses are `free`.** The `earliest_` times suppose that each remaining step is taken as soon as it can be. They're null if no switch is ahead, or if the address will stay in use.
+An address is `in_use` (a record points to it), `reserved` (a move will switch to it), `unpublished` (the name servers may still serve it), `remembered` (outside servers may still have it) or `free`. **Retire a machine only when its addresses are `free`.** The `earliest_` times suppose that each remaining step is taken as soon as it can be. They're null if no switch is ahead, or if the address is reserved or will stay in use.
 
 ## What's proved and what's tested
 
-All of this trusts the machine's clock, the administrator's confirmations, and outside servers to keep to the stated lifetimes.
+All of this trusts the machine's clock, the administrator's confirmations, and outside servers to keep to the stated lifetimes. The proofs also trust Stet's libraries, such as the store, sign-in and the address parser, and say nothing of a request that panics.
 
-Proved:
-- A switch is committed only when, for each record that it changes, every stored old version with more than the short lifetime was withdrawn at least its lifetime ago.
-- An address is found free only if no record points to it, and every stored old version that did was withdrawn at least its lifetime ago. Writing a record stores the addresses that it replaces as an old version. Picking out a record's addresses, as from an SPF policy, is only tested.
-- A stage leaves alone each record whose revision isn't the one that the move last saw, and gives the others what the plan has for that stage. Restoring or canceling gives them their original lifetime. That each edit gets a new revision is only tested.
-- The stages go in order, and only an administrator commits one, apart from canceling an upload.
+### Proved for every route
+These are the rules in src/rules.stet. They're also checked before each change is saved.
+- An operator registers a domain, and it stays with its customer. After that only the customer writes its records, or a move that has seen their latest edit and is committing a stage.
+- Each write gives a record a new revision, also after a delete.
+- Only an administrator confirms a publication. The confirmed serial never goes back, and never passes the domain's.
+- Each replaced or deleted record is kept as an old version, with its addresses and lifetime. That's withdrawn only by a publication that covers it, and kept until its lifetime has run out from then. \*
+- An operator uploads a move, which starts from records as they are and that no other open move has. Its values, address changes, aliases and short lifetime then stay as they were uploaded.
+- The stages go in order, once each. Only an administrator commits one, apart from canceling an upload. Each gives every unedited record what the plan has for it.
+- A switch is committed only when, for each record that it changes, every old version with a longer lifetime than the shortened record's was withdrawn at least that lifetime ago.
 
-Checked at run time, before each change is saved:
-- An old version is withdrawn only by a publication that covers it, and is kept until its lifetime has run out.
-- Once a domain is registered, only its customer writes its records, or a move that has seen their latest edit.
+From those it follows, and is proved too, that once a customer has saved or deleted a record, no move that was uploaded earlier writes it again. \*
 
-Only tested: finding records and aliases, rewriting addresses, the forecasts, zone files, who can read what, races and crashes. src/model.tests plays random moves and edits against a model of outside caches, and test/largest_move.stet takes the largest moves through the built server.
+\* These two proofs suppose that no stored revision is ahead of its domain's serial, or is both a record's and its old version's. A new store is like that and every route is proved to keep it so, but nothing checks data that was changed by other means.
+
+### Proved of the functions that decide
+Each proof stops at its function. That the routes pass it the right input, and word its answer rightly, is only tested.
+- **Addresses.** A record's addresses are exactly its A or AAAA values, or the single `ip4:` and `ip6:` terms of its SPF policies. The claim has its own statement of the SPF grammar, apart from the code.
+- **Retiring.** An address is found free only if no record points to it, and every old version that did was withdrawn at least its lifetime ago. The other statuses, and that an address does become free, are only tested.
+- **Uploading.** Every record that points to an old address is planned. Its new values are its old ones with the uploaded changes: none is lost or added, and every other SPF term keeps its bytes. That no other record is planned, and that a moved term keeps its `/32` or `/128`, is only tested.
+- **Stages.** No value changes before the switch, and restoring or canceling gives each unedited record its original lifetime. A stage of a known move is refused only for its order or its wait. That the wait ends on time is only tested.
+- **Customers.** The lists of domains, records, changes and aliases give a customer only rows of their own domains. Reading or editing someone else's domain gets the same refusal as one that doesn't exist. That nothing leaks in another way, as through a page's size or a route for staff, is only tested.
+
+### Only tested
+Besides what's named above: finding aliases, the forecasts, zone files, the limits, races and crashes.
+- src/model.tests plays random edits, moves and publications for two customers, with A, AAAA, SPF and alias records, against a model of outside caches. It checks each plan, wait and status exactly, and compares the forecasts with what then happens.
+- src/aliases.tests compares the aliases found with a plain resolver, on random records with wildcards and loops.
+- src/access.tests tries each route as the wrong customer, and checks that one customer's replies are the same with and without another's domain or edit.
+- test/largest_move.stet takes the largest moves through the built server, and test/restart_during_wait.stet stops it during a wait and starts it on the same data.

@@ -1,5 +1,5 @@
-// The rules that every change to the stored data follows. Each is checked before a change is saved.
-// Those with a `proved require` are also proved for every route.
+// The rules that every change to the stored data follows. Each is checked before a change is saved,
+// and its `proved require` has it proved for every route.
 part of state
 
 import server/saved_state { Tx }
@@ -13,6 +13,7 @@ pub State is saved_state.Stored {
     // A new table won't compile until it's listed here. Give it a rule, or write `name: _`.
     State { domains, records, old_versions, moves, address_changes, steps, aliases } = after
 
+    // Domains and their publications
     kept_owner = tx.keeps_rule(
       "an operator registers a domain, and it stays with its customer",
       domains.all_changes(before.domains, (_, earlier, later) => {
@@ -44,6 +45,7 @@ pub State is saved_state.Stored {
     )
     proved require kept_serials
 
+    // Records, and customers' edits
     kept_writer = tx.keeps_rule(
       "only its customer edits a record, or a move that has seen its latest edit",
       records.all_changes(
@@ -81,6 +83,7 @@ pub State is saved_state.Stored {
     )
     proved require kept_edited
 
+    // Plans
     kept_short_ttl = tx.keeps_rule(
       "an operator uploads a move, and it keeps its short lifetime",
       moves.all_changes(before.moves, (_, earlier, later) => {
@@ -119,6 +122,7 @@ pub State is saved_state.Stored {
     )
     proved require kept_start
 
+    // Stages
     kept_stage = tx.keeps_rule(
       "a stage gives each unedited record what the plan has for it",
       moves.all_changes(before.moves, (id, earlier, later) => {
@@ -158,6 +162,7 @@ pub State is saved_state.Stored {
     )
     proved require kept_wait
 
+    // Old versions
     kept_old_version = tx.keeps_rule(
       "a replaced record is kept as an old version",
       records.all_changes(before.records, (key, earlier, _) => {
