@@ -1,4 +1,5 @@
 import random { Rng }
+import tasks
 import ./domains
 import ./lookups { PlainRecord, leads_to }
 import ./records { Kind }
@@ -114,4 +115,53 @@ test "the aliases found are those whose lookup ends at a moved name" {
   var alias_count = 0
   for seed in 0..1_500 { alias_count += compare_with_lookups(seed) }
   expect alias_count >= 500  // so that the runs are known to have aliases
+}
+
+// Fills a domain with wildcards, chains and aliases, in proportions that vary with the seed.
+// Returns the names of its address records.
+fn crowd(edit state: State, edit rng: Rng, bytes: Size) -> List<Name> {
+  (depth, target_count) = (one_of(edit rng, [1, 10, 100]), one_of(edit rng, [1, 10, 30]))
+  (wildcard_percent, branch_count) = (one_of(edit rng, [0, 5, 50]), one_of(edit rng, [1, 1_000]))
+  var hosts: List<Name> = ["0.a.de"]
+  for number in 0..bytes {
+    if state.records.sum_by(it => it.domain, "a.de") >= bytes { break }
+    suffix = "a.".repeat(rng.below(depth)) + "a.de"
+    is_wildcard = rng.below(100) < wildcard_percent
+    name = Name(if is_wildcard { "*.{suffix}" } else { "{number}.{suffix}" })
+    kinds: List<Kind> = [:a, :cname, if is_wildcard { :a } else { :mx }]
+    kind = kinds[rng.below(kinds.size)]
+    var values = List<Text>()
+    for _ in 0..if kind == :mx { target_count } else { 1 } {
+      target = "{rng.below(branch_count)}.{"a.".repeat(depth - 1)}a.de"
+      values.push(match kind {
+        :a => "192.0.2.1"
+        :mx => "{values.size} {target}"
+        else => target
+      })
+    }
+
+    domains.write_record(edit state, RecordKey("a.de", name, kind), record_set(kind, 60, values))
+    if kind == :a { hosts.push(name) }
+  }
+
+  hosts
+}
+
+fn one_of(edit rng: Rng, choices: [Int]) -> Int { choices[rng.below(choices.size)] }
+
+// A customer chooses their records, so none may make an upload slow. In a test, CPU time is counted
+// in calls and loop passes, and doesn't depend on the machine.
+test "the search takes at most a second for each megabyte stored, whatever the records are" {
+  set_time_limit(120s)
+  bytes = 200_000
+  limits = tasks.Limits { cpu: :total(1us * bytes) }
+  var alias_count = 0
+  for seed in 0..60 {
+    var rng = random.new(seed), state = State {}
+    state.domains.put("a.de", Domain { owner: "ann", serial: 0 })
+    hosts = crowd(edit state, edit rng, bytes)
+    alias_count += tasks.isolated(limits, () => leading_to(state, hosts).size)
+  }
+
+  expect alias_count >= 10_000  // so that the runs are known to have aliases
 }
