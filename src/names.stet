@@ -36,3 +36,8 @@ pub fn Name.is_within(self, domain: Name) -> Bool {
 
 // Its labels from the top down, as in "de.example.www.", so that the names below it start the same.
 pub fn Name.path(self) -> Text { Text(self).split('.').list().reversed().join(".") + "." }
+
+// For a text that `Name.path` returned.
+pub fn Name.from_path(path: Str) -> Name {
+  Name(path.trim_suffix(".").split('.').list().reversed().join("."))
+}

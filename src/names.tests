@@ -23,3 +23,8 @@ test "a name is within a domain only at a label's edge" {
   expect Name("*.example.de").is_within("example.de")
   expect not Name("myexample.de").is_within("example.de")
 }
+
+test "a name can be made again from its path" {
+  name = Name(each("de", "www.example.de", "*.example.de"))
+  expect Name.from_path(name.path()) == name
+}
