@@ -21,3 +21,16 @@ test "a customer sees their own part of a move, and nobody else's" with scenario
     expect ann.get("/domains/ann.de/changes").json_at("items.0.skipped") == "true"
   })
 }
+
+test "a name in an outer domain doesn't hide an alias to the inner domain's wildcard"
+    with scenarios {
+  with_server(() => {
+    ada = administrator()
+    _ = add_customer(ada, "ann", ["shop.bo.ann.de 60 TXT left over"])
+    (bo, id) = scenes.sign_up("bo")
+    records: List<Str> = ["*.bo.ann.de 60 A 192.0.2.1", "www.bo.ann.de 60 CNAME shop.bo.ann.de"]
+    expect scenes.register(ada, "bo.ann.de", id, records).status() == 201
+    expect ada.get(plan(ada)).int_at("aliases") == 1
+    expect bo.get("/domains/bo.ann.de/aliases").text_at("items.0.name") == "www.bo.ann.de"
+  })
+}
