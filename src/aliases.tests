@@ -1,7 +1,7 @@
 import random { Rng }
 import tasks
 import ./domains
-import ./lookups { PlainRecord, leads_to }
+import ./lookups { PlainRecord, leads_to_moved }
 import ./records { Kind }
 import ./samples { pick, record_set }
 import ./state { Domain }
@@ -94,14 +94,20 @@ fn compare_with_lookups(seed: Int) -> Size {
       continue
     }
 
-    plain[key] = PlainRecord { name: Text(key.name), is_cname: key.kind() == :cname, targets }
+    plain[key] = PlainRecord {
+      domain: Text(key.domain),
+      name: Text(key.name),
+      is_cname: key.kind() == :cname,
+      is_moved: key.kind() == :a and rng.below(4) > 0,
+      targets,
+    }
   }
 
-  moved = plain.keys().filter(key => key.kind() == :a and rng.below(4) > 0).map(key => key.name)
-  (records, hosts) = (plain.values(), moved.map(name => Text(name)))
+  moved = plain.filter_map((key, record) => if record.is_moved { some(key.name) } else { none })
+  records = plain.values()
   found = leading_to(state, moved)
   for key, record in plain {
-    leading = record.targets.filter(target => leads_to(records, target, hosts))
+    leading = record.targets.filter(target => leads_to_moved(some_domains, records, target))
     expect found.has(key) == not leading.is_empty()
     if found.get(key) is some(target) { expect leading.has(Text(target)) }
   }

@@ -5,7 +5,7 @@ import random { Rng }
 import server/saved_state
 import ./domains
 import ./forecast { Forecast }
-import ./lookups { PlainRecord, leads_to }
+import ./lookups { PlainRecord, leads_to_moved }
 import ./model_records { Answer, Key, ipv4_machines, ipv6_machines, longest_ttl, zone_names }
 import ./names { Name }
 import ./planner { RecordInOpenMove }
@@ -181,13 +181,18 @@ fn World.upload(edit self, changes: Map<Text, Text>, short_ttl: Int) {
 }
 
 fn World.aliases_of(self, moved: Records) -> List<Key> {
-  hosts = moved.keys().filter(key => key.type is "A" | "AAAA").map(key => key.host)
   records = @expected.map((key, answer) => {
-    PlainRecord { name: key.host, is_cname: key.type == "CNAME", targets: answer.targets(key) }
+    PlainRecord {
+      domain: key.zone,
+      name: key.host,
+      is_cname: key.type == "CNAME",
+      is_moved: moved.has(key) and key.type is "A" | "AAAA",
+      targets: answer.targets(key),
+    }
   })
 
   @expected.filter_map((key, answer) => {
-    if answer.targets(key).any(target => leads_to(records, target, hosts)) {
+    if answer.targets(key).any(target => leads_to_moved(zone_names, records, target)) {
       some(key)
     } else {
       none
