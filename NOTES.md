@@ -29,7 +29,7 @@
 - In one move, each old address has one new address of the same family, and no address is both old and new. Several may go to the same new one.
 - A record is in one unfinished move at a time. An upload that needs it for a second is refused whole.
 - A move covers the records that exist when it's uploaded: up to 10,000 of them and about 2 MB, for up to 10,000 address changes.
-- An alias is a CNAME, MX, NS or SRV record that leads to a moved address record when the move is uploaded, through any CNAMEs and wildcards. A chain isn't followed through a domain that's stored elsewhere. If one stored domain is inside another, the records of both count.
+- An alias is a CNAME, MX, NS or SRV record that leads to a moved address record when the move is uploaded, through any CNAMEs and wildcards. A chain isn't followed through a domain that's stored elsewhere. If one stored domain is inside another, a record of the target's very name counts in either. Otherwise only the inner domain decides whether a wildcard covers the target.
 - A switch waits for every earlier version of a record that had a longer lifetime, even one that named no old address.
 - Any save of a record counts as an edit, even with the same values.
 - A switched move can't be canceled. To go back, restore it and upload the opposite changes.

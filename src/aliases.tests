@@ -15,7 +15,7 @@ fn found_among(host: Name, records: [(Name, Kind, Text)]) -> List<Name> {
     domains.put_record(edit state, RecordKey("a.de", name, kind), set, Moment.epoch())
   }
 
-  leading_to(state, [host]).keys().map(key => key.name).sorted()
+  leading_to(state, [RecordKey("a.de", host, :a)]).keys().map(key => key.name).sorted()
 }
 
 test "a chain is followed through CNAMEs, but not through an MX" {
@@ -103,7 +103,7 @@ fn compare_with_lookups(seed: Int) -> Size {
     }
   }
 
-  moved = plain.filter_map((key, record) => if record.is_moved { some(key.name) } else { none })
+  moved = plain.filter_map((key, record) => if record.is_moved { some(key) } else { none })
   records = plain.values()
   found = leading_to(state, moved)
   for key, record in plain {
@@ -124,11 +124,11 @@ test "the aliases found are those whose lookup ends at a moved name" {
 }
 
 // Fills a domain with wildcards, chains and aliases, in proportions that vary with the seed.
-// Returns the names of its address records.
-fn crowd(edit state: State, edit rng: Rng, bytes: Size) -> List<Name> {
+// Returns the keys of its address records.
+fn crowd(edit state: State, edit rng: Rng, bytes: Size) -> List<RecordKey> {
   (depth, target_count) = (one_of(edit rng, [1, 10, 100]), one_of(edit rng, [1, 10, 30]))
   (wildcard_percent, branch_count) = (one_of(edit rng, [0, 5, 50]), one_of(edit rng, [1, 1_000]))
-  var hosts: List<Name> = ["0.a.de"]
+  var hosts = List<RecordKey>()
   for number in 0..bytes {
     if state.records.sum_by(it => it.domain, "a.de") >= bytes { break }
     suffix = "a.".repeat(rng.below(depth)) + "a.de"
@@ -146,8 +146,9 @@ fn crowd(edit state: State, edit rng: Rng, bytes: Size) -> List<Name> {
       })
     }
 
-    domains.write_record(edit state, RecordKey("a.de", name, kind), record_set(kind, 60, values))
-    if kind == :a { hosts.push(name) }
+    key = RecordKey("a.de", name, kind)
+    domains.write_record(edit state, key, record_set(kind, 60, values))
+    if kind == :a { hosts.push_unique(key) }
   }
 
   hosts

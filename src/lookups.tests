@@ -2,7 +2,13 @@
 // does (RFC 4592), whereas the planner searches backward through indexes.
 
 // Only a CNAME, MX, NS or SRV record has targets. `is_moved` is for an A or AAAA record.
-pub data PlainRecord { domain: Text, name: Text, is_cname: Bool, is_moved: Bool, targets: List<Text> }
+pub data PlainRecord {
+  domain: Text,
+  name: Text,
+  is_cname: Bool,
+  is_moved: Bool,
+  targets: List<Text>,
+}
 
 // Whether looking up `target` ends at a moved record.
 pub fn leads_to_moved(domains: [Text], records: [PlainRecord], target: Str) -> Bool {

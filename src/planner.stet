@@ -106,7 +106,7 @@ pub fn plan_move(edit state: State, id: Str, move: Move, new_addresses: NewAddre
     state.steps.insert((id, key), step)
   }
 
-  hosts = keys.filter_map(key => if key.kind() is :a | :aaaa { some(key.name) } else { none })
+  hosts = keys.keys().filter(key => key.kind() is :a | :aaaa)
   for key, target in aliases.leading_to(state, hosts) {
     invariant only_adds_aliases(old state, state, id)
 

@@ -13,11 +13,16 @@ import ./records { Kind, RecordSet }
 // latest that the name servers are known to have loaded.
 pub data Domain { owner: Text, serial: Int, published_serial: Int = 0 }
 
-pub data DomainIndexes { owner: store.Index<Text>, unpublished: store.Index<Name> }
+pub data DomainIndexes {
+  owner: store.Index<Text>,
+  path: store.Index<Text>,  // by `Name.path`
+  unpublished: store.Index<Name>,
+}
 
 pub DomainIndexes is store.Indexes<Name, Domain> {
   fn add_keys(edit self, name: Name, domain: Domain) {
     @owner.add(domain.owner)
+    @path.add(name.path())
     if domain.published_serial < domain.serial { @unpublished.add(name) }
   }
 }
@@ -59,8 +64,8 @@ pub fn address_key(address: Addr) -> AddressKey {
 pub data RecordIndexes {
   domain: store.Index<Name>,
   address: store.Index<AddressKey>,
-  name: store.Index<Text>,    // by `Name.path`
-  target: store.Index<Text>,  // by `Name.path`
+  name: store.Index<(Name, Text)>,  // by its domain and `Name.path`
+  target: store.Index<Text>,        // by `Name.path`
 }
 
 pub RecordIndexes is store.Indexes<RecordKey, Record> {
@@ -74,7 +79,7 @@ pub RecordIndexes is store.Indexes<RecordKey, Record> {
     }
 
     @domain.add_amount(key.domain, key.bytes_for(record.set))
-    @name.add(key.name.path())
+    @name.add((key.domain, key.name.path()))
     for target in record.set.targets() { @target.add(target.path()) }
     addresses = record.set.addresses()
     for done, address in addresses {
