@@ -1,3 +1,4 @@
+import tasks
 import ./samples { ip, record_set }
 import ./state { Domain }
 
@@ -57,4 +58,20 @@ test "a replaced record that had no address counts toward that limit too" {
   }
 
   expect state.old_versions.sum_by(it => it.domain, "ann.de") == 3
+}
+
+// Every other writer waits for an edit. In a test, CPU time is counted in calls and loop passes.
+const brief = tasks.Limits { cpu: :total(50ms) }
+
+test "an edit is brief when the domain is full of forgotten versions" {
+  set_time_limit(120s)
+  var state = with_domain()
+  set = record_set(:a, 60, ["192.0.2.1"])
+  for _ in 0..=50_000 { write_record(edit state, www, set) }
+  confirm_published(edit state, "ann.de", 50_001, start)
+  expect tasks.isolated(brief, () => {
+    var edited = copy state
+    put_record(edit edited, www, set, start + 60s)
+    edited.record(www).revision
+  }) == 50_002
 }
