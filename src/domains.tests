@@ -75,3 +75,65 @@ test "an edit is brief when the domain is full of forgotten versions" {
     edited.record(www).revision
   }) == 50_002
 }
+
+// A domain that's nearly out of bytes, and whose old versions have `total` addresses, `each_size`
+// at a time. They're published at `start`, and the first tenth have a shorter lifetime.
+fn with_history(total: Size, each_size: Size) -> State {
+  var state = with_domain()
+  filler = record_set(:txt, 60, ["a".repeat(7_970)])
+  for i in 100..224 {
+    write_record(edit state, RecordKey("ann.de", Name("{i}.ann.de"), :txt), filler)
+  }
+
+  values = List.filled_by(each_size, i => "192.0.2.{i}")
+  (early, late) = (record_set(:a, 60, values), record_set(:a, 120, values))
+  count = total / each_size
+  for i in 0..=count {
+    write_record(edit state, www, if i < count / 10 { early } else { late })
+  }
+
+  confirm_published(edit state, "ann.de", state.domain("ann.de").serial, start)
+  state
+}
+
+type Edit = save | delete | overfill
+
+// Returns the code of any refusal.
+fn try_edit(edit state: State, kind: Edit, now: Moment) -> Text? {
+  {
+    match kind {
+      :save => put_record(edit state, www, record_set(:a, 60, ["192.0.2.1"]), now)
+      :delete => delete_record(edit state, www, now)
+      :overfill => {
+        set = record_set(:txt, 60, ["a".repeat(8_000)])
+        put_record(edit state, RecordKey("ann.de", "ann.de", :txt), set, now)
+      }
+    }
+  } catch e {
+    return "{e.code}"
+  }
+
+  none
+}
+
+test "an edit is brief whatever came before it, and whether or not it's refused" {
+  set_time_limit(120s)
+
+  // Only a move's stages can take a domain past the limit.
+  (total, each_size) = (each(49_000, 50_000, 80_000), each(1, 100))
+  state = with_history(total, each_size)
+  for (elapsed, remembered) in [(59s, total), (60s, total / 10 * 9), (120s, 0)] {
+    for kind in Edit.all {
+      refusal = tasks.isolated(brief, () => {
+        var edited = copy state
+        try_edit(edit edited, kind, start + elapsed)
+      })
+
+      if remembered < 50_000 {
+        expect refusal == if kind == :overfill { "domain_full" } else { none }
+      }
+
+      if elapsed == 59s and total >= 50_000 { expect refusal is not none }
+    }
+  }
+}
