@@ -25,7 +25,7 @@
 - A lifetime is 0 to 30 days, so that no customer can delay a move for longer. A record has up to 100 values and 8,000 bytes, and a domain about 1 MB of records.
 - A zone's SOA record is generated, from its first name server and `hostmaster@` the domain. Its serial goes up by one for each record written, from the `serial` given at registration.
 - Confirming a serial that's older than the last confirmed one, or that doesn't exist yet, is refused.
-- A customer's edits are refused while 50,000 replaced addresses of that domain could still be remembered. A replaced record that had no address counts as one.
+- A customer's edit is refused if it would take the domain past 50,000 replaced addresses that could still be remembered. A replaced record that had no address counts as one.
 - In one move, each old address has one new address of the same family, and no address is both old and new. Several may go to the same new one.
 - A record is in one unfinished move at a time. An upload that needs it for a second is refused whole.
 - A move covers the records that exist when it's uploaded: up to 10,000 of them and about 2 MB, for up to 10,000 address changes.

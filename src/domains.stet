@@ -2,7 +2,7 @@
 import addr { Addr }
 import error
 import ./names { Name }
-import ./old_versions { OldVersion }
+import ./old_versions { OldVersion, counted_addresses }
 import ./records { Kind, RecordSet }
 import ./state {
   Domain, Record, RecordKey, State, VersionKey, keeps_plans, only_confirms, only_writes,
@@ -11,8 +11,7 @@ import ./state {
 // The quota for a domain's records, as `RecordKey.bytes_for` counts them.
 const max_domain_bytes = 1_000_000
 
-// A customer's edits are refused while the domain's old versions have this many addresses. A
-// version that has none counts as one.
+// A customer's edit can't take the domain's old versions past this many addresses.
 const max_remembered_addresses = 50_000
 
 // Whether the one record that may have been written is this one, and not by a move.
@@ -61,7 +60,7 @@ pub fn put_record(edit state: State, key: RecordKey, set: RecordSet, now: Moment
     fail error.conflict("a CNAME can't share its name with other records", code: "alias_clash")
   }
 
-  make_room_for_old_version(edit state, key.domain, now)
+  make_room_for_old_version(edit state, key, now)
   bytes_before = state.records.sum_by(it => it.domain, key.domain)
   write_record(edit state, key, set)
   if state.records.sum_by(it => it.domain, key.domain) > max(max_domain_bytes, bytes_before) {
@@ -91,30 +90,53 @@ pub fn delete_record(edit state: State, key: RecordKey, now: Moment) {
     fail error.conflict("a domain needs its NS record", code: "needs_name_server")
   }
 
-  make_room_for_old_version(edit state, key.domain, now)
+  make_room_for_old_version(edit state, key, now)
   write_record(edit state, key, none)
 }
 
-fn make_room_for_old_version(edit state: State, name: Name, now: Moment) {
-  if has_room_for_old_version(state, name) { return }
-  remove_forgotten(edit state, name, now)
-  if not has_room_for_old_version(state, name) {
-    fail error.conflict("too many earlier edits could still be remembered", code: "too_many_edits")
+// Other writers wait for an edit, and a refusal would undo this. So it removes only enough
+// forgotten versions to make up for the one that the edit adds, and leaves the rest to a
+// publication.
+fn make_room_for_old_version(edit state: State, key: RecordKey, now: Moment) {
+  claim only_forgets(old state, state, now)
+
+  replaced = state.records.get(key) else return
+  added = counted_addresses(replaced.set.addresses())
+
+  // A move's stages may have taken the domain past the limit.
+  limit = max(max_remembered_addresses, state.old_versions.sum_by(it => it.domain, key.domain))
+  while state.old_versions.sum_by(it => it.domain, key.domain) > limit - added {
+    invariant only_forgets(old state, state, now)
+
+    forgotten = first_forgotten(state, key.domain, now) else fail error.conflict(
+      "too many earlier edits could still be remembered",
+      code: "too_many_edits",
+    )
+    state.old_versions.remove(forgotten)
   }
 }
 
-fn has_room_for_old_version(state: State, name: Name) -> Bool {
-  state.old_versions.sum_by(it => it.domain, name) < max_remembered_addresses
+fn first_forgotten(state: State, name: Name, now: Moment) -> VersionKey? {
+  key = try state.old_versions.all_by(it => it.forgotten_at).under(name).limit(1).keys().first()
+  if state.old_versions.get(key) is some(version) and version.is_forgotten(now) {
+    key
+  } else {
+    none
+  }
+}
+
+// Nothing has happened but that forgotten versions were removed.
+spec fn only_forgets(before: State, after: State, now: Moment) -> Bool {
+  identical(after, State { ..before, old_versions: after.old_versions }) and every key: VersionKey {
+    after.old_versions.row(key) == before.old_versions.row(key)
+      or (after.old_versions.row(key) is none
+        and before.old_versions.row(key) is some(version)
+        and version.is_forgotten(now))
+  }
 }
 
 fn remove_forgotten(edit state: State, name: Name, now: Moment) {
-  claim identical(state, State { ..old state, old_versions: state.old_versions })
-  claim every key: VersionKey {
-    state.old_versions.row(key) == (old state).old_versions.row(key)
-      or (state.old_versions.row(key) is none
-        and (old state).old_versions.row(key) is some(version)
-        and version.is_forgotten(now))
-  }
+  claim only_forgets(old state, state, now)
 
   for key in state.old_versions.all_with_key(it => it.domain, name).keys() {
     if state.old_versions.get(key) is some(version) and version.is_forgotten(now) {

@@ -47,7 +47,29 @@ test "edits are refused while too many addresses could be remembered" {
   confirm_published(edit state, "ann.de", 501, start)
   expect put_record(edit state, www, set, start + 59s) fails e and e.code == "too_many_edits"
   put_record(edit state, www, set, start + 60s)
+  expect state.old_versions.size() == 500  // One forgotten version has made way for the new one.
+  confirm_published(edit state, "ann.de", 502, start + 60s)
   expect state.old_versions.size() == 1
+}
+
+test "at the limit, an edit is accepted only if forgotten versions make up for all that it adds" {
+  set_time_limit(120s)
+  var state = with_domain()
+  mail = RecordKey("ann.de", "mail.ann.de", :a)
+  large = record_set(:a, 120, List.filled_by(100, i => "192.0.2.{i}"))
+  small = record_set(:a, 60, ["192.0.2.1"])
+  for _ in 0..=499 { put_record(edit state, www, large, start) }
+  for _ in 0..=99 { put_record(edit state, mail, small, start) }
+  expect put_record(edit state, www, large, start) fails e and e.code == "too_many_edits"
+  put_record(edit state, mail, small, start)
+  expect delete_record(edit state, mail, start) fails e and e.code == "too_many_edits"
+
+  // A new record replaces nothing.
+  put_record(edit state, RecordKey("ann.de", "new.ann.de", :a), large, start)
+  confirm_published(edit state, "ann.de", state.domain("ann.de").serial, start)
+  put_record(edit state, www, large, start + 60s)
+  expect state.old_versions.sum_by(it => it.domain, "ann.de") == 50_000
+  expect delete_record(edit state, mail, start + 60s) fails e and e.code == "too_many_edits"
 }
 
 test "a replaced record that had no address counts toward that limit too" {

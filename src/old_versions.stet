@@ -19,3 +19,6 @@ pub fn OldVersion.is_forgotten(self, now: Moment) -> Bool {
 pub fn OldVersion.earliest_forgotten(self, now: Moment) -> Moment {
   (@withdrawn_at else now) + Duration.from_seconds(@ttl)
 }
+
+// What a version counts for in its domain's quota. One that has no address counts as one.
+pub fn counted_addresses(addresses: [Addr]) -> Size { max(addresses.size, 1) }

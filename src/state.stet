@@ -5,7 +5,7 @@ import addr { Addr }
 import server/saved_state
 import server/store
 import ./names { Name }
-import ./old_versions { OldVersion }
+import ./old_versions { OldVersion, counted_addresses }
 import ./plans { AddressChange, Alias, Move, Step }
 import ./records { Kind, RecordSet }
 
@@ -93,7 +93,11 @@ pub RecordIndexes is store.Indexes<RecordKey, Record> {
 // A record's key, and the revision that the version had.
 pub type VersionKey = (RecordKey, Int)
 
-pub data VersionIndexes { domain: store.Index<Name>, address: store.Index<AddressKey> }
+pub data VersionIndexes {
+  domain: store.Index<Name>,
+  address: store.Index<AddressKey>,
+  forgotten_at: store.Index<(Name, Moment)>,  // only those that have been withdrawn
+}
 
 pub VersionIndexes is store.Indexes<VersionKey, OldVersion> {
   fn add_keys(edit self, key: VersionKey, version: OldVersion) {
@@ -102,7 +106,11 @@ pub VersionIndexes is store.Indexes<VersionKey, OldVersion> {
       @domain.has(name) == (name == key.0.domain or (old @domain).has(name))
     }
 
-    @domain.add_amount(key.0.domain, max(version.addresses.size, 1))
+    @domain.add_amount(key.0.domain, counted_addresses(version.addresses))
+    if version.withdrawn_at is some(withdrawn) {
+      @forgotten_at.add((key.0.domain, version.earliest_forgotten(withdrawn)))
+    }
+
     for address in version.addresses { @address.add(address_key(address)) }
   }
 }
