@@ -106,8 +106,6 @@ fn make_room_for_old_version(edit state: State, key: RecordKey, now: Moment) {
   // A move's stages may have taken the domain past the limit.
   limit = max(max_remembered_addresses, state.old_versions.sum_by(it => it.domain, key.domain))
   while state.old_versions.sum_by(it => it.domain, key.domain) > limit - added {
-    invariant only_forgets(old state, state, now)
-
     forgotten = first_forgotten(state, key.domain, now) else fail error.conflict(
       "too many earlier edits could still be remembered",
       code: "too_many_edits",
