@@ -13,7 +13,9 @@ import ./views { Listing, Paging, listing }
 pub fn add_routes(edit router: http.Router<Text>) {
   router.read("GET /zones", list_unpublished)
   router.read("GET /zones/:domain", show_zone)
-  router.with(http.Options { max_body: 500_000, cpu: 10s }, group => {
+
+  // The largest change that the store accepts, of 100,000 old versions, needs more than 256 MiB.
+  router.with(http.Options { max_body: 500_000, cpu: 10s, memory: 512 << 20 }, group => {
     group.write("POST /publications", confirm_published)
   })
 }
