@@ -29,6 +29,10 @@ pub fn put_first_records(
   now: Moment,
 ) {
   require sets.all((key, _) => key.domain == name)
+  claim if succeeds {
+    every key, set in sets { state.records.row(key)?.set == set }
+  }
+
   claim if succeeds { only_edits_domain(old state, state, name, now) }
   claim if succeeds and (old state).has_sound_revisions() { state.has_sound_revisions() }
 
