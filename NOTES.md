@@ -3,15 +3,7 @@
 ## Open questions about the spec
 - **May one customer keep a shared machine from being moved?** Today they can. If they point over 10,000 records at its address, every upload for it is refused as too large, and staff can't remove the records or leave the domain out. The alternatives are a quota on such records, or letting an upload leave named domains out.
 - **Should a switch wait for a record that it doesn't change?** It doesn't. If a customer replaces a wildcard by named records, or an A record by a CNAME, just before the upload, some visitors reach the old machine for the deleted record's whole lifetime after the switch. The address isn't free until then. Waiting for every such record would close that, but then a customer who has already left could delay everyone by 30 days.
-- **What if a name server refuses a customer's zone?** Only each record's form is checked, so a zone may name a server that has no address, for example. An export that wasn't loaded mustn't be confirmed, so a switch that has to wait for it is held up until the customer mends it. The alternative is to check here what the company's name servers check.
 - **How does an administrator lose that role?** They can't, since only a lower account's role can be set, and no password can be changed. The alternative is a higher role for the first account.
-- **When does a lifetime start to run out?** This service isn't a name server, and outside servers go on fetching the old records until an export has been loaded. So no wait starts at a commit or an export. It starts when an administrator confirms that every name server has the export.
-- **What becomes of a record that its customer edits during a move?** The remaining stages skip it and report that, so an edit can't hold up the others. It keeps the lifetime that they saved, even a short one. If it still has an old address, that address stays in use until the customer or a further move changes it.
-- **Are aliases shortened too?** No, they're found and listed. An alias holds a name, and outside servers remember the address behind that name for the address record's own lifetime.
-- **May a customer learn that another's host is moving?** Only through an alias of their own. If their record leads to a moved host in someone else's domain, it's listed for them, with the target that they wrote and nothing of the other domain's records.
-- **Does an SPF policy point to an address?** Yes, if it names that single address (`ip4:192.0.2.1`), since mail from the new machine would be refused otherwise. It's switched with the other records, so the old machine should stop sending then. A range such as `ip4:192.0.2.0/24` is neither counted nor changed, and nor is a malformed term. So nobody is warned if a range covers the old machine and not the new one, whose mail then fails that policy.
-- **Who stores the domains?** An operator registers each one for a customer, with the records that it's serving, and from then on the customer edits them. What it served before that is unknown here. The spec has no removal or transfer of a domain or an account, so there's none.
-- **Which record types are needed?** A, AAAA, CNAME, MX, NS, SRV, TXT and CAA are stored. Any other is refused, so a domain that needs one, or DNSSEC, has to have it added to the export.
 
 ## Rules that must always hold
 1. A switch isn't committed until the earlier, longer lifetime of each record that it changes has run out.
@@ -22,8 +14,12 @@
 6. A finished move leaves each record with the lifetime that it had, and changes nothing but the addresses that were uploaded.
 
 ## Other rules
+- An operator registers each domain for a customer, with the records that it's serving. What it served before that is unknown here. No domain or account is removed or transferred, and no password is changed.
+- A, AAAA, CNAME, MX, NS, SRV, TXT and CAA records are stored. Any other is refused, so a domain that needs one, or DNSSEC, has to have it added to the export.
+- Only each record's form is checked, so a name server may refuse a zone. An export that wasn't loaded mustn't be confirmed, so a switch that waits for it is held up until the customer mends it.
 - Names are written in full, in ASCII (`xn--mller-kva.de` for müller.de). Case and a final dot don't matter.
 - An IPv4-mapped address (`::ffff:192.0.2.1`) is that IPv4 address. In an SPF policy, it keeps that form when it's moved.
+- An SPF policy points to an address if it names that single address (`ip4:192.0.2.1`). It's switched with the other records, so the old machine should stop sending then. A range or a malformed term is neither counted nor changed.
 - A TXT value is written without a zone file's quotes. Any that it has are part of its text, and it's then no SPF policy.
 - A domain needs an NS record at its own name, and a CNAME can't share its name with another record.
 - Staff read every domain, but change its records only by a move.
@@ -36,7 +32,8 @@
 - A record is in one unfinished move at a time. An upload that needs it for a second is refused whole.
 - A move covers the records that exist when it's uploaded: up to 10,000 of them and about 2 MB, for up to 10,000 address changes.
 - An alias is a CNAME, MX, NS or SRV record that leads to a moved address record when the move is uploaded, through any CNAMEs and wildcards. A chain isn't followed through a domain that's stored elsewhere. If one stored domain is inside another, a record of the target's very name counts in either. Otherwise only the inner domain decides whether a wildcard covers the target.
+- An alias is listed, and never shortened or changed. Its customer sees the target that they wrote, and nothing of another domain's records.
 - A switch waits for every earlier version of a record that had a longer lifetime, even one that named no old address.
-- Any save of a record counts as an edit, even with the same values.
+- Any save of a record counts as an edit, even with the same values. A move's remaining stages skip an edited record, which keeps the lifetime that was saved, even a short one. If it still has an old address, that stays in use until the customer or a further move changes it.
 - A switched move can't be canceled. To go back, restore it and upload the opposite changes. Those also move any record that had the new address all along, and can't separate addresses that were merged.
 - An address that no stored record has ever pointed to is free, even a mistyped one. A free address is in use again if a customer points a record to it.
