@@ -1,4 +1,5 @@
-import server/scenarios { TestClient, kill, move_clock, start }
+import time
+import server/scenarios { TestClient, checkpoint, kill, move_clock, start }
 import ../scenes {
   add_customer, add_operator, administrator, plan, publish, put, shown, status_of, with_server,
 }
@@ -81,6 +82,66 @@ test "a switch also waits for an earlier version that named no single address" {
     expect send(ada, move, "switch") == "too_early"
     move_clock(1m)
     expect send(ada, move, "switch") == "switched"
+  })
+}
+
+// Whether the move forecasts this time, to the second. Each request takes a little time.
+fn forecasts(client: TestClient, move: Str, field: Str, wanted: Moment) -> Bool {
+  shown_time = time.parse(client.get(move).text_at(field)) else return false
+  wanted - 500ms < shown_time < wanted + 500ms
+}
+
+test "a switch waits for a wildcard that was deleted before the upload" {
+  with_server(() => {
+    ada = administrator()
+    ann = add_customer(ada, "ann", ["*.ann.de 86400 A 192.0.2.1"])
+    publish(ada)
+    _ = put(ann, "shop.ann.de 300 A 192.0.2.1")
+    expect ann.delete("/domains/ann.de/records/*.ann.de/A").status() == 204
+    publish(ada)
+    confirmed = Moment.from_ms(checkpoint().at)
+    move_clock(1h)
+    move = plan(ada)
+    _ = send(ada, move, "shorten")
+    expect forecasts(ada, move, "earliest_switch", confirmed + 86_400s)
+    expect forecasts(ada, move, "earliest_retirement", confirmed + 86_700s)
+
+    kill()
+    start([])
+    move_clock(confirmed + 86_399s - Moment.from_ms(checkpoint().at))
+    expect send(ada, move, "switch") == "too_early"
+    move_clock(2s)
+    expect send(ada, move, "switch") == "switched"
+  })
+}
+
+test "a switch waits for a deleted record only if the move lists something in its domain" {
+  has_alias = each(true, false)
+  with_server(() => {
+    ada = administrator()
+    _ = add_customer(ada, "host", ["web.host.de 300 A 192.0.2.1"])
+    ann = add_customer(ada, "ann", ["www.ann.de 86400 A 192.0.2.1"])
+    publish(ada)
+    _ = ann.delete("/domains/ann.de/records/www.ann.de/A")
+    if has_alias { _ = put(ann, "www.ann.de 300 CNAME web.host.de") }
+    publish(ada)
+    move = plan(ada)
+    shortened = ada.post("{move}/shorten", "")
+    expect shortened.int_at("records") == 1
+    expect shortened.int_at("aliases") == if has_alias { 1 } else { 0 }
+    expect send(ada, move, "switch") == if has_alias { "too_early" } else { "switched" }
+    publish(ada)
+
+    move_clock(86_399s)
+    if has_alias {
+      expect send(ada, move, "switch") == "too_early"
+      move_clock(2s)
+      expect send(ada, move, "switch") == "switched"
+    } else {
+      expect status_of(ada, "192.0.2.1") == "remembered"
+      move_clock(2s)
+      expect status_of(ada, "192.0.2.1") == "free"
+    }
   })
 }
 
