@@ -27,7 +27,14 @@ data ModelMove { changes: Map<Text, Text>, short_ttl: Int, unedited: Records, st
 
 // An answer that was replaced when its domain got this serial. The service can't see the name
 // servers, so it has to count the answer until a lifetime after that serial is confirmed.
-data Replaced { key: Key, answer: Answer, serial: Int, counts_until: Int? = none }
+// `awaited_by` has the moves that found it at their upload, and have to wait for it.
+data Replaced {
+  key: Key,
+  answer: Answer,
+  serial: Int,
+  counts_until: Int? = none,
+  awaited_by: List<Int> = [],
+}
 
 // One domain, on its way to the name servers.
 data Zone { serial: Int = 1, exported: Export = Export {}, served: Export = Export {} }
@@ -178,6 +185,17 @@ fn World.upload(edit self, changes: Map<Text, Text>, short_ttl: Int) {
   aliases = @aliases_of(unedited)
   expect @state.aliases.all().under(id).keys().map(key => key.1) == aliases.map(stored_key).sorted()
   if not aliases.is_empty() { @seen.push("an alias") }
+
+  // A visitor who remembers one of these would still reach an old machine after the switch.
+  listed = (unedited.keys() + aliases).map(key => key.zone)
+  for edit it in @replaced {
+    if it.key.type is "A" | "AAAA"
+        and changes.any((from, _) => it.answer.names(from))
+        and it.answer.ttl > short_ttl
+        and listed.has(it.key.zone) {
+      it.awaited_by.push(@moves.size - 1)
+    }
+  }
 }
 
 fn World.aliases_of(self, moved: Records) -> List<Key> {
@@ -200,7 +218,12 @@ fn World.aliases_of(self, moved: Records) -> List<Key> {
   })
 }
 
-fn World.is_wait_over(self, move: ModelMove) -> Bool {
+fn World.is_wait_over(self, index: Int) -> Bool {
+  @has_outlasted_own_records(@moves[index])
+    and not @still_counted().any(it => it.awaited_by.has(index))
+}
+
+fn World.has_outlasted_own_records(self, move: ModelMove) -> Bool {
   @still_counted().all(it => {
     original = move.unedited.get(it.key) else return true
     it.answer.ttl <= min(original.ttl, move.short_ttl)
@@ -219,11 +242,12 @@ fn World.advance(edit self, index: Int, wants_cancel: Bool) {
   @change("ada", :administrator, (state, now) => {
     stages.commit(edit state, "{index}", stage, now)
   }) catch e {
-    expect stage == :switched and e.code == "too_early" and not @is_wait_over(move)
+    expect stage == :switched and e.code == "too_early" and not @is_wait_over(index)
+    if @has_outlasted_own_records(move) { @seen.push("a wait for another record") }
     return
   }
 
-  expect stage != :switched or @is_wait_over(move)
+  expect stage != :switched or @is_wait_over(index)
   @moves[index].stage = stage
   for key, original in move.unedited {
     is_short = stage is :shortened | :switched
@@ -385,6 +409,7 @@ test "nothing is switched or freed early or late, and no edit is lost" {
     expect seen.count(other => other == event) >= 200
   }
 
+  expect seen.count(event => event == "a wait for another record") >= 20
   for zone in zone_names {
     for type in ["A", "AAAA", "TXT"] {
       expect seen.count(event => event == "a switch of {type} in {zone}") >= 100
