@@ -2,11 +2,10 @@
 
 ## Open questions about the spec
 - **May one customer keep a shared machine from being moved?** Today they can. If they point over 10,000 records at its address, every upload for it is refused as too large, and staff can't remove the records or leave the domain out. The alternatives are a quota on such records, or letting an upload leave named domains out.
-- **Should a switch wait for a record that it doesn't change?** It doesn't. If a customer replaces a wildcard by named records, or an A record by a CNAME, just before the upload, some visitors reach the old machine for the deleted record's whole lifetime after the switch. The address isn't free until then. Waiting for every such record would close that, but then a customer who has already left could delay everyone by 30 days.
 - **How does an administrator lose that role?** They can't, since only a lower account's role can be set, and no password can be changed. The alternative is a higher role for the first account.
 
 ## Rules that must always hold
-1. A switch isn't committed until the earlier, longer lifetime of each record that it changes has run out.
+1. No switch is committed while a longer lifetime that it must wait for is running, and no customer's edit after the upload lengthens the wait.
 2. An old address is never declared free while a known record points to it, or could still be remembered.
 3. A customer's intervening edit is never overwritten.
 4. A customer sees and edits only their own domains.
@@ -33,7 +32,6 @@
 - A move covers the records that exist when it's uploaded: up to 10,000 of them and about 2 MB, for up to 10,000 address changes.
 - An alias is a CNAME, MX, NS or SRV record that leads to a moved address record when the move is uploaded, through any CNAMEs and wildcards. A chain isn't followed through a domain that's stored elsewhere. If one stored domain is inside another, a record of the target's very name counts in either. Otherwise only the inner domain decides whether a wildcard covers the target.
 - An alias is listed, and never shortened or changed. Its customer sees the target that they wrote, and nothing of another domain's records.
-- A switch waits for every earlier version of a record that had a longer lifetime, even one that named no old address.
 - Any save of a record counts as an edit, even with the same values. A move's remaining stages skip an edited record, which keeps the lifetime that was saved, even a short one. If it still has an old address, that stays in use until the customer or a further move changes it.
 - A switched move can't be canceled. To go back, restore it and upload the opposite changes. Those also move any record that had the new address all along, and can't separate addresses that were merged.
 - An address that no stored record has ever pointed to is free, even a mistyped one. A free address is in use again if a customer points a record to it.

@@ -59,6 +59,21 @@ An administrator may do all that an operator may. A list has `items` and `next`:
 
 An address is `in_use` (a record points to it), `reserved` (a move will switch to it), `unpublished` (the name servers may still serve it), `remembered` (outside servers may still have it) or `free`. **Retire a machine only when its addresses are `free`.** The `earliest_` times suppose that each remaining step is taken as soon as it can be. They're null if no switch is ahead, or if the address is reserved or will stay in use.
 
+## What a switch waits for
+
+Counting from the confirmed publication, a switch waits out the lifetime of:
+- each earlier version of a record that it changes, if that was longer than the shortened record's, even if the version named no old address
+- each earlier version of an A or AAAA record that was replaced or deleted before the upload, named one of the move's old addresses with a lifetime over `short_ttl`, and is in a domain for which the move lists a record or an alias. That's how it waits for a deleted wildcard, or for an A record that became a CNAME.
+
+The second rule doesn't cover:
+- a domain for which the move lists nothing, as when its customer only deleted the record, even if it's stored inside or around a listed one
+- a record that's replaced or deleted after the upload
+- other types, such as a deleted SPF policy, or an alias that used to lead elsewhere
+- what a domain served before it was registered
+- moves that were stored before this rule was added
+
+In those cases an outside server may still use the old machine after the switch. Its address isn't `free` until every known record that named it has run out.
+
 ## What's proved and what's tested
 
 All of this trusts the machine's clock, the administrator's confirmations, and outside servers to keep to the stated lifetimes. The proofs also trust Stet's libraries, such as the store, sign-in and the address parser, and say nothing of a request that panics.
@@ -71,7 +86,7 @@ These are the rules in src/rules.stet. They're also checked before each change i
 - Each replaced or deleted record is kept as an old version, with its addresses and lifetime. That's withdrawn only by a publication that covers it, and kept until its lifetime has run out from then. \*
 - An operator uploads a move, which starts from records as they are and that no other open move has. Its values, address changes, aliases and short lifetime then stay as they were uploaded.
 - The stages go in order, once each. Only an administrator commits one, apart from canceling an upload. Each gives every unedited record what the plan has for it.
-- A switch is committed only when, for each record that it changes, every old version with a longer lifetime than the shortened record's was withdrawn at least its own lifetime ago. It doesn't wait for another record that used to answer for the same name, such as a deleted wildcard.
+- A switch is committed only when, for each record that it changes, every old version with a longer lifetime than the shortened record's was withdrawn at least its own lifetime ago.
 
 From those it follows, and is proved too, that once a customer has saved or deleted a record, no move that was uploaded earlier writes it again. \*
 

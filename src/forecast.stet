@@ -36,6 +36,13 @@ pub fn Forecast.earliest_switch(edit self, state: State, move_id: Str) -> Moment
     }
   }
 
+  old_addresses = state.old_addresses(move_id)
+  for listed in state.listed_domains.keys_in(:under(move_id)) {
+    for version in state.hosts_to_outlast(listed, old_addresses) {
+      earliest = max(earliest, version.earliest_forgotten(@now))
+    }
+  }
+
   @switch_times[move_id] = earliest
   earliest
 }

@@ -106,11 +106,15 @@ pub fn plan_move(edit state: State, id: Str, move: Move, new_addresses: NewAddre
     state.steps.insert((id, key), step)
   }
 
-  hosts = keys.keys().filter(key => key.kind() is :a | :aaaa)
-  for key, target in aliases.leading_to(state, hosts) {
+  targets = aliases.leading_to(state, keys.keys().filter(key => key.is_host()))
+  for key, target in targets {
     invariant only_adds_aliases(old state, state, id)
 
     state.aliases.insert((id, key), Alias { target })
+  }
+
+  for name in Set.of((keys.keys() + targets.keys()).map(key => key.domain)) {
+    state.listed_domains.insert((id, name), state.domain(name).serial)
   }
 
   for index, entry in new_addresses.entry_list() {

@@ -11,7 +11,16 @@ pub State is saved_state.Stored {
 
   fn rules(before: State, after: State, edit tx: Tx) {
     // A new table won't compile until it's listed here. Give it a rule, or write `name: _`.
-    State { domains, records, old_versions, moves, address_changes, steps, aliases } = after
+    State {
+      domains,
+      records,
+      old_versions,
+      moves,
+      address_changes,
+      steps,
+      aliases,
+      listed_domains,
+    } = after
 
     // Domains and their publications
     kept_owner = tx.keeps_rule(
@@ -121,6 +130,22 @@ pub State is saved_state.Stored {
       }),
     )
     proved require kept_start
+
+    kept_listed = tx.keeps_rule(
+      "a move keeps the serial that each of its domains had at the upload",
+      listed_domains.all_changes(before.listed_domains, ((id, name), earlier, later) => {
+        earlier is none
+          and is_upload(before, after, id)
+          and later == before.domains.get(name)?.serial
+      })
+        and steps.all_changes(before.steps, ((id, key), earlier, _) => {
+          earlier is not none or listed_domains.has((id, key.domain))
+        })
+        and aliases.all_changes(before.aliases, ((id, key), _, _) => {
+          listed_domains.has((id, key.domain))
+        }),
+    )
+    proved require kept_listed
 
     // Stages
     kept_stage = tx.keeps_rule(

@@ -40,6 +40,8 @@ pub fn RecordKey.kind(self) -> Kind {
   Kind.from_name(@kind_name) else panic("a key is made from a Kind")
 }
 
+pub fn RecordKey.is_host(self) -> Bool { @kind() is :a | :aaaa }
+
 // About how much of a zone file the set takes under this key. Quotas count this.
 pub fn RecordKey.bytes_for(self, set: RecordSet) -> Size {
   set.values.sum(value => Text(@name).size + value.written().size + other_bytes_per_line)
@@ -152,6 +154,8 @@ pub type State {
     store.Table(),
   pub steps: store.Table<PlanKey, Step, store.InMemory, StepIndexes> = store.Table(),
   pub aliases: store.Table<PlanKey, Alias, store.InMemory, AliasIndexes> = store.Table(),
+  // Each domain in which a move has a step or an alias, with its serial at the upload.
+  pub listed_domains: store.Table<(Text, Name), Int> = store.Table(),
 }
 
 pub State is store.Tables
@@ -220,12 +224,51 @@ pub fn State.versions_to_outlast(self, plan_key: PlanKey) -> List<OldVersion> {
   @old_versions.all().under(key).values().filter(version => version.ttl > ttl)
 }
 
-pub fn State.may_switch(self, move_id: Str, now: Moment) -> Bool {
-  claim result == every key: RecordKey {
-    if @steps.row((move_id, key)) is not none { @has_waited((move_id, key), now) }
+pub fn State.old_addresses(self, move_id: Str) -> Set<Addr> {
+  Set.of(@address_changes.all().under(move_id).values().map(change => change.from))
+}
+
+// The switch also waits for these, in each domain that its move lists. Another record may answer
+// for their names now, but whoever remembers one still goes to an old machine.
+pub fn State.hosts_to_outlast(
+  self,
+  listed: (Text, Name),
+  old_addresses: Set<Addr>,
+) -> List<OldVersion> {
+  (move_id, domain) = listed
+  serial_at_upload = @listed_domains.get(listed) else panic("a listed domain is never removed")
+  short_ttl = @move(move_id).short_ttl
+  var versions = List<OldVersion>()
+  for row in @old_versions.all_with_key(it => it.domain, domain) {
+    version = row.value()
+    if version.replaced_in <= serial_at_upload
+        and version.ttl > short_ttl
+        and version.addresses.any(address => old_addresses.has(address))
+        and row.key().0.is_host() {
+      versions.push(version)
+    }
   }
 
+  versions
+}
+
+pub fn State.may_switch(self, move_id: Str, now: Moment) -> Bool {
+  claim result
+    == ((every key: RecordKey {
+      if @steps.row((move_id, key)) is not none { @has_waited((move_id, key), now) }
+    })
+      and every name: Name {
+        if @listed_domains.row((move_id, name)) is not none {
+          @hosts_to_outlast((move_id, name), @old_addresses(move_id))
+            .all(it => it.is_forgotten(now))
+        }
+      })
+
+  old_addresses = @old_addresses(move_id)
   @steps.keys_in(:under(move_id)).all(key => @has_waited(key, now))
+    and @listed_domains.keys_in(:under(move_id)).all(listed => {
+      @hosts_to_outlast(listed, old_addresses).all(version => version.is_forgotten(now))
+    })
 }
 
 fn State.has_waited(self, plan_key: PlanKey, now: Moment) -> Bool {

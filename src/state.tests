@@ -267,6 +267,25 @@ test "a step starts from its record as it is, which no other move has shortened"
   }) == rule
 }
 
+test "a move keeps the serial that each of its domains had at the upload" {
+  rule = "a move keeps the serial that each of its domains had at the upload"
+  is_uploaded = each(false, true)
+  before = if is_uploaded { with_move() } else { with_edited_record() }
+  expect broken_rule(before, "otto", :operator, state => {
+    if not is_uploaded { upload(edit state) }
+    match each(0..3) {
+      0 => state.listed_domains.put(("m", "ann.de"), 2)
+      1 => state.listed_domains.put(("m", "ann.de"), 4)
+      else => state.listed_domains.remove(("m", "ann.de"))
+    }
+  }) == rule
+
+  expect broken_rule(with_edited_record(), "otto", :operator, state => {
+    upload(edit state)
+    state.aliases.put(("m", RecordKey("bo.de", "bo.de", :mx)), Alias { target: "www.ann.de" })
+  }) == rule
+}
+
 test "a stage gives each unedited record what the plan has for it" {
   rule = "a stage gives each unedited record what the plan has for it"
   has_other_values = each(false, true)
