@@ -74,6 +74,10 @@ The second rule doesn't cover:
 
 In those cases an outside server may still use the old machine after the switch. Its address isn't `free` until every known record that named it has run out.
 
+## A move that's too large
+
+It gets 422 `move_too_large`, with `largest`: up to ten `{domain, records}`, for the domains that have the most records in it.
+
 ## What's proved and what's tested
 
 All of this trusts the machine's clock, the administrator's confirmations, and outside servers to keep to the stated lifetimes. The proofs also trust Stet's libraries, such as the store, sign-in and the address parser, and say nothing of a request that panics.

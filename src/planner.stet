@@ -1,13 +1,13 @@
 // Turns a list of address changes into a move, by finding the records that they affect.
 import addr { Addr }
-import error
 import ./aliases
+import ./names { Name }
 import ./plans { AddressChange, Alias, Move, Step }
 import ./state { address_key, PlanKey, RecordKey, State }
 
 // Each stage is saved as one change, so that it's all or nothing. These keep it small enough.
-const max_steps = 10_000
-const max_move_bytes = 2_000_000
+pub const max_steps = 10_000
+pub const max_move_bytes = 2_000_000
 
 // The new address for each old one. It's of the same family, and isn't an old one itself.
 pub type NewAddresses = Map<Addr, Addr>
@@ -17,6 +17,12 @@ pub type NewAddresses = Map<Addr, Addr>
 
 // A second move would take the shortened lifetime for the one to restore.
 pub data RecordInOpenMove { key: RecordKey, move_id: Text }
+
+// `largest` has the domains with the most records in the move, and how many each has.
+pub data MoveTooLarge { largest: List<DomainShare> }
+pub data DomainShare { domain: Name, records: Int }
+
+const max_largest = 10
 
 spec fn is_affected(state: State, key: RecordKey, new_addresses: Map<Addr, Addr>) -> Bool {
   state.records.row(key) is some(record)
@@ -127,17 +133,14 @@ pub fn plan_move(edit state: State, id: Str, move: Move, new_addresses: NewAddre
 }
 
 fn affected_records(state: State, new_addresses: Map<Addr, Addr>) -> Set<RecordKey> {
-  claim if succeeds {
-    every key: RecordKey {
-      if is_affected(state, key, new_addresses) { result.has(key) }
-    }
+  claim every key: RecordKey {
+    if is_affected(state, key, new_addresses) { result.has(key) }
   }
 
   var keys = Set<RecordKey>()
   for from, _ in new_addresses {
     for row in state.records.all_with_key(it => it.address, address_key(from)) {
       keys.add(row.key())
-      if keys.size > max_steps { fail too_large() }
     }
   }
 
@@ -149,18 +152,20 @@ fn require_movable(state: State, keys: Set<RecordKey>) {
     every key in keys { not state.is_in_open_move(key) }
   }
 
+  if keys.size > max_steps { fail too_large(keys) }
   var bytes = 0
   for key in keys {
     if state.open_move_of(key) is some(move_id) { fail RecordInOpenMove { key, move_id } }
     bytes += key.bytes_for(state.record(key).set)
-    if bytes > max_move_bytes { fail too_large() }
+    if bytes > max_move_bytes { fail too_large(keys) }
   }
 }
 
-fn too_large() -> error.Error {
-  error.new(
-    422,
-    "a move has at most {max_steps} records and {max_move_bytes} bytes",
-    code: "move_too_large",
-  )
+fn too_large(keys: Set<RecordKey>) -> MoveTooLarge {
+  var counts = Map<Name, Int>()
+  for key in keys { counts.increment(key.domain) }
+  var largest = counts.map((domain, records) => DomainShare { domain, records })
+  largest.sort_by(share => (-share.records, share.domain))
+  largest.truncate(max_largest)
+  MoveTooLarge { largest }
 }

@@ -5,7 +5,7 @@ import json { Json }
 import server/http { Request, Response, Staff }
 import server/verbs { Verbs }
 import ../forecast { Forecast }
-import ../planner { NewAddresses, RecordInOpenMove }
+import ../planner { DomainShare, MoveTooLarge, NewAddresses, RecordInOpenMove }
 import ../plans { Move, Stage }
 import ../records { Ttl }
 import ../state { database, State }
@@ -94,8 +94,11 @@ fn upload(caller: Staff<Text>, request: Request, new: NewMove) -> Response {
   database.write(request, caller, (state, tx) => {
     id = tx.new_id()
     move = Move { uploaded_at: tx.now, short_ttl: new.short_ttl }
-    planner.plan_move(edit state, id, move, new_addresses) catch RecordInOpenMove(held) {
-      return overlap_response(held)
+    planner.plan_move(edit state, id, move, new_addresses) catch e {
+      return match e {
+        RecordInOpenMove(held) => overlap_response(held)
+        MoveTooLarge(refusal) => too_large_response(refusal)
+      }
     }
 
     http.json_of(201, MoveView(state, id, tx.now))
@@ -106,6 +109,14 @@ fn overlap_response(held: RecordInOpenMove) -> Response {
   message = "{held.key.name} {held.key.kind().code} is in a move that isn't finished"
   body = json.object().put("error", "overlap").put("message", message).put("move", held.move_id)
   http.json(409, body.finish())
+}
+
+data TooLargeView is Json { error: Text, message: Text, largest: List<DomainShare> }
+
+fn too_large_response(refusal: MoveTooLarge) -> Response {
+  message = "a move has at most {planner.max_steps} records and {planner.max_move_bytes} bytes"
+  view = TooLargeView { error: "move_too_large", message, largest: refusal.largest }
+  http.json(422, json.encode(view))
 }
 
 data MoveSummary is Json { id: Text, stage: Stage, uploaded_at: Moment }

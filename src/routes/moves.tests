@@ -83,3 +83,27 @@ test "an upload's reply has the earliest switch and retirement" {
     expect reply.text_at("earliest_retirement") == "{uploaded_at + 1h + 5m}"
   })
 }
+
+test "a move that's too large is refused with its ten largest domains, and ties go by name" {
+  set_time_limit(120s)
+  with_server(() => {
+    ada = administrator()
+    (_, id) = scenes.sign_up("ann")
+
+    // Each record has both old addresses, and counts once.
+    policy = "v=spf1 ip4:192.0.2.1 ip4:192.0.2.2 {"a".repeat(7_900)}"
+    for number in 0..12 {
+      name = "d{number}.de"
+      lines = List.filled_by(if number == 9 { 30 } else { 21 }, i => "{i}.{name} 60 TXT {policy}")
+      expect scenes.register(ada, name, id, lines).status() == 201
+    }
+
+    reply = scenes.upload(ada, [("192.0.2.1", "198.51.100.1"), ("192.0.2.2", "198.51.100.2")])
+    expect reply.status() == 422 and reply.text_at("error") == "move_too_large"
+    expect reply.int_at("largest.size") == 10
+    for i, number in [9, 0, 1, 10, 11, 2, 3, 4, 5, 6] {
+      expect reply.text_at("largest.{i}.domain") == "d{number}.de"
+      expect reply.int_at("largest.{i}.records") == if number == 9 { 30 } else { 21 }
+    }
+  })
+}
