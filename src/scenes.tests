@@ -91,6 +91,12 @@ pub fn upload(staff: TestClient, changes: [(Str, Str)]) -> Reply {
 }
 
 // Uploads a move from 192.0.2.1 to 198.51.100.1, and returns its path.
-pub fn plan(staff: TestClient) -> Text {
-  "/moves/{upload(staff, [("192.0.2.1", "198.51.100.1")]).text_at("id")}"
+pub fn plan(staff: TestClient) -> Text { path_of(upload(staff, [("192.0.2.1", "198.51.100.1")])) }
+
+// Uploads the same move as `plan`.
+pub fn upload_without(staff: TestClient, leave_out: List<Text>) -> Reply {
+  changes = `[{"from":"192.0.2.1","to":"198.51.100.1"}]`
+  staff.post("/moves", "\{\"changes\":{changes},\"leave_out\":{json.encode(leave_out)}}")
 }
+
+pub fn path_of(uploaded: Reply) -> Text { "/moves/{uploaded.text_at("id")}" }

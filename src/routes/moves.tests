@@ -1,6 +1,9 @@
 import time
 import server/scenarios
-import ../scenes { add_customer, add_operator, administrator, plan, with_server }
+import ../scenes {
+  add_customer, add_operator, administrator, path_of, plan, publish, status_of, upload_without,
+  with_server,
+}
 
 with scenarios
 
@@ -105,5 +108,69 @@ test "a move that's too large is refused with its ten largest domains, and ties 
       expect reply.text_at("largest.{i}.domain") == "d{number}.de"
       expect reply.int_at("largest.{i}.records") == if number == 9 { 30 } else { 21 }
     }
+  })
+}
+
+test "a domain that makes a move too large is left out, and moved afterward" {
+  set_time_limit(5m)
+  with_server(() => {
+    ada = administrator()
+    lines = List.filled_by(10_000, i => "{i}.bob.de 300 A 192.0.2.1")
+    bob = add_customer(ada, "bob", lines)
+    _ = add_customer(ada, "ann", ["ann.de 300 A 192.0.2.1"])
+    publish(ada)
+    refused = scenes.upload(ada, [("192.0.2.1", "198.51.100.1")])
+    expect refused.status() == 422 and refused.text_at("error") == "move_too_large"
+    expect refused.json_at("largest")
+      == `[{"domain":"bob.de","records":10000},{"domain":"ann.de","records":1}]`
+
+    first = upload_without(ada, ["BOB.de.", "bob.de"])
+    expect first.status() == 201 and first.int_at("records") == 1
+    expect first.json_at("left_out") == `["bob.de"]`
+    expect first.json_at("earliest_retirement") == "null"
+    for action in ["shorten", "switch", "restore"] {
+      expect ada.post("{path_of(first)}/{action}", "").status() == 200
+      publish(ada)
+    }
+
+    expect bob.get("/domains").int_at("items.0.serial") == 10_001
+    expect status_of(ada, "192.0.2.1") == "in_use"
+    second = scenes.upload(ada, [("192.0.2.1", "198.51.100.1")])
+    expect second.status() == 201 and second.int_at("records") == 10_000
+    expect second.json_at("left_out") == "[]"
+  })
+}
+
+test "aliases are followed through a left-out domain, and one that's inside it is moved" {
+  with_server(() => {
+    ada = administrator()
+    _ = add_customer(ada, "ann", ["ann.de 300 A 192.0.2.1", "www.ann.de 300 CNAME via.bob.de"])
+    _ = add_customer(ada, "bob", ["bob.de 86400 A 192.0.2.1", "via.bob.de 300 CNAME ann.de"])
+    _ = scenes.register(ada, "in.bob.de", scenes.sign_up("ina").1, ["in.bob.de 300 A 192.0.2.1"])
+    publish(ada)
+    for unknown in ["none.de", "via.bob.de", "not a name", ""] {
+      refused = upload_without(ada, ["bob.de", unknown])
+      expect refused.status() == 400 and refused.text_at("field") == "leave_out[1]"
+    }
+
+    expect ada.get("/moves").int_at("items.size") == 0
+    move = path_of(upload_without(ada, ["bob.de"]))
+    expect names_in(ada.get("{move}/records")) == ["ann.de", "in.bob.de"]
+    expect names_in(ada.get("{move}/aliases")) == ["www.ann.de"]
+    for action in ["shorten", "switch"] { expect ada.post("{move}/{action}", "").status() == 200 }
+  })
+}
+
+fn names_in(list: scenarios.Reply) -> List<Text> {
+  List.filled_by(list.int_at("items.size"), i => list.text_at("items.{i}.name"))
+}
+
+test "up to 1,000 domains are left out, and they're shown in order" {
+  with_server(() => {
+    ada = administrator()
+    for name in ["bob", "ann"] { _ = add_customer(ada, name, []) }
+    names = List.filled<Text>(999, "bob.de") + ["ann.de"]
+    expect ada.get(path_of(upload_without(ada, names))).json_at("left_out") == `["ann.de","bob.de"]`
+    expect upload_without(ada, names + ["ann.de"]).status() == 400
   })
 }
