@@ -174,3 +174,45 @@ test "up to 1,000 domains are left out, and they're shown in order" {
     expect upload_without(ada, names + ["ann.de"]).status() == 400
   })
 }
+
+type Obstacle = many_records | many_bytes | open_move | long_lifetime | deleted_record
+
+// Adds bob.de, which gets a move from 192.0.2.1 refused or delayed.
+fn add_obstacle(ada: scenarios.TestClient, obstacle: Obstacle) {
+  policy = "v=spf1 ip4:192.0.2.1 {"a".repeat(7_900)}"
+  lines: List<Text> = match obstacle {
+    :many_records => List.filled_by(10_000, i => "{i}.bob.de 300 A 192.0.2.1")
+    :many_bytes => List.filled_by(100, i => "{i}.bob.de 300 TXT {policy}")
+    :open_move => ["bob.de 300 A 192.0.2.1,192.0.2.2"]
+    :long_lifetime | :deleted_record => ["bob.de 86400 A 192.0.2.1"]
+  }
+
+  bob = add_customer(ada, "bob", lines)
+  _ = scenes.put(bob, "www.bob.de 300 CNAME ann.de")
+  if obstacle == :open_move { _ = scenes.upload(ada, [("192.0.2.2", "198.51.100.2")]) }
+  if obstacle == :deleted_record { _ = bob.delete("/domains/bob.de/records/bob.de/A") }
+}
+
+test "whatever a customer does to hold up a move, it goes ahead once their domain is left out" {
+  set_time_limit(5m)
+  (obstacle, is_left_out) = (each(Obstacle.all), each(false, true))
+  with_server(() => {
+    ada = administrator()
+    policy = "v=spf1 ip4:192.0.2.1 {"a".repeat(7_900)}"
+    for name in ["ann", "cy"] {
+      var lines = List.filled_by(100, i => "{i}.{name}.de 300 TXT {policy}")
+      lines.push("{name}.de 300 A 192.0.2.1")
+      _ = add_customer(ada, name, lines)
+    }
+
+    add_obstacle(ada, obstacle)
+    reply = upload_without(ada, if is_left_out { ["bob.de"] } else { [] })
+    goes_ahead = reply.status() == 201
+      and ada.post("{path_of(reply)}/shorten", "").status() == 200
+      and ada.post("{path_of(reply)}/switch", "").status() == 200
+    expect goes_ahead == is_left_out
+    if is_left_out {
+      expect (reply.int_at("records"), reply.int_at("aliases")) == (202, 0)
+    }
+  })
+}
