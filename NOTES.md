@@ -1,7 +1,6 @@
 # Notes
 
 ## Open questions about the spec
-- **May one customer keep a shared machine from being moved?** Today they can. If they point over 10,000 records at its address, every upload for it is refused as too large, and staff can't remove the records or leave the domain out. The alternatives are a quota on such records, or letting an upload leave named domains out.
 - **How does an administrator lose that role?** They can't, since only a lower account's role can be set, and no password can be changed. The alternative is a higher role for the first account.
 
 ## Rules that must always hold
@@ -11,6 +10,7 @@
 4. A customer sees and edits only their own domains.
 5. Only an administrator commits a stage, and the stages go in order, once each.
 6. A finished move leaves each record with the lifetime that it had, and changes nothing but the addresses that were uploaded.
+7. A move never writes a domain that it left out, and an address is never free while such a domain points to it.
 
 ## Other rules
 - An operator registers each domain for a customer, with the records that it's serving. What it served before that is unknown here. No domain or account is removed or transferred, and no password is changed.
@@ -31,6 +31,7 @@
 - A record is in one unfinished move at a time. An upload that needs it for a second is refused whole.
 - A move covers the records that exist when it's uploaded: up to 10,000 of them and about 2 MB, for up to 10,000 address changes.
 - An alias is a CNAME, MX, NS or SRV record that leads to a moved address record when the move is uploaded, through any CNAMEs and wildcards. A chain isn't followed through a domain that's stored elsewhere. If one stored domain is inside another, a record of the target's very name counts in either. Otherwise only the inner domain decides whether a wildcard covers the target.
+- A left-out domain's address records aren't moved, so an alias that leads only to them isn't listed.
 - An alias is listed, and never shortened or changed. Its customer sees the target that they wrote, and nothing of another domain's records.
 - Any save of a record counts as an edit, even with the same values. A move's remaining stages skip an edited record, which keeps the lifetime that was saved, even a short one. If it still has an old address, that stays in use until the customer or a further move changes it.
 - A switched move can't be canceled. To go back, restore it and upload the opposite changes. Those also move any record that had the new address all along, and can't separate addresses that were merged.

@@ -66,7 +66,7 @@ Counting from the confirmed publication, a switch waits out the lifetime of:
 - each earlier version of an A or AAAA record that was replaced or deleted before the upload, named one of the move's old addresses with a lifetime over `short_ttl`, and is in a domain for which the move lists a record or an alias. That's how it waits for a deleted wildcard, or for an A record that became a CNAME.
 
 The second rule doesn't cover:
-- a domain for which the move lists nothing, as when its customer only deleted the record, even if it's stored inside or around a listed one
+- a domain for which the move lists nothing, as when it's left out or its customer only deleted the record, even if it's stored inside or around a listed one
 - a record that's replaced or deleted after the upload
 - other types, such as a deleted SPF policy, or an alias that used to lead elsewhere
 - what a domain served before it was registered
@@ -77,6 +77,8 @@ In those cases an outside server may still use the old machine after the switch.
 ## A move that's too large
 
 It gets 422 `move_too_large`, with `largest`: up to ten `{domain, records}`, for the domains that have the most records in it.
+
+To go ahead without some, upload it with `leave_out`, a list of up to 1,000 stored domains' names. The move shows them as `left_out`. Such a domain has no record or alias in the move, and causes no refusal or wait. Other domains' aliases are still followed through it, and a domain that's stored inside it isn't left out. Its records keep the old address `in_use`, and another move may take them.
 
 ## What's proved and what's tested
 

@@ -7,7 +7,7 @@ import ./scenes { add_customer, administrator, log_in, publish, put, with_server
 
 with scenarios
 
-// A customer who has been through one move, and had another canceled. They end with no record at
+// A customer who has been through one move, and had others canceled. They end with no record at
 // the old address, so that the next customer's moves, and their ids, have nothing to do with them.
 fn set_up_customer(name: Str) -> Customer {
   ada = administrator()
@@ -15,6 +15,7 @@ fn set_up_customer(name: Str) -> Customer {
   owner = add_customer(ada, name, ["{name}.de 60 A {first}", "www.{name}.de 60 CNAME {name}.de"])
   canceled = scenes.upload(ada, [(first, second)]).text_at("id")
   _ = ada.post("/moves/{canceled}/cancel", "")
+  _ = ada.post("{scenes.path_of(scenes.upload_without(ada, ["{name}.de"]))}/cancel", "")
   move = scenes.upload(ada, [(first, second)]).text_at("id")
   for action in ["shorten", "switch", "restore"] { _ = ada.post("/moves/{move}/{action}", "") }
   _ = scenes.confirm(ada, "{name}.de", owner.get("/domains").int_at("items.0.serial"))

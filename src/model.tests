@@ -164,14 +164,18 @@ fn World.edit_record(edit self, key: Key, answer: Answer?) {
 
 fn ModelMove.is_open(self) -> Bool { @stage is not :restored | :canceled }
 
-fn World.upload(edit self, changes: Map<Text, Text>, short_ttl: Int) {
+fn World.upload(edit self, changes: Map<Text, Text>, short_ttl: Int, left_out: [Text]) {
   var unedited = copy @expected
-  unedited.retain((_, answer) => changes.any((from, _) => answer.names(from)))
+  unedited.retain((key, answer) => {
+    changes.any((from, _) => answer.names(from)) and not left_out.has(key.zone)
+  })
+
   overlaps = @moves.any(move => move.is_open() and move.unedited.any((key, _) => unedited.has(key)))
   id = "{@moves.size}"
   new_addresses = Map.of(changes.entry_list(), entry => (ip(entry.key), ip(entry.value)))
   @change("otto", :operator, (state, now) => {
-    planner.plan_move(edit state, id, Move { uploaded_at: now, short_ttl }, new_addresses)
+    move = Move { uploaded_at: now, short_ttl }
+    planner.plan_move(edit state, id, move, new_addresses, Set.of(left_out.map(zone => Name(zone))))
   }) catch RecordInOpenMove(_) {
     expect overlaps
     return
@@ -182,7 +186,7 @@ fn World.upload(edit self, changes: Map<Text, Text>, short_ttl: Int) {
   expect @state.steps.all().under(id).keys().map(key => key.1)
     == unedited.keys().map(stored_key).sorted()
 
-  aliases = @aliases_of(unedited)
+  aliases = @aliases_of(unedited).filter(key => not left_out.has(key.zone))
   expect @state.aliases.all().under(id).keys().map(key => key.1) == aliases.map(stored_key).sorted()
   if not aliases.is_empty() { @seen.push("an alias") }
 
@@ -356,7 +360,8 @@ fn World.take_random_step(edit self, edit rng: Rng) {
     }
     4..=6 => {
       changes = random_changes(edit rng)
-      if not changes.is_empty() { @upload(changes, short_ttl: rng.below(4)) }
+      left_out: List<Text> = if rng.below(4) == 0 { [zone] } else { [] }
+      if not changes.is_empty() { @upload(changes, short_ttl: rng.below(4), left_out) }
     }
     7..=14 => {
       open = @open_moves()

@@ -74,11 +74,19 @@ spec fn only_adds_changes(before: State, after: State, id: Text) -> Bool {
   }
 }
 
-pub fn plan_move(edit state: State, id: Str, move: Move, new_addresses: NewAddresses) {
-  // Every record that points to an old address gets a step.
+pub fn plan_move(
+  edit state: State,
+  id: Str,
+  move: Move,
+  new_addresses: NewAddresses,
+  left_out: Set<Name> = Set(),
+) {
+  // Every record that points to an old address gets a step, unless its domain is left out.
   claim if succeeds {
     every key: RecordKey {
-      if is_affected(old state, key, new_addresses) { state.steps.row((id, key)) is not none }
+      if is_affected(old state, key, new_addresses) and not left_out.has(key.domain) {
+        state.steps.row((id, key)) is not none
+      }
     }
   }
 
@@ -101,7 +109,7 @@ pub fn plan_move(edit state: State, id: Str, move: Move, new_addresses: NewAddre
   // It adds this move's plan and nothing else, and a refusal changes nothing.
   claim if succeeds { only_plans(old state, state, id) } else { identical(state, old state) }
 
-  keys = affected_records(state, new_addresses)
+  keys = affected_records(state, new_addresses, left_out)
   require_movable(state, keys)
   for key in keys {
     invariant only_adds_steps(old state, state, id)
@@ -112,7 +120,9 @@ pub fn plan_move(edit state: State, id: Str, move: Move, new_addresses: NewAddre
     state.steps.insert((id, key), step)
   }
 
-  targets = aliases.leading_to(state, keys.keys().filter(key => key.is_host()))
+  // The search goes through left-out domains, since another's alias may lead through one.
+  var targets = aliases.leading_to(state, keys.keys().filter(key => key.is_host()))
+  targets.retain((key, _) => not left_out.has(key.domain))
   for key, target in targets {
     invariant only_adds_aliases(old state, state, id)
 
@@ -129,18 +139,26 @@ pub fn plan_move(edit state: State, id: Str, move: Move, new_addresses: NewAddre
     state.address_changes.insert((id, index), AddressChange { from: entry.key, to: entry.value })
   }
 
+  for name in left_out { state.left_out.insert((id, name), ()) }
   state.moves.insert(id, move)
 }
 
-fn affected_records(state: State, new_addresses: Map<Addr, Addr>) -> Set<RecordKey> {
+fn affected_records(
+  state: State,
+  new_addresses: Map<Addr, Addr>,
+  left_out: Set<Name>,
+) -> Set<RecordKey> {
   claim every key: RecordKey {
-    if is_affected(state, key, new_addresses) { result.has(key) }
+    if is_affected(state, key, new_addresses) and not left_out.has(key.domain) { result.has(key) }
   }
+
+  claim every key in result { not left_out.has(key.domain) }
 
   var keys = Set<RecordKey>()
   for from, _ in new_addresses {
     for row in state.records.all_with_key(it => it.address, address_key(from)) {
-      keys.add(row.key())
+      key = row.key()
+      if not left_out.has(key.domain) { keys.add(key) }
     }
   }
 

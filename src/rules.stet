@@ -20,6 +20,7 @@ pub State is saved_state.Stored {
       steps,
       aliases,
       listed_domains,
+      left_out,
     } = after
 
     // Domains and their publications
@@ -147,6 +148,24 @@ pub State is saved_state.Stored {
     )
     proved require kept_listed
 
+    kept_left_out = tx.keeps_rule(
+      "a move's left-out domains stay as they were uploaded",
+      left_out.all_changes(before.left_out, ((id, _), earlier, _) => {
+        earlier is none and is_upload(before, after, id)
+      }),
+    )
+    proved require kept_left_out
+
+    spares_left_out = listed_domains.all_changes(
+      before.listed_domains,
+      (key, _, _) => not left_out.has(key),
+    )
+      and records.all_changes(before.records, (key, _, later) => {
+        not (later?.move_id is some(id) and left_out.has((id, key.domain)))
+      })
+
+    tx.guard_rule("a move never lists or writes a domain that it left out", spares_left_out)
+
     // Stages
     kept_stage = tx.keeps_rule(
       "a stage gives each unedited record what the plan has for it",
@@ -205,11 +224,12 @@ pub State is saved_state.Stored {
       keeps_lifetimes,
     )
 
-    // These proofs need to know how the stored revisions came about.
+    // These proofs need to know how the stored revisions and plans came about.
     if not tx.skips_proof {
       proved require if before.has_sound_revisions() { after.has_sound_revisions() }
       proved require if before.has_sound_revisions() { keeps_lifetimes }
       proved require if before.has_sound_revisions() { notices_edits(before, after) }
+      proved require if before.has_sound_plans() { after.has_sound_plans() and spares_left_out }
     }
   }
 }
@@ -234,6 +254,20 @@ spec fn State.has_reached(self, name: Name, serial: Int) -> Bool {
 }
 
 pub proof fn new_state_has_sound_revisions() { claim State {}.has_sound_revisions() }
+
+// Each step and each left-out domain belongs to a stored move, and no step is in such a domain.
+spec fn State.has_sound_plans(self) -> Bool {
+  (every key: PlanKey {
+    if @steps.row(key) is not none {
+      @moves.row(key.0) is not none and @left_out.row((key.0, key.1.domain)) is none
+    }
+  })
+    and every key: (Text, Name) {
+      if @left_out.row(key) is not none { @moves.row(key.0) is not none }
+    }
+}
+
+pub proof fn new_state_has_sound_plans() { claim State {}.has_sound_plans() }
 
 // Once a record has been saved or deleted by anything but a move, that move never has it in hand
 // again, whatever is saved there later.

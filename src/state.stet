@@ -156,6 +156,8 @@ pub type State {
   pub aliases: store.Table<PlanKey, Alias, store.InMemory, AliasIndexes> = store.Table(),
   // Each domain in which a move has a step or an alias, with its serial at the upload.
   pub listed_domains: store.Table<(Text, Name), Int> = store.Table(),
+  // The domains that each move's upload asked to leave out.
+  pub left_out: store.Table<(Text, Name), ()> = store.Table(),
 }
 
 pub State is store.Tables

@@ -286,6 +286,29 @@ test "a move keeps the serial that each of its domains had at the upload" {
   }) == rule
 }
 
+test "a move's left-out domains stay as they were uploaded" {
+  rule = "a move's left-out domains stay as they were uploaded"
+  var before = with_move()
+  before.left_out.put(("m", "bo.de"), ())
+  expect broken_rule(before, "ada", :administrator, state => match each(0..2) {
+    0 => state.left_out.put(("m", "cy.de"), ())
+    else => state.left_out.remove(("m", "bo.de"))
+  }) == rule
+}
+
+test "a move never lists or writes a domain that it left out" {
+  rule = "a move never lists or writes a domain that it left out"
+  expect broken_rule(with_edited_record(), "otto", :operator, state => {
+    upload(edit state)
+    state.left_out.put(("m", "ann.de"), ())
+  }) == rule
+
+  var before = with_move()
+  before.left_out.put(("m", "ann.de"), ())
+  expect broken_rule(before, "ada", :administrator, state => force_stage(edit state, :shortened))
+    == rule
+}
+
 test "a stage gives each unedited record what the plan has for it" {
   rule = "a stage gives each unedited record what the plan has for it"
   has_other_values = each(false, true)

@@ -5,6 +5,7 @@ import json { Json }
 import server/http { Request, Response, Staff }
 import server/verbs { Verbs }
 import ../forecast { Forecast }
+import ../names { Name }
 import ../planner { DomainShare, MoveTooLarge, NewAddresses, RecordInOpenMove }
 import ../plans { Move, Stage }
 import ../records { Ttl }
@@ -32,6 +33,7 @@ pub data MoveView {
   records: Int,
   aliases: Int,
   skipped: Int,
+  left_out: List<Name>,
   earliest_switch: Moment?,
   earliest_retirement: Moment?,
 }
@@ -50,6 +52,7 @@ pub fn MoveView.new(state: State, id: Str, now: Moment) -> MoveView {
     records: steps.size,
     aliases: state.aliases.count_under(id),
     skipped: steps.count((((_, key), step)) => state.is_skipped(move, key, step)),
+    left_out: state.left_out.keys_in(:under(id)).map(((_, name)) => name),
     earliest_switch: forecast.earliest_switch(state, id),
     earliest_retirement: forecast.earliest_retirement(state, id),
   }
@@ -57,7 +60,8 @@ pub fn MoveView.new(state: State, id: Str, now: Moment) -> MoveView {
 
 data NewChange { from: Addr, to: Addr }
 type NewChanges = List<NewChange> where 1 <= it.size <= 10_000
-data NewMove is Json { changes: NewChanges, short_ttl: Ttl = 300 }
+type LeaveOut = List<Text> where it.size <= 1_000
+data NewMove is Json { changes: NewChanges, short_ttl: Ttl = 300, leave_out: LeaveOut = [] }
 
 fn read_changes(changes: [NewChange]) -> NewAddresses {
   // It has each uploaded change, and no other.
@@ -89,12 +93,23 @@ fn read_changes(changes: [NewChange]) -> NewAddresses {
   new_addresses
 }
 
+fn read_left_out(state: State, texts: [Text]) -> Set<Name> {
+  var names = Set<Name>()
+  for index, text in texts {
+    name = state.registered_name(text)
+    names.add(error.check_field("leave_out[{index}]", name, "must be a stored domain"))
+  }
+
+  names
+}
+
 fn upload(caller: Staff<Text>, request: Request, new: NewMove) -> Response {
   new_addresses = read_changes(new.changes)
   database.write(request, caller, (state, tx) => {
+    left_out = read_left_out(state, new.leave_out)
     id = tx.new_id()
     move = Move { uploaded_at: tx.now, short_ttl: new.short_ttl }
-    planner.plan_move(edit state, id, move, new_addresses) catch e {
+    planner.plan_move(edit state, id, move, new_addresses, left_out) catch e {
       return match e {
         RecordInOpenMove(held) => overlap_response(held)
         MoveTooLarge(refusal) => too_large_response(refusal)
