@@ -85,18 +85,25 @@ pub fn status_of(staff: TestClient, address: Str) -> Text {
   staff.get("/addresses/{address}").text_at("status")
 }
 
-pub fn upload(staff: TestClient, changes: [(Str, Str)]) -> Reply {
+fn changes_json(changes: [(Str, Str)]) -> Text {
   items = changes.map(((from, to)) => json.object().put("from", from).put("to", to).finish())
-  staff.post("/moves", "\{\"changes\":[{items.join(",")}]}")
+  "[{items.join(",")}]"
+}
+
+pub fn upload(staff: TestClient, changes: [(Str, Str)]) -> Reply {
+  staff.post("/moves", "\{\"changes\":{changes_json(changes)}}")
+}
+
+pub fn upload_without(
+  staff: TestClient,
+  leave_out: List<Text>,
+  changes: [(Str, Str)] = [("192.0.2.1", "198.51.100.1")],
+) -> Reply {
+  names = json.encode(leave_out)
+  staff.post("/moves", "\{\"changes\":{changes_json(changes)},\"leave_out\":{names}}")
 }
 
 // Uploads a move from 192.0.2.1 to 198.51.100.1, and returns its path.
 pub fn plan(staff: TestClient) -> Text { path_of(upload(staff, [("192.0.2.1", "198.51.100.1")])) }
-
-// Uploads the same move as `plan`.
-pub fn upload_without(staff: TestClient, leave_out: List<Text>) -> Reply {
-  changes = `[{"from":"192.0.2.1","to":"198.51.100.1"}]`
-  staff.post("/moves", "\{\"changes\":{changes},\"leave_out\":{json.encode(leave_out)}}")
-}
 
 pub fn path_of(uploaded: Reply) -> Text { "/moves/{uploaded.text_at("id")}" }
