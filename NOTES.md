@@ -17,8 +17,9 @@
 - A, AAAA, CNAME, MX, NS, SRV, TXT and CAA records are stored. Any other is refused, so a domain that needs one, or DNSSEC, has to have it added to the export.
 - Only each record's form is checked, so a name server may refuse a zone. An export that wasn't loaded mustn't be confirmed, so a switch that waits for it is held up until the customer mends it.
 - Names are written in full, in ASCII (`xn--mller-kva.de` for müller.de). Case and a final dot don't matter.
-- An IPv4-mapped address (`::ffff:192.0.2.1`) is that IPv4 address. In an SPF policy, it keeps that form when it's moved.
+- An IPv4-mapped address (`::ffff:192.0.2.1`) is that IPv4 address. In an SPF policy, it keeps that form when it's moved. A mapped range (`ip6:::ffff:192.0.2.0/120`) covers IPv4 addresses, but a wider one such as `ip6:::/0` doesn't.
 - An SPF policy points to an address if it names that single address (`ip4:192.0.2.1`). It's switched with the other records, so the old machine should stop sending then. A range or a malformed term is neither counted nor changed.
+- For warnings, each of a record's policies is judged by itself, and only this move's switch is taken into account. A range's bits past its prefix are ignored, as in `ip4:192.0.2.1/24`.
 - A TXT value is written without a zone file's quotes. Any that it has are part of its text, and it's then no SPF policy.
 - A domain needs an NS record at its own name, and a CNAME can't share its name with another record.
 - Staff read every domain, but change its records only by a move.

@@ -48,6 +48,7 @@ api /zones/example.de
 | | `POST /moves` | Plans a move. `short_ttl` is 300 seconds unless it's given |
 | | `GET /moves`, `GET /moves/:id` | Lists moves, or shows one's counts, `earliest_switch` and `earliest_retirement` |
 | | `GET /moves/:id/records`, `…/aliases`, `…/addresses` | Lists its plan. A record that its customer has edited is `skipped` |
+| | `GET /moves/:id/warnings` | Lists the SPF records whose mail would start to fail |
 | | `GET /addresses/:address`, `…/records` | Shows an address's `status` and `earliest_free`, or what points to it |
 | Administrator | `POST /moves/:id/shorten`, `…/switch`, `…/restore` | Commits a stage |
 | | `POST /moves/:id/cancel` | Ends a move before its switch, and puts the lifetimes back. An operator may do that before the first stage |
@@ -78,7 +79,13 @@ In those cases an outside server may still use the old machine after the switch.
 
 It gets 422 `move_too_large`, with `largest`: up to ten `{domain, records}`, for the domains that have the most records in it.
 
-To go ahead without some, upload it with `leave_out`, a list of up to 1,000 stored domains' names. The move shows them as `left_out`. Such a domain has no record or alias in the move, and causes no refusal or wait. Other domains' aliases are still followed through it, and a domain that's stored inside it isn't left out. Its records keep the old address `in_use`, and another move may take them.
+To go ahead without some, upload it with `leave_out`, a list of up to 1,000 stored domains' names. The move shows them as `left_out`. Such a domain has no record, alias or warning in the move, and causes no refusal or wait. Other domains' aliases are still followed through it, and a domain that's stored inside it isn't left out. Its records keep the old address `in_use`, and another move may take them.
+
+## Warnings about mail
+
+A move changes an SPF policy's single addresses, but never a range. So an upload warns of each stored policy in which a passing range covers an old address, while no passing `ip4:` or `ip6:` term of that policy, as it would be after the switch, covers the new one. Passing means with `+` or no qualifier, and a range covers several addresses. **The terms' order, malformed terms and all other terms are ignored,** including `a`, `mx`, `include:`, `all` and any term with `-`, `~` or `?`. So a warning may be needless, and mail may fail without one.
+
+The list has one `{domain, name, from, to}` for each such record, with the first uploaded change that it fails, and the move shows their count as `warnings`. They're fixed at the upload, and change no record, wait or address's status.
 
 ## What's proved and what's tested
 

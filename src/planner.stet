@@ -4,6 +4,7 @@ import ./aliases
 import ./names { Name }
 import ./plans { AddressChange, Alias, Move, Step }
 import ./state { address_key, PlanKey, RecordKey, State }
+import ./warnings
 
 // Each stage is saved as one change, so that it's all or nothing. These keep it small enough.
 pub const max_steps = 10_000
@@ -131,6 +132,10 @@ pub fn plan_move(
 
   for name in Set.of((keys.keys() + targets.keys()).map(key => key.domain)) {
     state.listed_domains.insert((id, name), state.domain(name).serial)
+  }
+
+  for key, change in warnings.failing_policies(state, new_addresses, left_out) {
+    state.warnings.insert((id, key), change)
   }
 
   for index, entry in new_addresses.entry_list() {

@@ -161,6 +161,10 @@ pub fn RecordSet.targets(self) -> List<Name> {
   @values.filter_map(value => if value is :host(_, target) { some(target) } else { none })
 }
 
+pub fn RecordSet.texts(self) -> List<Text> {
+  @values.filter_map(value => if value is :text(text) { some(text) } else { none })
+}
+
 // Whether `new_values` are this set's values with the new addresses: none is lost or made up.
 pub spec fn RecordSet.moves_to(self, new_values: [Value], new_addresses: Map<Addr, Addr>) -> Bool {
   (every was in @values {

@@ -19,6 +19,7 @@ pub State is saved_state.Stored {
       address_changes,
       steps,
       aliases,
+      warnings,
       listed_domains,
       left_out,
     } = after
@@ -155,6 +156,14 @@ pub State is saved_state.Stored {
       }),
     )
     proved require kept_left_out
+
+    kept_warnings = tx.keeps_rule(
+      "a move's warnings are fixed at its upload, and none is for a left-out domain",
+      warnings.all_changes(before.warnings, ((id, key), earlier, _) => {
+        earlier is none and is_upload(before, after, id) and not left_out.has((id, key.domain))
+      }),
+    )
+    proved require kept_warnings
 
     spares_left_out = listed_domains.all_changes(
       before.listed_domains,

@@ -1,7 +1,7 @@
-// The single addresses that an SPF policy (RFC 7208) names, as in "v=spf1 ip4:192.0.2.1 -all".
+// The addresses and ranges that an SPF policy (RFC 7208) names, as in "v=spf1 ip4:192.0.2.1 -all".
 part proofs/spf
 
-import addr { Addr }
+import addr { Addr, Net }
 
 // Whether the text is a policy that names the address. This and the three functions below follow
 // the grammar in the RFC's section 12. They're for claims, so keep them apart from the code.
@@ -68,6 +68,27 @@ pub fn addresses(text: Str) -> List<Addr> {
 
   if not is_policy(text) { return [] }
   text.split(' ').filter_map(term => read_term(term)?.address)
+}
+
+// What each of a policy's passing `ip4:` and `ip6:` terms covers, even if that's a single address.
+pub fn passing_networks(text: Str) -> List<Net> {
+  if not is_policy(text) { return [] }
+  text.split(' ').filter_map(passing_network)
+}
+
+pub fn passing_ranges(text: Str) -> List<Net> {
+  passing_networks(text).filter(network => network.first != network.last())
+}
+
+fn passing_network(term: Str) -> Net? {
+  (mechanism, argument) = term.trim_prefix("+").cut(':')
+  network = try addr.parse_net_masked(try argument)
+  keyword = if network.first is :v4(_) { "ip4" } else { "ip6" }
+  if not mechanism.equals_no_case_ascii(keyword) { return none }
+
+  // An IPv4-mapped range is that IPv4 range, whose prefix is 96 bits shorter.
+  first = network.first.unmapped()
+  if first == network.first { network } else { Net.new(first, network.prefix_length - 96) }
 }
 
 // Each new address is in its old one's family, and isn't IPv4-mapped.

@@ -1,13 +1,14 @@
 // The stored data. rules.stet says how it may change.
 part effects, rules
 
-import addr { Addr }
+import addr { Addr, Net }
 import server/saved_state
 import server/store
 import ./names { Name }
 import ./old_versions { OldVersion, counted_addresses }
 import ./plans { AddressChange, Alias, Move, Step }
 import ./records { Kind, RecordSet }
+import ./spf
 
 // `serial` goes up with every write to one of the domain's records. `published_serial` is the
 // latest that the name servers are known to have loaded.
@@ -63,11 +64,16 @@ pub fn address_key(address: Addr) -> AddressKey {
   }
 }
 
+pub fn range_key(range: Net) -> (Int, AddressKey) {
+  (range.prefix_length, address_key(range.first))
+}
+
 pub data RecordIndexes {
   domain: store.Index<Name>,
   address: store.Index<AddressKey>,
-  name: store.Index<(Name, Text)>,  // by its domain and `Name.path`
-  target: store.Index<Text>,        // by `Name.path`
+  name: store.Index<(Name, Text)>,        // by its domain and `Name.path`
+  target: store.Index<Text>,              // by `Name.path`
+  range: store.Index<(Int, AddressKey)>,  // by `range_key`, for the passing ranges of SPF policies
 }
 
 pub RecordIndexes is store.Indexes<RecordKey, Record> {
@@ -83,6 +89,10 @@ pub RecordIndexes is store.Indexes<RecordKey, Record> {
     @domain.add_amount(key.domain, key.bytes_for(record.set))
     @name.add((key.domain, key.name.path()))
     for target in record.set.targets() { @target.add(target.path()) }
+    for range in record.set.texts().flat_map(text => spf.passing_ranges(text)) {
+      @range.add(range_key(range))
+    }
+
     addresses = record.set.addresses()
     for done, address in addresses {
       invariant every earlier in addresses[..done] { @address.has(address_key(earlier)) }
@@ -154,6 +164,8 @@ pub type State {
     store.Table(),
   pub steps: store.Table<PlanKey, Step, store.InMemory, StepIndexes> = store.Table(),
   pub aliases: store.Table<PlanKey, Alias, store.InMemory, AliasIndexes> = store.Table(),
+  // For each SPF record whose mail would start to fail, the first change that it fails.
+  pub warnings: store.Table<PlanKey, AddressChange> = store.Table(),
   // Each domain in which a move has a step or an alias, with its serial at the upload.
   pub listed_domains: store.Table<(Text, Name), Int> = store.Table(),
   // The domains that each move's upload asked to leave out.

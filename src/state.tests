@@ -309,6 +309,23 @@ test "a move never lists or writes a domain that it left out" {
     == rule
 }
 
+test "a move's warnings are fixed at its upload, and none is for a left-out domain" {
+  rule = "a move's warnings are fixed at its upload, and none is for a left-out domain"
+  key: PlanKey = ("m", RecordKey("bo.de", "bo.de", :txt))
+  change = AddressChange { from: samples.ip("192.0.2.2"), to: samples.ip("198.51.100.1") }
+  var before = with_move()
+  expect broken_rule(before, "otto", :operator, state => state.warnings.put(key, change)) == rule
+  before.warnings.put(key, change)
+  expect broken_rule(before, "otto", :operator, state => state.warnings.remove(key)) == rule
+
+  is_left_out = each(false, true)
+  expect broken_rule(with_edited_record(), "otto", :operator, state => {
+    upload(edit state)
+    state.warnings.put(key, change)
+    if is_left_out { state.left_out.put(("m", "bo.de"), ()) }
+  }) == unless(not is_left_out, rule)
+}
+
 test "a stage gives each unedited record what the plan has for it" {
   rule = "a stage gives each unedited record what the plan has for it"
   has_other_values = each(false, true)

@@ -22,6 +22,7 @@ pub fn add_routes(edit router: http.Router<Text>) {
   router.read("GET /moves/:id", show_move)
   router.read("GET /moves/:id/records", list_steps)
   router.read("GET /moves/:id/aliases", list_aliases)
+  router.read("GET /moves/:id/warnings", list_warnings)
   router.read("GET /moves/:id/addresses", list_addresses)
 }
 
@@ -32,6 +33,7 @@ pub data MoveView {
   short_ttl: Ttl,
   records: Int,
   aliases: Int,
+  warnings: Int,
   skipped: Int,
   left_out: List<Name>,
   earliest_switch: Moment?,
@@ -51,6 +53,7 @@ pub fn MoveView.new(state: State, id: Str, now: Moment) -> MoveView {
     short_ttl: move.short_ttl,
     records: steps.size,
     aliases: state.aliases.count_under(id),
+    warnings: state.warnings.count_under(id),
     skipped: steps.count((((_, key), step)) => state.is_skipped(move, key, step)),
     left_out: state.left_out.keys_in(:under(id)).map(((_, name)) => name),
     earliest_switch: forecast.earliest_switch(state, id),
@@ -162,6 +165,22 @@ fn list_aliases(_: Staff<Text>, request: Request, id: Str, paging: Paging) -> Li
     if not state.moves.has(id) { fail error.not_found() }
     rows = state.aliases.all().under(id)
     listing(rows.page(paging.from, paging.limit, (key, alias) => AliasView(key, alias)))
+  })
+}
+
+data WarningView is Json { domain: Name, name: Name, from: Addr, to: Addr }
+
+fn list_warnings(
+  _: Staff<Text>,
+  request: Request,
+  id: Str,
+  paging: Paging,
+) -> Listing<WarningView> {
+  database.read(request, state => {
+    if not state.moves.has(id) { fail error.not_found() }
+    listing(state.warnings.all().under(id).page(paging.from, paging.limit, ((_, key), change) => {
+      WarningView { domain: key.domain, name: key.name, from: change.from, to: change.to }
+    }))
   })
 }
 
