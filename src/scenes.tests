@@ -14,6 +14,8 @@ fn send_password(path: Str, name: Str) -> Reply {
 
 pub fn log_in(name: Str) -> TestClient { as_user(name).with_login(send_password("/login", name)) }
 
+pub fn id_of(name: Str) -> Text { send_password("/login", name).text_at("id") }
+
 pub fn administrator() -> TestClient { log_in("ada") }
 
 // Returns a client who is signed in, and their account's id.
