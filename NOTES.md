@@ -1,7 +1,6 @@
 # Notes
 
 ## Open questions about the spec
-- **How does an administrator lose that role?** They can't, since only a lower account's role can be set, and no password can be changed. The alternative is a higher role for the first account.
 
 ## Rules that must always hold
 1. No switch is committed while a longer lifetime that it must wait for is running, and no customer's edit after the upload lengthens the wait.
@@ -11,9 +10,11 @@
 5. Only an administrator commits a stage, and the stages go in order, once each.
 6. A finished move leaves each record with the lifetime that it had, and changes nothing but the addresses that were uploaded.
 7. A move never writes a domain that it left out, and an address is never free while such a domain points to it.
+8. There's always an administrator, even if two demote each other at once.
 
 ## Other rules
 - An operator registers each domain for a customer, with the records that it's serving. What it served before that is unknown here. No domain or account is removed or transferred, and no password is changed.
+- `ADMIN_NAME` adds its account once. A restart doesn't undo that account's demotion.
 - A, AAAA, CNAME, MX, NS, SRV, TXT and CAA records are stored. Any other is refused, so a domain that needs one, or DNSSEC, has to have it added to the export.
 - Only each record's form is checked, so a name server may refuse a zone. An export that wasn't loaded mustn't be confirmed, so a switch that waits for it is held up until the customer mends it.
 - Names are written in full, in ASCII (`xn--mller-kva.de` for müller.de). Case and a final dot don't matter.

@@ -54,7 +54,7 @@ api /zones/example.de
 | | `POST /moves/:id/cancel` | Ends a move before its switch, and puts the lifetimes back. An operator may do that before the first stage |
 | | `GET /zones`, `GET /zones/:domain` | Exports the zones that have unpublished changes, or any one zone file |
 | | `POST /publications` | Confirms that the name servers have loaded up to 1,000 `zones` |
-| | `PUT /accounts/:id/role` | Sets the `role` of a lower account: `customer`, `operator` or `administrator` |
+| | `PUT /accounts/:id/role` | Sets the `role` of any other account, from its next request: `customer`, `operator` or `administrator` |
 
 An administrator may do all that an operator may. A list has `items` and `next`: pass that as `?from=` for the following page, and set the page's size with `?limit=`.
 

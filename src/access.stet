@@ -18,6 +18,15 @@ pub fn require_may_commit(state: State, tx: Tx, move_id: Str, stage: Stage) {
   require_administrator_in(tx)
 }
 
+// Nobody sets their own role, so whoever demotes an administrator is left as one. If the caller is
+// demoted meanwhile, the store refuses their change.
+pub fn require_may_set_role(tx: Tx, account_id: Str) {
+  require_administrator_in(tx)
+  if account_id == tx.user_id {
+    fail error.forbidden("only another administrator may set your role", code: "outranked")
+  }
+}
+
 // Tests the role that the store's rules see.
 pub fn require_administrator_in(tx: Tx) {
   if tx.role < Role.administrator.level { fail not_administrator() }

@@ -24,6 +24,21 @@ pub State is saved_state.Stored {
       left_out,
     } = after
 
+    // Accounts
+    kept_role_giver = tx.keeps_rule(
+      "only an administrator sets a role, and never their own",
+      tx.members.new_roles()
+        .all(new => tx.role >= Role.administrator.level and new.id != tx.user_id),
+    )
+    proved require kept_role_giver
+
+    // `tx.role` is what the caller had when their request began, but this reads what's stored.
+    tx.guard_rule(
+      "whoever sets a role is still an administrator",
+      tx.members.new_roles().is_empty()
+        or (tx.members.get(tx.user_id) is some(caller) and caller.role >= Role.administrator.level),
+    )
+
     // Domains and their publications
     kept_owner = tx.keeps_rule(
       "an operator registers a domain, and it stays with its customer",

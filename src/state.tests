@@ -1,6 +1,7 @@
 // These tests break each rule in `State.rules` on purpose. The routes never do, so nothing else
 // would notice if a rule were weakened or removed.
 import error
+import server/members
 import ./domains
 import ./planner
 import ./plans
@@ -342,4 +343,24 @@ test "a move writes no record between its stages" {
   expect broken_rule(with_move(), "ada", :administrator, state => {
     domains.write_record(edit state, www, record_set(:a, 10, ["192.0.2.2"]), "m")
   }) == rule
+}
+
+test "only an administrator sets a role, and they're still one afterward" {
+  (role, given, is_own) = (each(Role.all), each(Role.all), each(false, true))
+  var earlier = saved_state.fake_tx("", Moment.epoch())
+  ada = members.add_account(edit earlier, "ada", members.no_password(), database).id
+  bob = members.add_account(edit earlier, "bob", members.no_password(), database).id
+  var tx = saved_state.fake_tx(ada, Moment.epoch(), role.level)
+  tx.members = earlier.members
+  target = if is_own { ada } else { bob }
+  members.set_role(edit tx, target, given.level, members.allowed_by_app(), database)
+  saved_state.run_rules(State {}, State {}, edit tx)
+
+  // Ada is stored as a customer, as if she had been demoted since her request began.
+  expect tx.broken_rule.map(rule => "{rule.text()}")
+    == if is_own or role != :administrator {
+      "only an administrator sets a role, and never their own"
+    } else {
+      "whoever sets a role is still an administrator"
+    }
 }

@@ -36,7 +36,8 @@ data NewRole is Json { role: Role }
 fn set_role(caller: Staff<Text>, request: Request, id: Str, new: NewRole) -> Response {
   access.require_administrator(caller)
   database.write(request, caller, (_, tx) => {
-    members.set_role(edit tx, id, new.role.level, members.as_staff(caller), database)
+    access.require_may_set_role(tx, id)
+    members.set_role(edit tx, id, new.role.level, members.allowed_by_app(), database)
     http.empty(204)
   })
 }
