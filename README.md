@@ -119,4 +119,4 @@ Besides what's named above: finding aliases, the forecasts, zone files, the limi
 - src/model.tests plays random edits, moves and publications for two customers, with A, AAAA, SPF and alias records, against a model of outside caches. It checks each plan, wait and status exactly, and compares the forecasts with what then happens.
 - src/aliases.tests compares the aliases found with a plain resolver, on random records with wildcards, loops and nested domains. It also limits the search's work, as src/domains.tests does an edit's.
 - src/access.tests tries each route as the wrong customer, and checks that one customer's replies are the same with and without another's domain or edit.
-- test/largest_move.stet takes the largest moves through the built server, test/crowded_aliases.stet uploads one among many wildcards, and test/restart_during_wait.stet stops it during a wait and starts it on the same data.
+- test/largest_move.stet takes the largest moves through the built server, test/crowded_aliases.stet uploads one among many wildcards, test/largest_publication.stet confirms 100,000 replaced versions at once, and test/restart_during_wait.stet stops it during a wait and starts it on the same data.

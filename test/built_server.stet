@@ -11,7 +11,7 @@ data NewDomain is Json { name: Text, customer: Text, records: List<Record> }
 pub data Change { from: Text, to: Text }
 data NewMove is Json { changes: List<Change>, short_ttl: Int }
 pub data Move is Json { id: Text, records: Int, aliases: Int, skipped: Int }
-data Zone { domain: Text, serial: Int }
+pub data Zone { domain: Text, serial: Int }
 data Zones is Json { items: List<Zone> }
 data Publication is Json { zones: List<Zone> }
 data Address is Json { status: Text }
@@ -55,11 +55,15 @@ pub fn upload(api: web.Client, changes: List<Change>) -> Move {
   api.post_json<Move>("/moves", json.encode(NewMove { changes, short_ttl: 1 }))
 }
 
+pub fn confirm(api: web.Client, zones: List<Zone>) {
+  send(api, "POST", "/publications", json.encode(Publication { zones }))
+}
+
 pub fn publish(api: web.Client) {
   loop {
     zones = api.get_json<Zones>("/zones?limit=1000").items
     if zones.is_empty() { break }
-    send(api, "POST", "/publications", json.encode(Publication { zones }))
+    confirm(api, zones)
   }
 }
 

@@ -14,7 +14,7 @@ pub fn add_routes(edit router: http.Router<Text>) {
   router.read("GET /zones", list_unpublished)
   router.read("GET /zones/:domain", show_zone)
 
-  // The largest change that the store accepts, of 100,000 old versions, needs more than 256 MiB.
+  // A publication can need more than the usual 256 MiB, as test/largest_publication.stet's does.
   router.with(http.Options { max_body: 500_000, cpu: 10s, memory: 512 << 20 }, group => {
     group.write("POST /publications", confirm_published)
   })
