@@ -1,0 +1,24 @@
+import tasks
+import ./domains
+import ./samples { ip, record_set }
+import ./state { Domain }
+
+// A customer chooses their policies, so none may make an upload slow. Comparing each of these with
+// each change would take 200 million steps.
+test "the search is brief when 10,000 policies each cover 10,000 changes" {
+  set_time_limit(120s)
+  var state = State {}
+  state.domains.put("a.de", Domain { owner: "ann", serial: 0 })
+  var changes = Map<Addr, Addr>()
+  for i in 0..10_000 {
+    host = "{i / 256}.{i % 256}"
+    changes[ip("10.0.{host}")] = ip(if i == 9_999 { "192.0.2.1" } else { "10.1.{host}" })
+    set = record_set(:txt, 60, ["v=spf1 ip4:10.0.0.0/8 ip4:11.{host}.0/24"])
+    domains.write_record(edit state, RecordKey("a.de", Name("{i}.a.de"), :txt), set)
+  }
+
+  limits = tasks.Limits { cpu: :total(1s) }
+  failing = tasks.isolated(limits, () => failing_policies(state, changes, Set()))
+  last = AddressChange { from: ip("10.0.39.15"), to: ip("192.0.2.1") }
+  expect failing.size == 10_000 and failing.all((_, change) => change == last)
+}
