@@ -1,5 +1,6 @@
 // Turns a list of address changes into a move, by finding the records that they affect.
 import addr { Addr }
+import server/store
 import ./aliases
 import ./names { Name }
 import ./plans { AddressChange, Alias, Move, Step }
@@ -50,8 +51,11 @@ spec fn only_plans(before: State, after: State, id: Text) -> Bool {
     and before.moves.row(id) is none
     and after.moves.differs_only_at(before.moves, id)
     and only_adds_steps(before, after, id)
-    and only_adds_aliases(before, after, id)
-    and only_adds_changes(before, after, id)
+    and only_adds(before.aliases, after.aliases, id)
+    and only_adds(before.address_changes, after.address_changes, id)
+    and only_adds(before.warnings, after.warnings, id)
+    and only_adds(before.listed_domains, after.listed_domains, id)
+    and only_adds(before.left_out, after.left_out, id)
 }
 
 spec fn only_adds_steps(before: State, after: State, id: Text) -> Bool {
@@ -61,18 +65,27 @@ spec fn only_adds_steps(before: State, after: State, id: Text) -> Bool {
   }
 }
 
-spec fn only_adds_aliases(before: State, after: State, id: Text) -> Bool {
-  every key: PlanKey {
-    after.aliases.row(key) == before.aliases.row(key)
-      or (key.0 == id and before.aliases.row(key) is none)
+// Nothing has happened to the table but that this move has added rows.
+spec fn only_adds<K: store.SavedKey, V: Copy + Owned + Equal, By: store.Indexes<(Text, K), V>>(
+  before: store.Table<(Text, K), V, store.InMemory, By>,
+  after: store.Table<(Text, K), V, store.InMemory, By>,
+  id: Text,
+) -> Bool {
+  every key: (Text, K) {
+    after.row(key) == before.row(key) or (key.0 == id and before.row(key) is none)
   }
 }
 
-spec fn only_adds_changes(before: State, after: State, id: Text) -> Bool {
-  every key: (Text, Int) {
-    after.address_changes.row(key) == before.address_changes.row(key)
-      or (key.0 == id and before.address_changes.row(key) is none)
-  }
+spec fn is_added<K: store.SavedKey, V: Copy + Owned, By: store.Indexes<K, V>>(
+  before: store.Table<K, V, store.InMemory, By>,
+  after: store.Table<K, V, store.InMemory, By>,
+  key: K,
+) -> Bool {
+  before.row(key) is none and after.row(key) is not none
+}
+
+spec fn is_listed(before: State, after: State, key: PlanKey) -> Bool {
+  is_added(before.steps, after.steps, key) or is_added(before.aliases, after.aliases, key)
 }
 
 pub fn plan_move(
@@ -107,6 +120,41 @@ pub fn plan_move(
     }
   }
 
+  // It leaves out just the domains that it was asked to, and they get no step, alias or warning.
+  claim if succeeds {
+    every name: Name {
+      is_added((old state).left_out, state.left_out, (id, name)) == left_out.has(name)
+    }
+  }
+
+  claim if succeeds {
+    every key: RecordKey {
+      if left_out.has(key.domain) {
+        not is_listed(old state, state, (id, key))
+          and not is_added((old state).warnings, state.warnings, (id, key))
+      }
+    }
+  }
+
+  // It keeps the present serial of each domain that gets a step or an alias, and of none that's
+  // left out.
+  claim if succeeds {
+    every key: RecordKey {
+      if is_listed(old state, state, (id, key)) {
+        state.listed_domains.row((id, key.domain)) is not none
+      }
+    }
+  }
+
+  claim if succeeds {
+    every name: Name {
+      if is_added((old state).listed_domains, state.listed_domains, (id, name)) {
+        state.listed_domains.row((id, name)) == state.domains.row(name)?.serial
+          and not left_out.has(name)
+      }
+    }
+  }
+
   // It adds this move's plan and nothing else, and a refusal changes nothing.
   claim if succeeds { only_plans(old state, state, id) } else { identical(state, old state) }
 
@@ -114,6 +162,9 @@ pub fn plan_move(
   require_movable(state, keys)
   for key in keys {
     invariant only_adds_steps(old state, state, id)
+    invariant every added: RecordKey {
+      if is_added((old state).steps, state.steps, (id, added)) { keys.has(added) }
+    }
 
     record = state.record(key)
     new_values = record.set.moved(new_addresses).values
@@ -125,26 +176,42 @@ pub fn plan_move(
   var targets = aliases.leading_to(state, keys.keys().filter(key => key.is_host()))
   targets.retain((key, _) => not left_out.has(key.domain))
   for key, target in targets {
-    invariant only_adds_aliases(old state, state, id)
+    invariant only_adds((old state).aliases, state.aliases, id)
+    invariant every added: RecordKey {
+      if is_added((old state).aliases, state.aliases, (id, added)) { targets.has(added) }
+    }
 
     state.aliases.insert((id, key), Alias { target })
   }
 
-  for name in Set.of((keys.keys() + targets.keys()).map(key => key.domain)) {
+  for name in domains_of(keys, targets) {
+    invariant only_adds((old state).listed_domains, state.listed_domains, id)
+
     state.listed_domains.insert((id, name), state.domain(name).serial)
   }
 
+  prove every key: RecordKey {
+    if keys.has(key) or targets.has(key) { state.listed_domains.row((id, key.domain)) is not none }
+  }
+
   for key, change in warnings.failing_policies(state, new_addresses, left_out) {
+    invariant only_adds((old state).warnings, state.warnings, id)
+
     state.warnings.insert((id, key), change)
   }
 
   for index, entry in new_addresses.entry_list() {
-    invariant only_adds_changes(old state, state, id)
+    invariant only_adds((old state).address_changes, state.address_changes, id)
 
     state.address_changes.insert((id, index), AddressChange { from: entry.key, to: entry.value })
   }
 
-  for name in left_out { state.left_out.insert((id, name), ()) }
+  for name in left_out {
+    invariant only_adds((old state).left_out, state.left_out, id)
+
+    state.left_out.insert((id, name), ())
+  }
+
   state.moves.insert(id, move)
 }
 
@@ -168,6 +235,21 @@ fn affected_records(
   }
 
   keys
+}
+
+fn domains_of(keys: Set<RecordKey>, targets: Map<RecordKey, Name>) -> Set<Name> {
+  claim every key: RecordKey {
+    if keys.has(key) or targets.has(key) { result.has(key.domain) }
+  }
+
+  claim every name in result {
+    any key: RecordKey { key.domain == name and (keys.has(key) or targets.has(key)) }
+  }
+
+  var names = Set<Name>()
+  for key in keys { names.add(key.domain) }
+  for key, _ in targets { names.add(key.domain) }
+  names
 }
 
 fn require_movable(state: State, keys: Set<RecordKey>) {

@@ -25,12 +25,11 @@ pub State is saved_state.Stored {
     } = after
 
     // Accounts
-    kept_role_giver = tx.keeps_rule(
+    tx.guard_rule(
       "only an administrator sets a role, and never their own",
       tx.members.new_roles()
         .all(new => tx.role >= Role.administrator.level and new.id != tx.user_id),
     )
-    proved require kept_role_giver
 
     // `tx.role` is what the caller had when their request began, but this reads what's stored.
     tx.guard_rule(
@@ -172,13 +171,14 @@ pub State is saved_state.Stored {
     )
     proved require kept_left_out
 
-    kept_warnings = tx.keeps_rule(
+    keeps_warnings = warnings.all_changes(before.warnings, ((id, key), earlier, _) => {
+      earlier is none and is_upload(before, after, id) and not left_out.has((id, key.domain))
+    })
+
+    tx.guard_rule(
       "a move's warnings are fixed at its upload, and none is for a left-out domain",
-      warnings.all_changes(before.warnings, ((id, key), earlier, _) => {
-        earlier is none and is_upload(before, after, id) and not left_out.has((id, key.domain))
-      }),
+      keeps_warnings,
     )
-    proved require kept_warnings
 
     spares_left_out = listed_domains.all_changes(
       before.listed_domains,
@@ -253,7 +253,8 @@ pub State is saved_state.Stored {
       proved require if before.has_sound_revisions() { after.has_sound_revisions() }
       proved require if before.has_sound_revisions() { keeps_lifetimes }
       proved require if before.has_sound_revisions() { notices_edits(before, after) }
-      proved require if before.has_sound_plans() { after.has_sound_plans() and spares_left_out }
+      proved require if before.has_sound_plans() { after.has_sound_plans() }
+      proved require if before.has_sound_plans() { keeps_warnings and spares_left_out }
     }
   }
 }

@@ -12,6 +12,8 @@ pub fn failing_policies(
   new_addresses: Map<Addr, Addr>,
   left_out: Set<Name>,
 ) -> Map<RecordKey, AddressChange> {
+  claim every key, _ in result { not left_out.has(key.domain) }
+
   var failing = Map<RecordKey, AddressChange>()
   (from, to) = (new_addresses.keys(), new_addresses.values())
   keys = with_range_over(state, from, left_out)
@@ -35,6 +37,8 @@ pub fn failing_policies(
 
 // The records in which a passing range covers one of the addresses.
 fn with_range_over(state: State, addresses: [Addr], left_out: Set<Name>) -> Set<RecordKey> {
+  claim every key in result { not left_out.has(key.domain) }
+
   var keys = Set<RecordKey>()
   for length in 0..128 {
     if state.records.all_by(it => it.range).under(length).limit(1).count() == 0 { continue }
