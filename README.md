@@ -99,24 +99,31 @@ These are the rules in src/rules.stet. They're also checked before each change i
 - Each replaced or deleted record is kept as an old version, with its addresses and lifetime. That's withdrawn only by a publication that covers it, and kept until its lifetime has run out from then. \*
 - An operator uploads a move, which starts from records as they are and that no other open move has. Its values, address changes, aliases and short lifetime then stay as they were uploaded.
 - The stages go in order, once each. Only an administrator commits one, apart from canceling an upload. Each gives every unedited record what the plan has for it.
-- A switch is committed only when, for each record that it changes, every old version with a longer lifetime than the shortened record's was withdrawn at least its own lifetime ago.
+- A switch is committed only when, for each record that it changes, every old version with a longer lifetime than the shortened record's was withdrawn at least its own lifetime ago. So was every A or AAAA version that the second rule under "What a switch waits for" names.
+- A move's left-out domains and warnings stay as they were at the upload. It has no record, alias or warning in a left-out domain, and never writes one. \*
 
 From those it follows, and is proved too, that once a customer has saved or deleted a record, no move that was uploaded earlier writes it again. \*
 
-\* These two proofs suppose that no stored revision is ahead of its domain's serial, or is both a record's and its old version's. A new store is like that and every route is proved to keep it so, but nothing checks data that was changed by other means.
+\* These proofs suppose that no stored revision or serial is ahead of its domain's, that no revision is both a record's and its old version's, that planned records and left-out domains belong to stored moves, and that no move already has a record in a domain that it left out. A new store is like that and every route is proved to keep it so, but nothing checks data that was changed by other means.
 
 ### Proved of the functions that decide
 Each proof stops at its function. That the routes pass it the right input, and word its answer rightly, is only tested.
 - **Registering.** If a domain is accepted, each record that came with it is stored.
 - **Addresses.** A record's addresses are exactly its A or AAAA values, or the single `ip4:` and `ip6:` terms of its SPF policies. The claim has its own statement of the SPF grammar, apart from the code.
-- **Retiring.** An address is found free only if no record points to it, and every old version that did was withdrawn at least its lifetime ago. The other statuses, and that an address does become free, are only tested.
-- **Uploading.** If an upload is accepted, every record that points to an old address is planned. Its new values are its old ones with the uploaded changes: none is lost or added, and every other SPF term keeps its bytes. That a valid upload is accepted, that no other record is planned, and that a moved term keeps its `/32` or `/128`, is only tested.
+- **Retiring.** An address is found free only if no record points to it, even in a left-out domain, and every old version that did was withdrawn at least its lifetime ago. The other statuses, and that an address does become free, are only tested.
+- **Editing.** Saving or deleting a record adds nothing to what a stored move's switch waits for. \*
+- **Uploading.** If an upload is accepted, every record that points to an old address is planned, unless its domain is left out. Its new values are its old ones with the uploaded changes: none is lost or added, and every other SPF term keeps its bytes. That a valid upload is accepted, that no other record is planned, and that a moved term keeps its `/32` or `/128`, is only tested.
 - **Stages.** No value changes before the switch, and restoring or canceling gives each unedited record its original lifetime. An administrator's stage is refused only if the move is unknown, the stage is out of order, or a switch has to wait. That the wait ends on time is only tested.
 - **Customers.** The lists of domains, records, changes and aliases give a customer only rows of their own domains. Reading or editing someone else's domain gets the same refusal as one that doesn't exist. That nothing leaks in another way, as through a page's size or a route for staff, is only tested. One thing does show: a customer whose alias leads to another's host sees when that host is moved.
 
+### Checked on every change
+A role is set only by someone else, who is still stored as an administrator afterward. So there's always one. A change that broke this wouldn't be saved.
+
 ### Only tested
-Besides what's named above: finding aliases, the forecasts, zone files, the limits, races and crashes.
-- src/model.tests plays random edits, moves and publications for two customers, with A, AAAA, SPF and alias records, against a model of outside caches. It checks each plan, wait and status exactly, and compares the forecasts with what then happens.
+Besides what's named above: finding aliases and warnings, `largest`, the forecasts, zone files, the limits, races and crashes.
+- src/model.tests plays random edits, moves and publications for two customers, with A, AAAA, SPF and alias records and left-out domains, against a model of outside caches. It checks each plan, wait and status exactly, and compares the forecasts with what then happens.
 - src/aliases.tests compares the aliases found with a plain resolver, on random records with wildcards, loops and nested domains. It also limits the search's work, as src/domains.tests does an edit's.
+- src/mail_model.tests compares the warnings with a plain model, on random policies and uploads, and src/warnings.tests limits their search's work.
+- src/routes/accounts.tests makes random changes of role, and has administrators demote each other at once.
 - src/access.tests tries each route as the wrong customer, and checks that one customer's replies are the same with and without another's domain or edit.
 - test/largest_move.stet takes the largest moves through the built server, test/crowded_aliases.stet uploads one among many wildcards, test/largest_publication.stet confirms 100,000 replaced versions at once, and test/restart_during_wait.stet stops it during a wait and starts it on the same data.

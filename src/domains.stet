@@ -21,6 +21,17 @@ spec fn is_edit(before: State, after: State, key: RecordKey, now: Moment) -> Boo
     and after.records.differs_only_at(before.records, key)
 }
 
+// A switch waits for earlier versions of the records that it has in hand, and for replaced hosts.
+// Each of those was there before, just as it is now.
+spec fn adds_no_wait(before: State, after: State) -> Bool {
+  every id: Text, key: VersionKey {
+    is_same = after.old_versions.row(key) is none
+      or after.old_versions.row(key) == before.old_versions.row(key)
+    (not after.is_in_hand(id, key.0) or (before.is_in_hand(id, key.0) and is_same))
+      and (not after.is_awaited_host(id, key) or (before.is_awaited_host(id, key) and is_same))
+  }
+}
+
 // Saves the records that a domain is serving when it's registered.
 pub fn put_first_records(
   edit state: State,
@@ -60,6 +71,8 @@ pub fn put_record(edit state: State, key: RecordKey, set: RecordSet, now: Moment
     state.has_sound_revisions() and every id: Text { not state.is_in_hand(id, key) }
   }
 
+  claim if succeeds and (old state).has_sound_revisions() { adds_no_wait(old state, state) }
+
   if clashes_with_alias(state, key) {
     fail error.conflict("a CNAME can't share its name with other records", code: "alias_clash")
   }
@@ -88,6 +101,8 @@ pub fn delete_record(edit state: State, key: RecordKey, now: Moment) {
   claim if succeeds and (old state).has_sound_revisions() {
     state.has_sound_revisions() and every id: Text { not state.is_in_hand(id, key) }
   }
+
+  claim if succeeds and (old state).has_sound_revisions() { adds_no_wait(old state, state) }
 
   if not state.records.has(key) { fail error.not_found() }
   if key == RecordKey.of_name_servers(key.domain) {

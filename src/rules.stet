@@ -259,13 +259,17 @@ pub State is saved_state.Stored {
   }
 }
 
-// No revision is ahead of its domain's serial, and no old version has its record's present one.
+// No revision or listed serial is ahead of its domain's serial, and no old version has its record's
+// present one.
 pub spec fn State.has_sound_revisions(self) -> Bool {
   (every key: RecordKey {
     if @records.row(key) is some(record) { @has_reached(key.domain, record.revision) }
   })
     and (every key: PlanKey {
       if @steps.row(key) is some(step) { @has_reached(key.1.domain, step.revision) }
+    })
+    and (every key: (Text, Name) {
+      if @listed_domains.row(key) is some(serial) { @has_reached(key.1, serial) }
     })
     and every key: VersionKey {
       if @old_versions.row(key) is not none {

@@ -41,7 +41,7 @@ pub fn RecordKey.kind(self) -> Kind {
   Kind.from_name(@kind_name) else panic("a key is made from a Kind")
 }
 
-pub fn RecordKey.is_host(self) -> Bool { @kind() is :a | :aaaa }
+pub fn RecordKey.is_host(self) -> Bool { @kind_name == Kind.a.name or @kind_name == Kind.aaaa.name }
 
 // About how much of a zone file the set takes under this key. Quotas count this.
 pub fn RecordKey.bytes_for(self, set: RecordSet) -> Size {
@@ -238,8 +238,26 @@ pub fn State.versions_to_outlast(self, plan_key: PlanKey) -> List<OldVersion> {
   @old_versions.all().under(key).values().filter(version => version.ttl > ttl)
 }
 
+spec fn State.is_old_address(self, id: Text, address: Addr) -> Bool {
+  any key: (Text, Int) { key.0 == id and @address_changes.row(key)?.from == address }
+}
+
 pub fn State.old_addresses(self, move_id: Str) -> Set<Addr> {
+  claim every address: Addr { result.has(address) == @is_old_address(move_id, address) }
+
   Set.of(@address_changes.all().under(move_id).values().map(change => change.from))
+}
+
+// Whether this is an A or AAAA record's version that was replaced before the move's upload, in a
+// domain that the move lists, and that named an old address with a lifetime over the short one.
+pub spec fn State.is_awaited_host(self, id: Text, key: VersionKey) -> Bool {
+  @old_versions.row(key) is some(version)
+    and key.0.kind_name is "a" | "aaaa"
+    and @listed_domains.row((id, key.0.domain)) is some(serial_at_upload)
+    and version.replaced_in <= serial_at_upload
+    and @moves.row(id) is some(move)
+    and version.ttl > move.short_ttl
+    and any address in version.addresses { @is_old_address(id, address) }
 }
 
 // The switch also waits for these, in each domain that its move lists. Another record may answer
@@ -249,12 +267,49 @@ pub fn State.hosts_to_outlast(
   listed: (Text, Name),
   old_addresses: Set<Addr>,
 ) -> List<OldVersion> {
+  proved require every address: Addr {
+    old_addresses.has(address) == @is_old_address(listed.0, address)
+  }
+
+  claim every key: VersionKey {
+    if key.0.domain == listed.1
+        and @is_awaited_host(listed.0, key)
+        and @old_versions.row(key) is some(version) {
+      result.has(version)
+    }
+  }
+
+  claim every version in result {
+    any key: VersionKey {
+      @is_awaited_host(listed.0, key) and @old_versions.row(key) == version
+    }
+  }
+
   (move_id, domain) = listed
   serial_at_upload = @listed_domains.get(listed) else panic("a listed domain is never removed")
   short_ttl = @move(move_id).short_ttl
   var versions = List<OldVersion>()
   for row in @old_versions.all_with_key(it => it.domain, domain) {
+    invariant every key: VersionKey {
+      if key.0.domain == domain
+          and @is_awaited_host(move_id, key)
+          and @old_versions.row(key) is some(awaited) {
+        versions.has(awaited) or _rest.rows_left().has(key)
+      }
+    }
+
+    invariant every found in versions {
+      any key: VersionKey {
+        @is_awaited_host(move_id, key) and @old_versions.row(key) == found
+      }
+    }
+
     version = row.value()
+    prove @is_awaited_host(move_id, row.key())
+      == (version.replaced_in <= serial_at_upload
+        and version.ttl > short_ttl
+        and version.addresses.any(address => old_addresses.has(address))
+        and row.key().0.is_host())
     if version.replaced_in <= serial_at_upload
         and version.ttl > short_ttl
         and version.addresses.any(address => old_addresses.has(address))
@@ -271,10 +326,9 @@ pub fn State.may_switch(self, move_id: Str, now: Moment) -> Bool {
     == ((every key: RecordKey {
       if @steps.row((move_id, key)) is not none { @has_waited((move_id, key), now) }
     })
-      and every name: Name {
-        if @listed_domains.row((move_id, name)) is not none {
-          @hosts_to_outlast((move_id, name), @old_addresses(move_id))
-            .all(it => it.is_forgotten(now))
+      and every key: VersionKey {
+        if @is_awaited_host(move_id, key) and @old_versions.row(key) is some(version) {
+          version.withdrawn_at is some(withdrawn) and withdrawn + 1s * version.ttl <= now
         }
       })
 
