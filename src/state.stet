@@ -298,12 +298,6 @@ pub fn State.hosts_to_outlast(
       }
     }
 
-    invariant every found in versions {
-      any key: VersionKey {
-        @is_awaited_host(move_id, key) and @old_versions.row(key) == found
-      }
-    }
-
     version = row.value()
     prove @is_awaited_host(move_id, row.key())
       == (version.replaced_in <= serial_at_upload
