@@ -159,7 +159,7 @@ pub fn plan_move(
   claim if succeeds { only_plans(old state, state, id) } else { identical(state, old state) }
 
   keys = affected_records(state, new_addresses, left_out)
-  require_movable(state, keys)
+  require_movable(state, keys, new_addresses, left_out)
   for key in keys {
     invariant only_adds_steps(old state, state, id)
     invariant every added: RecordKey {
@@ -220,17 +220,22 @@ fn affected_records(
   new_addresses: Map<Addr, Addr>,
   left_out: Set<Name>,
 ) -> Set<RecordKey> {
-  claim every key: RecordKey {
-    if is_affected(state, key, new_addresses) and not left_out.has(key.domain) { result.has(key) }
+  claim if succeeds {
+    every key: RecordKey {
+      if is_affected(state, key, new_addresses) and not left_out.has(key.domain) { result.has(key) }
+    }
   }
 
-  claim every key in result { not left_out.has(key.domain) }
+  claim if succeeds {
+    every key in result { not left_out.has(key.domain) }
+  }
 
   var keys = Set<RecordKey>()
   for from, _ in new_addresses {
     for row in state.records.all_with_key(it => it.address, address_key(from)) {
       key = row.key()
       if not left_out.has(key.domain) { keys.add(key) }
+      if keys.size > max_steps { fail too_large(state, new_addresses, left_out) }
     }
   }
 
@@ -252,24 +257,41 @@ fn domains_of(keys: Set<RecordKey>, targets: Map<RecordKey, Name>) -> Set<Name> 
   names
 }
 
-fn require_movable(state: State, keys: Set<RecordKey>) {
+fn require_movable(
+  state: State,
+  keys: Set<RecordKey>,
+  new_addresses: Map<Addr, Addr>,
+  left_out: Set<Name>,
+) {
   claim if succeeds {
     every key in keys { not state.is_in_open_move(key) }
   }
 
-  if keys.size > max_steps { fail too_large(keys) }
   var bytes = 0
   for key in keys {
     if state.open_move_of(key) is some(move_id) { fail RecordInOpenMove { key, move_id } }
     bytes += key.bytes_for(state.record(key).set)
-    if bytes > max_move_bytes { fail too_large(keys) }
+    if bytes > max_move_bytes { fail too_large(state, new_addresses, left_out) }
   }
 }
 
-fn too_large(keys: Set<RecordKey>) -> MoveTooLarge {
-  var counts = Map<Name, Int>()
-  for key in keys { counts.increment(key.domain) }
-  var largest = counts.map((domain, records) => DomainShare { domain, records })
+// This counts a domain at a time, since there may be too many records to hold all their keys.
+fn too_large(state: State, new_addresses: Map<Addr, Addr>, left_out: Set<Name>) -> MoveTooLarge {
+  var names = Set<Name>()
+  for from, _ in new_addresses {
+    for row in state.records.all_with_key(it => it.address, address_key(from)) {
+      names.add(row.key().domain)
+    }
+  }
+
+  var largest = names.difference(left_out).map(domain => {
+    records = state.records.all_with_key(it => it.domain, domain).values().count(record => {
+      record.set.addresses().any(address => new_addresses.has(address))
+    })
+
+    DomainShare { domain, records }
+  })
+
   largest.sort_by(share => (-share.records, share.domain))
   largest.truncate(max_largest)
   MoveTooLarge { largest }

@@ -1,3 +1,4 @@
+import tasks
 import ./domains
 import ./samples { mapping, record_set }
 import ./state { Domain }
@@ -35,4 +36,29 @@ test "a move has up to 2 MB of records" {
 test "a move of over 10,000 records is refused" {
   set_time_limit(120s)
   expect plan_policies(10_001, 60) == (0, refusal_of(10_001))
+}
+
+// These records' keys alone take 35 MB.
+test "a refusal counts every record without holding them all in memory" {
+  set_time_limit(120s)
+  var state = State {}
+  set = record_set(:a, 60, ["192.0.2.1"])
+  for number in 10..30 {
+    domain = Name("{"a".repeat(63)}.".repeat(3) + "{"a".repeat(51)}{number}.de")
+    state.domains.put(domain, Domain { owner: "ann", serial: 0 })
+    for i in 0..3_500 {
+      domains.write_record(edit state, RecordKey(domain, Name("{i}.{domain}"), :a), set)
+    }
+  }
+
+  counts = tasks.isolated(tasks.Limits { memory: 20_000_000 }, () => {
+    changes = mapping([("192.0.2.1", "198.51.100.1")])
+    _ = affected_records(state, changes, Set()) catch refusal {
+      return refusal.largest.map(share => share.records)
+    }
+
+    panic("the move wasn't refused")
+  })
+
+  expect counts == List.filled(10, 3_500)
 }
