@@ -1,6 +1,7 @@
 # Notes
 
 ## Open questions about the spec
+- **Is an alias listed if it leads only to a left-out domain's address record?** It isn't, since that record doesn't move. So it doesn't make the switch wait for the alias's domain either. A later move that takes the record lists it.
 
 ## Rules that must always hold
 1. No switch is committed while a longer lifetime that it must wait for is running, and no customer's edit after the upload lengthens the wait.
@@ -32,8 +33,8 @@
 - In one move, each old address has one new address of the same family, and no address is both old and new. Several may go to the same new one.
 - A record is in one unfinished move at a time. An upload that needs it for a second is refused whole.
 - A move covers the records that exist when it's uploaded: up to 10,000 of them and about 2 MB, for up to 10,000 address changes.
+- Warnings and aliases have no limit of their own, but an upload is saved as one change. With more than about 100,000 of them it may get 413, and some domains then have to be left out.
 - An alias is a CNAME, MX, NS or SRV record that leads to a moved address record when the move is uploaded, through any CNAMEs and wildcards. A chain isn't followed through a domain that's stored elsewhere. If one stored domain is inside another, a record of the target's very name counts in either. Otherwise only the inner domain decides whether a wildcard covers the target.
-- A left-out domain's address records aren't moved, so an alias that leads only to them isn't listed.
 - An alias is listed, and never shortened or changed. Its customer sees the target that they wrote, and nothing of another domain's records.
 - Any save of a record counts as an edit, even with the same values. A move's remaining stages skip an edited record, which keeps the lifetime that was saved, even a short one. If it still has an old address, that stays in use until the customer or a further move changes it.
 - A switched move can't be canceled. To go back, restore it and upload the opposite changes. Those also move any record that had the new address all along, and can't separate addresses that were merged.

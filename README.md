@@ -92,7 +92,7 @@ The list has one `{domain, name, from, to}` for each such record, with the first
 All of this trusts the machine's clock, the administrator's confirmations, and outside servers to keep to the stated lifetimes. The proofs also trust Stet's libraries, such as the store, sign-in and the address parser, and say nothing of a request that panics.
 
 ### Proved for every route
-These are the rules in src/rules.stet. They're also checked before each change is saved.
+These rules are in src/rules.stet. They're also checked before each change is saved.
 - An operator registers a domain, and it stays with its customer. After that only the customer writes its records, or a move that has seen their latest edit and is committing a stage.
 - Each write gives a record a new revision, also after a delete.
 - Only an administrator confirms a publication. The confirmed serial never goes back, and never passes the domain's.
