@@ -1,17 +1,18 @@
 # Notes
 
 ## Open questions about the spec
-- **Is an alias listed if it leads only to a left-out domain's address record?** It isn't, since that record doesn't move. So it doesn't make the switch wait for the alias's domain either. A later move that takes the record lists it.
+None.
 
 ## Rules that must always hold
-1. No switch is committed while a longer lifetime that it must wait for is running, and no customer's edit after the upload lengthens the wait.
+1. No switch is committed while a longer lifetime that it must wait for is running, and a customer's edit alone never lengthens the wait. A catch-up never puts `earliest_switch` later than both its `switch_by` and what it was.
 2. An old address is never declared free while a known record points to it, or could still be remembered.
-3. A customer's intervening edit is never overwritten.
+3. A customer's intervening edit is never overwritten. A move never writes a record that was saved after its upload, unless a catch-up has taken that very save.
 4. A customer sees and edits only their own domains.
-5. Only an administrator commits a stage, and the stages go in order, once each.
-6. A finished move leaves each record with the lifetime that it had, and changes nothing but the addresses that were uploaded.
+5. Only an administrator commits a stage, or catches up a shortened move. The stages go in order, once each.
+6. A finished move leaves each record with the lifetime that it had when it was planned or last taken, and changes nothing but the addresses that were uploaded.
 7. A move never writes a domain that it left out, and an address is never free while such a domain points to it.
 8. There's always an administrator, even if two demote each other at once.
+9. No record is ever unskipped in two unfinished moves.
 
 ## Other rules
 - An operator registers each domain for a customer, with the records that it's serving. What it served before that is unknown here. No domain or account is removed or transferred, and no password is changed.
@@ -31,11 +32,13 @@
 - A publication that covers more than about 100,000 replaced records may be refused as too large, and then has to be sent in parts.
 - A customer's edit is refused if it would take the domain past 50,000 replaced addresses that could still be remembered. A replaced record that had no address counts as one.
 - In one move, each old address has one new address of the same family, and no address is both old and new. Several may go to the same new one.
-- A record is in one unfinished move at a time. An upload that needs it for a second is refused whole.
-- A move covers the records that exist when it's uploaded: up to 10,000 of them and about 2 MB, for up to 10,000 address changes.
-- Warnings and aliases have no limit of their own, but an upload is saved as one change. With more than about 100,000 of them it may get 413, and some domains then have to be left out.
-- An alias is a CNAME, MX, NS or SRV record that leads to a moved address record when the move is uploaded, through any CNAMEs and wildcards. A chain isn't followed through a domain that's stored elsewhere. If one stored domain is inside another, a record of the target's very name counts in either. Otherwise only the inner domain decides whether a wildcard covers the target.
+- An upload that needs a record which another unfinished move has unskipped is refused whole.
+- A move covers the records that exist when it's uploaded, and those that a catch-up takes: up to 10,000 in all and about 2 MB, for up to 10,000 address changes. A skipped record counts with the size that it had when it was planned or last taken.
+- A straggler that another move has since changed is taken as that move left it, so that its change isn't undone.
+- A catch-up may be sent without a body. An operator's gets 403 unless the move is `planned`, even where an administrator's would get 409.
+- Warnings and aliases have no limit of their own, but an upload is saved as one change. With more than about 100,000 of them it may get 413, and some domains then have to be left out. So may a catch-up that adds or drops that many. `except` doesn't help there, and the move goes on as it was.
+- An alias is a CNAME, MX, NS or SRV record that leads to one of the move's unskipped address records, at its upload or its latest catch-up, through any CNAMEs and wildcards. One that leads only to a left-out domain's record isn't listed. A chain isn't followed through a domain that's stored elsewhere. If one stored domain is inside another, a record of the target's very name counts in either. Otherwise only the inner domain decides whether a wildcard covers the target.
 - An alias is listed, and never shortened or changed. Its customer sees the target that they wrote, and nothing of another domain's records.
-- Any save of a record counts as an edit, even with the same values. A move's remaining stages skip an edited record, which keeps the lifetime that was saved, even a short one. If it still has an old address, that stays in use until the customer or a further move changes it.
+- Any save of a record counts as an edit, even with the same values. A move's remaining stages skip an edited record unless a catch-up takes it. Either way it ends with the lifetime that was saved, even a short one. If a skipped record still has an old address, that stays in use until the customer or a further move changes it.
 - A switched move can't be canceled. To go back, restore it and upload the opposite changes. Those also move any record that had the new address all along, and can't separate addresses that were merged.
 - An address that no stored record has ever pointed to is free, even a mistyped one. A free address is in use again if a customer points a record to it.
