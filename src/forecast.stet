@@ -2,6 +2,8 @@
 // committed and published as soon as it can be. They're for planning: a commit or a standing never
 // relies on them.
 import addr { Addr }
+import ./old_versions { OldVersion }
+import ./records { Ttl }
 import ./retirement
 import ./state { address_key, RecordKey, State }
 
@@ -20,30 +22,47 @@ pub fn Forecast.new(now: Moment) -> Forecast { Forecast { now } }
 
 // Returns none if the move has no switch ahead of it.
 pub fn Forecast.earliest_switch(edit self, state: State, move_id: Str) -> Moment? {
-  move = state.move(move_id)
-  if not move.stage.awaits_switch { return none }
+  if not state.move(move_id).stage.awaits_switch { return none }
   if @switch_times.get(move_id) is some(known) { return known }
-  var earliest = @now
-  for row in state.steps.all().under(move_id) {
-    (key, step) = (row.key(), row.value())
-    if not state.is_unedited(key.1, step) { continue }
-    if move.stage == :planned and step.original.ttl > move.short_ttl {
-      earliest = max(earliest, @now + Duration.from_seconds(step.original.ttl))
-    }
+  earliest = switch_time(state, move_id, @now)
+  @switch_times[move_id] = earliest
+  earliest
+}
 
-    for version in state.versions_to_outlast(key) {
-      earliest = max(earliest, version.earliest_forgotten(@now))
-    }
+// For a move that has a switch ahead of it.
+pub fn switch_time(state: State, move_id: Str, now: Moment) -> Moment {
+  move = state.move(move_id)
+  var earliest = now
+  for row in state.steps.all().under(move_id) {
+    (key, step) = (row.key().1, row.value())
+    if not state.is_unedited(key, step) { continue }
+    ttl = step.set_after(move.stage, move.short_ttl).ttl
+    earliest = max(earliest, record_outlasted(state, key, ttl, move.short_ttl, now))
   }
 
   old_addresses = state.old_addresses(move_id)
   for listed in state.listed_domains.keys_in(:under(move_id)) {
-    for version in state.hosts_to_outlast(listed, old_addresses) {
-      earliest = max(earliest, version.earliest_forgotten(@now))
-    }
+    earliest = max(earliest, all_forgotten(state.hosts_to_outlast(listed, old_addresses), now))
   }
 
-  @switch_times[move_id] = earliest
+  earliest
+}
+
+// When a switch needn't wait any longer for a record whose lifetime is now `ttl`.
+pub fn record_outlasted(
+  state: State,
+  key: RecordKey,
+  ttl: Ttl,
+  short_ttl: Ttl,
+  now: Moment,
+) -> Moment {
+  earlier = all_forgotten(state.versions_longer_than(key, min(ttl, short_ttl)), now)
+  if ttl > short_ttl { max(earlier, now + Duration.from_seconds(ttl)) } else { earlier }
+}
+
+pub fn all_forgotten(versions: [OldVersion], now: Moment) -> Moment {
+  var earliest = now
+  for version in versions { earliest = max(earliest, version.earliest_forgotten(now)) }
   earliest
 }
 

@@ -7,7 +7,7 @@ import server/store
 import ./names { Name }
 import ./old_versions { OldVersion, counted_addresses }
 import ./plans { AddressChange, Alias, Move, Step }
-import ./records { Kind, RecordSet }
+import ./records { Kind, RecordSet, Ttl }
 import ./spf
 
 // `serial` goes up with every write to one of the domain's records. `published_serial` is the
@@ -234,11 +234,14 @@ pub fn State.versions_to_outlast(self, plan_key: PlanKey) -> List<OldVersion> {
   (move_id, key) = plan_key
   step = @step(plan_key)
   if not @is_unedited(key, step) { return [] }
-  ttl = step.set_after(:shortened, @move(move_id).short_ttl).ttl
+  @versions_longer_than(key, step.set_after(:shortened, @move(move_id).short_ttl).ttl)
+}
+
+pub fn State.versions_longer_than(self, key: RecordKey, ttl: Ttl) -> List<OldVersion> {
   @old_versions.all().under(key).values().filter(version => version.ttl > ttl)
 }
 
-spec fn State.is_old_address(self, id: Text, address: Addr) -> Bool {
+pub spec fn State.is_old_address(self, id: Text, address: Addr) -> Bool {
   any key: (Text, Int) { key.0 == id and @address_changes.row(key)?.from == address }
 }
 
@@ -248,16 +251,20 @@ pub fn State.old_addresses(self, move_id: Str) -> Set<Addr> {
   Set.of(@address_changes.all().under(move_id).values().map(change => change.from))
 }
 
-// Whether this is an A or AAAA record's version that was replaced before the move's upload, in a
-// domain that the move lists, and that named an old address with a lifetime over the short one.
-pub spec fn State.is_awaited_host(self, id: Text, key: VersionKey) -> Bool {
+// Whether this is an A or AAAA record's version that had been replaced when its domain had this
+// serial, and that named one of the move's old addresses with a lifetime over the short one.
+pub spec fn State.is_replaced_host(self, id: Text, key: VersionKey, serial: Int) -> Bool {
   @old_versions.row(key) is some(version)
     and key.0.kind_name is "a" | "aaaa"
-    and @listed_domains.row((id, key.0.domain)) is some(serial_at_upload)
-    and version.replaced_in <= serial_at_upload
+    and version.replaced_in <= serial
     and @moves.row(id) is some(move)
     and version.ttl > move.short_ttl
     and any address in version.addresses { @is_old_address(id, address) }
+}
+
+// Whether it's such a version in a domain that the move lists, and was replaced before the upload.
+pub spec fn State.is_awaited_host(self, id: Text, key: VersionKey) -> Bool {
+  @listed_domains.row((id, key.0.domain)) is some(serial) and @is_replaced_host(id, key, serial)
 }
 
 // The switch also waits for these, in each domain that its move lists. Another record may answer
@@ -285,26 +292,55 @@ pub fn State.hosts_to_outlast(
     }
   }
 
-  (move_id, domain) = listed
-  serial_at_upload = @listed_domains.get(listed) else panic("a listed domain is never removed")
+  serial = @listed_domains.get(listed) else panic("a listed domain is never removed")
+  @replaced_hosts(listed.0, listed.1, serial, old_addresses)
+}
+
+pub fn State.replaced_hosts(
+  self,
+  move_id: Str,
+  domain: Name,
+  serial: Int,
+  old_addresses: Set<Addr>,
+) -> List<OldVersion> {
+  proved require every address: Addr {
+    old_addresses.has(address) == @is_old_address(move_id, address)
+  }
+
+  claim every key: VersionKey {
+    if key.0.domain == domain
+        and @is_replaced_host(move_id, key, serial)
+        and @old_versions.row(key) is some(version) {
+      result.has(version)
+    }
+  }
+
+  claim every version in result {
+    any key: VersionKey {
+      key.0.domain == domain
+        and @is_replaced_host(move_id, key, serial)
+        and @old_versions.row(key) == version
+    }
+  }
+
   short_ttl = @move(move_id).short_ttl
   var versions = List<OldVersion>()
   for row in @old_versions.all_with_key(it => it.domain, domain) {
     invariant every key: VersionKey {
       if key.0.domain == domain
-          and @is_awaited_host(move_id, key)
+          and @is_replaced_host(move_id, key, serial)
           and @old_versions.row(key) is some(awaited) {
         versions.has(awaited) or _rest.rows_left().has(key)
       }
     }
 
     version = row.value()
-    prove @is_awaited_host(move_id, row.key())
-      == (version.replaced_in <= serial_at_upload
+    prove @is_replaced_host(move_id, row.key(), serial)
+      == (version.replaced_in <= serial
         and version.ttl > short_ttl
         and version.addresses.any(address => old_addresses.has(address))
         and row.key().0.is_host())
-    if version.replaced_in <= serial_at_upload
+    if version.replaced_in <= serial
         and version.ttl > short_ttl
         and version.addresses.any(address => old_addresses.has(address))
         and row.key().0.is_host() {
