@@ -11,6 +11,7 @@ import server/saved_state
 import ./roles { Role }
 import ./routes/accounts
 import ./routes/addresses
+import ./routes/catch_ups
 import ./routes/changes
 import ./routes/domains
 import ./routes/moves
@@ -21,6 +22,7 @@ import ./state { database }
 fn add_routes(edit router: http.Router<Text>) {
   accounts.add_routes(edit router)
   addresses.add_routes(edit router)
+  catch_ups.add_routes(edit router)
   changes.add_routes(edit router)
   domains.add_routes(edit router)
   moves.add_routes(edit router)

@@ -210,6 +210,12 @@ pub spec fn State.is_in_hand(self, id: Text, key: RecordKey) -> Bool {
     and record.revision == step.revision
 }
 
+pub fn State.has_unskipped(self, id: Str, key: RecordKey) -> Bool {
+  claim result == @is_in_hand(id, key)
+
+  @steps.get((id, key)) is some(step) and @is_unedited(key, step)
+}
+
 pub spec fn State.is_in_open_move(self, key: RecordKey) -> Bool {
   any id: Text {
     @is_in_hand(id, key) and @moves.row(id)?.stage is some(:planned | :shortened | :switched)

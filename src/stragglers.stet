@@ -1,0 +1,64 @@
+// Finds the records that name one of a move's old addresses, and that it has skipped or doesn't
+// list.
+import addr { Addr }
+import ./forecast { all_forgotten, record_outlasted }
+import ./names { Name }
+import ./state { address_key, RecordKey, State }
+
+// One domain's stragglers. `held_by` is the earliest other move that has one of them. If there's
+// none, `ready_at` is when the switch could be if this domain alone were taken now.
+pub data Behind { keys: List<RecordKey>, held_by: Text?, ready_at: Moment? }
+
+// What's the same for each of a move's domains. Use one with a single State.
+pub data Search { move_id: Text, now: Moment, old_addresses: Set<Addr>, earliest_switch: Moment }
+
+// Returns none if the move has no switch ahead of it, and so no stragglers.
+pub fn Search.new(state: State, move_id: Str, now: Moment) -> Search? {
+  if not state.move(move_id).stage.awaits_switch { return none }
+  earliest_switch = forecast.switch_time(state, move_id, now)
+  Search { move_id, now, old_addresses: state.old_addresses(move_id), earliest_switch }
+}
+
+// The domains that have stragglers. There may be too many records to hold all their keys.
+pub fn Search.domains(self, state: State) -> Set<Name> {
+  var names = Set<Name>()
+  for address in @old_addresses {
+    for row in state.records.all_with_key(it => it.address, address_key(address)) {
+      key = row.key()
+      if names.has(key.domain) or state.left_out.has((@move_id, key.domain)) { continue }
+      if not state.has_unskipped(@move_id, key) { names.add(key.domain) }
+    }
+  }
+
+  names
+}
+
+// For one of the domains that `domains` returned.
+pub fn Search.behind(self, state: State, domain: Name) -> Behind {
+  keys = @keys_in(state, domain)
+  held_by = keys.filter_map(key => state.open_move_of(key)).min()
+  ready_at = if held_by is none { some(@ready_at(state, domain, keys)) } else { none }
+  Behind { keys, held_by, ready_at }
+}
+
+fn Search.keys_in(self, state: State, domain: Name) -> List<RecordKey> {
+  var keys = List<RecordKey>()
+  for row in state.records.all_with_key(it => it.domain, domain) {
+    names_old_address = row.value().set.addresses().any(address => @old_addresses.has(address))
+    if names_old_address and not state.has_unskipped(@move_id, row.key()) { keys.push(row.key()) }
+  }
+
+  keys
+}
+
+fn Search.ready_at(self, state: State, domain: Name, keys: [RecordKey]) -> Moment {
+  short_ttl = state.move(@move_id).short_ttl
+  hosts = state.replaced_hosts(@move_id, domain, state.domain(domain).serial, @old_addresses)
+  var earliest = max(@earliest_switch, all_forgotten(hosts, @now))
+  for key in keys {
+    ttl = state.record(key).set.ttl
+    earliest = max(earliest, record_outlasted(state, key, ttl, short_ttl, @now))
+  }
+
+  earliest
+}
