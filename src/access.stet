@@ -18,6 +18,11 @@ pub fn require_may_commit(state: State, tx: Tx, move_id: Str, stage: Stage) {
   require_administrator_in(tx)
 }
 
+// An operator may only catch up a move while that writes no record.
+pub fn require_may_catch_up(state: State, tx: Tx, move_id: Str) {
+  if error.found(state.moves.get(move_id)).stage != :planned { require_administrator_in(tx) }
+}
+
 // Nobody sets their own role, so whoever demotes an administrator is left as one. If the caller is
 // demoted meanwhile, the store refuses their change.
 pub fn require_may_set_role(tx: Tx, account_id: Str) {

@@ -14,6 +14,8 @@ fn set_up_customer(name: Str) -> Customer {
   (first, second) = ("192.0.2.1", "198.51.100.1")
   owner = add_customer(ada, name, ["{name}.de 60 A {first}", "www.{name}.de 60 CNAME {name}.de"])
   canceled = scenes.upload(ada, [(first, second)]).text_at("id")
+  _ = put(owner, "{name}.de 90 A {first}")
+  _ = ada.post("/moves/{canceled}/catch-up", `{}`)
   _ = ada.post("/moves/{canceled}/cancel", "")
   _ = ada.post("{scenes.path_of(scenes.upload_without(ada, ["{name}.de"]))}/cancel", "")
   move = scenes.upload(ada, [(first, second)]).text_at("id")

@@ -4,7 +4,7 @@ import server/store
 import ./aliases
 import ./names { Name }
 import ./plans { AddressChange, Alias, Move, Step }
-import ./state { address_key, PlanKey, RecordKey, State }
+import ./state { address_key, PlanKey, Record, RecordKey, State }
 import ./warnings
 
 // Each stage is saved as one change, so that it's all or nothing. These keep it small enough.
@@ -166,10 +166,7 @@ pub fn plan_move(
       if is_added((old state).steps, state.steps, (id, added)) { keys.has(added) }
     }
 
-    record = state.record(key)
-    new_values = record.set.moved(new_addresses).values
-    step = Step { original: record.set, new_values, revision: record.revision }
-    state.steps.insert((id, key), step)
+    state.steps.insert((id, key), step_for(state.record(key), new_addresses))
   }
 
   // The search goes through left-out domains, since another's alias may lead through one.
@@ -213,6 +210,11 @@ pub fn plan_move(
   }
 
   state.moves.insert(id, move)
+}
+
+pub fn step_for(record: Record, new_addresses: NewAddresses) -> Step {
+  new_values = record.set.moved(new_addresses).values
+  Step { original: record.set, new_values, revision: record.revision }
 }
 
 fn affected_records(

@@ -101,9 +101,11 @@ pub State is saved_state.Stored {
     proved require kept_seen
 
     kept_edited = tx.keeps_rule(
-      "a move never takes up a record again once its customer has edited it",
-      steps.all_changes(before.steps, ((_, key), earlier, _) => {
-        if earlier is some(step) { before.is_unedited(key, step) } else { true }
+      "a move takes up a new or edited record only at its upload or in a catch-up",
+      steps.all_changes(before.steps, ((id, key), earlier, _) => {
+        before.has_unskipped(id, key)
+          or (earlier is none and is_upload(before, after, id))
+          or may_catch_up(before, after, id, tx.role)
       }),
     )
     proved require kept_edited
@@ -130,32 +132,34 @@ pub State is saved_state.Stored {
     proved require kept_changes
 
     kept_steps = tx.keeps_rule(
-      "a move's steps stay as they were uploaded",
-      steps.all_changes(before.steps, ((id, _), earlier, later) => {
-        was = earlier else return is_upload(before, after, id)
-        later is some(step) and step.original == was.original and step.new_values == was.new_values
+      "a step is never removed, and stays as it was planned until its record is edited",
+      steps.all_changes(before.steps, ((id, key), earlier, later) => {
+        later is some(step)
+          and (not before.has_unskipped(id, key)
+            or (step.original == earlier?.original and step.new_values == earlier?.new_values))
       }),
     )
     proved require kept_steps
 
     kept_start = tx.keeps_rule(
       "a step starts from its record as it is, which no other move has shortened",
-      steps.all_changes(before.steps, ((_, key), earlier, later) => {
-        earlier is not none
+      steps.all_changes(before.steps, ((id, key), _, later) => {
+        before.has_unskipped(id, key)
           or (later?.original == before.records.get(key)?.set and before.open_move_of(key) is none)
       }),
     )
     proved require kept_start
 
     kept_listed = tx.keeps_rule(
-      "a move keeps the serial that each of its domains had at the upload",
+      "a move keeps the serial that each of its domains had at the upload, or when last taken",
       listed_domains.all_changes(before.listed_domains, ((id, name), earlier, later) => {
-        earlier is none
-          and is_upload(before, after, id)
-          and later == before.domains.get(name)?.serial
+        later is some(serial)
+          and serial == before.domains.get(name)?.serial
+          and ((earlier is none and is_upload(before, after, id))
+            or may_catch_up(before, after, id, tx.role))
       })
-        and steps.all_changes(before.steps, ((id, key), earlier, _) => {
-          earlier is not none or listed_domains.has((id, key.domain))
+        and steps.all_changes(before.steps, ((id, key), _, _) => {
+          before.has_unskipped(id, key) or listed_domains.has((id, key.domain))
         })
         and aliases.all_changes(before.aliases, ((id, key), _, _) => {
           listed_domains.has((id, key.domain))
@@ -202,6 +206,14 @@ pub State is saved_state.Stored {
       }),
     )
     proved require kept_stage
+
+    kept_caught_up = tx.keeps_rule(
+      "a record that a move takes up is brought to the move's stage",
+      steps.all_changes(before.steps, ((id, key), _, _) => {
+        before.has_unskipped(id, key) or is_at_stage(after, id, key)
+      }),
+    )
+    proved require kept_caught_up
 
     kept_order = tx.keeps_rule(
       "a move's stages go in order",
@@ -299,11 +311,11 @@ spec fn State.has_sound_plans(self) -> Bool {
 pub proof fn new_state_has_sound_plans() { claim State {}.has_sound_plans() }
 
 // Once a record has been saved or deleted by anything but a move, that move never has it in hand
-// again, whatever is saved there later.
+// again, unless a catch-up plans it from the save that's there then.
 spec fn notices_edits(before: State, after: State) -> Bool {
   every id: Text, key: RecordKey {
     if before.steps.row((id, key)) is not none and after.is_in_hand(id, key) {
-      before.is_in_hand(id, key)
+      (before.is_in_hand(id, key) or is_taken(before, after, id, key))
         and (after.records.row(key) == before.records.row(key)
           or after.records.row(key)?.move_id == id)
     }
@@ -318,9 +330,9 @@ fn has_serials_in_order(was: Domain, now: Domain) -> Bool {
 
 fn may_write(before: State, after: State, key: RecordKey, later: Record?, user_id: Str) -> Bool {
   if later?.move_id is some(move_id) {
-    // A move only writes while one of its stages is being committed.
-    return before.steps.get((move_id, key)) is some(step)
-      and before.is_unedited(key, step)
+    // A move only writes as it takes the record, or while one of its stages is being committed.
+    if is_taken(before, after, move_id, key) { return true }
+    return before.has_unskipped(move_id, key)
       and before.moves.get(move_id) is some(was)
       and after.moves.get(move_id)?.stage != was.stage
   }
@@ -332,6 +344,28 @@ fn may_write(before: State, after: State, key: RecordKey, later: Record?, user_i
 
 fn is_upload(before: State, after: State, move_id: Str) -> Bool {
   not before.moves.has(move_id) and after.moves.has(move_id)
+}
+
+// Whether the move stays at a stage in which a caller with this role may catch it up.
+fn may_catch_up(before: State, after: State, move_id: Str, role: Int) -> Bool {
+  move = before.moves.get(move_id) else return false
+  after.moves.get(move_id) == move
+    and ((move.stage == :planned and role >= Role.operator.level)
+      or (move.stage == :shortened and role >= Role.administrator.level))
+}
+
+// Whether the move has planned the record afresh, from the very save that it had.
+fn is_taken(before: State, after: State, move_id: Str, key: RecordKey) -> Bool {
+  not before.has_unskipped(move_id, key)
+    and after.has_unskipped(move_id, key)
+    and after.steps.get((move_id, key))?.original == before.records.get(key)?.set
+}
+
+fn is_at_stage(state: State, move_id: Str, key: RecordKey) -> Bool {
+  state.moves.get(move_id) is some(move)
+    and state.steps.get((move_id, key)) is some(step)
+    and step.reached == move.stage
+    and state.records.get(key)?.set == step.set_after(move.stage, move.short_ttl)
 }
 
 fn is_applied(before: State, after: State, move_id: Str, move: Move) -> Bool {

@@ -92,7 +92,7 @@ pub fn commit(edit state: State, id: Str, stage: Stage, now: Moment) {
 }
 
 // Brings one record to the move's stage, unless its customer has edited it.
-fn apply_step(edit state: State, move: Move, plan_key: PlanKey) {
+pub fn apply_step(edit state: State, move: Move, plan_key: PlanKey) {
   (move_id, key) = plan_key
   var step = state.step(plan_key)
   if not state.is_unedited(key, step) { return }

@@ -166,7 +166,8 @@ pub type State {
   pub aliases: store.Table<PlanKey, Alias, store.InMemory, AliasIndexes> = store.Table(),
   // For each SPF record whose mail would start to fail, the first change that it fails.
   pub warnings: store.Table<PlanKey, AddressChange> = store.Table(),
-  // Each domain in which a move has a step or an alias, with its serial at the upload.
+  // Each domain in which an upload found a step or an alias, with its serial at the upload. A
+  // catch-up adds each domain that it takes, with its serial then.
   pub listed_domains: store.Table<(Text, Name), Int> = store.Table(),
   // The domains that each move's upload asked to leave out.
   pub left_out: store.Table<(Text, Name), ()> = store.Table(),
@@ -268,7 +269,8 @@ pub spec fn State.is_replaced_host(self, id: Text, key: VersionKey, serial: Int)
     and any address in version.addresses { @is_old_address(id, address) }
 }
 
-// Whether it's such a version in a domain that the move lists, and was replaced before the upload.
+// Whether it's such a version in a domain that the move lists, and was replaced before the upload
+// or a catch-up that took the domain.
 pub spec fn State.is_awaited_host(self, id: Text, key: VersionKey) -> Bool {
   @listed_domains.row((id, key.0.domain)) is some(serial) and @is_replaced_host(id, key, serial)
 }

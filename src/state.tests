@@ -159,10 +159,10 @@ fn with_move() -> State {
   state
 }
 
-fn upload(edit state: State) {
+fn upload(edit state: State, id: Str = "m") {
   move = Move { uploaded_at: Moment.epoch(), short_ttl: 10 }
   changes = samples.mapping([("192.0.2.2", "198.51.100.1")])
-  planner.plan_move(edit state, "m", move, changes) catch _ { panic("the upload was refused") }
+  planner.plan_move(edit state, id, move, changes) catch _ { panic("the upload was refused") }
 }
 
 // Gives the move "m" and its record this stage, without any of the tests that `stages.commit`
@@ -200,12 +200,68 @@ test "a move can't have seen the revision that the next edit will get" {
   }) == rule
 }
 
-test "a move never takes up a record again once its customer has edited it" {
-  rule = "a move never takes up a record again once its customer has edited it"
-  var before = with_move()
-  domains.put_record(edit before, www, record_set(:a, 60, ["192.0.2.2"]), Moment.epoch())
+// The move "m" is at this stage, and a customer has since saved the record.
+fn with_straggler(key: RecordKey, stage: plans.Stage) -> State {
+  var state = with_move()
+  _ = state.moves.update("m", move => { move.stage = stage })
+  domains.put_record(edit state, key, record_set(:a, 90, ["192.0.2.2"]), Moment.epoch())
+  state
+}
+
+const shop = RecordKey("ann.de", "shop.ann.de", :a)
+
+// Does to one record what a catch-up does, without any of its tests.
+fn force_take(edit state: State, key: RecordKey) {
+  state.listed_domains.put(("m", key.domain), state.domain(key.domain).serial)
+  changes = samples.mapping([("192.0.2.2", "198.51.100.1")])
+  state.steps.put(("m", key), planner.step_for(state.record(key), changes))
+  stages.apply_step(edit state, state.move("m"), ("m", key))
+}
+
+test "a move takes up a new or edited record only at its upload or in a catch-up" {
+  rule = "a move takes up a new or edited record only at its upload or in a catch-up"
+  (key, stage, role) = (each(www, shop), each(plans.Stage.all), each(Role.all))
+  broken =
+    broken_rule(with_straggler(key, stage), "ada", role, state => force_take(edit state, key))
+  is_allowed =
+    (stage, role) is (:planned, :operator | :administrator) | (:shortened, :administrator)
+  expect broken == unless(is_allowed, rule)
+
+  // Nor does a stage take one up.
+  expect broken_rule(with_straggler(key, :planned), "ada", :administrator, state => {
+    force_take(edit state, key)
+    _ = state.moves.update("m", move => { move.stage = :canceled })
+  }) == rule
+
+  before = with_move()
+  expect broken_rule(before, "ada", :administrator, state => {
+    state.steps.put(("other", www), before.step(("m", www)))
+  }) == rule
+}
+
+test "a catch-up takes a record's latest save, and none that another move has" {
+  rule = "a step starts from its record as it is, which no other move has shortened"
+  var before = with_straggler(www, :planned)
   expect broken_rule(before, "ada", :administrator, state => {
     _ = state.steps.update(("m", www), step => { step.revision = before.record(www).revision })
+  }) == rule
+
+  upload(edit before, "other")
+  expect broken_rule(before, "ada", :administrator, state => force_take(edit state, www)) == rule
+}
+
+test "a record that a move takes up is brought to the move's stage" {
+  rule = "a record that a move takes up is brought to the move's stage"
+  before = with_straggler(www, :shortened)
+  changes = samples.mapping([("192.0.2.2", "198.51.100.1")])
+  expect broken_rule(before, "ada", :administrator, state => {
+    step = planner.step_for(before.record(www), changes)
+    state.steps.put(("m", www), Step { ..step, reached: :shortened })
+  }) == rule
+
+  expect broken_rule(before, "ada", :administrator, state => {
+    force_take(edit state, www)
+    _ = state.steps.update(("m", www), step => { step.reached = :planned })
   }) == rule
 }
 
@@ -241,15 +297,14 @@ test "a move's address changes and aliases stay as they were uploaded" {
   }) == rule
 }
 
-test "a move's steps stay as they were uploaded" {
-  rule = "a move's steps stay as they were uploaded"
+test "a step is never removed, and stays as it was planned until its record is edited" {
+  rule = "a step is never removed, and stays as it was planned until its record is edited"
   before = with_move()
   key: PlanKey = ("m", www)
   step = before.step(key)
-  expect broken_rule(before, "ada", :administrator, state => match each(0..4) {
+  expect broken_rule(before, "ada", :administrator, state => match each(0..3) {
     0 => state.steps.put(key, Step { ..step, new_values: step.original.values })
     1 => state.steps.put(key, Step { ..step, original: RecordSet { ..step.original, ttl: 10 } })
-    2 => state.steps.put(("other", www), step)
     else => state.steps.remove(key)
   }) == rule
 }
@@ -268,8 +323,8 @@ test "a step starts from its record as it is, which no other move has shortened"
   }) == rule
 }
 
-test "a move keeps the serial that each of its domains had at the upload" {
-  rule = "a move keeps the serial that each of its domains had at the upload"
+test "a move keeps the serial that each of its domains had at the upload, or when last taken" {
+  rule = "a move keeps the serial that each of its domains had at the upload, or when last taken"
   is_uploaded = each(false, true)
   before = if is_uploaded { with_move() } else { with_edited_record() }
   expect broken_rule(before, "otto", :operator, state => {
@@ -284,6 +339,10 @@ test "a move keeps the serial that each of its domains had at the upload" {
   expect broken_rule(with_edited_record(), "otto", :operator, state => {
     upload(edit state)
     state.aliases.put(("m", RecordKey("bo.de", "bo.de", :mx)), Alias { target: "www.ann.de" })
+  }) == rule
+
+  expect broken_rule(with_straggler(www, :switched), "ada", :administrator, state => {
+    state.listed_domains.put(("m", "ann.de"), state.domain("ann.de").serial)
   }) == rule
 }
 

@@ -1,15 +1,22 @@
 // Catching a move up with what customers have changed since its upload.
 import error
+import format
 import json { Json }
-import server/http { Request, Staff }
+import server/http { Request, Response, Staff }
 import server/verbs { Verbs }
+import ../access
+import ../catch_up { catch_up }
 import ../names { Name }
 import ../state { database }
 import ../stragglers { Behind, Search }
+import ./moves { MoveView }
 import ./views { Listing, Paging, listing }
 
 pub fn add_routes(edit router: http.Router<Text>) {
   router.read("GET /moves/:id/stragglers", list_stragglers)
+  router.with(http.Options { cpu: 10s }, group => {
+    group.write("POST /moves/:id/catch-up", take_stragglers)
+  })
 }
 
 data BehindView { domain: Name, records: Int, held_by: Text?, ready_at: Moment? }
@@ -31,5 +38,25 @@ fn list_stragglers(
       Behind { keys, held_by, ready_at } = search.behind(state, domain)
       BehindView { domain, records: keys.size, held_by, ready_at }
     }))
+  })
+}
+
+data Wishes is Json { switch_by: Moment? = none }
+
+data CaughtUpView { move: format.Flat<MoveView>, taken: Int }
+CaughtUpView is Json { writes_null = true }
+
+fn take_stragglers(
+  caller: Staff<Text>,
+  request: Request,
+  id: Str,
+  body: http.Body,
+  sent: http.Later<Wishes>,
+) -> Response {
+  wishes = if body.bytes.is_empty() { Wishes {} } else { sent.read() }
+  database.write(request, caller, (state, tx) => {
+    access.require_may_catch_up(state, tx, id)
+    taken = catch_up(edit state, id, wishes.switch_by, tx.now)
+    http.json_of(200, CaughtUpView { move: format.Flat(MoveView(state, id, tx.now)), taken })
   })
 }

@@ -1,6 +1,7 @@
+import json
 import time
-import server/scenarios { Reply, TestClient, checkpoint, move_clock }
-import ../scenes { add_customer, add_operator, administrator, path_of, publish, with_server }
+import server/scenarios { Reply, TestClient, checkpoint, kill, move_clock, start }
+import ../scenes { add_customer, add_operator, administrator, path_of, publish, shown, with_server }
 
 with scenarios
 
@@ -23,7 +24,7 @@ fn shortened(leave_out: List<Text> = []) -> Scene {
   Scene { ..scene, began: now() }
 }
 
-fn customer(name: Str, lines: [Str] = []) -> TestClient {
+fn customer(name: Str, lines: [Text] = []) -> TestClient {
   add_customer(administrator(), name, lines)
 }
 
@@ -36,7 +37,7 @@ fn Scene.commit(self, action: Str) -> Text {
 
 fn Scene.wait_until(self, seconds: Int) { move_clock(@began + 1s * seconds - now()) }
 
-fn Scene.save(self, owner: TestClient, lines: [Str]) {
+fn Scene.save(self, owner: TestClient, lines: [Text]) {
   for line in lines { expect scenes.put(owner, line).status() == 200 }
   publish(@ada)
 }
@@ -47,6 +48,22 @@ fn Scene.delete(self, owner: TestClient, name: Str, type: Str) {
 }
 
 fn Scene.show(self) -> Reply { @ada.get(@path) }
+
+fn Scene.catch_up(self, body: Str = `{}`) -> Reply {
+  reply = @ada.post("{@path}/catch-up", body)
+  publish(@ada)
+  reply
+}
+
+fn Scene.catch_up_by(self, seconds: Int) -> Reply {
+  @catch_up(json.object().put("switch_by", @began + 1s * seconds).finish())
+}
+
+fn counts(reply: Reply, fields: [Str]) -> List<Int> { fields.map(field => reply.int_at(field)) }
+
+fn refusal(reply: Reply) -> Text { "{reply.status()} {reply.text_at("error")}" }
+
+fn serial_of(owner: TestClient) -> Int { owner.get("/domains").int_at("items.0.serial") }
 
 // Each request takes a little time, so this rounds to the second.
 fn Scene.seconds_at(self, reply: Reply, field: Str) -> Int? {
@@ -108,5 +125,165 @@ test "a domain is held by the earliest unfinished move that has one of its strag
     }
 
     expect scene.stragglers() == [("ann.de", 2, 86_400)]
+  })
+}
+
+test "an edited policy is taken, and moved with all that its customer saved" {
+  with_server(() => {
+    ann = customer("ann", ["ann.de 3600 TXT v=spf1 ip4:192.0.2.1 -all"])
+    scene = shortened()
+    scene.wait_until(1_000)
+    scene.save(ann, ["ann.de 7200 TXT v=spf1 ip4:192.0.2.1 -all,verify=abc"])
+    expect scene.show().int_at("skipped") == 1
+    expect scene.show().json_at("earliest_retirement") == "null"
+    expect scene.stragglers() == [("ann.de", 1, 86_400)]
+
+    reply = scene.catch_up()
+    expect counts(reply, ["taken", "records", "skipped"]) == [1, 2, 0]
+    expect scene.seconds_at(reply, "earliest_switch") == 86_400
+    expect scene.seconds_at(reply, "earliest_retirement") == 86_700
+    expect shown(ann) == ["ann.de 300 TXT v=spf1 ip4:192.0.2.1 -all,verify=abc"]
+    changes = ann.get("/domains/ann.de/changes")
+    expect counts(changes, ["items.size", "items.0.ttl"]) == [1, 7_200]
+    expect changes.json_at("items.0.skipped") == "false"
+
+    serials = scene.ada.get("/domains").body
+    expect scene.catch_up().int_at("taken") == 0
+    expect scene.ada.get("/domains").body == serials
+
+    scene.wait_until(86_401)
+    expect scene.commit("switch") == "switched" and scene.commit("restore") == "restored"
+    expect shown(ann) == ["ann.de 7200 TXT v=spf1 ip4:198.51.100.1 -all,verify=abc"]
+    move_clock(300s)
+    expect scenes.status_of(scene.ada, "192.0.2.1") == "free"
+  })
+}
+
+test "a domain that would delay the switch is taken only if it's ready by switch_by" {
+  with_server(() => {
+    (ann, bob) = (customer("ann"), customer("bob"))
+    scene = shortened()
+    scene.wait_until(80_000)
+    scene.save(ann, ["shop.ann.de 86400 A 192.0.2.1", "blog.ann.de 60 A 192.0.2.1"])
+    scene.save(bob, ["bob.de 3600 A 192.0.2.1"])
+    expect scene.stragglers() == [("ann.de", 2, 166_400), ("bob.de", 1, 86_400)]
+
+    serial = serial_of(ann)
+    expect scene.catch_up().int_at("taken") == 1
+    expect scene.catch_up_by(166_000).int_at("taken") == 0
+    expect serial_of(ann) == serial
+    reply = scene.catch_up_by(166_500)
+    expect reply.int_at("taken") == 2 and scene.seconds_at(reply, "earliest_switch") == 166_400
+    expect shown(ann) == ["blog.ann.de 60 A 192.0.2.1", "shop.ann.de 300 A 192.0.2.1"]
+
+    kill()
+    start([])
+    scene.wait_until(166_399)
+    expect scene.commit("switch") == "too_early"
+    scene.wait_until(166_401)
+    expect scene.commit("switch") == "switched"
+  })
+}
+
+// Ann has replaced a wildcard, whose lifetime is two days, with shop.ann.de.
+fn with_deleted_wildcard(ann: TestClient) -> Scene {
+  scene = shortened()
+  scene.wait_until(1_000)
+  scene.save(ann, ["*.ann.de 172800 A 192.0.2.1"])
+  scene.wait_until(2_000)
+  scene.delete(ann, "*.ann.de", "A")
+  scene.save(ann, ["shop.ann.de 300 A 192.0.2.1"])
+  scene
+}
+
+test "a taken domain's replaced hosts are waited for, and another edit skips its record again" {
+  with_server(() => {
+    ann = customer("ann")
+    scene = with_deleted_wildcard(ann)
+    expect scene.seconds_at(scene.show(), "earliest_switch") == 86_400
+    expect scene.stragglers() == [("ann.de", 1, 174_800)]
+    expect scene.catch_up().int_at("taken") == 0
+    reply = scene.catch_up_by(200_000)
+    expect reply.int_at("taken") == 1 and scene.seconds_at(reply, "earliest_switch") == 174_800
+
+    scene.save(ann, ["shop.ann.de 2592000 A 192.0.2.1"])
+    expect scene.show().int_at("skipped") == 1
+    expect scene.seconds_at(scene.show(), "earliest_switch") == 174_800
+    scene.wait_until(174_799)
+    expect scene.commit("switch") == "too_early"
+    scene.wait_until(174_801)
+    expect scene.commit("switch") == "switched"
+    expect shown(ann) == ["shop.ann.de 2592000 A 192.0.2.1"]
+  })
+}
+
+test "a listed ready_at is just late enough as switch_by" {
+  with_server(() => {
+    scene = with_deleted_wildcard(customer("ann"))
+    listed = scene.ada.get("{scene.path}/stragglers").text_at("items.0.ready_at")
+    ready_at = time.parse(listed) else panic("it isn't a time")
+    expect scene.catch_up("\{\"switch_by\":\"{ready_at - 1ms}\"}").int_at("taken") == 0
+    reply = scene.catch_up("\{\"switch_by\":\"{listed}\"}")
+    expect reply.int_at("taken") == 1 and reply.text_at("earliest_switch") == listed
+  })
+}
+
+test "a record that's gone or has moved away stays skipped, and a cancel keeps every edit" {
+  with_server(() => {
+    ann = customer("ann", ["a", "b", "c"].map(host => "{host}.ann.de 3600 A 192.0.2.1"))
+    scene = shortened()
+    scene.delete(ann, "a.ann.de", "A")
+    saved: List<Text> = ["b.ann.de 600 A 203.0.113.9", "c.ann.de 600 A 192.0.2.1,203.0.113.9"]
+    scene.save(ann, saved)
+    expect counts(scene.catch_up(), ["taken", "records", "skipped"]) == [1, 4, 2]
+    expect shown(ann) == [saved[0], "c.ann.de 300 A 192.0.2.1,203.0.113.9"]
+
+    expect scene.commit("cancel") == "canceled"
+    expect shown(ann) == saved
+    expect scene.show().int_at("skipped") == 2
+    expect scene.stragglers() == []
+    expect refusal(scene.catch_up()) == "409 wrong_stage"
+  })
+}
+
+test "a held domain is taken once the other move ends, and a left-out one never is" {
+  with_server(() => {
+    (ann, bob) = (customer("ann"), customer("bob", ["bob.de 3600 A 192.0.2.1"]))
+    serial = serial_of(bob)
+    scene = shortened(leave_out: ["bob.de"])
+    scene.save(ann, ["x.ann.de 300 A 192.0.2.1,192.0.2.2", "y.ann.de 300 A 192.0.2.1"])
+    second = scenes.upload(scene.ada, [("192.0.2.2", "198.51.100.2")])
+    expect scene.stragglers() == [("ann.de", 2, none)]
+    held_by = scene.ada.get("{scene.path}/stragglers").text_at("items.0.held_by")
+    expect held_by == second.text_at("id")
+    reply = scene.catch_up()
+    expect reply.int_at("taken") == 0 and reply.json_at("earliest_retirement") == "null"
+
+    expect scene.ada.post("{path_of(second)}/cancel", "").status() == 200
+    expect scene.catch_up().int_at("taken") == 2
+    expect refusal(scenes.upload(scene.ada, [("192.0.2.2", "198.51.100.2")])) == "409 overlap"
+    expect serial_of(bob) == serial
+  })
+}
+
+test "both fields may be left out, and a bad one is named" {
+  with_server(() => {
+    scene = shortened()
+    for body in ["", `{}`, `{"switch_by":null}`] { expect scene.catch_up(body).status() == 200 }
+    for value in [`"saturday"`, `""`, `1800000000`, `"2027-03-06"`] {
+      reply = scene.catch_up("\{\"switch_by\":{value}}")
+      expect reply.status() == 400 and reply.text_at("field") == "switch_by"
+    }
+
+    expect scene.ada.post("/moves/none/catch-up", `{}`).status() == 404
+  })
+}
+
+test "a switch_by that has passed doesn't keep out what delays nothing" {
+  with_server(() => {
+    ann = customer("ann")
+    scene = shortened()
+    scene.save(ann, ["ann.de 3600 A 192.0.2.1"])
+    expect scene.catch_up_by(-1).int_at("taken") == 1
   })
 }
