@@ -1,17 +1,24 @@
 // Brings a move's stragglers into it, before its switch.
 import error
-import ./planner { NewAddresses }
+import ./names { Name }
+import ./planner { DomainShare, MoveTooLarge, NewAddresses, max_move_bytes, max_steps }
 import ./stages
 import ./state { RecordKey, State }
 import ./stragglers { Search }
 
 // Returns how many records it took.
-pub fn catch_up(edit state: State, id: Str, switch_by: Moment?, now: Moment) -> Size {
+pub fn catch_up(
+  edit state: State,
+  id: Str,
+  switch_by: Moment?,
+  excepted: Set<Name>,
+  now: Moment,
+) -> Size {
   move = error.found(state.moves.get(id))
   search = Search(state, id, now)
     else fail error.conflict("a move that's {move.stage} can't be caught up", code: "wrong_stage")
 
-  keys = choose(state, search, max(search.earliest_switch, switch_by else now))
+  keys = choose(state, search, max(search.earliest_switch, switch_by else now), excepted)
   new_addresses = uploaded_changes(state, id)
 
   // As at an upload, these are the serials from before any record is shortened.
@@ -27,15 +34,36 @@ pub fn catch_up(edit state: State, id: Str, switch_by: Moment?, now: Moment) -> 
   keys.size
 }
 
-// All the stragglers of each domain that would be ready by the deadline.
-fn choose(state: State, search: Search, deadline: Moment) -> Set<RecordKey> {
-  var keys = Set<RecordKey>()
-  for domain in search.domains(state) {
+// All the stragglers of each domain that isn't excepted, and would be ready by the deadline.
+fn choose(state: State, search: Search, deadline: Moment, excepted: Set<Name>) -> Set<RecordKey> {
+  var keys = Set<RecordKey>(), shares = List<DomainShare>()
+  for domain in search.domains(state).difference(excepted) {
     behind = search.behind(state, domain)
-    if behind.ready_at is some(ready_at) and ready_at <= deadline { keys.extend(behind.keys) }
+    if behind.ready_at is some(ready_at) and ready_at <= deadline {
+      shares.push(DomainShare { domain, records: behind.keys.size })
+
+      // Past the limit, the refusal needs only the counts.
+      if keys.size <= max_steps { keys.extend(behind.keys) }
+    }
+  }
+
+  if keys.size > max_steps or not has_room(state, search.move_id, keys) {
+    fail MoveTooLarge(shares)
   }
 
   keys
+}
+
+// A record that's taken again counts once, with its new size.
+fn has_room(state: State, id: Str, keys: Set<RecordKey>) -> Bool {
+  var sizes = Map<RecordKey, Size>()
+  for row in state.steps.all().under(id) {
+    key = row.key().1
+    sizes[key] = key.bytes_for(row.value().original)
+  }
+
+  for key in keys { sizes[key] = key.bytes_for(state.record(key).set) }
+  sizes.size <= max_steps and sizes.values().sum() <= max_move_bytes
 }
 
 fn uploaded_changes(state: State, id: Str) -> NewAddresses {

@@ -26,6 +26,12 @@ pub data DomainShare { domain: Name, records: Int }
 
 const max_largest = 10
 
+pub fn MoveTooLarge.new(shares: [DomainShare]) -> MoveTooLarge {
+  var largest = shares.sorted_by(share => (-share.records, share.domain))
+  largest.truncate(max_largest)
+  MoveTooLarge { largest }
+}
+
 spec fn is_affected(state: State, key: RecordKey, new_addresses: Map<Addr, Addr>) -> Bool {
   state.records.row(key) is some(record)
     and any from, _ in new_addresses { record.set.points_to(from) }
@@ -286,7 +292,7 @@ fn too_large(state: State, new_addresses: Map<Addr, Addr>, left_out: Set<Name>) 
     }
   }
 
-  var largest = names.difference(left_out).map(domain => {
+  shares = names.difference(left_out).map(domain => {
     records = state.records.all_with_key(it => it.domain, domain).values().count(record => {
       record.set.addresses().any(address => new_addresses.has(address))
     })
@@ -294,7 +300,5 @@ fn too_large(state: State, new_addresses: Map<Addr, Addr>, left_out: Set<Name>) 
     DomainShare { domain, records }
   })
 
-  largest.sort_by(share => (-share.records, share.domain))
-  largest.truncate(max_largest)
-  MoveTooLarge { largest }
+  MoveTooLarge(shares)
 }

@@ -7,14 +7,15 @@ import server/verbs { Verbs }
 import ../access
 import ../catch_up { catch_up }
 import ../names { Name }
+import ../planner { MoveTooLarge }
 import ../state { database }
 import ../stragglers { Behind, Search }
-import ./moves { MoveView }
+import ./moves { DomainNames, MoveView, read_domains, too_large_response }
 import ./views { Listing, Paging, listing }
 
 pub fn add_routes(edit router: http.Router<Text>) {
   router.read("GET /moves/:id/stragglers", list_stragglers)
-  router.with(http.Options { cpu: 10s }, group => {
+  router.with(http.Options { max_body: 500_000, cpu: 10s }, group => {
     group.write("POST /moves/:id/catch-up", take_stragglers)
   })
 }
@@ -41,7 +42,7 @@ fn list_stragglers(
   })
 }
 
-data Wishes is Json { switch_by: Moment? = none }
+data Wishes is Json { switch_by: Moment? = none, except: DomainNames = [] }
 
 data CaughtUpView { move: format.Flat<MoveView>, taken: Int }
 CaughtUpView is Json { writes_null = true }
@@ -56,7 +57,17 @@ fn take_stragglers(
   wishes = if body.bytes.is_empty() { Wishes {} } else { sent.read() }
   database.write(request, caller, (state, tx) => {
     access.require_may_catch_up(state, tx, id)
-    taken = catch_up(edit state, id, wishes.switch_by, tx.now)
+    excepted = read_domains(state, "except", wishes.except)
+    taken = catch_up(
+      edit state,
+      id,
+      wishes.switch_by,
+      excepted,
+      tx.now,
+    ) catch MoveTooLarge(refusal) {
+      return too_large_response(refusal)
+    }
+
     http.json_of(200, CaughtUpView { move: format.Flat(MoveView(state, id, tx.now)), taken })
   })
 }

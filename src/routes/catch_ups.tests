@@ -275,6 +275,11 @@ test "both fields may be left out, and a bad one is named" {
       expect reply.status() == 400 and reply.text_at("field") == "switch_by"
     }
 
+    for value in [`"none.de"`, `"web.host.de"`, `""`, `7`] {
+      reply = scene.catch_up("\{\"except\":[\"host.de\",{value}]}")
+      expect reply.status() == 400 and reply.text_at("field") == "except[1]"
+    }
+
     expect scene.ada.post("/moves/none/catch-up", `{}`).status() == 404
   })
 }
@@ -285,5 +290,46 @@ test "a switch_by that has passed doesn't keep out what delays nothing" {
     scene = shortened()
     scene.save(ann, ["ann.de 3600 A 192.0.2.1"])
     expect scene.catch_up_by(-1).int_at("taken") == 1
+  })
+}
+
+test "up to 1,000 of the longest names are excepted, for one call" {
+  with_server(() => {
+    scene = shortened()
+    name = "{"a".repeat(63)}.".repeat(3) + "{"a".repeat(58)}.de"
+    line = "{name} 60 A 192.0.2.1"
+    expect scenes.register(scene.ada, name, scenes.sign_up("ann").1, [line]).status() == 201
+    names = List.filled(1_000, name)
+    expect scene.catch_up(json.object().put("except", names).finish()).int_at("taken") == 0
+    expect scene.catch_up(json.object().put("except", names + [name]).finish()).status() == 400
+    expect scene.catch_up().int_at("taken") == 1
+  })
+}
+
+test "a catch-up that would make its move too large is refused, until a domain is excepted" {
+  set_time_limit(5m)
+  with_server(() => {
+    ann = customer("ann")
+    scene = shortened()
+    bob = customer("bob", List.filled_by(9_999, i => "{i}.bob.de 3600 A 192.0.2.1"))
+    scene.save(ann, ["ann.de 3600 A 192.0.2.1"])
+    refused = scene.catch_up()
+    expect refusal(refused) == "422 move_too_large"
+    expect refused.json_at("largest")
+      == `[{"domain":"bob.de","records":9999},{"domain":"ann.de","records":1}]`
+    expect scene.show().int_at("records") == 1
+
+    unknown = scene.catch_up(`{"except":["ann.de","none.de"]}`)
+    expect unknown.status() == 400 and unknown.text_at("field") == "except[1]"
+    reply = scene.catch_up(`{"except":["ANN.de."]}`)
+    expect counts(reply, ["taken", "records"]) == [9_999, 10_000]
+    expect reply.json_at("left_out") == "[]"
+    expect scene.stragglers() == [("ann.de", 1, 86_400)]
+
+    // A skipped record still counts, and counts once when it's taken again.
+    scene.delete(bob, "0.bob.de", "A")
+    expect scene.catch_up().json_at("largest") == `[{"domain":"ann.de","records":1}]`
+    scene.save(bob, ["0.bob.de 60 A 192.0.2.1"])
+    expect counts(scene.catch_up(`{"except":["ann.de"]}`), ["taken", "records"]) == [1, 10_000]
   })
 }

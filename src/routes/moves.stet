@@ -63,8 +63,8 @@ pub fn MoveView.new(state: State, id: Str, now: Moment) -> MoveView {
 
 data NewChange { from: Addr, to: Addr }
 type NewChanges = List<NewChange> where 1 <= it.size <= 10_000
-type LeaveOut = List<Text> where it.size <= 1_000
-data NewMove is Json { changes: NewChanges, short_ttl: Ttl = 300, leave_out: LeaveOut = [] }
+pub type DomainNames = List<Text> where it.size <= 1_000
+data NewMove is Json { changes: NewChanges, short_ttl: Ttl = 300, leave_out: DomainNames = [] }
 
 fn read_changes(changes: [NewChange]) -> NewAddresses {
   // It has each uploaded change, and no other.
@@ -96,11 +96,11 @@ fn read_changes(changes: [NewChange]) -> NewAddresses {
   new_addresses
 }
 
-fn read_left_out(state: State, texts: [Text]) -> Set<Name> {
+pub fn read_domains(state: State, field: Str, texts: [Text]) -> Set<Name> {
   var names = Set<Name>()
   for index, text in texts {
     name = state.registered_name(text)
-    names.add(error.check_field("leave_out[{index}]", name, "must be a stored domain"))
+    names.add(error.check_field("{field}[{index}]", name, "must be a stored domain"))
   }
 
   names
@@ -109,7 +109,7 @@ fn read_left_out(state: State, texts: [Text]) -> Set<Name> {
 fn upload(caller: Staff<Text>, request: Request, new: NewMove) -> Response {
   new_addresses = read_changes(new.changes)
   database.write(request, caller, (state, tx) => {
-    left_out = read_left_out(state, new.leave_out)
+    left_out = read_domains(state, "leave_out", new.leave_out)
     id = tx.new_id()
     move = Move { uploaded_at: tx.now, short_ttl: new.short_ttl }
     planner.plan_move(edit state, id, move, new_addresses, left_out) catch e {
@@ -131,7 +131,7 @@ fn overlap_response(held: RecordInOpenMove) -> Response {
 
 data TooLargeView is Json { error: Text, message: Text, largest: List<DomainShare> }
 
-fn too_large_response(refusal: MoveTooLarge) -> Response {
+pub fn too_large_response(refusal: MoveTooLarge) -> Response {
   message = "a move has at most {planner.max_steps} records and {planner.max_move_bytes} bytes"
   view = TooLargeView { error: "move_too_large", message, largest: refusal.largest }
   http.json(422, json.encode(view))
