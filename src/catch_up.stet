@@ -2,9 +2,11 @@
 import error
 import ./names { Name }
 import ./planner { DomainShare, MoveTooLarge, NewAddresses, max_move_bytes, max_steps }
+import ./plans { Alias }
 import ./stages
 import ./state { RecordKey, State }
 import ./stragglers { Search }
+import ./warnings
 
 // Returns how many records it took.
 pub fn catch_up(
@@ -31,6 +33,9 @@ pub fn catch_up(
     stages.apply_step(edit state, move, (id, key))
   }
 
+  left_out = Set.of(state.left_out_of(id))
+  refresh_aliases(edit state, id, left_out)
+  refresh_warnings(edit state, id, new_addresses, left_out)
   keys.size
 }
 
@@ -68,4 +73,31 @@ fn has_room(state: State, id: Str, keys: Set<RecordKey>) -> Bool {
 
 fn uploaded_changes(state: State, id: Str) -> NewAddresses {
   Map.of(state.address_changes.all().under(id).values(), change => (change.from, change.to))
+}
+
+// This lists no domain, so an alias that's found adds no wait, and one that's gone drops none. Like
+// `refresh_warnings`, it writes only the rows that differ, since there may be very many.
+fn refresh_aliases(edit state: State, id: Str, left_out: Set<Name>) {
+  planned = state.steps.keys_in(:under(id)).map(((_, key)) => key)
+  targets = planner.aliases_of(state, planned.filter(key => state.has_unskipped(id, key)), left_out)
+  for key in state.aliases.keys_in(:under(id)) {
+    if not targets.has(key.1) { state.aliases.remove(key) }
+  }
+
+  for key, target in targets {
+    if state.aliases.get((id, key))?.target != target {
+      state.aliases.put((id, key), Alias { target })
+    }
+  }
+}
+
+fn refresh_warnings(edit state: State, id: Str, new_addresses: NewAddresses, left_out: Set<Name>) {
+  failing = warnings.failing_policies(state, new_addresses, left_out)
+  for key in state.warnings.keys_in(:under(id)) {
+    if not failing.has(key.1) { state.warnings.remove(key) }
+  }
+
+  for key, change in failing {
+    if state.warnings.get((id, key)) != change { state.warnings.put((id, key), change) }
+  }
 }

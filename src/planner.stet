@@ -175,9 +175,7 @@ pub fn plan_move(
     state.steps.insert((id, key), step_for(state.record(key), new_addresses))
   }
 
-  // The search goes through left-out domains, since another's alias may lead through one.
-  var targets = aliases.leading_to(state, keys.keys().filter(key => key.is_host()))
-  targets.retain((key, _) => not left_out.has(key.domain))
+  targets = aliases_of(state, keys.keys(), left_out)
   for key, target in targets {
     invariant only_adds((old state).aliases, state.aliases, id)
     invariant every added: RecordKey {
@@ -221,6 +219,15 @@ pub fn plan_move(
 pub fn step_for(record: Record, new_addresses: NewAddresses) -> Step {
   new_values = record.set.moved(new_addresses).values
   Step { original: record.set, new_values, revision: record.revision }
+}
+
+// The search goes through left-out domains, since another's alias may lead through one.
+pub fn aliases_of(state: State, moved: [RecordKey], left_out: Set<Name>) -> Map<RecordKey, Name> {
+  claim every key, _ in result { not left_out.has(key.domain) }
+
+  var targets = aliases.leading_to(state, moved.filter(key => key.is_host()))
+  targets.retain((key, _) => not left_out.has(key.domain))
+  targets
 }
 
 fn affected_records(

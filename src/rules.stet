@@ -103,9 +103,7 @@ pub State is saved_state.Stored {
     kept_edited = tx.keeps_rule(
       "a move takes up a new or edited record only at its upload or in a catch-up",
       steps.all_changes(before.steps, ((id, key), earlier, _) => {
-        before.has_unskipped(id, key)
-          or (earlier is none and is_upload(before, after, id))
-          or may_catch_up(before, after, id, tx.role)
+        before.has_unskipped(id, key) or may_plan(before, after, id, earlier is none, tx.role)
       }),
     )
     proved require kept_edited
@@ -121,13 +119,10 @@ pub State is saved_state.Stored {
     proved require kept_short_ttl
 
     kept_changes = tx.keeps_rule(
-      "a move's address changes and aliases stay as they were uploaded",
+      "a move's address changes stay as they were uploaded",
       address_changes.all_changes(before.address_changes, ((id, _), earlier, _) => {
         earlier is none and is_upload(before, after, id)
-      })
-        and aliases.all_changes(before.aliases, ((id, _), earlier, _) => {
-          earlier is none and is_upload(before, after, id)
-        }),
+      }),
     )
     proved require kept_changes
 
@@ -155,14 +150,13 @@ pub State is saved_state.Stored {
       listed_domains.all_changes(before.listed_domains, ((id, name), earlier, later) => {
         later is some(serial)
           and serial == before.domains.get(name)?.serial
-          and ((earlier is none and is_upload(before, after, id))
-            or may_catch_up(before, after, id, tx.role))
+          and may_plan(before, after, id, earlier is none, tx.role)
       })
         and steps.all_changes(before.steps, ((id, key), _, _) => {
           before.has_unskipped(id, key) or listed_domains.has((id, key.domain))
         })
         and aliases.all_changes(before.aliases, ((id, key), _, _) => {
-          listed_domains.has((id, key.domain))
+          not is_upload(before, after, id) or listed_domains.has((id, key.domain))
         }),
     )
     proved require kept_listed
@@ -175,13 +169,27 @@ pub State is saved_state.Stored {
     )
     proved require kept_left_out
 
-    keeps_warnings = warnings.all_changes(before.warnings, ((id, key), earlier, _) => {
-      earlier is none and is_upload(before, after, id) and not left_out.has((id, key.domain))
+    kept_findings = tx.keeps_rule(
+      "a move's aliases and warnings change only at its upload or in a catch-up",
+      aliases.all_changes(before.aliases, ((id, _), earlier, _) => {
+        may_plan(before, after, id, earlier is none, tx.role)
+      })
+        and warnings.all_changes(before.warnings, ((id, _), earlier, _) => {
+          may_plan(before, after, id, earlier is none, tx.role)
+        }),
+    )
+    proved require kept_findings
+
+    finds_none_left_out = aliases.all_changes(before.aliases, ((id, key), _, later) => {
+      later is none or not left_out.has((id, key.domain))
     })
+      and warnings.all_changes(before.warnings, ((id, key), _, later) => {
+        later is none or not left_out.has((id, key.domain))
+      })
 
     tx.guard_rule(
-      "a move's warnings are fixed at its upload, and none is for a left-out domain",
-      keeps_warnings,
+      "a move has no alias or warning in a domain that it left out",
+      finds_none_left_out,
     )
 
     spares_left_out = listed_domains.all_changes(
@@ -266,7 +274,7 @@ pub State is saved_state.Stored {
       proved require if before.has_sound_revisions() { keeps_lifetimes }
       proved require if before.has_sound_revisions() { notices_edits(before, after) }
       proved require if before.has_sound_plans() { after.has_sound_plans() }
-      proved require if before.has_sound_plans() { keeps_warnings and spares_left_out }
+      proved require if before.has_sound_plans() { finds_none_left_out and spares_left_out }
     }
   }
 }
@@ -344,6 +352,11 @@ fn may_write(before: State, after: State, key: RecordKey, later: Record?, user_i
 
 fn is_upload(before: State, after: State, move_id: Str) -> Bool {
   not before.moves.has(move_id) and after.moves.has(move_id)
+}
+
+// An upload adds the rows of its move's plan, and a catch-up may also change them.
+fn may_plan(before: State, after: State, move_id: Str, is_new_row: Bool, role: Int) -> Bool {
+  (is_new_row and is_upload(before, after, move_id)) or may_catch_up(before, after, move_id, role)
 }
 
 // Whether the move stays at a stage in which a caller with this role may catch it up.

@@ -258,6 +258,10 @@ pub fn State.old_addresses(self, move_id: Str) -> Set<Addr> {
   Set.of(@address_changes.all().under(move_id).values().map(change => change.from))
 }
 
+pub fn State.left_out_of(self, move_id: Str) -> List<Name> {
+  @left_out.keys_in(:under(move_id)).map(((_, name)) => name)
+}
+
 // Whether this is an A or AAAA record's version that had been replaced when its domain had this
 // serial, and that named one of the move's old addresses with a lifetime over the short one.
 pub spec fn State.is_replaced_host(self, id: Text, key: VersionKey, serial: Int) -> Bool {

@@ -218,14 +218,16 @@ fn force_take(edit state: State, key: RecordKey) {
   stages.apply_step(edit state, state.move("m"), ("m", key))
 }
 
+fn catches_up(stage: plans.Stage, role: Role) -> Bool {
+  (stage, role) is (:planned, :operator | :administrator) | (:shortened, :administrator)
+}
+
 test "a move takes up a new or edited record only at its upload or in a catch-up" {
   rule = "a move takes up a new or edited record only at its upload or in a catch-up"
   (key, stage, role) = (each(www, shop), each(plans.Stage.all), each(Role.all))
   broken =
     broken_rule(with_straggler(key, stage), "ada", role, state => force_take(edit state, key))
-  is_allowed =
-    (stage, role) is (:planned, :operator | :administrator) | (:shortened, :administrator)
-  expect broken == unless(is_allowed, rule)
+  expect broken == unless(catches_up(stage, role), rule)
 
   // Nor does a stage take one up.
   expect broken_rule(with_straggler(key, :planned), "ada", :administrator, state => {
@@ -286,14 +288,13 @@ test "an operator uploads a move, and it keeps its short lifetime" {
   }) == rule
 }
 
-test "a move's address changes and aliases stay as they were uploaded" {
-  rule = "a move's address changes and aliases stay as they were uploaded"
+test "a move's address changes stay as they were uploaded" {
+  rule = "a move's address changes stay as they were uploaded"
   change = AddressChange { from: samples.ip("192.0.2.2"), to: samples.ip("198.51.100.2") }
-  expect broken_rule(with_move(), "ada", :administrator, state => match each(0..4) {
+  expect broken_rule(with_move(), "ada", :administrator, state => match each(0..3) {
     0 => state.address_changes.put(("m", 0), change)
     1 => state.address_changes.put(("m", 1), change)
-    2 => state.address_changes.remove(("m", 0))
-    else => state.aliases.put(("m", www), Alias { target: "ann.de" })
+    else => state.address_changes.remove(("m", 0))
   }) == rule
 }
 
@@ -369,21 +370,43 @@ test "a move never lists or writes a domain that it left out" {
     == rule
 }
 
-test "a move's warnings are fixed at its upload, and none is for a left-out domain" {
-  rule = "a move's warnings are fixed at its upload, and none is for a left-out domain"
-  key: PlanKey = ("m", RecordKey("bo.de", "bo.de", :txt))
-  change = AddressChange { from: samples.ip("192.0.2.2"), to: samples.ip("198.51.100.1") }
-  var before = with_move()
-  expect broken_rule(before, "otto", :operator, state => state.warnings.put(key, change)) == rule
-  before.warnings.put(key, change)
-  expect broken_rule(before, "otto", :operator, state => state.warnings.remove(key)) == rule
+const in_bo: PlanKey = ("m", RecordKey("bo.de", "bo.de", :txt))
 
+fn add_finding(edit state: State, is_alias: Bool) {
+  if is_alias {
+    return state.aliases.put(in_bo, Alias { target: "www.ann.de" })
+  }
+
+  change = AddressChange { from: samples.ip("192.0.2.2"), to: samples.ip("198.51.100.1") }
+  state.warnings.put(in_bo, change)
+}
+
+test "a move's aliases and warnings change only at its upload or in a catch-up" {
+  rule = "a move's aliases and warnings change only at its upload or in a catch-up"
+  (is_alias, stage, role) = (each(false, true), each(plans.Stage.all), each(Role.all))
+  var before = with_straggler(www, stage)
+  wanted = unless(catches_up(stage, role), rule)
+  expect broken_rule(before, "ada", role, state => add_finding(edit state, is_alias)) == wanted
+  add_finding(edit before, is_alias)
+  expect broken_rule(before, "ada", role, state => {
+    state.aliases.remove(in_bo)
+    state.warnings.remove(in_bo)
+  }) == wanted
+}
+
+test "a move has no alias or warning in a domain that it left out" {
+  rule = "a move has no alias or warning in a domain that it left out"
   is_left_out = each(false, true)
   expect broken_rule(with_edited_record(), "otto", :operator, state => {
     upload(edit state)
-    state.warnings.put(key, change)
+    add_finding(edit state, is_alias: false)
     if is_left_out { state.left_out.put(("m", "bo.de"), ()) }
   }) == unless(not is_left_out, rule)
+
+  var before = with_move()
+  if is_left_out { before.left_out.put(("m", "bo.de"), ()) }
+  expect broken_rule(before, "otto", :operator, state => add_finding(edit state, each(false, true)))
+    == unless(not is_left_out, rule)
 }
 
 test "a stage gives each unedited record what the plan has for it" {

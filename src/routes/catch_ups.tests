@@ -333,3 +333,97 @@ test "a catch-up that would make its move too large is refused, until a domain i
     expect counts(scene.catch_up(`{"except":["ann.de"]}`), ["taken", "records"]) == [1, 10_000]
   })
 }
+
+test "an operator catches up a planned move, and each catch-up finds aliases and warnings afresh" {
+  with_server(() => {
+    ann = customer("ann")
+    scene = uploaded()
+    otto = add_operator(scene.ada, "otto")
+    scene.save(ann, [
+      "shop.ann.de 3600 A 192.0.2.1",
+      "www.ann.de 3600 CNAME shop.ann.de",
+      "ann.de 3600 TXT v=spf1 ip4:192.0.2.0/24 -all",
+    ])
+    expect ann.get("{scene.path}/stragglers").status() == 403
+    expect ann.post("{scene.path}/catch-up", `{}`).status() == 403
+
+    serials = scene.ada.get("/domains").body
+    reply = otto.post("{scene.path}/catch-up", `{}`)
+    expect counts(reply, ["taken", "records", "aliases", "warnings"]) == [1, 2, 1, 1]
+    expect reply.text_at("stage") == "planned"
+    expect scene.ada.get("/domains").body == serials
+
+    expect scene.commit("shorten") == "shortened"
+    expect shown(ann).has("shop.ann.de 300 A 192.0.2.1")
+    expect otto.post("{scene.path}/catch-up", `{}`).status() == 403
+    scene.delete(ann, "www.ann.de", "CNAME")
+    scene.delete(ann, "ann.de", "TXT")
+    expect counts(scene.catch_up(), ["taken", "aliases", "warnings"]) == [0, 0, 0]
+
+    scene.wait_until(86_401)
+    expect scene.commit("switch") == "switched"
+    expect refusal(scene.catch_up()) == "409 wrong_stage"
+  })
+}
+
+test "an alias that a catch-up finds adds no wait" {
+  with_server(() => {
+    ann = customer("ann")
+    scene = shortened()
+    scene.save(ann, ["www.ann.de 172800 A 192.0.2.1"])
+    scene.delete(ann, "www.ann.de", "A")
+    scene.save(ann, ["www.ann.de 3600 CNAME web.host.de"])
+    expect scene.stragglers() == []
+    reply = scene.catch_up_by(500_000)
+    expect counts(reply, ["taken", "aliases"]) == [0, 1]
+    expect scene.seconds_at(reply, "earliest_switch") == 86_400
+    scene.wait_until(86_401)
+    expect scene.commit("switch") == "switched"
+  })
+}
+
+test "an alias that a catch-up drops leaves its domain's wait" {
+  with_server(() => {
+    ann = customer("ann", ["old.ann.de 172800 A 192.0.2.1", "www.ann.de 60 CNAME web.host.de"])
+    _ = ann.delete("/domains/ann.de/records/old.ann.de/A")
+    scene = shortened()
+    scene.delete(ann, "www.ann.de", "CNAME")
+    reply = scene.catch_up()
+    expect reply.int_at("aliases") == 0 and scene.seconds_at(reply, "earliest_switch") == 172_800
+  })
+}
+
+test "aliases lead only to unskipped records, and a left-out domain gets none and no warning" {
+  with_server(() => {
+    ann = customer("ann", [
+      "ann.de 60 A 192.0.2.1",
+      "a.ann.de 60 CNAME ann.de",
+      "b.ann.de 60 CNAME ann.de",
+    ])
+    bob = customer("bob", ["bob.de 60 A 192.0.2.1"])
+    scene = shortened(leave_out: ["bob.de"])
+    scene.save(bob, ["via.bob.de 60 CNAME web.host.de", "bob.de 60 TXT v=spf1 ip4:192.0.2.0/24"])
+    scene.save(ann, [
+      "ann.de 60 A 192.0.2.1",
+      "b.ann.de 60 CNAME via.bob.de",
+      "c.ann.de 60 CNAME bob.de",
+    ])
+
+    expect counts(scene.catch_up(`{"except":["ann.de"]}`), ["aliases", "warnings"]) == [1, 0]
+    expect ann.get("/domains/ann.de/aliases").text_at("items.0.target") == "via.bob.de"
+    expect counts(scene.catch_up(), ["aliases", "warnings"]) == [2, 0]
+  })
+}
+
+test "a warning found afresh names the first uploaded change that its policy now fails" {
+  with_server(() => {
+    ada = administrator()
+    ann = customer("ann", ["ann.de 60 TXT v=spf1 ip4:192.0.2.0/29"])
+    changes = List.filled_by(12, i => ("192.0.2.{12 - i}", "198.51.100.1"))
+    move = path_of(scenes.upload(ada, changes.map(((from, to)) => (from[..], to[..]))))
+    expect ada.get("{move}/warnings").text_at("items.0.from") == "192.0.2.7"
+    _ = scenes.put(ann, "ann.de 60 TXT v=spf1 ip4:192.0.2.0/30 ip4:192.0.2.8/30")
+    expect ada.post("{move}/catch-up", `{}`).int_at("warnings") == 1
+    expect ada.get("{move}/warnings").text_at("items.0.from") == "192.0.2.11"
+  })
+}

@@ -55,7 +55,7 @@ pub fn MoveView.new(state: State, id: Str, now: Moment) -> MoveView {
     aliases: state.aliases.count_under(id),
     warnings: state.warnings.count_under(id),
     skipped: steps.count((((_, key), step)) => state.is_skipped(move, key, step)),
-    left_out: state.left_out.keys_in(:under(id)).map(((_, name)) => name),
+    left_out: state.left_out_of(id),
     earliest_switch: forecast.earliest_switch(state, id),
     earliest_retirement: forecast.earliest_retirement(state, id),
   }
