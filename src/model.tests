@@ -1,8 +1,9 @@
-// Plays random edits, moves, exports and delays against a model of the outside world. The model
-// checks its records against the zone files, and supposes that some outside server fetched each
-// record at the last moment that it was served.
+// Plays random edits, moves, catch-ups, exports and delays against a model of the outside world.
+// The model checks its records against the zone files, and supposes that some outside server
+// fetched each record at the last moment that it was served.
 import random { Rng }
 import server/saved_state
+import ./catch_up { catch_up }
 import ./domains
 import ./forecast { Forecast }
 import ./lookups { PlainRecord, leads_to_moved }
@@ -16,6 +17,7 @@ import ./roles { Role }
 import ./samples { ip, pick, record_set }
 import ./stages
 import ./state { Domain, RecordKey, State }
+import ./stragglers { Search }
 import ./zone_file { export_zone }
 
 const machines: List<Text> = ipv4_machines + ipv6_machines
@@ -23,11 +25,18 @@ const machines: List<Text> = ipv4_machines + ipv6_machines
 type Records = Map<Key, Answer>
 data Export { serial: Int = 0, records: Records = Map() }
 data Cached { key: Key, answer: Answer, until: Int }
-data ModelMove { changes: Map<Text, Text>, short_ttl: Int, unedited: Records, stage: Stage }
+
+data ModelMove {
+  changes: Map<Text, Text>,
+  short_ttl: Int,
+  left_out: List<Text>,
+  unedited: Records,
+  stage: Stage,
+}
 
 // An answer that was replaced when its domain got this serial. The service can't see the name
 // servers, so it has to count the answer until a lifetime after that serial is confirmed.
-// `awaited_by` has the moves that found it at their upload, and have to wait for it.
+// `awaited_by` has the moves that found it at their upload or a catch-up, and have to wait for it.
 data Replaced {
   key: Key,
   answer: Answer,
@@ -171,7 +180,7 @@ fn World.upload(edit self, changes: Map<Text, Text>, short_ttl: Int, left_out: [
   })
 
   overlaps = @moves.any(move => move.is_open() and move.unedited.any((key, _) => unedited.has(key)))
-  id = "{@moves.size}"
+  id = move_id(@moves.size)
   new_addresses = Map.of(changes.entry_list(), entry => (ip(entry.key), ip(entry.value)))
   @change("otto", :operator, (state, now) => {
     move = Move { uploaded_at: now, short_ttl }
@@ -182,23 +191,145 @@ fn World.upload(edit self, changes: Map<Text, Text>, short_ttl: Int, left_out: [
   }
 
   expect not overlaps
-  @moves.push(ModelMove { changes, short_ttl, unedited, stage: :planned })
+  @moves.push(ModelMove { changes, short_ttl, left_out, unedited, stage: :planned })
   expect @state.steps.all().under(id).keys().map(key => key.1)
     == unedited.keys().map(stored_key).sorted()
 
-  aliases = @aliases_of(unedited).filter(key => not left_out.has(key.zone))
-  expect @state.aliases.all().under(id).keys().map(key => key.1) == aliases.map(stored_key).sorted()
+  aliases = @check_aliases(@moves.size - 1)
   if not aliases.is_empty() { @seen.push("an alias") }
+  @await_hosts(@moves.size - 1, (unedited.keys() + aliases).map(key => key.zone))
+}
 
-  // A visitor who remembers one of these would still reach an old machine after the switch.
-  listed = (unedited.keys() + aliases).map(key => key.zone)
+// Like real ids, these sort in the order of their uploads.
+fn move_id(index: Int) -> Text { index.zero_pad(3) }
+
+// Returns the aliases that the move should have just found.
+fn World.check_aliases(self, index: Int) -> List<Key> {
+  move = @moves[index]
+  aliases = @aliases_of(move.unedited).filter(key => not move.left_out.has(key.zone))
+  expect @state.aliases.all().under(move_id(index)).keys().map(key => key.1)
+    == aliases.map(stored_key).sorted()
+  aliases
+}
+
+// A visitor who remembers one of these would still reach an old machine after the switch.
+fn World.await_hosts(edit self, index: Int, zones: [Text]) {
+  move = @moves[index]
   for edit it in @replaced {
     if it.key.type is "A" | "AAAA"
-        and changes.any((from, _) => it.answer.names(from))
-        and it.answer.ttl > short_ttl
-        and listed.has(it.key.zone) {
-      it.awaited_by.push(@moves.size - 1)
+        and move.changes.any((from, _) => it.answer.names(from))
+        and it.answer.ttl > move.short_ttl
+        and zones.has(it.key.zone) {
+      it.awaited_by.push(index)
     }
+  }
+}
+
+fn World.stragglers(self, index: Int, zone: Str) -> Records {
+  move = @moves[index]
+  var records = copy @expected
+  records.retain((key, answer) => {
+    key.zone == zone
+      and not move.left_out.has(key.zone)
+      and move.changes.any((from, _) => answer.names(from))
+      and not move.unedited.has(key)
+  })
+
+  records
+}
+
+// Changes only the model.
+fn World.take_zone(edit self, index: Int, zone: Text) {
+  @await_hosts(index, [zone])
+  (stage, short_ttl) = (@moves[index].stage, @moves[index].short_ttl)
+  for key, answer in @stragglers(index, zone) {
+    @moves[index].unedited[key] = answer
+    if stage == :shortened and answer.ttl > short_ttl {
+      @expect_written(key, answer.with_ttl(short_ttl))
+    }
+  }
+}
+
+// When the move could switch, if it were shortened and published now.
+fn World.switch_second(self, index: Int) -> Int {
+  move = @moves[index]
+  var ends: List<Int> = [@seconds]
+  for key, _ in move.unedited {
+    if @expected.get(key) is some(answer) and answer.ttl > move.short_ttl {
+      ends.push(@seconds + answer.ttl)
+    }
+  }
+
+  for it in @still_counted() {
+    is_own = move.unedited.get(it.key) is some(original)
+      and it.answer.ttl > min(original.ttl, move.short_ttl)
+    if is_own or it.awaited_by.has(index) {
+      ends.push(it.counts_until else (@seconds + it.answer.ttl))
+    }
+  }
+
+  ends.max() else panic("it has the present")
+}
+
+// Compares a zone's stragglers with the service's, and returns when they'd be ready, if ever.
+fn World.check_stragglers(edit self, index: Int, zone: Text) -> Int? {
+  search = Search(@state, move_id(index), @now()) else panic("its switch is ahead")
+  keys = @stragglers(index, zone).keys()
+  expect search.domains(@state).has(Name(zone)) == not keys.is_empty()
+  if keys.is_empty() { return none }
+
+  holder = @open_moves().filter(other => keys.any(key => @moves[other].unedited.has(key))).min()
+  var trial = copy self
+  trial.take_zone(index, zone)
+  ready_at = if holder is none { some(trial.switch_second(index)) } else { none }
+  behind = search.behind(@state, Name(zone))
+  expect behind.keys == keys.map(stored_key).sorted()
+  expect behind.held_by == holder.map(other => move_id(other))
+  expect behind.ready_at == ready_at.map(second => Moment.from_seconds(second))
+  if holder is not none { @seen.push("a held domain") }
+  ready_at
+}
+
+fn World.catch_up(edit self, index: Int, switch_by: Int?, excepted: [Text]) {
+  (id, stage, present) = (move_id(index), @moves[index].stage, @switch_second(index))
+  var chosen = List<Text>()
+  for zone in zone_names {
+    ready_at = @check_stragglers(index, zone) else continue
+    if excepted.has(zone) { continue }
+    if ready_at <= present or (switch_by is some(second) and ready_at <= second) {
+      chosen.push(zone)
+    } else {
+      @seen.push("a domain that's too late")
+    }
+  }
+
+  count = chosen.sum(zone => @stragglers(index, zone).size)
+  @change("ada", if stage == :planned { :operator } else { :administrator }, (state, now) => {
+    deadline = switch_by.map(second => Moment.from_seconds(second))
+    expect catch_up(edit state, id, deadline, Set.of(excepted.map(zone => Name(zone))), now)
+      == count
+  })
+
+  for zone in chosen { @take_zone(index, zone) }
+  _ = @check_aliases(index)
+  earliest = forecast.switch_time(@state, id, @now()).seconds()
+  expect earliest == @switch_second(index)
+  expect present <= earliest <= max(present, switch_by else present)
+  if count > 0 { @seen.push("a catch-up when {stage}") }
+  if earliest > present { @seen.push("a catch-up that adds a wait") }
+}
+
+// No record is unskipped in two unfinished moves, and each move skips what the model does.
+fn World.check_unskipped(self) {
+  var unskipped = Set<RecordKey>()
+  for index in @open_moves() {
+    id = move_id(index)
+    keys = @state.steps.keys_in(:under(id))
+      .map(key => key.1)
+      .filter(key => @state.has_unskipped(id, key))
+    expect keys == @moves[index].unedited.keys().map(stored_key).sorted()
+    expect not keys.any(key => unskipped.has(key))
+    unskipped.extend(keys)
   }
 }
 
@@ -244,7 +375,7 @@ fn World.advance(edit self, index: Int, wants_cancel: Bool) {
   }
 
   @change("ada", :administrator, (state, now) => {
-    stages.commit(edit state, "{index}", stage, now)
+    stages.commit(edit state, move_id(index), stage, now)
   }) catch e {
     expect stage == :switched and e.code == "too_early" and not @is_wait_over(index)
     if @has_outlasted_own_records(move) { @seen.push("a wait for another record") }
@@ -325,13 +456,13 @@ fn World.check_forecasts(edit self) {
   }
 
   for index, move in copy @moves {
-    expect forecast.earliest_switch(@state, "{index}") == outcome.switched_at.get(index)
+    expect forecast.earliest_switch(@state, move_id(index)) == outcome.switched_at.get(index)
     if outcome.switched_at.get(index) is some(at) and at > @now() { @seen.push("a later switch") }
     dates = move.changes.keys()
       .filter(from => not @is_reserved(from))
       .filter_map(from => outcome.free_at.get(from))
     last = if dates.size == move.changes.size { dates.max() } else { none }
-    expect forecast.earliest_retirement(@state, "{index}") == last
+    expect forecast.earliest_retirement(@state, move_id(index)) == last
   }
 }
 
@@ -349,7 +480,7 @@ fn random_changes(edit rng: Rng) -> Map<Text, Text> {
 
 fn World.take_random_step(edit self, edit rng: Rng) {
   zone = pick(edit rng, zone_names)
-  match rng.below(26) {
+  match rng.below(29) {
     0..=3 => {
       key = model_records.random_key(edit rng)
       match rng.below(8) {
@@ -371,6 +502,17 @@ fn World.take_random_step(edit self, edit rng: Rng) {
     16 => @load(zone)
     17 => @confirm(zone)
     18..=19 => @publish()
+    20..=22 => {
+      waiting = @open_moves().filter(index => @moves[index].stage != :switched)
+      switch_by = if rng.below(2) == 0 {
+        none
+      } else {
+        some(@seconds - 1 + rng.below(longest_ttl + 3))
+      }
+
+      excepted: List<Text> = if rng.below(6) == 0 { [zone] } else { [] }
+      if rng.choice(waiting) is some(index) { @catch_up(index, switch_by, excepted) }
+    }
     else => @seconds += rng.below(3)
   }
 }
@@ -385,6 +527,7 @@ fn play(seed: Int) -> List<Text> {
   for step in 0..400 {
     world.take_random_step(edit rng)
     for zone in zone_names { world.check_zone_file(zone) }
+    world.check_unskipped()
     for machine in machines {
       expect not (world.is_declared_free(machine) and world.is_needed(machine))
       standing = retirement.standing(world.state, ip(machine), world.now())
@@ -415,6 +558,16 @@ test "nothing is switched or freed early or late, and no edit is lost" {
   }
 
   expect seen.count(event => event == "a wait for another record") >= 20
+  for event in [
+    "a catch-up when planned",
+    "a catch-up when shortened",
+    "a catch-up that adds a wait",
+    "a domain that's too late",
+    "a held domain",
+  ] {
+    expect seen.count(other => other == event) >= 30
+  }
+
   for zone in zone_names {
     for type in ["A", "AAAA", "TXT"] {
       expect seen.count(event => event == "a switch of {type} in {zone}") >= 100
