@@ -68,3 +68,66 @@ test "whatever fails, a switch is saved whole or not at all, and a retry complet
     expect scenes.status_of(ada, "192.0.2.1") == "unpublished"
   })
 }
+
+test "when a catch-up races with an edit and a switch, the edit is kept and no switch is early" {
+  with_server(() => {
+    ada = administrator()
+    ann = add_customer(ada, "ann", ["ann.de 3600 A 192.0.2.1"])
+    move = ready_to_switch(ada)
+    _ = put(ann, "shop.ann.de 600 A 192.0.2.1")
+    statuses = simulate(only: [], () => tasks.map_index(3, i => {
+      reply = match i {
+        0 => ada.post("{move}/catch-up", `{"switch_by":"2030-01-01T00:00:00Z"}`)
+        1 => put(ann, "shop.ann.de 900 A 192.0.2.1,203.0.113.1")
+        else => ada.post("{move}/switch", "")
+      }
+
+      reply.status()
+    }))
+
+    after = ada.get(move)
+    outcome = (statuses, after.int_at("records"), after.int_at("skipped"))
+    is_unskipped = outcome == ([200, 200, 409], 2, 0)  // the edit, the catch-up, and the switch
+    expect is_unskipped
+      or outcome == ([200, 200, 409], 2, 1)  // the catch-up, the switch, and the edit
+      or outcome == ([200, 200, 200], 2, 1)  // the catch-up, the edit, and the switch
+      or outcome == ([409, 200, 200], 1, 0)  // the switch before the catch-up
+
+    publish(ada)
+    move_clock(1h)
+    for action in ["switch", "restore"] { _ = ada.post("{move}/{action}", "") }
+    address = if is_unskipped { "198.51.100.1" } else { "192.0.2.1" }
+    expect shown(ann) == ["ann.de 3600 A 198.51.100.1", "shop.ann.de 900 A {address},203.0.113.1"]
+  })
+}
+
+test "when two catch-ups and an upload race for a record, one gets it" {
+  with_server(() => {
+    ada = administrator()
+    ann = add_customer(ada, "ann", [])
+    moves = [plan(ada), plan(ada)]
+    _ = put(ann, "ann.de 60 A 192.0.2.1")
+    counts = simulate(only: [], () => tasks.map_index(3, i => {
+      if i < 2 { return ada.post("{moves[i]}/catch-up", `{}`).int_at("taken") }
+      reply = scenes.upload(ada, [("192.0.2.1", "198.51.100.2")])
+      if reply.status() == 409 { 0 } else { reply.int_at("records") }
+    }))
+
+    expect counts.sorted() == [0, 0, 1]
+  })
+}
+
+test "whatever fails, a catch-up is saved whole or not at all" {
+  with_server(() => {
+    ada = administrator()
+    ann = add_customer(ada, "ann", [])
+    move = ready_to_switch(ada)
+    for line in ["ann.de 3600 A 192.0.2.1", "www.ann.de 60 CNAME ann.de"] { _ = put(ann, line) }
+    reply = simulate(() => ada.post("{move}/catch-up", `{"switch_by":"2100-01-01T00:00:00Z"}`))
+
+    after = ada.get(move)
+    outcome = (after.int_at("records"), after.int_at("aliases"), shown(ann)[0])
+    expect outcome is (1, 1, "ann.de 300 A 192.0.2.1") | (0, 0, "ann.de 3600 A 192.0.2.1")
+    if reply.end is :status(200) { expect outcome.0 == 1 }
+  })
+}
