@@ -11,6 +11,7 @@ data NewDomain is Json { name: Text, customer: Text, records: List<Record> }
 pub data Change { from: Text, to: Text }
 data NewMove is Json { changes: List<Change>, short_ttl: Int }
 pub data Move is Json { id: Text, records: Int, aliases: Int, skipped: Int }
+data CaughtUp is Json { taken: Int }
 pub data Zone { domain: Text, serial: Int }
 data Zones is Json { items: List<Zone> }
 data Publication is Json { zones: List<Zone> }
@@ -53,6 +54,11 @@ pub fn register(api: web.Client, customer: Str, name: Str, take records: List<Re
 
 pub fn upload(api: web.Client, changes: List<Change>) -> Move {
   api.post_json<Move>("/moves", json.encode(NewMove { changes, short_ttl: 1 }))
+}
+
+// Takes every straggler that isn't held, and returns how many.
+pub fn catch_up(api: web.Client, move: Move) -> Int {
+  api.post_json<CaughtUp>("/moves/{move.id}/catch-up", `{"switch_by":"9999-01-01T00:00:00Z"}`).taken
 }
 
 pub fn confirm(api: web.Client, zones: List<Zone>) {
