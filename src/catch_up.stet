@@ -1,12 +1,57 @@
 // Brings a move's stragglers into it, before its switch.
 import error
+import server/store
 import ./names { Name }
 import ./planner { DomainShare, MoveTooLarge, NewAddresses, max_move_bytes, max_steps }
 import ./plans { Alias }
 import ./stages
-import ./state { RecordKey, State }
+import ./state { PlanKey, RecordKey, State, only_writes }
 import ./stragglers { Search }
 import ./warnings
+
+// Whether the move has planned the record from what was last saved, and brought it to its stage.
+spec fn is_taken(before: State, after: State, id: Text, key: RecordKey) -> Bool {
+  before.records.row(key) is some(saved)
+    and before.moves.row(id) is some(move)
+    and after.steps.row((id, key)) is some(step)
+    and after.is_in_hand(id, key)
+    and step.original == saved.set
+    and step.reached == move.stage
+    and after.records.row(key)?.set == step.set_after(move.stage, move.short_ttl)
+    and (move.stage == :shortened or after.records.row(key) == saved)
+}
+
+spec fn is_untouched(before: State, after: State, id: Text, key: RecordKey) -> Bool {
+  after.records.row(key) == before.records.row(key)
+    and after.steps.row((id, key)) == before.steps.row((id, key))
+}
+
+spec fn may_take(state: State, id: Text, key: RecordKey, excepted: Set<Name>) -> Bool {
+  state.is_straggler(id, key) and not state.is_in_open_move(key) and not excepted.has(key.domain)
+}
+
+// Nothing has happened to the table but in this move's rows.
+spec fn keeps_others<K: store.SavedKey, V: Copy + Owned + Equal, By: store.Indexes<(Text, K), V>>(
+  before: store.Table<(Text, K), V, store.InMemory, By>,
+  after: store.Table<(Text, K), V, store.InMemory, By>,
+  id: Text,
+) -> Bool {
+  every key: (Text, K) { key.0 == id or after.row(key) == before.row(key) }
+}
+
+// Whether each row that has changed is this move's, and is gone or isn't in a left-out domain.
+spec fn only_finds<V: Copy + Owned + Equal, By: store.Indexes<PlanKey, V>>(
+  before: store.Table<PlanKey, V, store.InMemory, By>,
+  after: store.Table<PlanKey, V, store.InMemory, By>,
+  id: Text,
+  state: State,
+) -> Bool {
+  every key: PlanKey {
+    after.row(key) == before.row(key)
+      or (key.0 == id
+        and (after.row(key) is none or state.left_out.row((id, key.1.domain)) is none))
+  }
+}
 
 // Returns how many records it took.
 pub fn catch_up(
@@ -16,6 +61,48 @@ pub fn catch_up(
   excepted: Set<Name>,
   now: Moment,
 ) -> Size {
+  // It only takes stragglers that no other move has, outside the excepted domains, and leaves every
+  // other record as it is.
+  claim if succeeds {
+    every key: RecordKey {
+      is_untouched(old state, state, id, key)
+        or (may_take(old state, id, key, excepted)
+          and is_taken(old state, state, id, key)
+          and state.listed_domains.row((id, key.domain))
+            == (old state).domains.row(key.domain)?.serial)
+    }
+  }
+
+  // It renews the listed serial only of a domain that it takes.
+  claim if succeeds {
+    every key: (Text, Name) {
+      state.listed_domains.row(key) == (old state).listed_domains.row(key)
+        or (key.0 == id
+          and state.listed_domains.row(key) == (old state).domains.row(key.1)?.serial
+          and any taken: RecordKey {
+            taken.domain == key.1
+              and may_take(old state, id, taken, excepted)
+              and state.is_in_hand(id, taken)
+          })
+    }
+  }
+
+  // Nothing else changes, but this move's aliases and warnings. A refusal changes nothing.
+  claim if succeeds {
+    (old state).moves.row(id)?.stage is some(:planned | :shortened)
+      and only_writes(old state, state, id, now)
+      and identical(state.moves, (old state).moves)
+      and identical(state.address_changes, (old state).address_changes)
+      and identical(state.left_out, (old state).left_out)
+      and keeps_others((old state).steps, state.steps, id)
+      and only_finds((old state).aliases, state.aliases, id, state)
+      and only_finds((old state).warnings, state.warnings, id, state)
+  } else {
+    identical(state, old state)
+  }
+
+  claim if succeeds and (old state).has_sound_revisions() { state.has_sound_revisions() }
+
   move = error.found(state.moves.get(id))
   search = Search(state, id, now)
     else fail error.conflict("a move that's {move.stage} can't be caught up", code: "wrong_stage")
@@ -24,23 +111,20 @@ pub fn catch_up(
   new_addresses = uploaded_changes(state, id)
 
   // As at an upload, these are the serials from before any record is shortened.
-  for domain in Set.of(keys.map(key => key.domain)) {
-    state.listed_domains.put((id, domain), state.domain(domain).serial)
-  }
-
-  for key in keys {
-    state.steps.put((id, key), planner.step_for(state.record(key), new_addresses))
-    stages.apply_step(edit state, move, (id, key))
-  }
-
-  left_out = Set.of(state.left_out_of(id))
-  refresh_aliases(edit state, id, left_out)
-  refresh_warnings(edit state, id, new_addresses, left_out)
+  list_domains(edit state, id, keys)
+  take_records(edit state, id, keys, new_addresses)
+  refresh_aliases(edit state, id)
+  refresh_warnings(edit state, id, new_addresses)
   keys.size
 }
 
 // All the stragglers of each domain that isn't excepted, and would be ready by the deadline.
 fn choose(state: State, search: Search, deadline: Moment, excepted: Set<Name>) -> Set<RecordKey> {
+  proved require search.suits(state)
+  claim if succeeds {
+    every key in result { may_take(state, search.move_id, key, excepted) }
+  }
+
   var keys = Set<RecordKey>(), shares = List<DomainShare>()
   for domain in search.domains(state).difference(excepted) {
     behind = search.behind(state, domain)
@@ -75,9 +159,70 @@ fn uploaded_changes(state: State, id: Str) -> NewAddresses {
   Map.of(state.address_changes.all().under(id).values(), change => (change.from, change.to))
 }
 
+fn list_domains(edit state: State, id: Str, keys: Set<RecordKey>) {
+  claim identical(state, State { ..old state, listed_domains: state.listed_domains })
+  claim every key in keys {
+    state.listed_domains.row((id, key.domain)) is some(serial)
+      and serial == state.domains.row(key.domain)?.serial
+  }
+
+  claim every listed: (Text, Name) {
+    state.listed_domains.row(listed) == (old state).listed_domains.row(listed)
+      or (listed.0 == id and any key in keys { key.domain == listed.1 })
+  }
+
+  for key in keys {
+    state.listed_domains.put((id, key.domain), state.domain(key.domain).serial)
+  }
+}
+
+spec fn only_takes(before: State, after: State, id: Text) -> Bool {
+  identical(after, State {
+    ..before,
+    domains: after.domains,
+    records: after.records,
+    old_versions: after.old_versions,
+    steps: after.steps,
+  })
+    and keeps_others(before.steps, after.steps, id)
+    and (every now: Moment { only_writes(before, after, id, now) })
+    and (not before.has_sound_revisions() or after.has_sound_revisions())
+}
+
+fn take_records(edit state: State, id: Str, keys: Set<RecordKey>, new_addresses: NewAddresses) {
+  proved require state.moves.row(id)?.stage is some(:planned | :shortened)
+  claim only_takes(old state, state, id)
+  claim every key: RecordKey {
+    if keys.has(key) {
+      is_taken(old state, state, id, key)
+    } else {
+      is_untouched(old state, state, id, key)
+    }
+  }
+
+  move = state.move(id)
+  for key in keys {
+    invariant only_takes(old state, state, id)
+    invariant every other: RecordKey {
+      if keys.has(other) and not _rest.has(other) {
+        is_taken(old state, state, id, other)
+      } else {
+        is_untouched(old state, state, id, other)
+      }
+    }
+
+    state.steps.put((id, key), planner.step_for(state.record(key), new_addresses))
+    stages.apply_step(edit state, move, (id, key))
+  }
+}
+
 // This lists no domain, so an alias that's found adds no wait, and one that's gone drops none. Like
 // `refresh_warnings`, it writes only the rows that differ, since there may be very many.
-fn refresh_aliases(edit state: State, id: Str, left_out: Set<Name>) {
+fn refresh_aliases(edit state: State, id: Str) {
+  claim identical(state, State { ..old state, aliases: state.aliases })
+  claim only_finds((old state).aliases, state.aliases, id, state)
+
+  left_out = Set.of(state.left_out_of(id))
   planned = state.steps.keys_in(:under(id)).map(((_, key)) => key)
   targets = planner.aliases_of(state, planned.filter(key => state.has_unskipped(id, key)), left_out)
   for key in state.aliases.keys_in(:under(id)) {
@@ -91,8 +236,11 @@ fn refresh_aliases(edit state: State, id: Str, left_out: Set<Name>) {
   }
 }
 
-fn refresh_warnings(edit state: State, id: Str, new_addresses: NewAddresses, left_out: Set<Name>) {
-  failing = warnings.failing_policies(state, new_addresses, left_out)
+fn refresh_warnings(edit state: State, id: Str, new_addresses: NewAddresses) {
+  claim identical(state, State { ..old state, warnings: state.warnings })
+  claim only_finds((old state).warnings, state.warnings, id, state)
+
+  failing = warnings.failing_policies(state, new_addresses, Set.of(state.left_out_of(id)))
   for key in state.warnings.keys_in(:under(id)) {
     if not failing.has(key.1) { state.warnings.remove(key) }
   }

@@ -47,6 +47,7 @@ spec fn is_faithful(
   state.records.row(key) is some(record)
     and step.original == record.set
     and step.revision == record.revision
+    and step.reached == :planned
     and record.set.moves_to(step.new_values, new_addresses)
 }
 
@@ -217,6 +218,9 @@ pub fn plan_move(
 }
 
 pub fn step_for(record: Record, new_addresses: NewAddresses) -> Step {
+  claim result.original == record.set and result.revision == record.revision
+  claim result.reached == :planned and record.set.moves_to(result.new_values, new_addresses)
+
   new_values = record.set.moved(new_addresses).values
   Step { original: record.set, new_values, revision: record.revision }
 }

@@ -258,7 +258,22 @@ pub fn State.old_addresses(self, move_id: Str) -> Set<Addr> {
   Set.of(@address_changes.all().under(move_id).values().map(change => change.from))
 }
 
+// Whether the record names one of the move's old addresses outside its left-out domains, and the
+// move has skipped it or doesn't list it.
+pub spec fn State.is_straggler(self, id: Text, key: RecordKey) -> Bool {
+  @records.row(key) is some(record)
+    and @left_out.row((id, key.domain)) is none
+    and not @is_in_hand(id, key)
+    and any address: Addr {
+      @is_old_address(id, address) and record.set.points_to(address)
+    }
+}
+
 pub fn State.left_out_of(self, move_id: Str) -> List<Name> {
+  claim every name: Name {
+    result.has(name) == (@left_out.row((move_id, name)) is not none)
+  }
+
   @left_out.keys_in(:under(move_id)).map(((_, name)) => name)
 }
 

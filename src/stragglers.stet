@@ -12,8 +12,19 @@ pub data Behind { keys: List<RecordKey>, held_by: Text?, ready_at: Moment? }
 // What's the same for each of a move's domains. Use one with a single State.
 pub data Search { move_id: Text, now: Moment, old_addresses: Set<Addr>, earliest_switch: Moment }
 
+pub spec fn Search.suits(self, state: State) -> Bool {
+  every address: Addr {
+    @old_addresses.has(address) == state.is_old_address(@move_id, address)
+  }
+}
+
 // Returns none if the move has no switch ahead of it, and so no stragglers.
 pub fn Search.new(state: State, move_id: Str, now: Moment) -> Search? {
+  claim (result is not none) == (state.moves.row(move_id)?.stage is some(:planned | :shortened))
+  claim if result is some(search) {
+    search.move_id == move_id and search.now == now and search.suits(state)
+  }
+
   if not state.move(move_id).stage.awaits_switch { return none }
   earliest_switch = forecast.switch_time(state, move_id, now)
   Search { move_id, now, old_addresses: state.old_addresses(move_id), earliest_switch }
@@ -21,6 +32,8 @@ pub fn Search.new(state: State, move_id: Str, now: Moment) -> Search? {
 
 // The domains that have stragglers. There may be too many records to hold all their keys.
 pub fn Search.domains(self, state: State) -> Set<Name> {
+  claim every name in result { state.left_out.row((@move_id, name)) is none }
+
   var names = Set<Name>()
   for address in @old_addresses {
     for row in state.records.all_with_key(it => it.address, address_key(address)) {
@@ -35,6 +48,15 @@ pub fn Search.domains(self, state: State) -> Set<Name> {
 
 // For one of the domains that `domains` returned.
 pub fn Search.behind(self, state: State, domain: Name) -> Behind {
+  proved require @suits(state) and state.left_out.row((@move_id, domain)) is none
+  claim every key: RecordKey {
+    result.keys.has(key) == (key.domain == domain and state.is_straggler(@move_id, key))
+  }
+
+  claim if result.ready_at is not none {
+    every key in result.keys { not state.is_in_open_move(key) }
+  }
+
   keys = @keys_in(state, domain)
   held_by = keys.filter_map(key => state.open_move_of(key)).min()
   ready_at = if held_by is none { some(@ready_at(state, domain, keys)) } else { none }
@@ -42,9 +64,23 @@ pub fn Search.behind(self, state: State, domain: Name) -> Behind {
 }
 
 fn Search.keys_in(self, state: State, domain: Name) -> List<RecordKey> {
+  proved require @suits(state) and state.left_out.row((@move_id, domain)) is none
+  claim every key: RecordKey {
+    result.has(key) == (key.domain == domain and state.is_straggler(@move_id, key))
+  }
+
   var keys = List<RecordKey>()
   for row in state.records.all_with_key(it => it.domain, domain) {
+    invariant every key in keys { key.domain == domain and state.is_straggler(@move_id, key) }
+    invariant every key: RecordKey {
+      if key.domain == domain and state.is_straggler(@move_id, key) {
+        keys.has(key) or _rest.rows_left().has(key)
+      }
+    }
+
     names_old_address = row.value().set.addresses().any(address => @old_addresses.has(address))
+    prove state.is_straggler(@move_id, row.key())
+      == (names_old_address and not state.is_in_hand(@move_id, row.key()))
     if names_old_address and not state.has_unskipped(@move_id, row.key()) { keys.push(row.key()) }
   }
 
@@ -52,6 +88,8 @@ fn Search.keys_in(self, state: State, domain: Name) -> List<RecordKey> {
 }
 
 fn Search.ready_at(self, state: State, domain: Name, keys: [RecordKey]) -> Moment {
+  proved require @suits(state)
+
   short_ttl = state.move(@move_id).short_ttl
   hosts = state.replaced_hosts(@move_id, domain, state.domain(domain).serial, @old_addresses)
   var earliest = max(@earliest_switch, all_forgotten(hosts, @now))

@@ -34,11 +34,16 @@ fn list_stragglers(
     if not state.moves.has(id) { fail error.not_found() }
     search = Search(state, id, now) else return Listing<BehindView> { items: [], next: none }
     names = search.domains(state)
-    listing(state.domains.all().page<BehindView>(paging.from, paging.limit, (domain, _) => {
-      if not names.has(domain) { return none }
+    page = state.domains.all().page<Name>(paging.from, paging.limit, (domain, _) => {
+      if names.has(domain) { domain } else { none }
+    })
+
+    items = page.items.map(domain => {
       Behind { keys, held_by, ready_at } = search.behind(state, domain)
       BehindView { domain, records: keys.size, held_by, ready_at }
-    }))
+    })
+
+    Listing { items, next: page.next }
   })
 }
 
