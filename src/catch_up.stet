@@ -1,9 +1,10 @@
 // Brings a move's stragglers into it, before its switch.
+import addr { Addr }
 import error
 import server/store
 import ./names { Name }
 import ./planner { DomainShare, MoveTooLarge, NewAddresses, max_move_bytes, max_steps }
-import ./plans { Alias }
+import ./plans { AddressChange, Alias }
 import ./stages
 import ./state { PlanKey, RecordKey, State, only_writes }
 import ./stragglers { Search }
@@ -19,6 +20,11 @@ spec fn is_taken(before: State, after: State, id: Text, key: RecordKey) -> Bool 
     and step.reached == move.stage
     and after.records.row(key)?.set == step.set_after(move.stage, move.short_ttl)
     and (move.stage == :shortened or after.records.row(key) == saved)
+}
+
+spec fn is_moved(state: State, id: Text, key: RecordKey, new_addresses: Map<Addr, Addr>) -> Bool {
+  state.steps.row((id, key)) is some(step)
+    and step.original.moves_to(step.new_values, new_addresses)
 }
 
 spec fn is_untouched(before: State, after: State, id: Text, key: RecordKey) -> Bool {
@@ -70,6 +76,15 @@ pub fn catch_up(
           and is_taken(old state, state, id, key)
           and state.listed_domains.row((id, key.domain))
             == (old state).domains.row(key.domain)?.serial)
+    }
+  }
+
+  // A taken record's plan differs from that save only by the uploaded changes.
+  claim if succeeds {
+    every key: RecordKey {
+      if not is_untouched(old state, state, id, key) {
+        is_moved(state, id, key, uploaded_changes(old state, id))
+      }
     }
   }
 
@@ -156,6 +171,13 @@ fn has_room(state: State, id: Str, keys: Set<RecordKey>) -> Bool {
 }
 
 fn uploaded_changes(state: State, id: Str) -> NewAddresses {
+  claim every address: Addr { result.has(address) == state.is_old_address(id, address) }
+  claim every from, to in result {
+    any key: (Text, Int) {
+      key.0 == id and state.address_changes.row(key) == AddressChange { from, to }
+    }
+  }
+
   Map.of(state.address_changes.all().under(id).values(), change => (change.from, change.to))
 }
 
@@ -194,7 +216,7 @@ fn take_records(edit state: State, id: Str, keys: Set<RecordKey>, new_addresses:
   claim only_takes(old state, state, id)
   claim every key: RecordKey {
     if keys.has(key) {
-      is_taken(old state, state, id, key)
+      is_taken(old state, state, id, key) and is_moved(state, id, key, new_addresses)
     } else {
       is_untouched(old state, state, id, key)
     }
@@ -205,7 +227,7 @@ fn take_records(edit state: State, id: Str, keys: Set<RecordKey>, new_addresses:
     invariant only_takes(old state, state, id)
     invariant every other: RecordKey {
       if keys.has(other) and not _rest.has(other) {
-        is_taken(old state, state, id, other)
+        is_taken(old state, state, id, other) and is_moved(state, id, other, new_addresses)
       } else {
         is_untouched(old state, state, id, other)
       }

@@ -274,6 +274,12 @@ pub State is saved_state.Stored {
       proved require if before.has_sound_revisions() { keeps_lifetimes }
       proved require if before.has_sound_revisions() { notices_edits(before, after) }
       proved require if before.has_sound_plans() { after.has_sound_plans() }
+      proved require if before.has_sound_revisions()
+          and before.has_sound_plans()
+          and before.shares_no_record() {
+        after.shares_no_record()
+      }
+
       proved require if before.has_sound_plans() { finds_none_left_out and spares_left_out }
     }
   }
@@ -317,6 +323,24 @@ spec fn State.has_sound_plans(self) -> Bool {
 }
 
 pub proof fn new_state_has_sound_plans() { claim State {}.has_sound_plans() }
+
+// No record is unskipped in two unfinished moves.
+spec fn State.shares_no_record(self) -> Bool {
+  every id: Text, other: Text, key: RecordKey {
+    if @is_in_hand(id, key)
+        and @is_in_hand(other, key)
+        and @is_unfinished(id)
+        and @is_unfinished(other) {
+      id == other
+    }
+  }
+}
+
+spec fn State.is_unfinished(self, id: Text) -> Bool {
+  @moves.row(id)?.stage is some(:planned | :shortened | :switched)
+}
+
+pub proof fn new_state_shares_no_record() { claim State {}.shares_no_record() }
 
 // Once a record has been saved or deleted by anything but a move, that move never has it in hand
 // again, unless a catch-up plans it from the save that's there then.
