@@ -2,12 +2,13 @@
 import addr { Addr }
 import error
 import server/store
+import ./forecast { is_ready_by }
 import ./names { Name }
 import ./planner { DomainShare, MoveTooLarge, NewAddresses, max_move_bytes, max_steps }
 import ./plans { AddressChange, Alias }
 import ./stages
-import ./state { PlanKey, RecordKey, State, only_writes }
-import ./stragglers { Search }
+import ./state { PlanKey, RecordKey, State, VersionKey, only_writes }
+import ./stragglers { Search, adds_no_wait_past }
 import ./warnings
 
 // Whether the move has planned the record from what was last saved, and brought it to its stage.
@@ -88,6 +89,15 @@ pub fn catch_up(
     }
   }
 
+  // It never puts the switch later than both `switch_by` and what it was.
+  claim if succeeds {
+    every deadline: Moment {
+      if is_ready_by(old state, id, now, deadline) and (switch_by else now) <= deadline {
+        is_ready_by(state, id, now, deadline)
+      }
+    }
+  }
+
   // It renews the listed serial only of a domain that it takes.
   claim if succeeds {
     every key: (Text, Name) {
@@ -138,6 +148,12 @@ fn choose(state: State, search: Search, deadline: Moment, excepted: Set<Name>) -
   proved require search.suits(state)
   claim if succeeds {
     every key in result { may_take(state, search.move_id, key, excepted) }
+  }
+
+  claim if succeeds {
+    every key in result {
+      adds_no_wait_past(state, search.move_id, key, search.now, deadline)
+    }
   }
 
   var keys = Set<RecordKey>(), shares = List<DomainShare>()
@@ -211,9 +227,22 @@ spec fn only_takes(before: State, after: State, id: Text) -> Bool {
     and (not before.has_sound_revisions() or after.has_sound_revisions())
 }
 
+// Each new old version is one of these records, as it was before it was shortened.
+spec fn only_replaces(before: State, after: State, id: Text, keys: Set<RecordKey>) -> Bool {
+  every key: VersionKey {
+    after.old_versions.row(key) == before.old_versions.row(key)
+      or (keys.has(key.0)
+        and after.old_versions.row(key) is some(version)
+        and version.withdrawn_at is none
+        and version.ttl == before.records.row(key.0)?.set.ttl
+        and before.moves.row(id) is some(move)
+        and version.ttl > move.short_ttl)
+  }
+}
+
 fn take_records(edit state: State, id: Str, keys: Set<RecordKey>, new_addresses: NewAddresses) {
   proved require state.moves.row(id)?.stage is some(:planned | :shortened)
-  claim only_takes(old state, state, id)
+  claim only_takes(old state, state, id) and only_replaces(old state, state, id, keys)
   claim every key: RecordKey {
     if keys.has(key) {
       is_taken(old state, state, id, key) and is_moved(state, id, key, new_addresses)
@@ -224,7 +253,7 @@ fn take_records(edit state: State, id: Str, keys: Set<RecordKey>, new_addresses:
 
   move = state.move(id)
   for key in keys {
-    invariant only_takes(old state, state, id)
+    invariant only_takes(old state, state, id) and only_replaces(old state, state, id, keys)
     invariant every other: RecordKey {
       if keys.has(other) and not _rest.has(other) {
         is_taken(old state, state, id, other) and is_moved(state, id, other, new_addresses)

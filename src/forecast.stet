@@ -5,7 +5,7 @@ import addr { Addr }
 import ./old_versions { OldVersion }
 import ./records { Ttl }
 import ./retirement
-import ./state { address_key, RecordKey, State }
+import ./state { address_key, RecordKey, State, VersionKey }
 
 // The addresses that a record has after its switch, and when nobody will remember any other.
 data Release { kept: Set<Addr>, at: Moment }
@@ -29,11 +29,76 @@ pub fn Forecast.earliest_switch(edit self, state: State, move_id: Str) -> Moment
   earliest
 }
 
+// Whether all that the move's switch waits for would have run out by the deadline.
+pub spec fn is_ready_by(state: State, id: Text, now: Moment, deadline: Moment) -> Bool {
+  now <= deadline
+    and (every key: RecordKey {
+      if state.is_in_hand(id, key) { is_step_ready_by(state, id, key, now, deadline) }
+    })
+    and every key: VersionKey {
+      if state.is_awaited_host(id, key) { is_forgotten_by(state, key, now, deadline) }
+    }
+}
+
+spec fn is_step_ready_by(
+  state: State,
+  id: Text,
+  key: RecordKey,
+  now: Moment,
+  deadline: Moment,
+) -> Bool {
+  state.steps.row((id, key)) is some(step)
+    and state.moves.row(id) is some(move)
+    and is_outlasted_by(
+      state,
+      key,
+      step.set_after(move.stage, move.short_ttl).ttl,
+      move.short_ttl,
+      now,
+      deadline,
+    )
+}
+
+pub spec fn is_outlasted_by(
+  state: State,
+  key: RecordKey,
+  ttl: Ttl,
+  short_ttl: Ttl,
+  now: Moment,
+  deadline: Moment,
+) -> Bool {
+  (ttl <= short_ttl or now + Duration.from_seconds(ttl) <= deadline) and every revision: Int {
+    if state.old_versions.row((key, revision)) is some(version)
+        and version.ttl > min(ttl, short_ttl) {
+      version.earliest_forgotten(now) <= deadline
+    }
+  }
+}
+
+pub spec fn is_forgotten_by(state: State, key: VersionKey, now: Moment, deadline: Moment) -> Bool {
+  state.old_versions.row(key) is some(version) and version.earliest_forgotten(now) <= deadline
+}
+
 // For a move that has a switch ahead of it.
 pub fn switch_time(state: State, move_id: Str, now: Moment) -> Moment {
+  claim every deadline: Moment {
+    (result <= deadline) == is_ready_by(state, move_id, now, deadline)
+  }
+
   move = state.move(move_id)
   var earliest = now
   for row in state.steps.all().under(move_id) {
+    invariant now <= earliest
+    invariant every deadline: Moment {
+      if is_ready_by(state, move_id, now, deadline) { earliest <= deadline }
+    }
+
+    invariant every key: RecordKey {
+      if state.is_in_hand(move_id, key) and not _rest.rows_left().has((move_id, key)) {
+        is_step_ready_by(state, move_id, key, now, earliest)
+      }
+    }
+
     (key, step) = (row.key().1, row.value())
     if not state.is_unedited(key, step) { continue }
     ttl = step.set_after(move.stage, move.short_ttl).ttl
@@ -41,7 +106,20 @@ pub fn switch_time(state: State, move_id: Str, now: Moment) -> Moment {
   }
 
   old_addresses = state.old_addresses(move_id)
-  for listed in state.listed_domains.keys_in(:under(move_id)) {
+  spec steps_ready = earliest
+  domains = state.listed_domains.keys_in(:under(move_id))
+  for done, listed in domains {
+    invariant steps_ready <= earliest
+    invariant every deadline: Moment {
+      if is_ready_by(state, move_id, now, deadline) { earliest <= deadline }
+    }
+
+    invariant every key: VersionKey {
+      if state.is_awaited_host(move_id, key) and domains[..done].has((move_id, key.0.domain)) {
+        is_forgotten_by(state, key, now, earliest)
+      }
+    }
+
     earliest = max(earliest, all_forgotten(state.hosts_to_outlast(listed, old_addresses), now))
   }
 
@@ -56,11 +134,19 @@ pub fn record_outlasted(
   short_ttl: Ttl,
   now: Moment,
 ) -> Moment {
+  claim every deadline: Moment {
+    (result <= deadline)
+      == (now <= deadline and is_outlasted_by(state, key, ttl, short_ttl, now, deadline))
+  }
+
   earlier = all_forgotten(state.versions_longer_than(key, min(ttl, short_ttl)), now)
   if ttl > short_ttl { max(earlier, now + Duration.from_seconds(ttl)) } else { earlier }
 }
 
 pub fn all_forgotten(versions: [OldVersion], now: Moment) -> Moment {
+  claim now <= result and every version in versions { version.earliest_forgotten(now) <= result }
+  claim result == now or any version in versions { version.earliest_forgotten(now) == result }
+
   var earliest = now
   for version in versions { earliest = max(earliest, version.earliest_forgotten(now)) }
   earliest

@@ -245,7 +245,30 @@ pub fn State.versions_to_outlast(self, plan_key: PlanKey) -> List<OldVersion> {
 }
 
 pub fn State.versions_longer_than(self, key: RecordKey, ttl: Ttl) -> List<OldVersion> {
-  @old_versions.all().under(key).values().filter(version => version.ttl > ttl)
+  claim every revision: Int {
+    if @old_versions.row((key, revision)) is some(version) and version.ttl > ttl {
+      result.has(version)
+    }
+  }
+
+  claim every version in result {
+    version.ttl > ttl
+      and any stored: VersionKey { stored.0 == key and @old_versions.row(stored) == version }
+  }
+
+  var versions = List<OldVersion>()
+  for row in @old_versions.all().under(key) {
+    invariant every revision: Int {
+      if @old_versions.row((key, revision)) is some(longer) and longer.ttl > ttl {
+        versions.has(longer) or _rest.rows_left().has((key, revision))
+      }
+    }
+
+    version = row.value()
+    if version.ttl > ttl { versions.push(version) }
+  }
+
+  versions
 }
 
 pub spec fn State.is_old_address(self, id: Text, address: Addr) -> Bool {

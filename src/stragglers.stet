@@ -1,9 +1,9 @@
 // Finds the records that name one of a move's old addresses, and that it has skipped or doesn't
 // list.
 import addr { Addr }
-import ./forecast { all_forgotten, record_outlasted }
+import ./forecast { all_forgotten, is_forgotten_by, is_outlasted_by, is_ready_by, record_outlasted }
 import ./names { Name }
-import ./state { address_key, RecordKey, State }
+import ./state { address_key, RecordKey, State, VersionKey }
 
 // One domain's stragglers. `held_by` is the earliest other move that has one of them. If there's
 // none, `ready_at` is when the switch could be if this domain alone were taken now.
@@ -18,11 +18,36 @@ pub spec fn Search.suits(self, state: State) -> Bool {
   }
 }
 
+// Whether all that taking the record adds to the move's wait would have run out by the deadline.
+pub spec fn adds_no_wait_past(
+  state: State,
+  id: Text,
+  key: RecordKey,
+  now: Moment,
+  deadline: Moment,
+) -> Bool {
+  state.records.row(key) is some(record)
+    and state.moves.row(id) is some(move)
+    and state.domains.row(key.domain) is some(domain)
+    and is_outlasted_by(state, key, record.set.ttl, move.short_ttl, now, deadline)
+    and every host: VersionKey {
+      if host.0.domain == key.domain and state.is_replaced_host(id, host, domain.serial) {
+        is_forgotten_by(state, host, now, deadline)
+      }
+    }
+}
+
 // Returns none if the move has no switch ahead of it, and so no stragglers.
 pub fn Search.new(state: State, move_id: Str, now: Moment) -> Search? {
   claim (result is not none) == (state.moves.row(move_id)?.stage is some(:planned | :shortened))
   claim if result is some(search) {
     search.move_id == move_id and search.now == now and search.suits(state)
+  }
+
+  claim if result is some(search) {
+    every deadline: Moment {
+      (search.earliest_switch <= deadline) == is_ready_by(state, move_id, now, deadline)
+    }
   }
 
   if not state.move(move_id).stage.awaits_switch { return none }
@@ -57,6 +82,10 @@ pub fn Search.behind(self, state: State, domain: Name) -> Behind {
     every key in result.keys { not state.is_in_open_move(key) }
   }
 
+  claim if result.ready_at is some(ready_at) {
+    every key in result.keys { adds_no_wait_past(state, @move_id, key, @now, ready_at) }
+  }
+
   keys = @keys_in(state, domain)
   held_by = keys.filter_map(key => state.open_move_of(key)).min()
   ready_at = if held_by is none { some(@ready_at(state, domain, keys)) } else { none }
@@ -88,7 +117,8 @@ fn Search.keys_in(self, state: State, domain: Name) -> List<RecordKey> {
 }
 
 fn Search.ready_at(self, state: State, domain: Name, keys: [RecordKey]) -> Moment {
-  proved require @suits(state)
+  proved require @suits(state) and every key in keys { key.domain == domain }
+  claim every key in keys { adds_no_wait_past(state, @move_id, key, @now, result) }
 
   short_ttl = state.move(@move_id).short_ttl
   hosts = state.replaced_hosts(@move_id, domain, state.domain(domain).serial, @old_addresses)
