@@ -116,7 +116,7 @@ These rules are in src/rules.stet. They're also checked before each change is sa
 - Only an administrator confirms a publication. The confirmed serial never goes back, and never passes the domain's.
 - Each replaced or deleted record is kept as an old version, with its addresses and lifetime. That's withdrawn only by a publication that covers it, and kept until its lifetime has run out from then. \*
 - An operator uploads a move, which starts from records as they are and that no other open move has. Its address changes and short lifetime then stay as they were uploaded, and so does each record's plan until that record is edited.
-- After the upload, only a catch-up gives a move a new or edited record, or changes its aliases and warnings. That's an operator's while the move is planned, and an administrator's while it's shortened. It too starts from records as they are and that no other open move has, and brings them to the move's stage.
+- After its upload, a move takes a new or edited record, or changes its aliases and warnings, only as a catch-up may: for an operator while it's planned or an administrator while it's shortened, and never along with a stage. A taken record starts as it is, is in no other open move, and is brought to the move's stage.
 - No record is unskipped in two unfinished moves. This one is proved, but not checked again. \*
 - The stages go in order, once each. Only an administrator commits one, apart from canceling an upload. Each gives every unedited record what the plan has for it.
 - A switch is committed only when, for each record that it changes, every old version with a longer lifetime than the shortened record's was withdrawn at least its own lifetime ago. So was every A or AAAA version that the second rule under "What a switch waits for" names.
