@@ -1,16 +1,12 @@
 import json
 import time
-import server/scenarios { Reply, TestClient, checkpoint, kill, move_clock, start }
+import server/scenarios { Reply, TestClient, kill, move_clock, start }
+import ../move_scenes { Scene, counts, now, refusal, serial_of }
 import ../scenes { add_customer, add_operator, administrator, path_of, publish, shown, with_server }
 
 with scenarios
 
-// A move from 192.0.2.1 that has web.host.de, whose lifetime is a day. Times are in seconds from
-// `began`.
-data Scene { ada: TestClient, path: Text, began: Moment }
-
-fn now() -> Moment { Moment.from_ms(checkpoint().at) }
-
+// A move from 192.0.2.1 that has web.host.de, whose lifetime is a day.
 fn uploaded(leave_out: List<Text> = []) -> Scene {
   ada = administrator()
   _ = add_customer(ada, "host", ["web.host.de 86400 A 192.0.2.1"])
@@ -28,48 +24,8 @@ fn customer(name: Str, lines: [Text] = []) -> TestClient {
   add_customer(administrator(), name, lines)
 }
 
-// Returns the stage that the move reached, or else the error's code.
-fn Scene.commit(self, action: Str) -> Text {
-  reply = @ada.post("{@path}/{action}", "")
-  publish(@ada)
-  reply.text_at(if reply.status() == 200 { "stage" } else { "error" })
-}
-
-fn Scene.wait_until(self, seconds: Int) { move_clock(@began + 1s * seconds - now()) }
-
-fn Scene.save(self, owner: TestClient, lines: [Text]) {
-  for line in lines { expect scenes.put(owner, line).status() == 200 }
-  publish(@ada)
-}
-
-fn Scene.delete(self, owner: TestClient, name: Str, type: Str) {
-  expect owner.delete("/domains/{owner.name}.de/records/{name}/{type}").status() == 204
-  publish(@ada)
-}
-
-fn Scene.show(self) -> Reply { @ada.get(@path) }
-
-fn Scene.catch_up(self, body: Str = `{}`) -> Reply {
-  reply = @ada.post("{@path}/catch-up", body)
-  publish(@ada)
-  reply
-}
-
 fn Scene.catch_up_by(self, seconds: Int) -> Reply {
   @catch_up(json.object().put("switch_by", @began + 1s * seconds).finish())
-}
-
-fn counts(reply: Reply, fields: [Str]) -> List<Int> { fields.map(field => reply.int_at(field)) }
-
-fn refusal(reply: Reply) -> Text { "{reply.status()} {reply.text_at("error")}" }
-
-fn serial_of(owner: TestClient) -> Int { owner.get("/domains").int_at("items.0.serial") }
-
-// Each request takes a little time, so this rounds to the second.
-fn Scene.seconds_at(self, reply: Reply, field: Str) -> Int? {
-  if reply.json_at(field) == "null" { return none }
-  at = time.parse(reply.text_at(field)) else panic("it isn't a time")
-  (at - @began + 500ms).seconds()
 }
 
 // Each domain's name, count and `ready_at`.
