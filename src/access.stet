@@ -18,8 +18,8 @@ pub fn require_may_commit(state: State, tx: Tx, move_id: Str, stage: Stage) {
   require_administrator_in(tx)
 }
 
-// An operator may only catch up a move while that writes no record.
-pub fn require_may_catch_up(state: State, tx: Tx, move_id: Str) {
+// An operator may only catch up a move, or lower its short lifetime, while that writes no record.
+pub fn require_may_amend(state: State, tx: Tx, move_id: Str) {
   if error.found(state.moves.get(move_id)).stage != :planned { require_administrator_in(tx) }
 }
 

@@ -16,6 +16,7 @@ fn set_up_customer(name: Str) -> Customer {
   canceled = scenes.upload(ada, [(first, second)]).text_at("id")
   _ = put(owner, "{name}.de 90 A {first}")
   _ = ada.post("/moves/{canceled}/catch-up", `{}`)
+  _ = ada.put("/moves/{canceled}/short-ttl", `{"short_ttl":30}`)
   _ = ada.post("/moves/{canceled}/cancel", "")
   _ = ada.post("{scenes.path_of(scenes.upload_without(ada, ["{name}.de"]))}/cancel", "")
   move = scenes.upload(ada, [(first, second)]).text_at("id")

@@ -15,6 +15,7 @@ import ./routes/catch_ups
 import ./routes/changes
 import ./routes/domains
 import ./routes/moves
+import ./routes/short_ttls
 import ./routes/stages
 import ./routes/zones
 import ./state { database }
@@ -26,6 +27,7 @@ fn add_routes(edit router: http.Router<Text>) {
   changes.add_routes(edit router)
   domains.add_routes(edit router)
   moves.add_routes(edit router)
+  short_ttls.add_routes(edit router)
   stages.add_routes(edit router)
   zones.add_routes(edit router)
   router.health("/healthz", () => true)

@@ -110,13 +110,26 @@ pub State is saved_state.Stored {
 
     // Plans
     kept_short_ttl = tx.keeps_rule(
-      "an operator uploads a move, and it keeps its short lifetime",
+      "an operator uploads a move, and only who may catch it up lowers its short lifetime",
       moves.all_changes(before.moves, (_, earlier, later) => {
         was = earlier else return tx.role >= Role.operator.level
+        if is_lowering(earlier, later) { return may_amend(was, tx.role) }
         later?.short_ttl == was.short_ttl and later?.uploaded_at == was.uploaded_at
       }),
     )
     proved require kept_short_ttl
+
+    kept_lowering = tx.keeps_rule(
+      "a lower short lifetime only caps those of a shortened move's unedited records",
+      moves.all_changes(before.moves, (id, earlier, later) => {
+        if is_lowering(earlier, later) and later is some(move) {
+          is_capped(before, after, id, move)
+        } else {
+          true
+        }
+      }),
+    )
+    proved require kept_lowering
 
     kept_changes = tx.keeps_rule(
       "a move's address changes stay as they were uploaded",
@@ -206,7 +219,7 @@ pub State is saved_state.Stored {
     kept_stage = tx.keeps_rule(
       "a stage gives each unedited record what the plan has for it",
       moves.all_changes(before.moves, (id, earlier, later) => {
-        if earlier is not none and later is some(move) {
+        if earlier is not none and later is some(move) and not is_lowering(earlier, later) {
           is_applied(before, after, id, move)
         } else {
           true
@@ -227,7 +240,7 @@ pub State is saved_state.Stored {
       "a move's stages go in order",
       moves.all_changes(before.moves, (_, earlier, later) => match (earlier, later) {
         (none, some(move)) => move.stage == :planned
-        (some(was), some(move)) => may_follow(was.stage, move.stage)
+        (some(was), some(move)) => may_follow(was.stage, move.stage) or is_lowering(earlier, later)
         (_, none) => false
       }),
     )
@@ -237,6 +250,7 @@ pub State is saved_state.Stored {
       "only an administrator commits a stage",
       moves.all_changes(before.moves, (_, earlier, later) => {
         (earlier?.stage, later?.stage) is (none, _) | (some(:planned), some(:canceled))
+          or is_lowering(earlier, later)
           or tx.role >= Role.administrator.level
       }),
     )
@@ -362,11 +376,12 @@ fn has_serials_in_order(was: Domain, now: Domain) -> Bool {
 
 fn may_write(before: State, after: State, key: RecordKey, later: Record?, user_id: Str) -> Bool {
   if later?.move_id is some(move_id) {
-    // A move only writes as it takes the record, or while one of its stages is being committed.
+    // A move only writes as it takes the record, commits a stage or lowers its short lifetime.
     if is_taken(before, after, move_id, key) { return true }
     return before.has_unskipped(move_id, key)
       and before.moves.get(move_id) is some(was)
-      and after.moves.get(move_id)?.stage != was.stage
+      and (after.moves.get(move_id)?.stage != was.stage
+        or is_lowering(was, after.moves.get(move_id)))
   }
 
   // A new domain's first records come from the operator who registers it.
@@ -386,9 +401,35 @@ fn may_plan(before: State, after: State, move_id: Str, is_new_row: Bool, role: I
 // Whether the move stays at a stage in which a caller with this role may catch it up.
 fn may_catch_up(before: State, after: State, move_id: Str, role: Int) -> Bool {
   move = before.moves.get(move_id) else return false
-  after.moves.get(move_id) == move
-    and ((move.stage == :planned and role >= Role.operator.level)
-      or (move.stage == :shortened and role >= Role.administrator.level))
+  after.moves.get(move_id) == move and may_amend(move, role)
+}
+
+fn may_amend(move: Move, role: Int) -> Bool {
+  (move.stage == :planned and role >= Role.operator.level)
+    or (move.stage == :shortened and role >= Role.administrator.level)
+}
+
+// Whether the move has a lower short lifetime, and is otherwise as it was.
+fn is_lowering(earlier: Move?, later: Move?) -> Bool {
+  earlier is some(was)
+    and later is some(move)
+    and move.short_ttl < was.short_ttl
+    and move == Move { ..was, short_ttl: move.short_ttl }
+}
+
+// Whether each unedited record is still the move's, and was written only to cut its lifetime down
+// to the short one.
+fn is_capped(before: State, after: State, move_id: Str, move: Move) -> Bool {
+  before.steps.keys_in(:under(move_id)).all(((_, key)) => {
+    if not before.has_unskipped(move_id, key) { return true }
+    was = before.record(key)
+    after.has_unskipped(move_id, key)
+      and if move.stage == :shortened and was.set.ttl > move.short_ttl {
+        after.records.get(key)?.set == RecordSet { ttl: move.short_ttl, values: was.set.values }
+      } else {
+        after.records.get(key) == was
+      }
+  })
 }
 
 // Whether the move has planned the record afresh, from the very save that it had.

@@ -277,14 +277,57 @@ test "a switch waits for the longer lifetimes to run out" {
   expect broken == unless(age == 60s, rule)
 }
 
-test "an operator uploads a move, and it keeps its short lifetime" {
-  rule = "an operator uploads a move, and it keeps its short lifetime"
+test "an operator uploads a move, and only who may catch it up lowers its short lifetime" {
+  rule = "an operator uploads a move, and only who may catch it up lowers its short lifetime"
   role = each(Role.all)
   broken = broken_rule(with_edited_record(), "otto", role, state => upload(edit state))
   expect broken == unless(role != :customer, rule)
   expect broken_rule(with_move(), "ada", :administrator, state => {
     force_stage(edit state, :canceled)
     _ = state.moves.update("m", move => { move.short_ttl = 60 })
+  }) == rule
+
+  // Nor is it lowered along with a stage.
+  expect broken_rule(with_move(), "ada", :administrator, state => {
+    force_stage(edit state, :canceled)
+    set_short_ttl(edit state, 9)
+  }) == rule
+
+  (stage, short_ttl) = (each(plans.Stage.all), each(9, 11))
+  before = with_straggler(www, stage)
+  expect broken_rule(before, "ada", role, state => set_short_ttl(edit state, short_ttl))
+    == unless(short_ttl == 9 and catches_up(stage, role), rule)
+}
+
+fn set_short_ttl(edit state: State, short_ttl: Ttl) {
+  _ = state.moves.update("m", move => { move.short_ttl = short_ttl })
+}
+
+test "a lower short lifetime only caps those of a shortened move's unedited records" {
+  rule = "a lower short lifetime only caps those of a shortened move's unedited records"
+  var before = with_move()
+  is_shortened = each(false, true)
+  if is_shortened { stages.commit(edit before, "m", :shortened, Moment.epoch()) }
+  expect broken_rule(before, "ada", :administrator, state => set_short_ttl(edit state, 5))
+    == unless(not is_shortened, rule)
+
+  (ttl, address, is_noted) = (each(4, 5, 11), each("192.0.2.2", "198.51.100.1"), each(false, true))
+  expect broken_rule(before, "ada", :administrator, state => {
+    set_short_ttl(edit state, 5)
+    domains.write_record(edit state, www, record_set(:a, ttl, [address]), "m")
+    revision = state.record(www).revision
+    if is_noted {
+      _ = state.steps.update(("m", www), step => { step.revision = revision })
+    }
+  }) == unless(is_shortened and ttl == 5 and address == "192.0.2.2" and is_noted, rule)
+}
+
+test "a lower short lifetime doesn't let a move write a straggler" {
+  rule = "only its customer edits a record, or a move that has seen its latest edit"
+  key = each(www, shop)
+  expect broken_rule(with_straggler(key, :shortened), "ada", :administrator, state => {
+    set_short_ttl(edit state, 5)
+    domains.write_record(edit state, key, record_set(:a, 5, ["192.0.2.2"]), "m")
   }) == rule
 }
 

@@ -61,7 +61,7 @@ fn take_stragglers(
 ) -> Response {
   wishes = if body.bytes.is_empty() { Wishes {} } else { sent.read() }
   database.write(request, caller, (state, tx) => {
-    access.require_may_catch_up(state, tx, id)
+    access.require_may_amend(state, tx, id)
     excepted = read_domains(state, "except", wishes.except)
     taken = catch_up(
       edit state,
