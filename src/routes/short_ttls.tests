@@ -177,3 +177,61 @@ test "it writes no alias, left-out domain or straggler, and a later catch-up use
     expect customers.shown() == with_lifetimes(86_400, 600, 30) + others
   })
 }
+
+test "an edited or deleted record stays skipped, and no alias or warning is found afresh" {
+  with_server(() => {
+    customers = Customers(["ann.de 60 TXT v=spf1 ip4:192.0.2.0/24"])
+    scene = shortened()
+    saved: List<Text> = ["a.ann.de 600 A 192.0.2.1", "www.ann.de 600 CNAME web.host.de."]
+    scene.save(customers.ann, saved)
+    scene.delete(customers.ann, "b.ann.de", "A")
+    scene.delete(customers.ann, "ann.de", "TXT")
+    (host, ann) = customers.serials()
+
+    expect counts(scene.lower(10), ["records", "skipped", "aliases", "warnings"]) == [3, 2, 0, 1]
+    expect customers.serials() == (host + 1, ann)
+    expect scene.commit("cancel") == "canceled"
+    expect scenes.shown(customers.ann) == saved
+  })
+}
+
+// This and the next two tests are about the open question in NOTES.md.
+test "the switch is delayed only if the earlier short lifetime would outlast it" {
+  with_server(() => {
+    _ = Customers()
+    scene = shortened()
+    (lowered_at, switch_at) = each((82_799, 86_400), (85_800, 89_400), (100_000, 103_600))
+    scene.wait_until(lowered_at)
+    expect scene.forecast(scene.lower(60)) == (switch_at, switch_at + 60)
+    scene.wait_until(switch_at - 1)
+    expect scene.commit("switch") == "too_early"
+    scene.wait_until(switch_at + 1)
+    expect scene.commit("switch") == "switched"
+  })
+}
+
+test "the earlier short lifetime runs out only once the lower one is published" {
+  with_server(() => {
+    _ = Customers()
+    scene = shortened()
+    expect scene.forecast(scene.lower_as(scene.ada, 60)) == (86_400, 86_460)
+    scene.wait_until(90_000)
+    expect scene.commit("switch") == "too_early"  // This publishes it at last.
+    expect scene.forecast(scene.show()) == (93_600, 93_660)
+  })
+}
+
+test "a host that was deleted before the upload is waited for if it's over the new value" {
+  with_server(() => {
+    ann = add_customer(administrator(), "ann", [
+      "*.ann.de 3000 A 192.0.2.1",
+      "b.ann.de 30 A 192.0.2.1",
+    ])
+
+    expect ann.delete("/domains/ann.de/records/*.ann.de/A").status() == 204
+    scene = shortened()
+    expect scene.forecast(scene.lower(3_000)) == (0, 3_000)
+    expect scene.forecast(scene.lower(2_999)) == (3_000, 3_030)
+    expect scene.commit("switch") == "too_early"
+  })
+}
