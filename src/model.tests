@@ -1,12 +1,13 @@
-// Plays random edits, moves, catch-ups, exports and delays against a model of the outside world.
-// The model checks its records against the zone files, and supposes that some outside server
-// fetched each record at the last moment that it was served.
+// Plays random edits, moves, catch-ups, lowerings, exports and delays against a model of the
+// outside world. The model checks its records against the zone files, and supposes that some
+// outside server fetched each record at the last moment that it was served.
 import random { Rng }
 import server/saved_state
 import ./catch_up { catch_up }
 import ./domains
 import ./forecast { Forecast }
 import ./lookups { PlainRecord, leads_to_moved }
+import ./lowering { lower_short_ttl }
 import ./model_records { Answer, Key, ipv4_machines, ipv6_machines, longest_ttl, zone_names }
 import ./names { Name }
 import ./planner { RecordInOpenMove }
@@ -36,13 +37,13 @@ data ModelMove {
 
 // An answer that was replaced when its domain got this serial. The service can't see the name
 // servers, so it has to count the answer until a lifetime after that serial is confirmed.
-// `awaited_by` has the moves that found it at their upload or a catch-up, and have to wait for it.
+// `found_by` has the moves that found it at their upload or a catch-up.
 data Replaced {
   key: Key,
   answer: Answer,
   serial: Int,
   counts_until: Int? = none,
-  awaited_by: List<Int> = [],
+  found_by: List<Int> = [],
 }
 
 // One domain, on its way to the name servers.
@@ -197,7 +198,7 @@ fn World.upload(edit self, changes: Map<Text, Text>, short_ttl: Int, left_out: [
 
   aliases = @check_aliases(@moves.size - 1)
   if not aliases.is_empty() { @seen.push("an alias") }
-  @await_hosts(@moves.size - 1, (unedited.keys() + aliases).map(key => key.zone))
+  @find_hosts(@moves.size - 1, (unedited.keys() + aliases).map(key => key.zone))
 }
 
 // Like real ids, these sort in the order of their uploads.
@@ -213,16 +214,19 @@ fn World.check_aliases(self, index: Int) -> List<Key> {
 }
 
 // A visitor who remembers one of these would still reach an old machine after the switch.
-fn World.await_hosts(edit self, index: Int, zones: [Text]) {
+fn World.find_hosts(edit self, index: Int, zones: [Text]) {
   move = @moves[index]
   for edit it in @replaced {
     if it.key.type is "A" | "AAAA"
         and move.changes.any((from, _) => it.answer.names(from))
-        and it.answer.ttl > move.short_ttl
         and zones.has(it.key.zone) {
-      it.awaited_by.push(index)
+      it.found_by.push(index)
     }
   }
+}
+
+fn World.awaits_host(self, index: Int, host: Replaced) -> Bool {
+  host.found_by.has(index) and host.answer.ttl > @moves[index].short_ttl
 }
 
 fn World.stragglers(self, index: Int, zone: Str) -> Records {
@@ -240,7 +244,7 @@ fn World.stragglers(self, index: Int, zone: Str) -> Records {
 
 // Changes only the model.
 fn World.take_zone(edit self, index: Int, zone: Text) {
-  @await_hosts(index, [zone])
+  @find_hosts(index, [zone])
   (stage, short_ttl) = (@moves[index].stage, @moves[index].short_ttl)
   for key, answer in @stragglers(index, zone) {
     @moves[index].unedited[key] = answer
@@ -263,7 +267,7 @@ fn World.switch_second(self, index: Int) -> Int {
   for it in @still_counted() {
     is_own = move.unedited.get(it.key) is some(original)
       and it.answer.ttl > min(original.ttl, move.short_ttl)
-    if is_own or it.awaited_by.has(index) {
+    if is_own or @awaits_host(index, it) {
       ends.push(it.counts_until else (@seconds + it.answer.ttl))
     }
   }
@@ -319,6 +323,29 @@ fn World.catch_up(edit self, index: Int, switch_by: Int?, excepted: [Text]) {
   if earliest > present { @seen.push("a catch-up that adds a wait") }
 }
 
+fn World.lower(edit self, index: Int, short_ttl: Int) {
+  (id, move, present) = (move_id(index), @moves[index], @switch_second(index))
+  @change("ada", if move.stage == :planned { :operator } else { :administrator }, (state, _) => {
+    lower_short_ttl(edit state, id, short_ttl)
+  })
+
+  @moves[index].short_ttl = short_ttl
+  for key, _ in move.unedited {
+    answer = @expected.get(key) else panic("an unedited record is there")
+    if move.stage == :shortened and answer.ttl > short_ttl {
+      @expect_written(key, answer.with_ttl(short_ttl))
+      @seen.push("a lowered record")
+    }
+  }
+
+  // The time that it has waited still counts, so at worst it waits out the earlier short lifetime.
+  earliest = forecast.switch_time(@state, id, @now()).seconds()
+  expect earliest == @switch_second(index)
+  expect present <= earliest <= max(present, @seconds + move.short_ttl)
+  if short_ttl < move.short_ttl { @seen.push("a lowering when {move.stage}") }
+  if earliest > present { @seen.push("a lowering that adds a wait") }
+}
+
 // No record is unskipped in two unfinished moves, and each move skips what the model does.
 fn World.check_unskipped(self) {
   var unskipped = Set<RecordKey>()
@@ -355,7 +382,7 @@ fn World.aliases_of(self, moved: Records) -> List<Key> {
 
 fn World.is_wait_over(self, index: Int) -> Bool {
   @has_outlasted_own_records(@moves[index])
-    and not @still_counted().any(it => it.awaited_by.has(index))
+    and not @still_counted().any(it => @awaits_host(index, it))
 }
 
 fn World.has_outlasted_own_records(self, move: ModelMove) -> Bool {
@@ -480,7 +507,8 @@ fn random_changes(edit rng: Rng) -> Map<Text, Text> {
 
 fn World.take_random_step(edit self, edit rng: Rng) {
   zone = pick(edit rng, zone_names)
-  match rng.below(29) {
+  waiting = @open_moves().filter(index => @moves[index].stage != :switched)
+  match rng.below(31) {
     0..=3 => {
       key = model_records.random_key(edit rng)
       match rng.below(8) {
@@ -503,7 +531,6 @@ fn World.take_random_step(edit self, edit rng: Rng) {
     17 => @confirm(zone)
     18..=19 => @publish()
     20..=22 => {
-      waiting = @open_moves().filter(index => @moves[index].stage != :switched)
       switch_by = if rng.below(2) == 0 {
         none
       } else {
@@ -512,6 +539,9 @@ fn World.take_random_step(edit self, edit rng: Rng) {
 
       excepted: List<Text> = if rng.below(6) == 0 { [zone] } else { [] }
       if rng.choice(waiting) is some(index) { @catch_up(index, switch_by, excepted) }
+    }
+    23..=24 => if rng.choice(waiting) is some(index) {
+      @lower(index, short_ttl: rng.below(@moves[index].short_ttl + 1))
     }
     else => @seconds += rng.below(3)
   }
@@ -564,6 +594,10 @@ test "nothing is switched or freed early or late, and no edit is lost" {
     "a catch-up that adds a wait",
     "a domain that's too late",
     "a held domain",
+    "a lowering when planned",
+    "a lowering when shortened",
+    "a lowering that adds a wait",
+    "a lowered record",
   ] {
     expect seen.count(other => other == event) >= 30
   }
