@@ -31,7 +31,7 @@
 - A lifetime is 0 to 30 days, so that no lifetime can delay a switch for longer. A record has up to 100 values and 8,000 bytes, and a domain about 1 MB of records. A move to longer addresses may take them past that.
 - A zone's SOA record is generated, from its first name server and `hostmaster@` the domain. Its serial goes up by one for each record written, from the `serial` given at registration.
 - Confirming a serial that's older than the last confirmed one, or that doesn't exist yet, is refused. The serial to confirm is the one that `GET /zones` lists, since the SOA record's starts again from 0 after 4,294,967,295.
-- A publication that covers more than about 100,000 replaced records may be refused as too large, and then has to be sent in parts.
+- A publication that covers more than about 100,000 replaced records may be refused as too large, and then has to be sent in parts. Each clears about 100,000 of a domain's forgotten addresses from the store, and leaves any more to the next.
 - A customer's edit is refused if it would take the domain past 50,000 replaced addresses that could still be remembered. A replaced record that had no address counts as one.
 - In one move, each old address has one new address of the same family, and no address is both old and new. Several may go to the same new one.
 - An upload that needs a record which another unfinished move has unskipped is refused whole.

@@ -14,6 +14,11 @@ const max_domain_bytes = 1_000_000
 // A customer's edit can't take the domain's old versions past this many addresses.
 const max_remembered_addresses = 50_000
 
+// A publication clears about this many of a domain's forgotten addresses, and leaves the rest to
+// the next. Each lowering of a move's short lifetime adds more, so they may not all fit in one
+// change.
+const max_cleared_addresses = 100_000
+
 // Whether the one record that may have been written is this one, and not by a move.
 spec fn is_edit(before: State, after: State, key: RecordKey, now: Moment) -> Bool {
   only_writes(before, after, none, now)
@@ -155,8 +160,11 @@ spec fn only_forgets(before: State, after: State, now: Moment) -> Bool {
 fn remove_forgotten(edit state: State, name: Name, now: Moment) {
   claim only_forgets(old state, state, now)
 
+  var cleared = 0
   for key in state.old_versions.all_with_key(it => it.domain, name).keys() {
+    if cleared >= max_cleared_addresses { break }
     if state.old_versions.get(key) is some(version) and version.is_forgotten(now) {
+      cleared += counted_addresses(version.addresses)
       state.old_versions.remove(key)
     }
   }

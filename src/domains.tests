@@ -39,6 +39,19 @@ test "a publication withdraws only the versions that its export had replaced" {
   expect state.old_versions.all().keys() == [(www, 2)]
 }
 
+test "a publication clears 100,000 of a domain's forgotten addresses, and the next one goes on" {
+  set_time_limit(120s)
+  var state = with_domain()
+  set = record_set(:a, 60, List.filled_by(100, i => "192.0.2.{i}"))
+  for _ in 0..=1_002 { write_record(edit state, www, set) }
+  confirm_published(edit state, "ann.de", 1_002, start)
+  confirm_published(edit state, "ann.de", 1_003, start + 60s)
+  expect state.old_versions.all().values().map(version => version.withdrawn_at)
+    == [start, start + 60s]
+  confirm_published(edit state, "ann.de", 1_003, start + 60s)
+  expect state.old_versions.all().keys() == [(www, 1_002)]
+}
+
 test "edits are refused while too many addresses could be remembered" {
   set_time_limit(120s)
   var state = with_domain()
