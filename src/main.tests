@@ -131,3 +131,44 @@ test "whatever fails, a catch-up is saved whole or not at all" {
     if reply.end is :status(200) { expect outcome.0 == 1 }
   })
 }
+
+test "when two lowerings race with an edit and a switch, the edit is kept and no switch is early" {
+  with_server(() => {
+    ada = administrator()
+    ann = add_customer(ada, "ann", ["ann.de 3600 A 192.0.2.1", "www.ann.de 3600 A 192.0.2.1"])
+    move = ready_to_switch(ada)
+    statuses = simulate(only: [], () => tasks.map_index(4, i => {
+      reply = match i {
+        0 => ada.put("{move}/short-ttl", `{"short_ttl":60}`)
+        1 => ada.put("{move}/short-ttl", `{"short_ttl":120}`)
+        2 => put(ann, "www.ann.de 900 A 192.0.2.1")
+        else => ada.post("{move}/switch", "")
+      }
+
+      reply.status()
+    }))
+
+    outcome = (statuses, shown(ann)[0])
+    expect outcome == ([200, 200, 200, 409], "ann.de 60 A 192.0.2.1")
+      or outcome == ([200, 400, 200, 409], "ann.de 60 A 192.0.2.1")
+      or outcome == ([409, 409, 200, 200], "ann.de 300 A 198.51.100.1")
+
+    publish(ada)
+    move_clock(5m)
+    for action in ["switch", "restore"] { _ = ada.post("{move}/{action}", "") }
+    expect shown(ann) == ["ann.de 3600 A 198.51.100.1", "www.ann.de 900 A 192.0.2.1"]
+  })
+}
+
+test "whatever fails, a lowering is saved whole or not at all" {
+  with_server(() => {
+    ada = administrator()
+    ann = add_customer(ada, "ann", ["ann.de 3600 A 192.0.2.1", "www.ann.de 3600 A 192.0.2.1"])
+    move = ready_to_switch(ada)
+    reply = simulate(() => ada.put("{move}/short-ttl", `{"short_ttl":60}`))
+
+    ttl = ada.get(move).int_at("short_ttl")
+    expect ttl == 60 or (ttl == 300 and reply.end is not :status(200))
+    expect shown(ann) == ["ann.de {ttl} A 192.0.2.1", "www.ann.de {ttl} A 192.0.2.1"]
+  })
+}
