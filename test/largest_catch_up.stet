@@ -1,5 +1,5 @@
 // Takes the largest catch-ups through the built server. Each fills a move that was shortened while
-// it had no records.
+// it had no records, and whose short lifetime is then lowered.
 import exec
 import json { Json }
 import tasks
@@ -10,6 +10,7 @@ const ttl = 2
 
 data Behind { records: Int }
 data Stragglers is Json { items: List<Behind> }
+data Records is Json { items: List<Record> }
 
 fn machine(network: Int, number: Int) -> Text { "10.{network}.{number / 256}.{number % 256}" }
 
@@ -63,10 +64,18 @@ fn main() {
   add_mail_policies(api, customer)
   take_all(api, websites, 10_000)
   take_all(api, mail, 260)
+  for move in [websites, mail] {
+    send(api, "PUT", "/moves/{move.id}/short-ttl", `{"short_ttl":0}`)
+  }
 
   _ = exec.stop(server, :kill, 0s)
   server = start()
   if api.get_json<Move>("/moves/{websites.id}").aliases != 10_000 { panic("aliases are missing") }
+  for network in [0, 2] {
+    records = api.get_json<Records>("/addresses/{machine(network, 499)}/records?limit=1000").items
+    if records.map(record => record.ttl).max() != 0 { panic("a lifetime wasn't lowered") }
+  }
+
   for action in ["switch", "restore"] {
     publish(api)
     _ = tasks.sleep(1s * ttl)
