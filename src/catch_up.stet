@@ -28,7 +28,7 @@ spec fn is_moved(state: State, id: Text, key: RecordKey, new_addresses: Map<Addr
     and step.original.moves_to(step.new_values, new_addresses)
 }
 
-spec fn is_untouched(before: State, after: State, id: Text, key: RecordKey) -> Bool {
+pub spec fn is_untouched(before: State, after: State, id: Text, key: RecordKey) -> Bool {
   after.records.row(key) == before.records.row(key)
     and after.steps.row((id, key)) == before.steps.row((id, key))
 }

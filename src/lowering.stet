@@ -1,12 +1,65 @@
 // Lowers a move's short lifetime, before its switch.
 import error
+import ./catch_up { is_untouched }
 import ./domains
 import ./plans { Move }
 import ./records { RecordSet, Ttl }
-import ./state { State }
+import ./stages { only_applies }
+import ./state { RecordKey, State }
+
+// Whether the record is as it was, unless the move had it in hand with a lifetime over `ttl`. Then
+// it has that lifetime.
+spec fn is_capped(before: State, after: State, id: Text, key: RecordKey, ttl: Ttl) -> Bool {
+  if before.is_in_hand(id, key) and before.records.row(key) is some(was) and was.set.ttl > ttl {
+    after.records.row(key)?.set == RecordSet { ttl, values: was.set.values }
+      and after.is_in_hand(id, key)
+  } else {
+    is_untouched(before, after, id, key)
+  }
+}
+
+// Nothing has happened but that the move has written records that it had in hand, and noted that.
+// This says nothing of `moves`.
+spec fn only_caps(before: State, after: State, id: Text) -> Bool {
+  (every now: Moment { only_applies(before, after, id, now) })
+    and identical(after.warnings, before.warnings)
+    and identical(after.listed_domains, before.listed_domains)
+    and identical(after.left_out, before.left_out)
+    and (not before.has_sound_revisions() or after.has_sound_revisions())
+}
 
 // What this replaces is kept as old versions, so the switch waits for any that would outlast it.
 pub fn lower_short_ttl(edit state: State, id: Str, short_ttl: Ttl) {
+  // It's refused only if the move has no switch ahead of it, or the value is higher.
+  claim succeeds
+    == ((old state).moves.row(id) is some(was)
+      and was.stage is :planned | :shortened
+      and short_ttl <= was.short_ttl)
+
+  // A refusal changes nothing, and nor does the present value.
+  claim if fails or (old state).moves.row(id)?.short_ttl == short_ttl {
+    identical(state, old state)
+  }
+
+  // A lower one caps a shortened move's unedited records, and no other record is written.
+  claim if succeeds and (old state).moves.row(id) is some(was) {
+    every key: RecordKey {
+      if was.stage == :shortened and short_ttl < was.short_ttl {
+        is_capped(old state, state, id, key, short_ttl)
+      } else {
+        is_untouched(old state, state, id, key)
+      }
+    }
+  }
+
+  // Nothing else changes, but the move's short lifetime.
+  claim if succeeds {
+    only_caps(old state, state, id)
+      and state.moves.differs_only_at((old state).moves, id)
+      and (old state).moves.row(id) is some(was)
+      and state.moves.row(id) == Move { ..was, short_ttl }
+  }
+
   move = error.found(state.moves.get(id))
   if not move.stage.awaits_switch {
     fail error.conflict("a move that's {move.stage} keeps its short lifetime", code: "wrong_stage")
@@ -22,7 +75,20 @@ pub fn lower_short_ttl(edit state: State, id: Str, short_ttl: Ttl) {
 }
 
 fn cap_lifetimes(edit state: State, id: Str, ttl: Ttl) {
-  for plan_key in state.steps.keys_in(:under(id)) {
+  claim only_caps(old state, state, id)
+  claim every key: RecordKey { is_capped(old state, state, id, key, ttl) }
+
+  keys = state.steps.keys_in(:under(id))
+  for done, plan_key in keys {
+    invariant only_caps(old state, state, id)
+    invariant every other: RecordKey {
+      if keys[..done].has((id, other)) {
+        is_capped(old state, state, id, other, ttl)
+      } else {
+        is_untouched(old state, state, id, other)
+      }
+    }
+
     key = plan_key.1
     var step = state.step(plan_key)
     if not state.is_unedited(key, step) { continue }

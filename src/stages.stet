@@ -5,7 +5,7 @@ import ./plans { Move, Stage, may_follow }
 import ./state { PlanKey, RecordKey, State, only_writes }
 
 // Nothing has happened but that the move has written records that it had in hand, and noted that.
-spec fn only_applies(before: State, after: State, id: Text, now: Moment) -> Bool {
+pub spec fn only_applies(before: State, after: State, id: Text, now: Moment) -> Bool {
   only_writes(before, after, id, now)
     and identical(after.address_changes, before.address_changes)
     and identical(after.aliases, before.aliases)
