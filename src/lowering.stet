@@ -2,10 +2,11 @@
 import error
 import ./catch_up { is_untouched }
 import ./domains
+import ./forecast { is_ready_by }
 import ./plans { Move }
 import ./records { RecordSet, Ttl }
-import ./stages { only_applies }
-import ./state { RecordKey, State }
+import ./stages { final_ttl, only_applies }
+import ./state { RecordKey, State, VersionKey }
 
 // Whether the record is as it was, unless the move had it in hand with a lifetime over `ttl`. Then
 // it has that lifetime.
@@ -28,8 +29,34 @@ spec fn only_caps(before: State, after: State, id: Text) -> Bool {
     and (not before.has_sound_revisions() or after.has_sound_revisions())
 }
 
+spec fn keeps_versions(before: State, after: State) -> Bool {
+  every key: VersionKey {
+    if before.old_versions.row(key) is some(version) { after.old_versions.row(key) == version }
+  }
+}
+
 // What this replaces is kept as old versions, so the switch waits for any that would outlast it.
 pub fn lower_short_ttl(edit state: State, id: Str, short_ttl: Ttl) {
+  // It changes no record's values, and lengthens no lifetime.
+  claim every key: RecordKey {
+    if (old state).records.row(key) is some(was) {
+      state.records.row(key) is some(record)
+        and record.set.values == was.set.values
+        and record.set.ttl <= was.set.ttl
+    } else {
+      state.records.row(key) is none
+    }
+  }
+
+  // A restore or a cancel gives each record the lifetime that it would have without this.
+  claim every key: RecordKey { final_ttl(state, id, key) == final_ttl(old state, id, key) }
+
+  // No wait starts over, and none is cut short.
+  claim keeps_versions(old state, state)
+  claim every now: Moment, deadline: Moment {
+    if is_ready_by(state, id, now, deadline) { is_ready_by(old state, id, now, deadline) }
+  }
+
   // It's refused only if the move has no switch ahead of it, or the value is higher.
   claim succeeds
     == ((old state).moves.row(id) is some(was)
@@ -75,12 +102,12 @@ pub fn lower_short_ttl(edit state: State, id: Str, short_ttl: Ttl) {
 }
 
 fn cap_lifetimes(edit state: State, id: Str, ttl: Ttl) {
-  claim only_caps(old state, state, id)
+  claim only_caps(old state, state, id) and keeps_versions(old state, state)
   claim every key: RecordKey { is_capped(old state, state, id, key, ttl) }
 
   keys = state.steps.keys_in(:under(id))
   for done, plan_key in keys {
-    invariant only_caps(old state, state, id)
+    invariant only_caps(old state, state, id) and keeps_versions(old state, state)
     invariant every other: RecordKey {
       if keys[..done].has((id, other)) {
         is_capped(old state, state, id, other, ttl)

@@ -2,6 +2,7 @@
 import error
 import ./domains
 import ./plans { Move, Stage, may_follow }
+import ./records { Ttl }
 import ./state { PlanKey, RecordKey, State, only_writes }
 
 // Nothing has happened but that the move has written records that it had in hand, and noted that.
@@ -17,6 +18,15 @@ pub spec fn only_applies(before: State, after: State, id: Text, now: Moment) -> 
           and after.steps.row(key)?.original == before.steps.row(key)?.original
           and after.steps.row(key)?.new_values == before.steps.row(key)?.new_values)
     }
+}
+
+// The lifetime that the record would have, if the move were restored or canceled now.
+pub spec fn final_ttl(state: State, id: Text, key: RecordKey) -> Ttl? {
+  if state.is_in_hand(id, key) {
+    state.steps.row((id, key))?.original.ttl
+  } else {
+    state.records.row(key)?.set.ttl
+  }
 }
 
 pub fn commit(edit state: State, id: Str, stage: Stage, now: Moment) {
@@ -39,6 +49,14 @@ pub fn commit(edit state: State, id: Str, stage: Stage, now: Moment) {
       if (old state).is_in_hand(id, key) and (old state).steps.row((id, key)) is some(step) {
         state.records.row(key)?.set == step.set_after(stage, (old state).move(id).short_ttl)
       }
+    }
+  }
+
+  // No stage changes the lifetime that a record ends with.
+  claim if succeeds {
+    every key: RecordKey {
+      final_ttl(state, id, key) == final_ttl(old state, id, key)
+        and (stage.is_open or state.records.row(key)?.set.ttl == final_ttl(old state, id, key))
     }
   }
 
@@ -79,6 +97,7 @@ pub fn commit(edit state: State, id: Str, stage: Stage, now: Moment) {
           and keys[..done].has((id, key))
           and (old state).steps.row((id, key)) is some(step) {
         state.records.row(key)?.set == step.set_after(stage, move.short_ttl)
+          and state.is_in_hand(id, key)
       }
     }
 
