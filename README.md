@@ -51,6 +51,7 @@ api /zones/example.de
 | | `GET /moves/:id/warnings` | Lists the SPF records whose mail would start to fail |
 | | `GET /moves/:id/stragglers` | Lists the domains that the move is behind on |
 | | `POST /moves/:id/catch-up` | Takes their records into a `planned` move. Once it's shortened, that needs an administrator |
+| | `PUT /moves/:id/short-ttl` | Lowers a `planned` move's `short_ttl`. Once it's shortened, that needs an administrator too |
 | | `GET /addresses/:address`, `…/records` | Shows an address's `status` and `earliest_free`, or what points to it |
 | Administrator | `POST /moves/:id/shorten`, `…/switch`, `…/restore` | Commits a stage |
 | | `POST /moves/:id/cancel` | Ends a move before its switch, and puts the lifetimes back. An operator may do that before the first stage |
@@ -93,6 +94,14 @@ A taken record is planned from its latest save, whose lifetime a restore or a ca
 
 Every accepted catch-up also finds the aliases and warnings afresh, the aliases only to the move's unskipped records. **An alias found this way adds no wait,** so a visitor who remembers an A record that it replaced may still reach the old machine after the switch. An alias that's dropped takes no wait away.
 
+## Lowering the short lifetime
+
+To spare the name servers, shorten a move to an hour at first, and go down to a minute later. `PUT /moves/:id/short-ttl` takes `{short_ttl}`, from 0 to the move's present one, and answers with the move. It may be repeated until the switch, and the stages and catch-ups that follow use the new value. It takes no stragglers, and leaves the aliases and warnings as they are.
+
+In a `shortened` move, each unskipped record with a longer lifetime gets the new one at once, so **publish afterward**. A restore or a cancel still puts the original lifetimes back.
+
+The time that the move has waited still counts. But the waits under "What a switch waits for" go by the new value, so the earlier short lifetime has to run out too. **To keep `earliest_switch`, lower and publish at least that long before it.** If you go down from 3600 ten minutes before the switch, that puts it back by 50 minutes.
+
 ## A move that's too large
 
 It gets 422 `move_too_large`, with `largest`: up to ten `{domain, records}`, for the domains that have the most records in it. So does a catch-up that would make it too large, counting each record once, skipped or not. There `largest` counts the stragglers that it would have taken, and `except` is the way round.
@@ -111,11 +120,12 @@ All of this trusts the machine's clock, the administrator's confirmations, and o
 
 ### Proved for every route
 These rules are in src/rules.stet. They're also checked before each change is saved.
-- An operator registers a domain, and it stays with its customer. After that only the customer writes its records, or a move that has seen their latest edit and is committing a stage or taking the record in a catch-up.
+- An operator registers a domain, and it stays with its customer. After that only the customer writes its records, or a move that has seen their latest edit and is committing a stage, lowering its short lifetime or taking the record in a catch-up.
 - Each write gives a record a new revision, also after a delete.
 - Only an administrator confirms a publication. The confirmed serial never goes back, and never passes the domain's.
 - Each replaced or deleted record is kept as an old version, with its addresses and lifetime. That's withdrawn only by a publication that covers it, and kept until its lifetime has run out from then. \*
-- An operator uploads a move, which starts from records as they are and that no other open move has. Its address changes and short lifetime then stay as they were uploaded, and so does each record's plan until that record is edited.
+- An operator uploads a move, which starts from records as they are and that no other open move has. Its address changes then stay as they were uploaded, and so does each record's plan until that record is edited.
+- A move's short lifetime never goes up. It's lowered only by an operator while it's planned or an administrator while it's shortened, and never along with a stage. In a shortened move, each unedited record with a longer lifetime then gets the new one, keeps its values and stays unskipped. The move writes no other record.
 - After its upload, a move takes a new or edited record, or changes its aliases and warnings, only as a catch-up may: for an operator while it's planned or an administrator while it's shortened, and never along with a stage. A taken record starts as it is, is in no other open move, and is brought to the move's stage.
 - No record is unskipped in two unfinished moves. This one is proved, but not checked again. \*
 - The stages go in order, once each. Only an administrator commits one, apart from canceling an upload. Each gives every unedited record what the plan has for it.
@@ -134,6 +144,7 @@ Each proof stops at its function. That the routes pass it the right input, and w
 - **Editing.** Saving or deleting a record adds nothing to what a stored move's switch waits for. \*
 - **Uploading.** If an upload is accepted, every record that points to an old address is planned, unless its domain is left out. Its new values are its old ones with the uploaded changes: none is lost or added, and every other SPF term keeps its bytes. That a valid upload is accepted, that no other record is planned, and that a moved term keeps its `/32` or `/128`, is only tested.
 - **Catching up.** A catch-up takes only stragglers that no other move has, outside the excepted domains, and leaves every other record as it is. It writes none in a planned move. A taken record's plan differs from its latest save only by the uploaded changes. The wait for replaced A and AAAA records is renewed in just the domains that it takes. It never puts the move's earliest switch later than both `switch_by` and what it was, and a refusal changes nothing. That it takes every domain that it should, and all of each, is only tested, as are the list of stragglers and the forecast's cache.
+- **Lowering the short lifetime.** It changes no record's values, lengthens no lifetime, and doesn't change the lifetime that any record has after the move's restore or cancel. It leaves each old version as it was, so no wait starts over, and it never brings the earliest switch forward. It takes no record, and changes no alias or warning. A well-formed call by someone who may make it is refused only if the move is unknown or has no switch ahead, or the value is higher. A refusal changes nothing, and nor does the present value. How much it may delay the switch is only tested.
 - **Stages.** No value changes before the switch, and restoring or canceling gives each unedited record its original lifetime. An administrator's stage is refused only if the move is unknown, the stage is out of order, or a switch has to wait. That the wait ends on time is only tested.
 - **Customers.** The lists of domains, records, changes and aliases give a customer only rows of their own domains. Reading or editing someone else's domain gets the same refusal as one that doesn't exist. That nothing leaks in another way, as through a page's size or a route for staff, is only tested. One thing does show: a customer whose alias leads to another's host sees when that host is moved.
 
@@ -142,9 +153,9 @@ A role is set only by someone else, who is still stored as an administrator afte
 
 ### Only tested
 Besides what's named above: finding aliases and warnings, `largest`, the forecasts, zone files, the limits, races and crashes.
-- src/model.tests plays random edits, moves, catch-ups and publications for two customers, with A, AAAA, SPF and alias records and left-out domains, against a model of outside caches. It checks each plan, straggler, wait and status exactly, and compares the forecasts with what then happens.
+- src/model.tests plays random edits, moves, catch-ups, lowerings and publications for two customers, with A, AAAA, SPF and alias records and left-out domains, against a model of outside caches. It checks each plan, straggler, wait and status exactly, and compares the forecasts with what then happens.
 - src/aliases.tests compares the aliases found with a plain resolver, on random records with wildcards, loops and nested domains. It also limits the search's work, as src/domains.tests does an edit's.
 - src/mail_model.tests compares the warnings with a plain model, on random policies and uploads, and src/warnings.tests limits their search's work.
 - src/routes/accounts.tests makes random changes of role, and has administrators demote each other at once.
 - src/access.tests tries each route as the wrong customer, and checks that one customer's replies are the same with and without another's domain or edit.
-- test/largest_move.stet takes the largest moves through the built server, test/largest_catch_up.stet the largest catch-ups, test/crowded_aliases.stet uploads one among many wildcards, test/largest_publication.stet confirms 100,000 replaced versions at once, and test/restart_during_wait.stet stops it during a wait and starts it on the same data.
+- test/largest_move.stet takes the largest moves through the built server, test/largest_catch_up.stet the largest catch-ups and lowerings, test/crowded_aliases.stet uploads one among many wildcards, test/largest_publication.stet confirms 100,000 replaced versions at once, and test/restart_during_wait.stet stops it during a wait and starts it on the same data.
