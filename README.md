@@ -116,37 +116,52 @@ The list has one `{domain, name, from, to}` for each such record, with the first
 
 ## What's proved and what's tested
 
-All of this trusts the machine's clock, the administrator's confirmations, and outside servers to keep to the stated lifetimes. The proofs also trust Stet's libraries, such as the store, sign-in and the address parser, and say nothing of a request that panics.
+All of this trusts the machine's clock, the administrator's confirmations, and outside servers to keep to the stated lifetimes. The proofs also trust Stet's libraries, such as the store, sign-in and the address parser. They don't promise that a request finishes: it can still panic, or be refused for needing too much time or memory.
+
+Below, a move **holds** a record that it has planned, until the move is finished or the customer edits the record. An **old version** is what a record said before it was replaced or deleted. It's **withdrawn** when the name servers are known to have stopped serving it.
 
 ### Proved for every route
-These rules are in src/rules.stet. They're also checked before each change is saved.
-- An operator registers a domain, and it stays with its customer. After that only the customer writes its records, or a move that has seen their latest edit and is committing a stage, lowering its short lifetime or taking the record in a catch-up.
-- Each write gives a record a new revision, also after a delete.
+These rules are in src/rules.stet. Nearly all are also checked before each change is saved.
+- An operator registers a domain, and it stays with its customer.
+- After that, only the customer writes its records, or a move that has seen their latest edit. A move writes only in a stage, a catch-up or a lowering.
+- Each write gives a record a new revision number, even after a delete. That's how a move notices an edit.
+- Once a customer has saved or deleted a record, no move that was uploaded earlier writes it, unless a catch-up plans it afresh from what's then stored. \*
+- No record is held by two moves. \*
 - Only an administrator confirms a publication. The confirmed serial never goes back, and never passes the domain's.
-- Each replaced or deleted record is kept as an old version, with its addresses and lifetime. That's withdrawn only by a publication that covers it, and kept until its lifetime has run out from then. \*
-- An operator uploads a move, which starts from records as they are and that no other open move has. Its address changes then stay as they were uploaded, and so does each record's plan until that record is edited.
-- A move's short lifetime never goes up. It's lowered only by an operator while it's planned or an administrator while it's shortened, and never along with a stage. In a shortened move, each unedited record with a longer lifetime then gets the new one, keeps its values and stays unskipped. The move writes no other record.
-- After its upload, a move takes a new or edited record, or changes its aliases and warnings, only as a catch-up may: for an operator while it's planned or an administrator while it's shortened, and never along with a stage. A taken record starts as it is, is in no other open move, and is brought to the move's stage.
-- No record is unskipped in two unfinished moves. This one is proved, but not checked again. \*
-- The stages go in order, once each. Only an administrator commits one, apart from canceling an upload. Each gives every unedited record what the plan has for it.
-- A switch is committed only when, for each record that it changes, every old version with a longer lifetime than the shortened record's was withdrawn at least its own lifetime ago. So was every A or AAAA version that the second rule under "What a switch waits for" names.
-- A move's left-out domains stay as they were at the upload. It has no record, alias or warning in a left-out domain, and never writes one. \*
+- An old version is withdrawn only by a confirmed publication that replaces it. It's kept, with its addresses, until its lifetime has run out from then. \*
+- An operator uploads a move, which plans each record as it is then. Its address changes never change, and nor does a record's plan until that record is edited.
+- A move's left-out domains never change. It has no record, alias or warning in one, and never writes one. \*
+- The stages go in order, once each, and each gives every held record what the plan has for it.
+- Only an administrator commits a stage, apart from canceling a planned move. That only staff may do that is only tested.
+- A switch waits for each held record's old versions that had a longer lifetime than the shortened record's, until each has been withdrawn for its own lifetime. It waits likewise for the A and AAAA versions in the second rule under "What a switch waits for".
+- A catch-up or a lowering needs an operator while the move is planned, or an administrator while it's shortened. Neither happens at any other stage.
+- After the upload, only a catch-up takes records into a move, or changes its aliases and warnings. A taken record is planned as it is then, and brought to the move's stage.
+- A move's short lifetime never goes up. Lowering it in a shortened move gives the new one to each held record that had a longer one. Those keep their values and stay held, and no other record is written.
 
-From those it follows, and is proved too, that once a customer has saved or deleted a record, no move that was uploaded earlier writes it again, unless a catch-up has planned it from what's then stored. \*
-
-\* These proofs suppose that no stored revision or serial is ahead of its domain's, that no revision is both a record's and its old version's, that planned records and left-out domains belong to stored moves, that no move already has a record in a domain that it left out, and that no record is already unskipped in two unfinished moves. A new store is like that and every route is proved to keep it so, but nothing checks data that was changed by other means.
+\* These proofs suppose that the stored data is consistent, in the ways that the end of `State.rules` lists. A new store is, and every route is proved to keep it so. Nothing checks data that was changed by other means.
 
 ### Proved of the functions that decide
 Each proof stops at its function. That the routes pass it the right input, and word its answer rightly, is only tested.
 - **Registering.** If a domain is accepted, each record that came with it is stored.
-- **Addresses.** A record's addresses are exactly its A or AAAA values, or the single `ip4:` and `ip6:` terms of its SPF policies. The claim has its own statement of the SPF grammar, apart from the code.
-- **Retiring.** An address is found free only if no record points to it, even in a left-out domain, and every old version that did was withdrawn at least its lifetime ago. The other statuses, and that an address does become free, are only tested.
+- **Addresses.** A record points to exactly its A or AAAA values, or the single `ip4:` and `ip6:` addresses of its SPF policies. An SPF range doesn't count.
+- **Retiring.** An address is found free only if no record points to it, even in a left-out domain, and every old version that did has been withdrawn for its lifetime. The other statuses, and that an address does become free, are only tested.
 - **Editing.** Saving or deleting a record adds nothing to what a stored move's switch waits for. \*
 - **Uploading.** If an upload is accepted, every record that points to an old address is planned, unless its domain is left out. Its new values are its old ones with the uploaded changes: none is lost or added, and every other SPF term keeps its bytes. That a valid upload is accepted, that no other record is planned, and that a moved term keeps its `/32` or `/128`, is only tested.
-- **Catching up.** A catch-up takes only stragglers that no other move has, outside the excepted domains, and leaves every other record as it is. It writes none in a planned move. A taken record's plan differs from its latest save only by the uploaded changes. The wait for replaced A and AAAA records is renewed in just the domains that it takes. It never puts the move's earliest switch later than both `switch_by` and what it was, and a refusal changes nothing. That it takes every domain that it should, and all of each, is only tested, as are the list of stragglers and the forecast's cache.
-- **Lowering the short lifetime.** It changes no record's values, lengthens no lifetime, and doesn't change the lifetime that any record has after the move's restore or cancel. It leaves each old version as it was, so no wait starts over, and it never brings the earliest switch forward. It takes no record, and changes no alias or warning. A well-formed call by someone who may make it is refused only if the move is unknown or has no switch ahead, or the value is higher. A refusal changes nothing, and nor does the present value. How much it may delay the switch is only tested.
-- **Stages.** No value changes before the switch, and restoring or canceling gives each unedited record its original lifetime. An administrator's stage is refused only if the move is unknown, the stage is out of order, or a switch has to wait. That the wait ends on time is only tested.
+- **Catching up.**
+  - It takes only stragglers that no other move holds, outside the excepted domains, and leaves every other record as it is. It writes none in a planned move, and a refusal changes nothing.
+  - A taken record's plan differs from its latest save only by the uploaded changes.
+  - The wait for replaced A and AAAA records is renewed in just the domains that it takes.
+  - It never puts `earliest_switch` later than both `switch_by` and what it was. \*\*
+  - That it takes every domain that it should, and all of each, is only tested. So is the list of stragglers.
+- **Lowering the short lifetime.**
+  - It changes no record's values, lengthens no lifetime, and doesn't change the lifetime that any record has after the move's restore or cancel.
+  - It takes no record, and changes no alias or warning.
+  - The time already waited still counts, and `earliest_switch` never gets earlier. It can get later, since the earlier short lifetime has to run out too. By how much is only tested. \*\*
+  - A well-formed call by someone who may make it is refused only if the move is unknown or has no switch ahead, or the value is higher. A refusal changes nothing, and nor does the present value.
+- **Stages.** No value changes before the switch. Restoring or canceling gives each held record the lifetime that it had when it was planned or last taken. An administrator's stage is refused only if the move is unknown, the stage is out of order, or a switch has to wait.
 - **Customers.** The lists of domains, records, changes and aliases give a customer only rows of their own domains. Reading or editing someone else's domain gets the same refusal as one that doesn't exist. That nothing leaks in another way, as through a page's size or a route for staff, is only tested. One thing does show: a customer whose alias leads to another's host sees when that host is moved.
+
+\*\* These are proved of the forecast at the moment of the call, which supposes that you publish at once. Publishing later can still put the switch back, even past `switch_by`. That a switch is accepted at the forecast time is only tested.
 
 ### Checked on every change
 A role is set only by someone else, who is still stored as an administrator afterward. So there's always one. A change that broke this wouldn't be saved.
