@@ -36,3 +36,41 @@ These are gaps that README.md or NOTES.md names, or limits that few would reach.
 8. **A move can use up a customer's quota of edits.** After just the shorten of a domain with 130 policies of 500 addresses, changing an unrelated A record got 409 `too_many_edits`.
 9. **Each lowering of such a move is slower than the last.** With two of those domains, the 26th lowering within one lifetime got 422 `over_cpu` in one run, and the 31st in another. Reading the move then took 7 s, and its switch 10 s, which is the limit.
 10. **A mistyped address is `free`.** 192.0.2.11, which no record had ever named, got the same status as an address that's safe to retire.
+
+## 2027-01-08, at e5fabfa
+
+### What was tried
+All of it was against the built server, where the review above hadn't looked. The code is the same, so that review's bug is still open.
+- Data from the builds at 59dea1d and 1622f9e, killed during a wait. This build caught both moves up, lowered them, kept their waits and finished them.
+- Every list, read 1, 7 and 1,000 items at a time, with names of the longest length. Unknown fields, nulls and repeated idempotency keys.
+- A journal that's cut short, damaged, missing, behind a link or out of room. The store refused to start or to write, or logged what it dropped. When its folder was swapped under the running server, one more edit got 200 and went to the old folder, and the next got 503.
+- 100,000 domains with an alias and a warning each (1.5 s to upload), 100 zones of about 1 MB, 60 lowerings of a 10,000-record move, and that move uploaded and canceled 100 times (2 s for the last upload).
+- Two moves that share an address, and large domains that are left out.
+
+No early switch, early `free` of a known record's address or overwritten edit was found.
+
+### Bugs
+**1. Left-out domains can still make an upload or a catch-up fail.** It takes a lot of aliases, but each domain is within its quota, and there's no way round.
+
+Input:
+1. Register host.de with `web.host.de` A 192.0.2.1, lifetime 300.
+2. Register c1.de to c30.de for one customer. Each has 20,000 CNAMEs to `web.host.de`, named `h1.c1.de` to `h20000.c1.de` and so on. Publish.
+3. Upload a move from 192.0.2.1 to 198.51.100.1, with all 30 in `leave_out`.
+
+The right answer is 201, with `records` 1 and `aliases` 0. README.md says that a left-out domain "has no record, alias or warning in the move, and causes no refusal or wait", and NOTES.md gives leaving domains out as the cure for too many aliases.
+
+The program gave 413 `over_memory`, again on a repeat and after a restart. With 20 such domains it gave 201. Staff can't edit those records, so the address can't be moved until the customer deletes them. (Item 6 above tried `except`, which NOTES.md says doesn't help. This is `leave_out`.)
+
+With all of them left out, these fail too:
+- 1,000 domains with 600 such CNAMEs each: 413.
+- 40 domains with 3,400 CNAMEs each to `a.a.….host.de` (120 `a` labels), in a move of `*.host.de` A and AAAA: 422 `over_cpu`, after 10 s.
+- A catch-up. Point the 30 domains' CNAMEs at `hub.c1.de` instead, and the upload and a catch-up are accepted. Once their customer saves `hub.c1.de` CNAME `web.host.de`, a catch-up for one straggler in host.de gets 413.
+
+### For the owner to decide
+Each was tried, and could hurt someone. They're in addition to the ten above.
+1. **A moved name server's address is `free` while the registry may still hand it out.** host.de had NS `ns1.host.de`, whose A record had lifetime 1. Its old address was `free` a second after the move, with no warning. The registry's copy of that address (the glue) isn't known here, and README.md doesn't say to change it. Retiring the machine could take down every domain that it serves.
+2. **A domain that's registered to the wrong customer stays theirs.** That account could edit it, while the right customer and the administrator got 404. Registering it again got 409 `domain_taken`, and nothing removes it.
+3. **Nothing shows whose record delays a switch.** One customer saved a lifetime of 30 days, and then 300 again. A move uploaded after that had to wait 30 days, yet its plan showed 300 for every record, and neither it nor `too_early` named the domain to leave out.
+4. **A catch-up can undo another move.** Two moves swapped 192.0.2.1 and 198.51.100.1, and both were shortened. Once the first was restored, its record was a straggler of the second, whose catch-up took it and whose switch sent it back. Both sites ended on 192.0.2.1. That follows from what a straggler is, though NOTES.md says that the other move's "change isn't undone".
+5. **A stale save puts the old address back.** After the move, a customer saved their earlier values with one added, and got 200. The next export named the address that had been `free`. It's `in_use` again, but nobody is told.
+6. **Merging two addresses can make a policy reject its own mail.** Moving 192.0.2.1 and 192.0.2.2 to one address turned `v=spf1 -ip4:192.0.2.2 ip4:192.0.2.1 -all` into `v=spf1 -ip4:198.51.100.1 ip4:198.51.100.1 -all`, with `warnings` 0.
