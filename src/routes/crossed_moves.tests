@@ -1,0 +1,67 @@
+import server/scenarios { Reply, TestClient, kill, start }
+import ../move_scenes { Scene, now, refusal }
+import ../scenes {
+  add_customer, administrator, path_of, plan, publish, upload, upload_without, with_server,
+}
+
+with scenarios
+
+// A move from Ann's address to Bob's.
+fn uploaded(ada: TestClient) -> Scene {
+  _ = add_customer(ada, "ann", ["ann.de 300 A 192.0.2.1"])
+  _ = add_customer(ada, "bob", ["bob.de 300 A 198.51.100.1"])
+  publish(ada)
+  Scene { ada, path: plan(ada), began: now() }
+}
+
+// The path of the move that the upload was refused for crossing.
+fn crossed(reply: Reply) -> Text {
+  expect reply.status() == 409 and reply.text_at("error") == "crossed_moves"
+  "/moves/{reply.text_at("move")}"
+}
+
+test "an upload that crosses a move is refused, whatever it leaves out, and stores nothing" {
+  is_shortened = each(false, true)
+  with_server(() => {
+    ada = administrator()
+    scene = uploaded(ada)
+    if is_shortened {
+      expect scene.commit("shorten") == "shortened"
+      kill()
+      start([])
+    }
+
+    onward: [(Str, Str)] = [("198.51.100.1", "198.51.100.2")]
+    expect crossed(upload(ada, [("198.51.100.1", "192.0.2.1")])) == scene.path
+    expect crossed(upload_without(ada, ["bob.de"], onward)) == scene.path
+    expect crossed(upload(ada, [("192.0.2.2", "192.0.2.1")])) == scene.path
+    expect crossed(upload(ada, [("192.0.2.3", "192.0.2.4"), ("192.0.2.2", "::ffff:192.0.2.1")]))
+      == scene.path
+
+    both = upload(ada, [("192.0.2.1", "198.51.100.2"), ("198.51.100.1", "198.51.100.3")])
+    expect refusal(both) == "409 overlap"
+    tables = ["moves", "address_changes", "steps", "left_out"]
+    expect tables.map(name => scenarios.stored_rows(name).size) == [1, 1, 1, 0]
+  })
+}
+
+test "an upload that crosses several moves names the earliest that has a switch ahead" {
+  with_server(() => {
+    ada = administrator()
+    first = uploaded(ada)
+    expect first.commit("shorten") == "shortened"
+    second = Scene { ..first, path: path_of(upload(ada, [("192.0.2.2", "198.51.100.1")])) }
+    onward: [(Str, Str)] = [("198.51.100.1", "198.51.100.2")]
+    expect crossed(upload(ada, onward)) == first.path
+    expect crossed(upload(ada, [("192.0.2.4", "192.0.2.2"), ("192.0.2.3", "192.0.2.1")]))
+      == first.path
+
+    expect first.commit("switch") == "switched"
+    expect upload(ada, [("192.0.2.3", "192.0.2.1")]).status() == 201
+    expect first.commit("restore") == "restored"
+    expect crossed(upload(ada, onward)) == second.path
+    expect second.commit("cancel") == "canceled"
+    reply = upload(ada, onward)
+    expect reply.status() == 201 and reply.int_at("records") == 2
+  })
+}
