@@ -282,8 +282,10 @@ pub State is saved_state.Stored {
       keeps_lifetimes,
     )
 
-    // These proofs need to know how the stored revisions and plans came about.
     if not tx.skips_proof {
+      proved require crosses_no_move(before, after)
+
+      // These proofs need to know how the stored revisions and plans came about.
       proved require if before.has_sound_revisions() { after.has_sound_revisions() }
       proved require if before.has_sound_revisions() { keeps_lifetimes }
       proved require if before.has_sound_revisions() { notices_edits(before, after) }
@@ -295,6 +297,16 @@ pub State is saved_state.Stored {
       }
 
       proved require if before.has_sound_plans() { finds_none_left_out and spares_left_out }
+    }
+  }
+}
+
+// No address becomes old in one move and new in another that has a switch ahead. Data from an
+// earlier release may already have such moves.
+spec fn crosses_no_move(before: State, after: State) -> Bool {
+  every key: (Text, Int), other: Text {
+    if before.address_changes.row(key) is none and after.address_changes.row(key) is some(change) {
+      other == key.0 or not after.is_crossed_by(other, change)
     }
   }
 }

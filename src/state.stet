@@ -281,6 +281,16 @@ pub fn State.old_addresses(self, move_id: Str) -> Set<Addr> {
   Set.of(@address_changes.all().under(move_id).values().map(change => change.from))
 }
 
+// Whether the move has a switch ahead, and this change's old address is new in it, or this change's
+// new address is old in it.
+pub spec fn State.is_crossed_by(self, id: Text, change: AddressChange) -> Bool {
+  @moves.row(id)?.stage is some(:planned | :shortened) and any key: (Text, Int) {
+    key.0 == id
+      and @address_changes.row(key) is some(own)
+      and (own.to == change.from or own.from == change.to)
+  }
+}
+
 // Whether the record names one of the move's old addresses outside its left-out domains, and the
 // move has skipped it or doesn't list it.
 pub spec fn State.is_straggler(self, id: Text, key: RecordKey) -> Bool {
