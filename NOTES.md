@@ -15,6 +15,7 @@
 9. No record is ever unskipped in two unfinished moves.
 10. Lowering a move's short lifetime changes no record's values, and lengthens no record's lifetime.
 11. However often it's lowered, a restore or a cancel gives each record the same lifetime as it would have without that.
+12. No upload makes an address old in one move and new in another, while both have a switch ahead.
 
 ## Other rules
 - An operator registers each domain for a customer, with the records that it's serving. What it served before that is unknown here. No domain or account is removed or transferred, and no password is changed.
@@ -36,7 +37,7 @@
 - In one move, each old address has one new address of the same family, and no address is both old and new. Several may go to the same new one.
 - An upload that needs a record which another unfinished move has unskipped is refused whole.
 - A move covers the records that exist when it's uploaded, and those that a catch-up takes: up to 10,000 in all and about 2 MB, for up to 10,000 address changes. A skipped record counts with the size that it had when it was planned or last taken.
-- A straggler that another move has since changed is taken as that move left it, so that its change isn't undone.
+- A straggler that another move has since changed is taken as that move left it. So if an earlier release stored two crossed moves, a catch-up of one can still take a record that the other has switched.
 - A catch-up may be sent without a body. An operator's gets 403 unless the move is `planned`, even where an administrator's would get 409.
 - Lowering the short lifetime doesn't write a skipped record, however long its lifetime is (rule 3). A well-formed value that's too high gets its 400 only after any 404, 403 or 409.
 - Warnings and aliases have no limit of their own, but an upload is saved as one change. With more than about 100,000 of them it may get 413, and some domains then have to be left out. So may a catch-up that adds or drops that many. `except` doesn't help there, and the move goes on as it was.

@@ -102,6 +102,14 @@ In a `shortened` move, each unskipped record with a longer lifetime gets the new
 
 The time that the move has waited still counts. But the waits under "What a switch waits for" go by the new value, so the earlier short lifetime has to run out too. **To keep `earliest_switch`, lower and publish at least that long before it.** If you go down from 3600 ten minutes before the switch, that puts it back by 50 minutes.
 
+## Moves that cross
+
+An address can't be old in one move and new in another while both have a switch ahead, since nothing would say where its records belong. If one of an upload's old addresses is new in a `planned` or `shortened` move, or one of its new addresses is old in one, it gets 409 `crossed_moves`, with the earliest such `move`. That goes by the addresses alone, whatever is left out, and any other refusal comes first.
+
+**To swap A and B, go through a spare address C:** move A to C, then B to A, and then C to B. Restore each move before you upload the next, and wait until an address is `free` before you give it to another machine.
+
+Crossed moves that were stored before this rule was added go on as before. Once one has been switched, don't catch the other up, or it may take the same records and move them again.
+
 ## A move that's too large
 
 It gets 422 `move_too_large`, with `largest`: up to ten `{domain, records}`, for the domains that have the most records in it. So does a catch-up that would make it too large, counting each record once, skipped or not. There `largest` counts the stragglers that it would have taken, and `except` is the way round.
@@ -130,6 +138,7 @@ These rules are in src/rules.stet. Nearly all are also checked before each chang
 - Only an administrator confirms a publication. The confirmed serial never goes back, and never passes the domain's.
 - An old version is withdrawn only by a confirmed publication that replaces it. It's kept, with its addresses, until its lifetime has run out from then. \*
 - An operator uploads a move, which plans each record as it is then. Its address changes never change, and nor does a record's plan until that record is edited.
+- No upload makes an address old in one move and new in another that has a switch ahead. Which move the refusal names is only tested.
 - A move's left-out domains never change. It has no record, alias or warning in one, and never writes one. \*
 - The stages go in order, once each, and each gives every held record what the plan has for it.
 - Only an administrator commits a stage, apart from canceling a planned move. That only staff may do that is only tested.

@@ -47,6 +47,17 @@ test "when two uploads race for a record, one gets it" {
   })
 }
 
+test "when two uploads that cross each other race, one is refused" {
+  with_server(() => {
+    ada = administrator()
+    statuses = simulate(only: [], () => tasks.map_index(2, i => {
+      scenes.upload(ada, [("192.0.2.{i}", "192.0.2.{1 - i}")]).status()
+    }))
+
+    expect statuses.sorted() == [201, 409]
+  })
+}
+
 test "whatever fails, a switch is saved whole or not at all, and a retry completes it" {
   with_server(() => {
     ada = administrator()

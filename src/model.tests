@@ -10,7 +10,7 @@ import ./lookups { PlainRecord, leads_to_moved }
 import ./lowering { lower_short_ttl }
 import ./model_records { Answer, Key, ipv4_machines, ipv6_machines, longest_ttl, zone_names }
 import ./names { Name }
-import ./planner { RecordInOpenMove }
+import ./planner { CrossedMove, RecordInOpenMove }
 import ./plans { Move, Stage }
 import ./records { Kind }
 import ./retirement { Standing }
@@ -181,17 +181,28 @@ fn World.upload(edit self, changes: Map<Text, Text>, short_ttl: Int, left_out: [
   })
 
   overlaps = @moves.any(move => move.is_open() and move.unedited.any((key, _) => unedited.has(key)))
+  crossed = @moves.find_where(move => {
+    move.stage is :planned | :shortened
+      and changes.any((from, to) => move.changes.values().has(from) or move.changes.has(to))
+  })
+
   id = move_id(@moves.size)
   new_addresses = Map.of(changes.entry_list(), entry => (ip(entry.key), ip(entry.value)))
   @change("otto", :operator, (state, now) => {
     move = Move { uploaded_at: now, short_ttl }
     planner.plan_move(edit state, id, move, new_addresses, Set.of(left_out.map(zone => Name(zone))))
-  }) catch RecordInOpenMove(_) {
-    expect overlaps
+  }) catch e {
+    if overlaps {
+      expect e is RecordInOpenMove(_)
+    } else {
+      expect e is CrossedMove(refusal) and refusal.move_id == crossed.map(index => move_id(index))
+      @seen.push("a crossed move")
+    }
+
     return
   }
 
-  expect not overlaps
+  expect not overlaps and crossed is none
   @moves.push(ModelMove { changes, short_ttl, left_out, unedited, stage: :planned })
   expect @state.steps.all().under(id).keys().map(key => key.1)
     == unedited.keys().map(stored_key).sorted()
@@ -580,7 +591,7 @@ fn play(seed: Int) -> List<Text> {
 test "nothing is switched or freed early or late, and no edit is lost" {
   set_time_limit(5m)
   var seen = List<Text>()
-  for seed in 0..150 { seen.append(play(seed)) }
+  for seed in 0..250 { seen.append(play(seed)) }
 
   // The runs are known to get this far.
   for event in ["an edit", "an alias", "a later switch", "a later retirement"] {
@@ -592,6 +603,7 @@ test "nothing is switched or freed early or late, and no edit is lost" {
     "a catch-up when planned",
     "a catch-up when shortened",
     "a catch-up that adds a wait",
+    "a crossed move",
     "a domain that's too late",
     "a held domain",
     "a lowering when planned",

@@ -20,6 +20,9 @@ pub type NewAddresses = Map<Addr, Addr>
 // A second move would take the shortened lifetime for the one to restore.
 pub data RecordInOpenMove { key: RecordKey, move_id: Text }
 
+// A catch-up of either move would take the records that the other had already switched.
+pub data CrossedMove { move_id: Text }
+
 // `largest` has the domains with the most records in the move, and how many each has.
 pub data MoveTooLarge { largest: List<DomainShare> }
 pub data DomainShare { domain: Name, records: Int }
@@ -127,6 +130,16 @@ pub fn plan_move(
     }
   }
 
+  // None of its changes crosses a move that has a switch ahead.
+  claim if succeeds {
+    every key: (Text, Int), other: Text {
+      if (old state).address_changes.row(key) is none
+          and state.address_changes.row(key) is some(change) {
+        not (old state).is_crossed_by(other, change)
+      }
+    }
+  }
+
   // It leaves out just the domains that it was asked to, and they get no step, alias or warning.
   claim if succeeds {
     every name: Name {
@@ -167,6 +180,7 @@ pub fn plan_move(
 
   keys = affected_records(state, new_addresses, left_out)
   require_movable(state, keys, new_addresses, left_out)
+  require_uncrossed(state, new_addresses)
   for key in keys {
     invariant only_adds_steps(old state, state, id)
     invariant every added: RecordKey {
@@ -292,6 +306,32 @@ fn require_movable(
     bytes += key.bytes_for(state.record(key).set)
     if bytes > max_move_bytes { fail too_large(state, new_addresses, left_out) }
   }
+}
+
+fn require_uncrossed(state: State, new_addresses: Map<Addr, Addr>) {
+  claim succeeds == every from, to in new_addresses {
+    every id: Text { not state.is_crossed_by(id, AddressChange { from, to }) }
+  }
+
+  crossed = new_addresses.filter_map((from, to) => first_crossed(state, AddressChange { from, to }))
+  if crossed.min() is some(move_id) { fail CrossedMove { move_id } }
+}
+
+fn first_crossed(state: State, change: AddressChange) -> Text? {
+  claim (result is none) == every id: Text { not state.is_crossed_by(id, change) }
+
+  arriving = state.address_changes.all_with_key(it => it.to, address_key(change.from)).keys()
+  leaving = state.address_changes.all_with_key(it => it.from, address_key(change.to)).keys()
+  keys = arriving + leaving
+  prove every key: (Text, Int) {
+    keys.has(key)
+      == (state.address_changes.row(key) is some(own)
+        and (own.to == change.from or own.from == change.to))
+  }
+
+  keys
+    .filter_map(((id, _)) => if state.move(id).stage.awaits_switch { some(id) } else { none })
+    .min()
 }
 
 // This counts a domain at a time, since there may be too many records to hold all their keys.

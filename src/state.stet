@@ -127,10 +127,11 @@ pub VersionIndexes is store.Indexes<VersionKey, OldVersion> {
   }
 }
 
-pub data ChangeIndexes { to: store.Index<AddressKey> }
+pub data ChangeIndexes { from: store.Index<AddressKey>, to: store.Index<AddressKey> }
 
 pub ChangeIndexes is store.Indexes<(Text, Int), AddressChange> {
   fn add_keys(edit self, _key: (Text, Int), change: AddressChange) {
+    @from.add(address_key(change.from))
     @to.add(address_key(change.to))
   }
 }

@@ -341,6 +341,17 @@ test "a move's address changes stay as they were uploaded" {
   }) == rule
 }
 
+test "crossed moves that an earlier release stored can go on" {
+  var before = with_straggler(shop, :planned)
+  back = AddressChange { from: samples.ip("198.51.100.1"), to: samples.ip("192.0.2.2") }
+  before.moves.put("back", before.move("m"))
+  before.address_changes.put(("back", 0), back)
+  expect broken_rule(before, "otto", :operator, state => force_take(edit state, shop)) is none
+  expect broken_rule(before, "ada", :administrator, state => {
+    stages.commit(edit state, each("m", "back"), :shortened, Moment.epoch())
+  }) is none
+}
+
 test "a step is never removed, and stays as it was planned until its record is edited" {
   rule = "a step is never removed, and stays as it was planned until its record is edited"
   before = with_move()

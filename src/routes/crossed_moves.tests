@@ -65,3 +65,21 @@ test "an upload that crosses several moves names the earliest that has a switch 
     expect reply.status() == 201 and reply.int_at("records") == 2
   })
 }
+
+test "two addresses are swapped through a third, one move after another" {
+  with_server(() => {
+    ada = administrator()
+    ann = add_customer(ada, "ann", ["ann.de 300 A 192.0.2.1"])
+    bob = add_customer(ada, "bob", ["bob.de 300 A 198.51.100.1"])
+    (a, b, spare) = ("192.0.2.1", "198.51.100.1", "203.0.113.1")
+    for (from, to) in [(a, spare), (b, a), (spare, b)] {
+      expect scenes.status_of(ada, to) == "free"
+      scene = Scene { ada, path: path_of(upload(ada, [(from, to)])), began: now() }
+      expect scene.commit("shorten") == "shortened" and scene.catch_up().int_at("taken") == 0
+      expect scene.commit("switch") == "switched" and scene.commit("restore") == "restored"
+      scenarios.move_clock(5m)
+    }
+
+    expect scenes.shown(ann) + scenes.shown(bob) == ["ann.de 300 A {b}", "bob.de 300 A {a}"]
+  })
+}

@@ -6,7 +6,7 @@ import server/http { Request, Response, Staff }
 import server/verbs { Verbs }
 import ../forecast { Forecast }
 import ../names { Name }
-import ../planner { DomainShare, MoveTooLarge, NewAddresses, RecordInOpenMove }
+import ../planner { CrossedMove, DomainShare, MoveTooLarge, NewAddresses, RecordInOpenMove }
 import ../plans { Move, Stage }
 import ../records { Ttl }
 import ../state { database, State }
@@ -116,6 +116,7 @@ fn upload(caller: Staff<Text>, request: Request, new: NewMove) -> Response {
       return match e {
         RecordInOpenMove(held) => overlap_response(held)
         MoveTooLarge(refusal) => too_large_response(refusal)
+        CrossedMove(crossed) => crossed_response(crossed)
       }
     }
 
@@ -125,7 +126,16 @@ fn upload(caller: Staff<Text>, request: Request, new: NewMove) -> Response {
 
 fn overlap_response(held: RecordInOpenMove) -> Response {
   message = "{held.key.name} {held.key.kind().code} is in a move that isn't finished"
-  body = json.object().put("error", "overlap").put("message", message).put("move", held.move_id)
+  conflict_with(held.move_id, code: "overlap", message)
+}
+
+fn crossed_response(crossed: CrossedMove) -> Response {
+  message = "an address can't be old in one move and new in another while both have a switch ahead"
+  conflict_with(crossed.move_id, code: "crossed_moves", message)
+}
+
+fn conflict_with(move_id: Str, code: Str, message: Str) -> Response {
+  body = json.object().put("error", code).put("message", message).put("move", move_id)
   http.json(409, body.finish())
 }
 

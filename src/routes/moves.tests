@@ -101,6 +101,8 @@ test "a move that's too large is refused with its ten largest domains, and ties 
       expect scenes.register(ada, name, id, lines).status() == 201
     }
 
+    // It crosses this move too, but its size comes first.
+    expect scenes.upload(ada, [("192.0.2.3", "192.0.2.1")]).status() == 201
     reply = scenes.upload(ada, [("192.0.2.1", "198.51.100.1"), ("192.0.2.2", "198.51.100.2")])
     expect reply.status() == 422 and reply.text_at("error") == "move_too_large"
     expect reply.int_at("largest.size") == 10
