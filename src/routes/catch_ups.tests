@@ -383,3 +383,22 @@ test "a warning found afresh names the first uploaded change that its policy now
     expect ada.get("{move}/warnings").text_at("items.0.from") == "192.0.2.11"
   })
 }
+
+test "a policy that a catch-up doesn't take is judged as it's stored" {
+  with_server(() => {
+    ann = customer("ann", ["ann.de 3600 TXT v=spf1 ip4:192.0.2.0/24 -all"])
+    scene = shortened()
+    expect scene.show().int_at("warnings") == 1
+
+    policy = "v=spf1 ip4:192.0.2.0/24 ip4:192.0.2.1 -all"
+    scene.save(ann, ["ann.de 172800 TXT {policy}"])
+    expect counts(scene.catch_up(), ["taken", "warnings"]) == [0, 1]
+    expect scene.ada.get("{scene.path}/warnings").json_at("items")
+      == `[{"domain":"ann.de","name":"ann.de","from":"192.0.2.1","to":"198.51.100.1"}]`
+    expect counts(scene.catch_up_by(3 * 86_400), ["taken", "warnings"]) == [1, 0]
+
+    scene.save(ann, ["ann.de 3600 TXT {policy}"])
+    reply = scene.catch_up(`{"except":["ann.de"]}`)
+    expect counts(reply, ["taken", "skipped", "warnings"]) == [0, 1, 1]
+  })
+}
