@@ -1,10 +1,10 @@
-// Compares an upload's warnings with a plain model of whose mail a policy lets through. Each term
+// Compares a move's warnings with a plain model of whose mail a policy lets through. Each term
 // is drawn together with the machines that it passes, so the model parses nothing.
 import json { Json }
 import random { Rng }
-import server/scenarios
+import server/scenarios { TestClient }
 import ./samples { pick }
-import ./scenes { add_customer, administrator, path_of, with_server }
+import ./scenes { add_customer, administrator, path_of, put, with_server }
 
 // Machines 0 to 15 have IPv4 addresses, and 16 to 31 have IPv6 ones.
 const family_size = 16
@@ -64,46 +64,113 @@ fn random_changes(edit rng: Rng) -> Map<Int, Int> {
   changes
 }
 
+// A TXT record. `is_moved` says whether the switch will write it, if it names an old address.
+data Policies { terms: List<List<Term>>, is_moved: Bool = true }
+
+fn random_policies(edit rng: Rng) -> Policies {
+  terms = List.filled_by(1 + rng.below(2), _ => {
+    List.filled_by(rng.below(7), _ => random_term(edit rng))
+  })
+
+  Policies { terms }
+}
+
+// The records are by name, in the order that they're listed.
+fn random_records(edit rng: Rng, domain: Str, count: Size) -> Map<Text, Policies> {
+  Map.of_pairs(List.filled_by(count, number => {
+    ("{number.zero_pad(3)}.{domain}", random_policies(edit rng))
+  }))
+}
+
+fn Policies.line(self, name: Str) -> Text {
+  texts = @terms.map(policy => "v=spf1 {policy.map(term => term.text).join(" ")}")
+  "{name} 300 TXT {texts.join(",")},not a policy ip4:192.0.2.0/29"
+}
+
+fn add_owner(staff: TestClient, records: Map<Text, Policies>) -> TestClient {
+  lines = records.map((name, policies) => policies.line(name))
+  add_customer(staff, "a", lines)
+}
+
 data Warning is Json { name: Text, from: Text, to: Text }
+
+fn wanted_warnings(records: Map<Text, Policies>, changes: Map<Int, Int>) -> List<Warning> {
+  records.filter_map((name, policies) => {
+    applied = if policies.is_moved { changes } else { Map<Int, Int>() }
+    first = try changes.entry_list().first_where(change => {
+      policies.terms.any(policy => fails_after(policy, change.key, change.value, applied))
+    })
+
+    some(Warning { name, from: address_of(first.key), to: address_of(first.value) })
+  })
+}
+
+fn listed_warnings(staff: TestClient, move: Str) -> List<Warning> {
+  json.decode<List<Warning>>(staff.get("{move}/warnings?limit=1000").json_at("items"))
+}
+
+// Returns the move's path.
+fn upload(staff: TestClient, changes: Map<Int, Int>, leave_out: List<Text> = []) -> Text {
+  pairs = changes.map((from, to) => (address_of(from), address_of(to)))
+  path_of(scenes.upload_without(staff, leave_out, pairs.map(pair => (pair.0[..], pair.1[..]))))
+}
 
 test "each record whose mail would start to fail gets a warning, and no other does" with scenarios {
   set_time_limit(120s)
   var rng = random.new(each(0..5))
-  records = List.filled_by(200, number => {
-    policies = List.filled_by(1 + rng.below(2), _ => {
-      List.filled_by(rng.below(7), _ => random_term(edit rng))
-    })
-
-    ("{number.zero_pad(3)}.a.de", policies)
-  })
-
-  lines = records.map(((name, policies)) => {
-    texts = policies.map(policy => "v=spf1 {policy.map(term => term.text).join(" ")}")
-    "{name} 300 TXT {texts.join(",")},not a policy ip4:192.0.2.0/29"
-  })
-
+  records = random_records(edit rng, "a.de", 200)
   uploads = List.filled_by(30, _ => random_changes(edit rng))
   with_server(() => {
     ada = administrator()
-    _ = add_customer(ada, "a", lines)
+    _ = add_owner(ada, records)
     var warning_count = 0
     for changes in uploads {
-      wanted = records.filter_map(((name, policies)) => {
-        first = try changes.entry_list().first_where(change => {
-          policies.any(policy => fails_after(policy, change.key, change.value, changes))
-        })
-
-        some(Warning { name, from: address_of(first.key), to: address_of(first.value) })
-      })
-
-      pairs = changes.map((from, to) => (address_of(from), address_of(to)))
-      move = path_of(scenes.upload(ada, pairs.map(pair => (pair.0[..], pair.1[..]))))
-      found = ada.get("{move}/warnings?limit=1000").json_at("items")
-      expect json.decode<List<Warning>>(found) == wanted
+      (move, wanted) = (upload(ada, changes), wanted_warnings(records, changes))
+      expect listed_warnings(ada, move) == wanted
       warning_count += wanted.size
       _ = ada.post("{move}/cancel", "")
     }
 
     expect 1_000 <= warning_count <= 5_000  // of 6,000, so both answers are known to be common
+  })
+}
+
+// What a catch-up does with a domain's stragglers.
+type Fate = taken | too_late | excepted | held | left_out
+
+test "the same holds after a catch-up, whether or not it takes what was saved" with scenarios {
+  set_time_limit(120s)
+  (fate, is_shortened) = (each(Fate.all), each(false, true))
+  with_server(() => {
+    var rng = random.new(Int(is_shortened)), records = random_records(edit rng, "a.de", 150)
+    ada = administrator()
+    owner = add_owner(ada, records)
+    changes = random_changes(edit rng)
+    move = upload(ada, changes, if fate == :left_out { ["a.de"] } else { [] })
+    if is_shortened { expect ada.post("{move}/shorten", "").status() == 200 }
+
+    // Some of these replace a record, and some are new.
+    for name, policies in random_records(edit rng, "a.de", 300) {
+      if rng.below(2) == 0 { continue }
+      expect put(owner, policies.line(name)).status() == 200
+      records[name] = Policies { ..policies, is_moved: fate == :taken }
+    }
+
+    // One straggler can keep its whole domain out.
+    old_address = address_of(changes.keys()[0])
+    ttl = if fate == :too_late { 86_400 } else { 300 }
+    _ = put(owner, "a.de {ttl} TXT v=spf1 ip4:{old_address} ip6:{old_address} ip4:203.0.113.1")
+    if fate == :held {
+      expect scenes.upload(ada, [("203.0.113.1", "203.0.113.2")]).status() == 201
+    }
+
+    body = if fate == :excepted { `{"except":["a.de"]}` } else { `{}` }
+    expect (ada.post("{move}/catch-up", body).int_at("taken") > 0) == (fate == :taken)
+    wanted = wanted_warnings(records, changes)
+    expect listed_warnings(ada, move) == if fate == :left_out { [] } else { wanted }
+
+    // The run is known to have a policy for which that makes the difference.
+    for _, edit policies in records { policies.is_moved = true }
+    expect (wanted_warnings(records, changes) == wanted) == (fate == :taken)
   })
 }
