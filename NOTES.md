@@ -16,6 +16,7 @@
 10. Lowering a move's short lifetime changes no record's values, and lengthens no record's lifetime.
 11. However often it's lowered, a restore or a cancel gives each record the same lifetime as it would have without that.
 12. No upload makes an address old in one move and new in another, while both have a switch ahead.
+13. After an upload or a catch-up, a move warns of exactly the policies, outside its left-out domains, that fail the warning rule as its switch would then leave them.
 
 ## Other rules
 - An operator registers each domain for a customer, with the records that it's serving. What it served before that is unknown here. No domain or account is removed or transferred, and no password is changed.

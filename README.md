@@ -120,6 +120,8 @@ To go ahead without some, upload it with `leave_out`, a list of up to 1,000 stor
 
 A move changes an SPF policy's single addresses, but never a range. So an upload warns of each stored policy in which a passing range covers an old address, while no passing `ip4:` or `ip6:` term of that policy, as it would be after the switch, covers the new one. Passing means with `+` or no qualifier, and a range covers several addresses. **The terms' order, malformed terms and all other terms are ignored,** including `a`, `mx`, `include:`, `all` and any term with `-`, `~` or `?`. So a warning may be needless, and mail may fail without one.
 
+A policy is judged with the move's changes if the move has it unskipped, and otherwise as it's stored. So a straggler's single old address doesn't count as covering the new one until a catch-up takes it.
+
 The list has one `{domain, name, from, to}` for each such record, with the first uploaded change that it fails, and the move shows their count as `warnings`. They're found at the upload and at each catch-up, and change no record, wait or address's status.
 
 ## What's proved and what's tested
@@ -179,7 +181,7 @@ A role is set only by someone else, who is still stored as an administrator afte
 Besides what's named above: finding aliases and warnings, `largest`, the forecasts, zone files, the limits, races and crashes.
 - src/model.tests plays random edits, moves, catch-ups, lowerings and publications for two customers, with A, AAAA, SPF and alias records and left-out domains, against a model of outside caches. It checks each plan, straggler, wait and status exactly, and compares the forecasts with what then happens.
 - src/aliases.tests compares the aliases found with a plain resolver, on random records with wildcards, loops and nested domains. It also limits the search's work, as src/domains.tests does an edit's.
-- src/mail_model.tests compares the warnings with a plain model, on random policies and uploads, and src/warnings.tests limits their search's work.
+- src/mail_model.tests compares the warnings with a plain model, on random policies, uploads and catch-ups, and src/warnings.tests limits their search's work.
 - src/routes/accounts.tests makes random changes of role, and has administrators demote each other at once.
 - src/access.tests tries each route as the wrong customer, and checks that one customer's replies are the same with and without another's domain or edit.
 - test/largest_move.stet takes the largest moves through the built server, test/largest_catch_up.stet the largest catch-ups and lowerings, test/crowded_aliases.stet uploads one among many wildcards, test/largest_publication.stet confirms 100,000 replaced versions at once, and test/restart_during_wait.stet stops it during a wait and starts it on the same data.

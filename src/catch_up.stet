@@ -291,7 +291,7 @@ fn refresh_warnings(edit state: State, id: Str, new_addresses: NewAddresses) {
   claim identical(state, State { ..old state, warnings: state.warnings })
   claim only_finds((old state).warnings, state.warnings, id, state)
 
-  failing = warnings.failing_policies(state, new_addresses, Set.of(state.left_out_of(id)))
+  failing = warnings.failing_policies(state, id, new_addresses, Set.of(state.left_out_of(id)))
   for key in state.warnings.keys_in(:under(id)) {
     if not failing.has(key.1) { state.warnings.remove(key) }
   }

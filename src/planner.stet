@@ -210,7 +210,7 @@ pub fn plan_move(
     if keys.has(key) or targets.has(key) { state.listed_domains.row((id, key.domain)) is not none }
   }
 
-  for key, change in warnings.failing_policies(state, new_addresses, left_out) {
+  for key, change in warnings.failing_policies(state, id, new_addresses, left_out) {
     invariant only_adds((old state).warnings, state.warnings, id)
 
     state.warnings.insert((id, key), change)

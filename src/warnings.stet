@@ -6,9 +6,11 @@ import ./plans { AddressChange }
 import ./spf
 import ./state { range_key, RecordKey, State }
 
-// Returns each record that has such a policy, with the first change that it fails.
+// Returns each record that has such a policy, with the first change that it fails. The move's steps
+// have to be stored first, since its switch changes only the records that it has unskipped.
 pub fn failing_policies(
   state: State,
+  move_id: Str,
   new_addresses: Map<Addr, Addr>,
   left_out: Set<Name>,
 ) -> Map<RecordKey, AddressChange> {
@@ -20,10 +22,12 @@ pub fn failing_policies(
   if keys.is_empty() { return failing }
   (old_machines, new_machines) = (Machines(from), Machines(to))
   for key in keys {
+    is_moved = state.has_unskipped(move_id, key)
     var failed = BitSet()
     for text in state.record(key).set.texts() {
+      switched = if is_moved { spf.moved(text, new_addresses) } else { text }
       var lost = old_machines.covered_by(spf.passing_ranges(text))
-      lost.remove_all(new_machines.covered_by(spf.passing_networks(spf.moved(text, new_addresses))))
+      lost.remove_all(new_machines.covered_by(spf.passing_networks(switched)))
       failed.add_all(lost)
     }
 

@@ -1,5 +1,6 @@
 import tasks
 import ./domains
+import ./plans { Step }
 import ./samples { ip, record_set }
 import ./state { Domain }
 
@@ -14,11 +15,15 @@ test "the search is brief when 10,000 policies each cover 10,000 changes" {
     host = "{i / 256}.{i % 256}"
     changes[ip("10.0.{host}")] = ip(if i == 9_999 { "192.0.2.1" } else { "10.1.{host}" })
     set = record_set(:txt, 60, ["v=spf1 ip4:10.0.0.0/8 ip4:11.{host}.0/24"])
-    domains.write_record(edit state, RecordKey("a.de", Name("{i}.a.de"), :txt), set)
+    key = RecordKey("a.de", Name("{i}.a.de"), :txt)
+    domains.write_record(edit state, key, set)
+
+    // A policy that the move has takes the most work.
+    state.steps.put(("m", key), Step { original: set, new_values: set.values, revision: i + 1 })
   }
 
   limits = tasks.Limits { cpu: :total(1s) }
-  failing = tasks.isolated(limits, () => failing_policies(state, changes, Set()))
+  failing = tasks.isolated(limits, () => failing_policies(state, "m", changes, Set()))
   last = AddressChange { from: ip("10.0.39.15"), to: ip("192.0.2.1") }
   expect failing.size == 10_000 and failing.all((_, change) => change == last)
 }
