@@ -1,4 +1,5 @@
-import server/scenarios { kill, start }
+import server/scenarios { Reply, kill, start }
+import ../move_scenes { serial_of }
 import ../scenes { add_customer, add_operator, administrator, put, shown, sign_up, with_server }
 
 with scenarios
@@ -31,6 +32,33 @@ test "a domain with a bad record isn't registered at all" {
         .text_at("message")
       == "a domain needs its NS record"
     expect ada.get("/domains").int_at("items.size") == 0
+  })
+}
+
+fn expect_quotes_refused(reply: Reply, field: Str) {
+  expect reply.status() == 400 and reply.text_at("field") == field
+  expect reply.text_at("message").contains("leave out the quotes")
+}
+
+test "a TXT value that begins with a quote is refused, and other quotes are allowed" {
+  with_server(() => {
+    ada = administrator()
+    (ann, id) = sign_up("ann")
+    pasted = scenes.register(ada, "ann.de", id, [`ann.de 300 TXT "v=spf1 ip4:192.0.2.1 -all"`])
+    expect_quotes_refused(pasted, "records[1]")
+    expect ada.get("/domains").int_at("items.size") == 0
+    plain = scenes.register(ada, "ann.de", id, ["ann.de 300 TXT v=spf1 ip4:192.0.2.1 -all"])
+    expect plain.status() == 201
+
+    refused: List<List<Text>> = [["one", `"v=DKIM1; " "p=abc"`], [` "x"`]]
+    for values in refused {
+      body = json.object().put("ttl", 300).put("values", values).finish()
+      expect_quotes_refused(ann.put("/domains/ann.de/records/ann.de/TXT", body), "values")
+    }
+
+    expect serial_of(ann) == plain.int_at("serial")
+    expect put(ann, `ann.de 300 TXT say "hi"`).status() == 200
+    expect put(ann, `ann.de 300 CAA 0 issue "letsencrypt.org"`).status() == 200
   })
 }
 
