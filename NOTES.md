@@ -27,7 +27,6 @@
 - An IPv4-mapped address (`::ffff:192.0.2.1`) is that IPv4 address. In an SPF policy, it keeps that form when it's moved. A mapped range (`ip6:::ffff:192.0.2.0/120`) covers IPv4 addresses, but a wider one such as `ip6:::/0` doesn't.
 - An SPF policy points to an address if it names that single address (`ip4:192.0.2.1`). It's switched with the other records, so the old machine should stop sending then. A range or a malformed term is neither counted nor changed.
 - For warnings, each of a record's policies is judged by itself, and only this move's switch is taken into account. A range's bits past its prefix are ignored, as in `ip4:192.0.2.1/24`.
-- A TXT value is written without a zone file's quotes. Any that it has are part of its text, and it's then no SPF policy.
 - A domain needs an NS record at its own name, and a CNAME can't share its name with another record.
 - Staff read every domain, but change its records only by a move.
 - A lifetime is 0 to 30 days, so that no lifetime can delay a switch for longer. A record has up to 100 values and 8,000 bytes, and a domain about 1 MB of records. A move to longer addresses may take them past that.

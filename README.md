@@ -61,6 +61,8 @@ api /zones/example.de
 
 An administrator may do all that an operator may. A list has `items` and `next`: pass that as `?from=` for the following page, and set the page's size with `?limit=`.
 
+**Write a TXT value without a zone file's quotes.** One that begins with a double quote, after any spaces, gets 400 at a registration or a save. Quotes elsewhere are part of its text. One that was stored before this rule was added is still read, exported and carried through a move as it is. It's no SPF policy, so its addresses are neither moved nor kept `in_use` until its customer saves it without the quotes.
+
 An address is `in_use` (a record points to it), `reserved` (a move will switch to it), `unpublished` (the name servers may still serve it), `remembered` (outside servers may still have it) or `free`. **Retire a machine only when its addresses are `free`.** The `earliest_` times suppose that each remaining step is taken as soon as it can be. They're null if no switch is ahead, or if the address is reserved or will stay in use.
 
 ## What a switch waits for

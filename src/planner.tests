@@ -1,7 +1,11 @@
 import tasks
 import ./domains
+import ./plans { Stage }
+import ./records { RecordSet }
 import ./samples { mapping, record_set }
+import ./stages
 import ./state { Domain }
+import ./zone_file { export_zone }
 
 // Plans a move of `count` SPF policies, each of which counts as `bytes` bytes. Returns how many
 // steps that stored, and any refusal.
@@ -61,4 +65,23 @@ test "a refusal counts every record without holding them all in memory" {
   })
 
   expect counts == List.filled(10, 3_500)
+}
+
+test "a quoted text that an earlier release stored is carried through a move, and exported" {
+  var state = State {}
+  state.domains.put("ann.de", Domain { owner: "ann", serial: 0 })
+  servers = record_set(:ns, 60, ["ns.hoster.de"])
+  domains.write_record(edit state, RecordKey.of_name_servers("ann.de"), servers)
+  (key, quoted) = (RecordKey("ann.de", "ann.de", :txt), `"v=spf1 ip4:192.0.2.1 -all"`)
+  set = RecordSet { ttl: 60, values: [:text(quoted), :text("v=spf1 ip4:192.0.2.1")] }
+  domains.write_record(edit state, key, set)
+
+  move = Move { uploaded_at: Moment.epoch(), short_ttl: 60 }
+  plan_move(edit state, "m", move, mapping([("192.0.2.1", "198.51.100.1")]))
+  for stage in [Stage.shortened, :switched, :restored] {
+    stages.commit(edit state, "m", stage, Moment.epoch())
+  }
+
+  expect state.record(key).set.texts() == [quoted, "v=spf1 ip4:198.51.100.1"]
+  expect export_zone(state, "ann.de").contains(`TXT "\034v=spf1 ip4:192.0.2.1 -all\034"`)
 }

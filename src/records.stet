@@ -131,12 +131,19 @@ pub fn RecordSet.read(kind: Kind, ttl: Ttl, texts: [Text]) -> RecordSet {
   error.check(kind != :cname or texts.size == 1, "a CNAME has one value")
   is_small = texts.sum(text => text.size) <= max_set_bytes
   error.check(is_small, "a record's values have at most {max_set_bytes} bytes")
+  if kind == :txt and texts.any(begins_with_quote) {
+    fail error.with_field(error.bad_request("leave out the quotes around a TXT value"), "values")
+  }
+
   values = texts.map(text => {
     error.check_field("values", Value.read(kind, text), "must suit the record's type")
   })
 
   RecordSet { ttl, values: without_repeats(values) }
 }
+
+// This isn't a rule of Value, since an earlier release stored such texts.
+fn begins_with_quote(text: Str) -> Bool { text.get(text.skip(0, " ")) == '"' }
 
 fn without_repeats(values: [Value]) -> List<Value> {
   claim every value: Value { result.has(value) == values.has(value) }

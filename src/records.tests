@@ -22,6 +22,12 @@ test "a value that doesn't suit its type is refused" {
     is none
 }
 
+test "only a double quote that begins a TXT value, after any spaces, is refused" {
+  expect RecordSet.read(:txt, 60, ["one", each(`"`, `"x`, `   "x" y`)]) fails _
+  text: Text = each("", "  ", `x"`, ` x "y"`, `'x'`, `\"x\"`, "\t\"x\"")
+  expect RecordSet.read(:txt, 60, [text]).texts() == [text]
+}
+
 test "a set's size is limited" {
   expect RecordSet.read(:txt, 60, List.filled_by(100, i => i.zero_pad(80))).values.size == 100
   expect RecordSet.read(:txt, 60, List.filled_by(each(0, 101), i => "{i}")) fails _
