@@ -91,3 +91,17 @@ test "staff can read a customer's records, but only the customer can edit them" 
     }
   })
 }
+
+test "a customer can still edit after a move has shortened 65,000 of their addresses" {
+  set_time_limit(120s)
+  with_server(() => {
+    ada = administrator()
+    policy = "v=spf1 " + List.filled_by(500, i => "ip4:10.0.{i / 256}.{i % 256}").join(" ")
+    var lines = List.filled_by(130, i => "{i}.ann.de 3600 TXT {policy}")
+    lines.push("www.ann.de 300 A 203.0.113.1")
+    ann = add_customer(ada, "ann", lines)
+    move = scenes.path_of(scenes.upload(ada, [("10.0.0.1", "10.1.0.1")]))
+    expect ada.post("{move}/shorten", "").int_at("records") == 130
+    expect put(ann, "www.ann.de 300 A 203.0.113.2").status() == 200
+  })
+}

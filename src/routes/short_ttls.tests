@@ -235,3 +235,21 @@ test "a host that was deleted before the upload is waited for if it's over the n
     expect scene.commit("switch") == "too_early"
   })
 }
+
+test "a shorten and four lowerings leave a customer all of their 50,000, and are still waited for" {
+  set_time_limit(5m)
+  with_server(() => {
+    pool = "pool.ann.de 86400 A " + List.filled_by(100, i => "203.0.113.{i + 1}").join(",")
+    lines = List.filled_by(10_000, i => "h{i + 1}.ann.de 86400 A 192.0.2.1") + [pool]
+    ann = add_customer(administrator(), "ann", lines)
+    scene = shortened()
+    for short_ttl in [1800, 900, 600, 300] { expect scene.lower(short_ttl).status() == 200 }
+
+    // These are published together, since each export of this zone is slow.
+    for _ in 0..500 { expect scenes.put(ann, pool).status() == 200 }
+    publish(scene.ada)
+    expect refusal(scenes.put(ann, pool)) == "409 too_many_edits"
+    expect scene.seconds_at(scene.show(), "earliest_switch") == 86_400
+    expect scene.commit("switch") == "too_early"
+  })
+}
