@@ -141,6 +141,7 @@ These rules are in src/rules.stet. Nearly all are also checked before each chang
 - No record is held by two moves. \*
 - Only an administrator confirms a publication. The confirmed serial never goes back, and never passes the domain's.
 - An old version is withdrawn only by a confirmed publication that replaces it. It's kept, with its addresses, until its lifetime has run out from then. \*
+- An old version says whether a move or the customer replaced it. That only the customer's use up their allowance of edits is only tested.
 - An operator uploads a move, which plans each record as it is then. Its address changes never change, and nor does a record's plan until that record is edited.
 - No upload makes an address old in one move and new in another that has a switch ahead. Which move the refusal names is only tested.
 - A move's left-out domains never change. It has no record, alias or warning in one, and never writes one. \*
@@ -184,6 +185,7 @@ Besides what's named above: finding aliases and warnings, `largest`, the forecas
 - src/model.tests plays random edits, moves, catch-ups, lowerings and publications for two customers, with A, AAAA, SPF and alias records and left-out domains, against a model of outside caches. It checks each plan, straggler, wait and status exactly, and compares the forecasts with what then happens.
 - src/aliases.tests compares the aliases found with a plain resolver, on random records with wildcards, loops and nested domains. It also limits the search's work, as src/domains.tests does an edit's.
 - src/mail_model.tests compares the warnings with a plain model, on random policies, uploads and catch-ups, and src/warnings.tests limits their search's work.
+- src/allowance.tests compares a customer's allowance of edits with a plain ledger of their own, among random stages, catch-ups and lowerings.
 - src/routes/accounts.tests makes random changes of role, and has administrators demote each other at once.
 - src/access.tests tries each route as the wrong customer, and checks that one customer's replies are the same with and without another's domain or edit.
 - test/largest_move.stet takes the largest moves through the built server, test/largest_catch_up.stet the largest catch-ups and lowerings, test/crowded_aliases.stet uploads one among many wildcards, test/largest_publication.stet confirms 100,000 replaced versions at once, and test/restart_during_wait.stet stops it during a wait and starts it on the same data.

@@ -11,7 +11,7 @@ import ./state {
 // The quota for a domain's records, as `RecordKey.bytes_for` counts them.
 const max_domain_bytes = 1_000_000
 
-// A customer's edit can't take the domain's old versions past this many addresses.
+// A customer's allowance: the most addresses in the old versions that their own edits replaced.
 const max_remembered_addresses = 50_000
 
 // A publication clears about this many of a domain's forgotten addresses, and leaves the rest to
@@ -127,7 +127,7 @@ fn make_room_for_old_version(edit state: State, key: RecordKey, now: Moment) {
   replaced = state.records.get(key) else return
   added = counted_addresses(replaced.set.addresses())
 
-  // A move's stages may have taken the domain past the limit.
+  // An earlier release counted a move's writes too, which may have taken the domain past the limit.
   limit = max(max_remembered_addresses, state.old_versions.sum_by(it => it.domain, key.domain))
   while state.old_versions.sum_by(it => it.domain, key.domain) > limit - added {
     forgotten = first_forgotten(state, key.domain, now) else fail error.conflict(
@@ -195,6 +195,7 @@ pub fn write_record(edit state: State, key: RecordKey, set: RecordSet?, move_id:
     (old state).old_versions.row((key, was.revision)) is none
       and state.old_versions.row((key, was.revision)) is some(version)
       and version.addresses == was.set.addresses()
+      and version.is_replaced_by_move == (move_id is not none)
       and version.replaced_in == state.domains.row(key.domain)?.serial
       and state.old_versions.differs_only_at((old state).old_versions, (key, was.revision))
   } else {
@@ -217,7 +218,13 @@ pub fn write_record(edit state: State, key: RecordKey, set: RecordSet?, move_id:
   if state.records.get(key) is some(replaced) {
     // A version with no addresses is kept too, since a later switch has to outlast its lifetime.
     addresses = replaced.set.addresses()
-    version = OldVersion { addresses, ttl: replaced.set.ttl, replaced_in: domain.serial }
+    version = OldVersion {
+      addresses,
+      ttl: replaced.set.ttl,
+      replaced_in: domain.serial,
+      is_replaced_by_move: move_id is not none,
+    }
+
     state.old_versions.insert((key, replaced.revision), version)
   }
 

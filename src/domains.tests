@@ -154,7 +154,7 @@ fn try_edit(edit state: State, kind: Edit, now: Moment) -> Text? {
 test "an edit is brief whatever came before it, and whether or not it's refused" {
   set_time_limit(120s)
 
-  // Only a move's stages can take a domain past the limit.
+  // Only data from an earlier release, which counted a move's writes, can be past the limit.
   (total, each_size) = (each(49_000, 50_000, 80_000), each(1, 100))
   state = with_history(total, each_size)
   for (elapsed, remembered) in [(59s, total), (60s, total / 10 * 9), (120s, 0)] {

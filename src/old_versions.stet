@@ -3,12 +3,14 @@ import addr { Addr }
 import ./records { Ttl }
 
 // The name servers go on serving an old version until they load the serial `replaced_in`.
-// `withdrawn_at` is when an administrator confirmed that they had.
+// `withdrawn_at` is when an administrator confirmed that they had. Earlier releases didn't store
+// `is_replaced_by_move`, so their versions all count as the customer's.
 pub data OldVersion {
   addresses: List<Addr>,
   ttl: Ttl,
   replaced_in: Int,
   withdrawn_at: Moment? = none,
+  is_replaced_by_move: Bool = false,
 }
 
 pub fn OldVersion.is_forgotten(self, now: Moment) -> Bool {
@@ -20,5 +22,5 @@ pub fn OldVersion.earliest_forgotten(self, now: Moment) -> Moment {
   (@withdrawn_at else now) + Duration.from_seconds(@ttl)
 }
 
-// What a version counts for in its domain's quota. One that has no address counts as one.
+// How much of a customer's allowance it takes to replace a record. One with no address takes one.
 pub fn counted_addresses(addresses: [Addr]) -> Size { max(addresses.size, 1) }

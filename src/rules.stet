@@ -472,6 +472,7 @@ fn has_old_version(before: State, after: State, key: RecordKey, replaced: Record
   version.addresses == replaced.set.addresses()
     and version.ttl == replaced.set.ttl
     and version.withdrawn_at is none
+    and version.is_replaced_by_move == (after.records.get(key)?.move_id is not none)
     and before.is_new_serial(after, key.domain, version.replaced_in)
 }
 

@@ -106,9 +106,9 @@ pub RecordIndexes is store.Indexes<RecordKey, Record> {
 pub type VersionKey = (RecordKey, Int)
 
 pub data VersionIndexes {
-  domain: store.Index<Name>,
+  domain: store.Index<Name>,  // Its sum is how much of the customer's allowance is used.
   address: store.Index<AddressKey>,
-  forgotten_at: store.Index<(Name, Moment)>,  // only those that have been withdrawn
+  forgotten_at: store.Index<(Name, Moment)>,  // only those that use some, and have been withdrawn
 }
 
 pub VersionIndexes is store.Indexes<VersionKey, OldVersion> {
@@ -118,8 +118,9 @@ pub VersionIndexes is store.Indexes<VersionKey, OldVersion> {
       @domain.has(name) == (name == key.0.domain or (old @domain).has(name))
     }
 
-    @domain.add_amount(key.0.domain, counted_addresses(version.addresses))
-    if version.withdrawn_at is some(withdrawn) {
+    used = if version.is_replaced_by_move { 0 } else { counted_addresses(version.addresses) }
+    @domain.add_amount(key.0.domain, used)
+    if used > 0 and version.withdrawn_at is some(withdrawn) {
       @forgotten_at.add((key.0.domain, version.earliest_forgotten(withdrawn)))
     }
 

@@ -183,6 +183,20 @@ test "a move edits a record only if it has seen its latest edit" {
   expect broken == unless(not is_edited, rule)
 }
 
+test "an old version says whether a move replaced it" {
+  rule = "a replaced record is kept as an old version"
+  (is_move, is_marked) = (each(false, true), each(false, true))
+  expect broken_rule(with_move(), "ann", :administrator, state => {
+    if is_move {
+      force_stage(edit state, :shortened)
+    } else {
+      domains.delete_record(edit state, www, Moment.epoch())
+    }
+
+    _ = state.old_versions.update((www, 3), version => { version.is_replaced_by_move = is_marked })
+  }) == unless(is_marked == is_move, rule)
+}
+
 test "only an administrator commits a stage, and only the next one" {
   (role, stage) = (each(Role.all), each(plans.Stage.shortened, :switched, :restored))
   broken = broken_rule(with_move(), "ada", role, state => force_stage(edit state, stage))
