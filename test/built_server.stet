@@ -9,13 +9,17 @@ data Session is Json { id: Text, token: Text }
 pub data Record { name: Text, type: Text, ttl: Int, values: List<Text> }
 data NewDomain is Json { name: Text, customer: Text, records: List<Record> }
 pub data Change { from: Text, to: Text }
-data NewMove is Json { changes: List<Change>, short_ttl: Int }
+data NewMove is Json { changes: List<Change>, short_ttl: Int, leave_out: List<Text> }
 pub data Move is Json { id: Text, records: Int, aliases: Int, skipped: Int }
 data CaughtUp is Json { taken: Int }
 pub data Zone { domain: Text, serial: Int }
 data Zones is Json { items: List<Zone> }
 data Publication is Json { zones: List<Zone> }
 data Address is Json { status: Text }
+
+pub fn Record.new(name: Str, type: Str, value: Str) -> Record {
+  Record { name, type, ttl: 300, values: [value] }
+}
 
 pub fn start() -> exec.Child {
   program = settings.program("PROGRAM") else panic("PROGRAM isn't set")
@@ -52,8 +56,25 @@ pub fn register(api: web.Client, customer: Str, name: Str, take records: List<Re
   send(api, "POST", "/domains", json.encode(NewDomain { name, customer, records }))
 }
 
-pub fn upload(api: web.Client, changes: List<Change>) -> Move {
-  api.post_json<Move>("/moves", json.encode(NewMove { changes, short_ttl: 1 }))
+// Registers c1.de, c2.de and so on, each with the CNAMEs h1, h2 and so on. Returns their names.
+pub fn register_aliases(
+  api: web.Client,
+  customer: Str,
+  domains: Size,
+  aliases: Size,
+  target: Str,
+) -> List<Text> {
+  names = List.filled_by(domains, i => "c{i + 1}.de")
+  for name in names {
+    records = List.filled_by(aliases, i => Record("h{i + 1}.{name}", "CNAME", target))
+    register(api, customer, name, records)
+  }
+
+  names
+}
+
+pub fn upload(api: web.Client, changes: List<Change>, leave_out: List<Text> = []) -> Move {
+  api.post_json<Move>("/moves", json.encode(NewMove { changes, short_ttl: 1, leave_out }))
 }
 
 // Takes every straggler that isn't held, and returns how many.
