@@ -2,6 +2,7 @@ import random { Rng }
 import tasks
 import ./domains
 import ./lookups { PlainRecord, leads_to_moved }
+import ./planner
 import ./records { Kind }
 import ./samples { pick, record_set }
 import ./state { Domain }
@@ -171,4 +172,41 @@ test "the search takes at most a second for each megabyte stored, whatever the r
   }
 
   expect alias_count >= 10_000  // so that the runs are known to have aliases
+}
+
+// Gives b.de aliases that all lead to a.de's wildcard, some of them through its first `link_count`.
+// Their types, names and targets vary with the seed.
+fn add_aliases(edit state: State, edit rng: Rng, count: Size, link_count: Size) {
+  (prefix, kind) = (pick(edit rng, ["", "*."]), [Kind.cname, :cname, :mx][rng.below(3)])
+  suffix = "a.".repeat(one_of(edit rng, [0, 115])) + "b.de"
+  (depth, target_count) = (one_of(edit rng, [0, 115]), one_of(edit rng, [1, count]))
+  for number in 0..count {
+    var target = "{"a.".repeat(depth)}{number % target_count}.a.de"
+    if min(number, link_count) > 0 and rng.below(2) == 0 {
+      target = "{prefix.replace("*", "x")}{rng.below(min(number, link_count))}.{suffix}"
+    }
+
+    key = RecordKey(
+      "b.de",
+      Name("{prefix}{number}.{suffix}"),
+      if number < link_count { :cname } else { kind },
+    )
+    value = if key.kind() == :mx { "10 {target}" } else { target }
+    domains.write_record(edit state, key, record_set(key.kind(), 60, [value]))
+  }
+}
+
+test "a left-out alias takes little time, and no memory unless another points to it" {
+  set_time_limit(120s)
+  var rng = random.new(each(0..40)), state = State {}
+  for name in ["a.de", "b.de"] {
+    state.domains.put(Name("{name}"), Domain { owner: "ann", serial: 0 })
+  }
+
+  hosts = [RecordKey("a.de", "*.a.de", :a), RecordKey("a.de", "*.a.de", :aaaa)]
+  (count, link_count) = (2_000, one_of(edit rng, [0, 1, 100]))
+  add_aliases(edit state, edit rng, count, link_count)
+  limits = tasks.Limits { cpu: :total(20us * count), memory: 50_000 + 1_000 * link_count }
+  expect tasks.isolated(limits, () => planner.aliases_of(state, hosts, Set.of([Name("b.de")])).size)
+    == 0
 }
