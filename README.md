@@ -116,7 +116,9 @@ Crossed moves that were stored before this rule was added go on as before. Once 
 
 It gets 422 `move_too_large`, with `largest`: up to ten `{domain, records}`, for the domains that have the most records in it. So does a catch-up that would make it too large, counting each record once, skipped or not. There `largest` counts the stragglers that it would have taken, and `except` is the way round.
 
-To go ahead without some, upload it with `leave_out`, a list of up to 1,000 stored domains' names. The move shows them as `left_out`. Such a domain has no record, alias or warning in the move, and causes no refusal or wait. Other domains' aliases are still followed through it, and a domain that's stored inside it isn't left out. Its records keep the old address `in_use`, and another move may take them.
+To go ahead without some, upload it with `leave_out`, a list of up to 1,000 stored domains' names. The move shows them as `left_out`. Such a domain has no record, alias or warning in the move, and causes no wait or, within the limit below, refusal. Other domains' aliases are still followed through it, and a domain that's stored inside it isn't left out. Its records keep the old address `in_use`, and another move may take them.
+
+Left-out records that name an old address, or lead to a moved record, still have to be read within the request's 10 seconds. So **with over about a million such aliases (counting each target), or 100 MB of such records,** an upload or a catch-up may get 422 `over_cpu` or 413 `over_memory`, until their customers delete some. Where that happens depends on the machine. When this was measured, two million CNAMEs took 3 seconds if they led straight to the host, and 7 in one chain. A chain of 1.9 million wildcards was refused.
 
 ## Warnings about mail
 
@@ -183,9 +185,9 @@ A role is set only by someone else, who is still stored as an administrator afte
 ### Only tested
 Besides what's named above: finding aliases and warnings, `largest`, the forecasts, zone files, the limits, races and crashes.
 - src/model.tests plays random edits, moves, catch-ups, lowerings and publications for two customers, with A, AAAA, SPF and alias records and left-out domains, against a model of outside caches. It checks each plan, straggler, wait and status exactly, and compares the forecasts with what then happens.
-- src/aliases.tests compares the aliases found with a plain resolver, on random records with wildcards, loops and nested domains. It also limits the search's work, as src/domains.tests does an edit's.
+- src/aliases.tests compares the aliases found with a plain resolver, on random records with wildcards, loops, and nested and left-out domains. It also limits the search's work, as src/domains.tests does an edit's, and the memory that left-out aliases take.
 - src/mail_model.tests compares the warnings with a plain model, on random policies, uploads and catch-ups, and src/warnings.tests limits their search's work.
 - src/allowance.tests compares a customer's allowance of edits with a plain ledger of their own, among random stages, catch-ups and lowerings.
 - src/routes/accounts.tests makes random changes of role, and has administrators demote each other at once.
 - src/access.tests tries each route as the wrong customer, and checks that one customer's replies are the same with and without another's domain or edit.
-- test/largest_move.stet takes the largest moves through the built server, test/largest_catch_up.stet the largest catch-ups and lowerings, test/crowded_aliases.stet uploads one among many wildcards, test/largest_publication.stet confirms 100,000 replaced versions at once, and test/restart_during_wait.stet stops it during a wait and starts it on the same data.
+- test/largest_move.stet takes the largest moves through the built server, test/largest_catch_up.stet the largest catch-ups and lowerings, test/crowded_aliases.stet uploads one among many wildcards, test/left_out_\*.stet leave out up to 600,000 aliases, test/largest_publication.stet confirms 100,000 replaced versions at once, and test/restart_during_wait.stet stops it during a wait and starts it on the same data.

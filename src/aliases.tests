@@ -114,6 +114,17 @@ fn compare_with_lookups(seed: Int) -> Size {
   }
 
   expect found.all((key, _) => plain.has(key))
+
+  // Leaving domains out takes away their own aliases, and changes no other.
+  for first in some_domains {
+    for second in some_domains {
+      left_out = Set.of([Name(first), Name(second)])
+      var others = copy found
+      others.retain((key, _) => not left_out.has(key.domain))
+      expect leading_to(state, moved, left_out) == others
+    }
+  }
+
   found.size
 }
 

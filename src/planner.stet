@@ -239,13 +239,10 @@ pub fn step_for(record: Record, new_addresses: NewAddresses) -> Step {
   Step { original: record.set, new_values, revision: record.revision }
 }
 
-// The search goes through left-out domains, since another's alias may lead through one.
 pub fn aliases_of(state: State, moved: [RecordKey], left_out: Set<Name>) -> Map<RecordKey, Name> {
   claim every key, _ in result { not left_out.has(key.domain) }
 
-  var targets = aliases.leading_to(state, moved.filter(key => key.is_host()))
-  targets.retain((key, _) => not left_out.has(key.domain))
-  targets
+  aliases.leading_to(state, moved.filter(key => key.is_host()), left_out)
 }
 
 fn affected_records(
