@@ -1,7 +1,7 @@
 # Notes
 
 ## Open questions about the spec
-- **May lowering `short_ttl` delay the switch?** Its ticket says that the move keeps its `earliest_switch`, but SPEC.md and rule 1 say that a switch waits out the earlier, longer lifetime. They clash when a lifetime over the new value would still be running then: lower 3600 to 60 ten minutes before the switch, and outside servers may keep the old address for 50 minutes after it, not one. There rule 1 is kept: the call is accepted, and `earliest_switch` moves to when that lifetime has run out. Everywhere else it stays. Should such a call be refused instead?
+None.
 
 ## Rules that must always hold
 1. No switch is committed while a longer lifetime that it must wait for is running, and a customer's edit alone never lengthens the wait. A catch-up never puts `earliest_switch` later than both its `switch_by` and what it was.
@@ -40,6 +40,7 @@
 - A move covers the records that exist when it's uploaded, and those that a catch-up takes: up to 10,000 in all and about 2 MB, for up to 10,000 address changes. A skipped record counts with the size that it had when it was planned or last taken.
 - A straggler that another move has since changed is taken as that move left it. So if an earlier release stored two crossed moves, a catch-up of one can still take a record that the other has switched.
 - A catch-up may be sent without a body. An operator's gets 403 unless the move is `planned`, even where an administrator's would get 409.
+- A late lowering is accepted, and delays the switch. If a lifetime over the new value would still be running at `earliest_switch`, that moves to when the lifetime has run out (rule 1).
 - Lowering the short lifetime doesn't write a skipped record, however long its lifetime is (rule 3). A well-formed value that's too high gets its 400 only after any 404, 403 or 409.
 - Warnings and aliases have no limit of their own, but an upload is saved as one change. With more than about 100,000 of them it may get 413, and some domains then have to be left out. So may a catch-up that adds or drops that many. `except` doesn't help there, and the move goes on as it was.
 - An alias is a CNAME, MX, NS or SRV record that leads to one of the move's unskipped address records, at its upload or its latest catch-up, through any CNAMEs and wildcards. One that leads only to a left-out domain's record isn't listed. A chain isn't followed through a domain that's stored elsewhere. If one stored domain is inside another, a record of the target's very name counts in either. Otherwise only the inner domain decides whether a wildcard covers the target.
