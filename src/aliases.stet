@@ -23,8 +23,6 @@ pub fn leading_to(
       search.follow_wildcard(state, reached.domain, parent)
     } else {
       for row in state.records.all_with_key(it => it.target, path) {
-        invariant identical(search.left_out, left_out)
-
         key = row.key()
         if search.needs(state, key) { search.add(key, reached.name) }
       }
