@@ -143,7 +143,7 @@ These rules are in src/rules.stet. Nearly all are also checked before each chang
 - No record is held by two moves. \*
 - Only an administrator confirms a publication. The confirmed serial never goes back, and never passes the domain's.
 - An old version is withdrawn only by a confirmed publication that replaces it. It's kept, with its addresses, until its lifetime has run out from then. \*
-- An old version says whether a move or the customer replaced it. That only the customer's use up their allowance of edits is only tested.
+- When a record is replaced, its old version notes whether a move or the customer did that. That only the customer's use up their allowance of edits is only tested.
 - An operator uploads a move, which plans each record as it is then. Its address changes never change, and nor does a record's plan until that record is edited.
 - No upload makes an address old in one move and new in another that has a switch ahead. Which move the refusal names is only tested.
 - A move's left-out domains never change. It has no record, alias or warning in one, and never writes one. \*
