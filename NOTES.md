@@ -5,19 +5,17 @@ None.
 
 ## Rules that must always hold
 1. No switch is committed while a longer lifetime that it must wait for is running, and a customer's edit alone never lengthens the wait. A catch-up never puts `earliest_switch` later than both its `switch_by` and what it was.
-2. An old address is never declared free while a known record points to it, or could still be remembered.
+2. An old address is never declared free while a known record points to it, even in a left-out domain, or could still be remembered.
 3. A customer's intervening edit is never overwritten. A move never writes a record that was saved after its upload, unless a catch-up has taken that very save.
 4. A customer sees and edits only their own domains.
 5. Only an administrator commits a stage, catches up a shortened move or lowers its short lifetime. The stages go in order, once each.
-6. A finished move leaves each record with the lifetime that it had when it was planned or last taken, and changes nothing but the addresses that were uploaded.
-7. A move never writes a domain that it left out, and an address is never free while such a domain points to it.
+6. A move changes no value but the addresses that were uploaded, and those only at its switch. A lowering lengthens no record's lifetime. However often it was lowered, a finished move leaves each record that it didn't skip with the lifetime that it had when it was planned or last taken.
+7. A move never writes a domain that it left out.
 8. There's always an administrator, even if two demote each other at once.
 9. No record is ever unskipped in two unfinished moves.
-10. Lowering a move's short lifetime changes no record's values, and lengthens no record's lifetime.
-11. However often it's lowered, a restore or a cancel gives each record the same lifetime as it would have without that.
-12. No upload makes an address old in one move and new in another, while both have a switch ahead.
-13. After an upload or a catch-up, a move warns of exactly the policies, outside its left-out domains, that fail the warning rule as its switch would then leave them.
-14. Nothing that a move writes uses up a customer's allowance of edits.
+10. No upload makes an address old in one move and new in another, while both have a switch ahead.
+11. After an upload or a catch-up, a move warns of exactly the policies, outside its left-out domains, that fail the warning rule as its switch would then leave them.
+12. Nothing that a move writes uses up a customer's allowance of edits.
 
 ## Other rules
 - An operator registers each domain for a customer, with the records that it's serving. What it served before that is unknown here. No domain or account is removed or transferred, and no password is changed.
@@ -34,7 +32,7 @@ None.
 - A zone's SOA record is generated, from its first name server and `hostmaster@` the domain. Its serial goes up by one for each record written, from the `serial` given at registration.
 - Confirming a serial that's older than the last confirmed one, or that doesn't exist yet, is refused. The serial to confirm is the one that `GET /zones` lists, since the SOA record's starts again from 0 after 4,294,967,295.
 - A publication that covers more than about 100,000 replaced records may be refused as too large, and then has to be sent in parts. Each clears about 100,000 of a domain's forgotten addresses from the store, and leaves any more to the next.
-- A customer's edit is refused if their own saves and deletes in that domain would then have replaced over 50,000 addresses that could still be remembered. A replaced record that had no address counts as one. What a move replaced counts only if a release from before rule 14 stored it, and then until it runs out.
+- A customer's edit is refused if their own saves and deletes in that domain would then have replaced over 50,000 addresses that could still be remembered. A replaced record that had no address counts as one. What a move replaced counts only if a release from before rule 12 stored it, and then until it runs out.
 - In one move, each old address has one new address of the same family, and no address is both old and new. Several may go to the same new one.
 - An upload that needs a record which another unfinished move has unskipped is refused whole.
 - A move covers the records that exist when it's uploaded, and those that a catch-up takes: up to 10,000 in all and about 2 MB, for up to 10,000 address changes. A skipped record counts with the size that it had when it was planned or last taken.
