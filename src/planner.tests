@@ -42,6 +42,22 @@ test "a move of over 10,000 records is refused" {
   expect plan_policies(10_001, 60) == (0, refusal_of(10_001))
 }
 
+test "an overlap is refused before the size, up to the record that takes the move past 2 MB" {
+  var state = State {}
+  state.domains.put("ann.de", Domain { owner: "ann", serial: 0 })
+  overlapping = each(0, 250, 251)
+  for i in 0..252 {
+    policy = "v=spf1 ip4:192.0.2.1" + if i == overlapping { " ip4:192.0.2.2" } else { "" }
+    key = RecordKey("ann.de", Name("{i.zero_pad(5)}.ann.de"), :txt)
+    domains.write_record(edit state, key, record_set(:txt, 60, [policy.pad_end(8_000 - 32)]))
+  }
+
+  move = Move { uploaded_at: Moment.epoch(), short_ttl: 10 }
+  plan_move(edit state, "other", move, mapping([("192.0.2.2", "198.51.100.2")]))
+  expect plan_move(edit state, "m", move, mapping([("192.0.2.1", "198.51.100.1")])) fails e
+    and (e is MoveTooLarge(_)) == (overlapping > 250)
+}
+
 // These records' keys alone take 35 MB.
 test "a refusal counts every record without holding them all in memory" {
   set_time_limit(120s)

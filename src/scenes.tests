@@ -42,10 +42,21 @@ fn RecordJson.new(line: Str) -> RecordJson {
 
 // The domain gets an NS record, and then those in `lines`.
 pub fn register(staff: TestClient, name: Str, customer_id: Str, lines: [Str] = []) -> Reply {
-  var records: List<RecordJson> = [RecordJson("{name} 86400 NS ns.hoster.de")]
-  for line in lines { records.push(RecordJson(line)) }
-  body = json.object().put("name", name).put("customer", customer_id).put("records", records)
-  staff.post("/domains", body.finish())
+  servers: List<Text> = ["{name} 86400 NS ns.hoster.de"]
+  register_exactly(staff, name, customer_id, servers + lines.map(line => "{line}"))
+}
+
+data DomainJson is Json { name: Text, customer: Text, records: List<RecordJson>, serial: Int? }
+
+pub fn register_exactly(
+  staff: TestClient,
+  name: Str,
+  customer_id: Str,
+  lines: [Text],
+  serial: Int? = none,
+) -> Reply {
+  records = lines.map(line => RecordJson(line))
+  staff.post("/domains", json.encode(DomainJson { name, customer: customer_id, records, serial }))
 }
 
 // Adds a customer whose domain is their name and ".de".
@@ -69,9 +80,15 @@ pub fn shown(customer: TestClient) -> List<Text> {
     .map(record => "{record.name} {record.ttl} {record.type} {record.values.join(",")}")
 }
 
+data ZoneJson is Json { domain: Text, serial: Int }
+
+pub fn confirm_all(admin: TestClient, loaded: [(Str, Int)]) -> Reply {
+  zones = loaded.map(((domain, serial)) => ZoneJson { domain, serial })
+  admin.post("/publications", json.object().put("zones", zones).finish())
+}
+
 pub fn confirm(admin: TestClient, domain: Str, serial: Int) -> Reply {
-  zone = json.object().put("domain", domain).put("serial", serial).finish()
-  admin.post("/publications", "\{\"zones\":[{zone}]}")
+  confirm_all(admin, [(domain, serial)])
 }
 
 // Exports every zone that has changed, and confirms that the name servers have loaded it.

@@ -66,3 +66,27 @@ test "an address isn't free while a move is going to switch to it" {
     expect status_of(ada, "198.51.100.1") == "free"
   })
 }
+
+// The registry may still hand out the old address as glue, which README.md warns of.
+test "a name server's NS record is listed as an alias, and delays neither switch nor retirement" {
+  with_server(() => {
+    ada = administrator()
+    lines: List<Text> = ["host.de 86400 NS ns1.host.de", "ns1.host.de 1 A 192.0.2.1"]
+    expect scenes.register_exactly(ada, "host.de", scenes.sign_up("host").1, lines).status() == 201
+    publish(ada)
+    move = scenes.plan(ada)
+    aliases = ada.get("{move}/aliases")
+    expect aliases.int_at("items.size") == 1
+    expect ["name", "type", "target"].map(field => aliases.text_at("items.0.{field}"))
+      == ["host.de", "NS", "ns1.host.de"]
+
+    for action in ["shorten", "switch", "restore"] {
+      expect ada.post("{move}/{action}", "").status() == 200
+      publish(ada)
+    }
+
+    move_clock(2s)
+    expect status_of(ada, "192.0.2.1") == "free"
+    expect ada.get("/zones/host.de").contains("host.de. 86400 IN NS ns1.host.de.")
+  })
+}

@@ -66,6 +66,26 @@ test "an upload that crosses several moves names the earliest that has a switch 
   })
 }
 
+test "the way back opens at the restore, and also moves what had the new address all along" {
+  with_server(() => {
+    ada = administrator()
+    there = uploaded(ada)
+    expect there.commit("shorten") == "shortened" and there.commit("switch") == "switched"
+    opposite: [(Str, Str)] = [("198.51.100.1", "192.0.2.1")]
+    expect refusal(upload(ada, opposite)) == "409 overlap"
+
+    expect there.commit("restore") == "restored"
+    reply = upload(ada, opposite)
+    expect reply.status() == 201 and reply.int_at("records") == 2
+    back = Scene { ..there, path: path_of(reply) }
+    expect back.commit("shorten") == "shortened" and back.commit("switch") == "switched"
+    expect back.commit("restore") == "restored"
+    for name in ["ann", "bob"] {
+      expect scenes.shown(scenes.log_in(name)) == ["{name}.de 300 A 192.0.2.1"]
+    }
+  })
+}
+
 test "two addresses are swapped through a third, one move after another" {
   with_server(() => {
     ada = administrator()

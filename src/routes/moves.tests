@@ -7,6 +7,10 @@ import ../scenes {
 
 with scenarios
 
+fn column(list: scenarios.Reply, field: Str) -> List<Text> {
+  List.filled_by(list.int_at("items.size"), i => list.text_at("items.{i}.{field}"))
+}
+
 test "an upload finds each record that points to an old address, and changes none" {
   with_server(() => {
     otto = add_operator(administrator(), "otto")
@@ -28,6 +32,21 @@ test "an upload finds each record that points to an old address, and changes non
     expect otto.get("{move}/addresses").text_at("items.0.from.status") == "in_use"
     expect scenes.shown(ann).join("\n") == lines.join("\n")
     expect ann.get(move).status() == 403
+  })
+}
+
+test "moves are listed in pages, with the latest first" {
+  with_server(() => {
+    ada = administrator()
+    ids = [1, 2, 3].map(n => scenes.upload(ada, [("192.0.2.{n}", "198.51.100.1")]).text_at("id"))
+    first = ada.get("/moves?limit=2")
+    expect column(first, "id") == [ids[2], ids[1]]
+    second = ada.get("/moves?limit=2&from={first.text_at("next")}")
+    expect column(second, "id") == [ids[0]] and second.json_at("next") == "null"
+    for limit in [0, 1_001] {
+      reply = ada.get("/moves?limit={limit}")
+      expect reply.status() == 400 and reply.text_at("field") == "limit"
+    }
   })
 }
 
@@ -157,14 +176,10 @@ test "aliases are followed through a left-out domain, and one that's inside it i
 
     expect ada.get("/moves").int_at("items.size") == 0
     move = path_of(upload_without(ada, ["bob.de"]))
-    expect names_in(ada.get("{move}/records")) == ["ann.de", "in.bob.de"]
-    expect names_in(ada.get("{move}/aliases")) == ["www.ann.de"]
+    expect column(ada.get("{move}/records"), "name") == ["ann.de", "in.bob.de"]
+    expect column(ada.get("{move}/aliases"), "name") == ["www.ann.de"]
     for action in ["shorten", "switch"] { expect ada.post("{move}/{action}", "").status() == 200 }
   })
-}
-
-fn names_in(list: scenarios.Reply) -> List<Text> {
-  List.filled_by(list.int_at("items.size"), i => list.text_at("items.{i}.name"))
 }
 
 test "up to 1,000 domains are left out, and they're shown in order" {

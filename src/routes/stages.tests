@@ -188,6 +188,29 @@ test "a customer's edit before any stage is kept, while the other records move" 
   })
 }
 
+test "a save after the restore isn't skipped or a straggler, but puts its address back in use" {
+  with_server(() => {
+    ada = administrator()
+    ann = add_customer(ada, "ann", ["ann.de 300 A 192.0.2.1"])
+    publish(ada)
+    move = plan(ada)
+    for action in ["shorten", "switch", "restore"] {
+      _ = send(ada, move, action)
+      publish(ada)
+    }
+
+    expect put(ann, "ann.de 300 A 192.0.2.1").status() == 200
+    publish(ada)
+    expect ada.get(move).int_at("skipped") == 0
+    expect ada.get("{move}/stragglers").json_at("items") == "[]"
+    changes = ann.get("/domains/ann.de/changes")
+    expect changes.int_at("items.size") == 1 and changes.text_at("items.0.reached") == "restored"
+    expect changes.json_at("items.0.skipped") == "false"
+    expect status_of(ada, "192.0.2.1") == "in_use"
+    expect ada.get(move).json_at("earliest_retirement") == "null"
+  })
+}
+
 test "a record that's deleted and saved again with the same values counts as edited" {
   with_server(() => {
     ada = administrator()

@@ -1,4 +1,5 @@
 import server/scenarios
+import ../move_scenes { refusal, serial_of }
 import ../scenes { add_customer, add_operator, administrator, confirm, put, with_server }
 
 with scenarios
@@ -35,6 +36,42 @@ test "a zone is listed until its latest serial is confirmed" {
     expect ada.get("/zones").int_at("items.size") == 0
     for serial in [1, 3] {
       expect confirm(ada, "ann.de", serial).text_at("error") == "bad_serial"
+    }
+  })
+}
+
+test "the serial to confirm goes on past 4,294,967,295, where the SOA record's starts again" {
+  with_server(() => {
+    ada = administrator()
+    (ann, id) = scenes.sign_up("ann")
+    lines: List<Text> = ["ann.de 300 NS ns.hoster.de", "ann.de 300 A 192.0.2.1"]
+    registered = scenes.register_exactly(ada, "ann.de", id, lines, serial: 4_294_967_293)
+    expect registered.int_at("serial") == 4_294_967_295
+    scenes.publish(ada)
+
+    expect put(ann, lines[1]).status() == 200
+    zones = ada.get("/zones")
+    expect zones.int_at("items.0.serial") == 4_294_967_296
+    expect zones.text_at("items.0.zone_file").contains("SOA ns.hoster.de. hostmaster.ann.de. 0 ")
+    expect refusal(confirm(ada, "ann.de", 0)) == "409 bad_serial"
+    expect confirm(ada, "ann.de", 4_294_967_296).status() == 204
+  })
+}
+
+test "a publication with a bad zone names it, and confirms none of the others" {
+  with_server(() => {
+    ada = administrator()
+    ann = add_customer(ada, "ann", ["ann.de 300 A 192.0.2.1"])
+    bob = add_customer(ada, "bob", ["bob.de 300 A 192.0.2.2"])
+    expect (serial_of(ann), serial_of(bob)) == (2, 2)
+    scenes.publish(ada)
+
+    expect put(ann, "ann.de 300 A 198.51.100.1").status() == 200
+    for (second, wanted) in [("bob.de", "409 bad_serial"), ("none.de", "404 not_found")] {
+      reply = scenes.confirm_all(ada, [("ann.de", 3), (second, 3)])
+      expect refusal(reply) == wanted and reply.text_at("field") == "zones[1]"
+      expect ada.get("/zones").text_at("items.0.domain") == "ann.de"
+      expect scenes.status_of(ada, "192.0.2.1") == "unpublished"
     }
   })
 }
