@@ -12,7 +12,7 @@ None.
 6. A move changes no value but the addresses that were uploaded, and those only at its switch. A lowering lengthens no record's lifetime. However often it was lowered, a finished move leaves each record that it didn't skip with the lifetime that it had when it was planned or last taken.
 7. A move never writes a domain that it left out.
 8. There's always an administrator, even if two demote each other at once.
-9. No record is ever unskipped in two unfinished moves.
+9. No record is ever held by two moves.
 10. No upload makes an address old in one move and new in another, while both have a switch ahead.
 11. After an upload or a catch-up, a move warns of exactly the policies, outside its left-out domains, that fail the warning rule as its switch would then leave them.
 12. Nothing that a move writes uses up a customer's allowance of edits.

@@ -6,17 +6,17 @@ import ./state { RecordKey, State }
 // found to lead there. The search goes through those domains too, since another's alias may.
 pub fn leading_to(
   state: State,
-  hosts: [RecordKey],
+  moved: [RecordKey],
   left_out: Set<Name> = Set(),
 ) -> Map<RecordKey, Name> {
   claim every key, _ in result { not left_out.has(key.domain) }
 
-  var search = Search { left_out, pending: hosts }, started = Set<(Name, Name)>()
+  var search = AliasSearch { left_out, pending: moved }, started = Set<(Name, Name)>()
   while search.pending.pop() is some(reached) {
     invariant identical(search.left_out, left_out)
 
     // A name's A and AAAA records have the same aliases.
-    if reached.is_host() and not started.add((reached.domain, reached.name)) { continue }
+    if reached.is_address_record() and not started.add((reached.domain, reached.name)) { continue }
 
     path = reached.name.path()
     if path.strip_suffix("*.") is some(parent) {
@@ -34,7 +34,7 @@ pub fn leading_to(
 
 // Left-out domains may have millions of aliases. So of theirs, `links` keeps just the names of the
 // CNAMEs that some record points to, by domain.
-type Search {
+type AliasSearch {
   left_out: Set<Name>,
   pending: List<RecordKey>,
   found: Map<RecordKey, Name> = Map(),
@@ -43,14 +43,14 @@ type Search {
   claim every key, _ in @found { not @left_out.has(key.domain) }
 
 // It needs no record twice, which also ends a loop of aliases.
-fn Search.needs(self, state: State, key: RecordKey) -> Bool {
+fn AliasSearch.needs(self, state: State, key: RecordKey) -> Bool {
   if not @left_out.has(key.domain) { return not @found.has(key) }
   key.kind() == :cname
     and not (@links.get(key.domain) is some(names) and names.has(key.name))
     and may_be_target(state, key.name)
 }
 
-fn Search.add(edit self, take key: RecordKey, target: Name) {
+fn AliasSearch.add(edit self, take key: RecordKey, target: Name) {
   if @left_out.has(key.domain) {
     @links.get_or_insert(key.domain, Set()).add(key.name)
   } else {
@@ -70,7 +70,7 @@ fn may_be_target(state: State, name: Name) -> Bool {
 
 // A wildcard doesn't cover a branch in which its own domain has any name (RFC 4592). Such a branch
 // is passed over in one step, or else its targets would be read again for every wildcard above.
-fn Search.follow_wildcard(edit self, state: State, domain: Name, parent: Str) {
+fn AliasSearch.follow_wildcard(edit self, state: State, domain: Name, parent: Str) {
   claim identical(@left_out, old @left_out)
 
   var rows = state.records.all_by(it => it.target).with_prefix(parent).after(parent)

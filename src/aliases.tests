@@ -7,8 +7,8 @@ import ./records { Kind }
 import ./samples { pick, record_set }
 import ./state { Domain }
 
-// The names of the aliases that lead to `host`, among records that are each a name, type and value.
-fn found_among(host: Name, records: [(Name, Kind, Text)]) -> List<Name> {
+// The names of the aliases that lead to `target`. Each record is a name, a type and a value.
+fn found_among(target: Name, records: [(Name, Kind, Text)]) -> List<Name> {
   var state = State {}
   state.domains.put("a.de", Domain { owner: "ann", serial: 0 })
   for (name, kind, value) in records {
@@ -16,7 +16,7 @@ fn found_among(host: Name, records: [(Name, Kind, Text)]) -> List<Name> {
     domains.put_record(edit state, RecordKey("a.de", name, kind), set, Moment.epoch())
   }
 
-  leading_to(state, [RecordKey("a.de", host, :a)]).keys().map(key => key.name).sorted()
+  leading_to(state, [RecordKey("a.de", target, :a)]).keys().map(key => key.name).sorted()
 }
 
 test "a chain is followed through CNAMEs, but not through an MX" {
@@ -140,7 +140,7 @@ test "the aliases found are those whose lookup ends at a moved name" {
 fn crowd(edit state: State, edit rng: Rng, bytes: Size) -> List<RecordKey> {
   (depth, target_count) = (one_of(edit rng, [1, 10, 100]), one_of(edit rng, [1, 10, 30]))
   (wildcard_percent, branch_count) = (one_of(edit rng, [0, 5, 50]), one_of(edit rng, [1, 1_000]))
-  var hosts = List<RecordKey>()
+  var moved = List<RecordKey>()
   for number in 0..bytes {
     if state.records.sum_by(it => it.domain, "a.de") >= bytes { break }
     suffix = "a.".repeat(rng.below(depth)) + "a.de"
@@ -160,10 +160,10 @@ fn crowd(edit state: State, edit rng: Rng, bytes: Size) -> List<RecordKey> {
 
     key = RecordKey("a.de", name, kind)
     domains.write_record(edit state, key, record_set(kind, 60, values))
-    if kind == :a { hosts.push_unique(key) }
+    if kind == :a { moved.push_unique(key) }
   }
 
-  hosts
+  moved
 }
 
 fn one_of(edit rng: Rng, choices: [Int]) -> Int { choices[rng.below(choices.size)] }
@@ -178,8 +178,8 @@ test "the search takes at most a second for each megabyte stored, whatever the r
   for seed in 0..60 {
     var rng = random.new(seed), state = State {}
     state.domains.put("a.de", Domain { owner: "ann", serial: 0 })
-    hosts = crowd(edit state, edit rng, bytes)
-    alias_count += tasks.isolated(limits, () => leading_to(state, hosts).size)
+    moved = crowd(edit state, edit rng, bytes)
+    alias_count += tasks.isolated(limits, () => leading_to(state, moved).size)
   }
 
   expect alias_count >= 10_000  // so that the runs are known to have aliases
@@ -214,10 +214,10 @@ test "a left-out alias takes little time, and no memory unless another points to
     state.domains.put(Name("{name}"), Domain { owner: "ann", serial: 0 })
   }
 
-  hosts = [RecordKey("a.de", "*.a.de", :a), RecordKey("a.de", "*.a.de", :aaaa)]
+  moved = [RecordKey("a.de", "*.a.de", :a), RecordKey("a.de", "*.a.de", :aaaa)]
   (count, link_count) = (2_000, one_of(edit rng, [0, 1, 100]))
   add_aliases(edit state, edit rng, count, link_count)
   limits = tasks.Limits { cpu: :total(20us * count), memory: 50_000 + 1_000 * link_count }
-  expect tasks.isolated(limits, () => planner.aliases_of(state, hosts, Set.of([Name("b.de")])).size)
+  expect tasks.isolated(limits, () => planner.aliases_of(state, moved, Set.of([Name("b.de")])).size)
     == 0
 }

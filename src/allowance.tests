@@ -88,7 +88,7 @@ fn Run.go_on_with_move(edit self, edit rng: Rng) -> Text {
   }
 
   stages.commit(edit @state, id, stage, @now)
-  if not stage.is_open { @move_id = none }
+  if not stage.is_unfinished { @move_id = none }
   stage.name
 }
 

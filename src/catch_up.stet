@@ -8,7 +8,7 @@ import ./planner { DomainShare, MoveTooLarge, NewAddresses, max_move_bytes, max_
 import ./plans { AddressChange, Alias }
 import ./stages
 import ./state { PlanKey, RecordKey, State, VersionKey, only_writes }
-import ./stragglers { Search, adds_no_wait_past }
+import ./stragglers { StragglerSearch, adds_no_wait_past }
 import ./warnings
 
 // Whether the move has planned the record from what was last saved, and brought it to its stage.
@@ -16,7 +16,7 @@ spec fn is_taken(before: State, after: State, id: Text, key: RecordKey) -> Bool 
   before.records.row(key) is some(saved)
     and before.moves.row(id) is some(move)
     and after.steps.row((id, key)) is some(step)
-    and after.is_in_hand(id, key)
+    and after.holds_spec(id, key)
     and step.original == saved.set
     and step.reached == move.stage
     and after.records.row(key)?.set == step.set_after(move.stage, move.short_ttl)
@@ -34,7 +34,7 @@ pub spec fn is_untouched(before: State, after: State, id: Text, key: RecordKey) 
 }
 
 spec fn may_take(state: State, id: Text, key: RecordKey, excepted: Set<Name>) -> Bool {
-  state.is_straggler(id, key) and not state.is_in_open_move(key) and not excepted.has(key.domain)
+  state.is_straggler(id, key) and not state.has_holder(key) and not excepted.has(key.domain)
 }
 
 // Nothing has happened to the table but in this move's rows.
@@ -68,8 +68,8 @@ pub fn catch_up(
   excepted: Set<Name>,
   now: Moment,
 ) -> Size {
-  // It only takes stragglers that no other move has, outside the excepted domains, and leaves every
-  // other record as it is.
+  // It only takes stragglers that no other move holds, outside the excepted domains, and leaves
+  // every other record as it is.
   claim if succeeds {
     every key: RecordKey {
       is_untouched(old state, state, id, key)
@@ -107,7 +107,7 @@ pub fn catch_up(
           and any taken: RecordKey {
             taken.domain == key.1
               and may_take(old state, id, taken, excepted)
-              and state.is_in_hand(id, taken)
+              and state.holds_spec(id, taken)
           })
     }
   }
@@ -129,7 +129,7 @@ pub fn catch_up(
   claim if succeeds and (old state).has_sound_revisions() { state.has_sound_revisions() }
 
   move = error.found(state.moves.get(id))
-  search = Search(state, id, now)
+  search = StragglerSearch(state, id, now)
     else fail error.conflict("a move that's {move.stage} can't be caught up", code: "wrong_stage")
 
   keys = choose(state, search, max(search.earliest_switch, switch_by else now), excepted)
@@ -144,7 +144,12 @@ pub fn catch_up(
 }
 
 // All the stragglers of each domain that isn't excepted, and would be ready by the deadline.
-fn choose(state: State, search: Search, deadline: Moment, excepted: Set<Name>) -> Set<RecordKey> {
+fn choose(
+  state: State,
+  search: StragglerSearch,
+  deadline: Moment,
+  excepted: Set<Name>,
+) -> Set<RecordKey> {
   proved require search.suits(state)
   claim if succeeds {
     every key in result { may_take(state, search.move_id, key, excepted) }
@@ -275,7 +280,7 @@ fn refresh_aliases(edit state: State, id: Str) {
 
   left_out = Set.of(state.left_out_of(id))
   planned = state.steps.keys_in(:under(id)).map(((_, key)) => key)
-  targets = planner.aliases_of(state, planned.filter(key => state.has_unskipped(id, key)), left_out)
+  targets = planner.aliases_of(state, planned.filter(key => state.holds(id, key)), left_out)
   for key in state.aliases.keys_in(:under(id)) {
     if not targets.has(key.1) { state.aliases.remove(key) }
   }

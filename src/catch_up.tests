@@ -56,7 +56,7 @@ test "a refusal counts every straggler without holding them all in memory" {
   }
 
   counts = tasks.isolated(tasks.Limits { memory: 20_000_000 }, () => {
-    search = Search(state, "m", now) else panic("the move is planned")
+    search = StragglerSearch(state, "m", now) else panic("the move is planned")
     _ = choose(state, search, now, Set()) catch refusal {
       return refusal.largest.map(share => share.records)
     }

@@ -26,14 +26,15 @@ spec fn is_edit(before: State, after: State, key: RecordKey, now: Moment) -> Boo
     and after.records.differs_only_at(before.records, key)
 }
 
-// A switch waits for earlier versions of the records that it has in hand, and for replaced hosts.
-// Each of those was there before, just as it is now.
+// A switch waits for earlier versions of the records that it holds, and for replaced address
+// records. Each of those was there before, just as it is now.
 spec fn adds_no_wait(before: State, after: State) -> Bool {
   every id: Text, key: VersionKey {
     is_same = after.old_versions.row(key) is none
       or after.old_versions.row(key) == before.old_versions.row(key)
-    (not after.is_in_hand(id, key.0) or (before.is_in_hand(id, key.0) and is_same))
-      and (not after.is_awaited_host(id, key) or (before.is_awaited_host(id, key) and is_same))
+    (not after.holds_spec(id, key.0) or (before.holds_spec(id, key.0) and is_same))
+      and (not after.is_awaited_address_record(id, key)
+        or (before.is_awaited_address_record(id, key) and is_same))
   }
 }
 
@@ -73,7 +74,7 @@ pub fn put_record(edit state: State, key: RecordKey, set: RecordSet, now: Moment
 
   // No move that was uploaded before this can write the record again.
   claim if succeeds and (old state).has_sound_revisions() {
-    state.has_sound_revisions() and every id: Text { not state.is_in_hand(id, key) }
+    state.has_sound_revisions() and every id: Text { not state.holds_spec(id, key) }
   }
 
   claim if succeeds and (old state).has_sound_revisions() { adds_no_wait(old state, state) }
@@ -104,7 +105,7 @@ pub fn delete_record(edit state: State, key: RecordKey, now: Moment) {
 
   // No move that was uploaded before this can write the record again.
   claim if succeeds and (old state).has_sound_revisions() {
-    state.has_sound_revisions() and every id: Text { not state.is_in_hand(id, key) }
+    state.has_sound_revisions() and every id: Text { not state.holds_spec(id, key) }
   }
 
   claim if succeeds and (old state).has_sound_revisions() { adds_no_wait(old state, state) }

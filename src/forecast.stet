@@ -33,10 +33,10 @@ pub fn Forecast.earliest_switch(edit self, state: State, move_id: Str) -> Moment
 pub spec fn is_ready_by(state: State, id: Text, now: Moment, deadline: Moment) -> Bool {
   now <= deadline
     and (every key: RecordKey {
-      if state.is_in_hand(id, key) { is_step_ready_by(state, id, key, now, deadline) }
+      if state.holds_spec(id, key) { is_step_ready_by(state, id, key, now, deadline) }
     })
     and every key: VersionKey {
-      if state.is_awaited_host(id, key) { is_forgotten_by(state, key, now, deadline) }
+      if state.is_awaited_address_record(id, key) { is_forgotten_by(state, key, now, deadline) }
     }
 }
 
@@ -94,13 +94,13 @@ pub fn switch_time(state: State, move_id: Str, now: Moment) -> Moment {
     }
 
     invariant every key: RecordKey {
-      if state.is_in_hand(move_id, key) and not _rest.rows_left().has((move_id, key)) {
+      if state.holds_spec(move_id, key) and not _rest.rows_left().has((move_id, key)) {
         is_step_ready_by(state, move_id, key, now, earliest)
       }
     }
 
     (key, step) = (row.key().1, row.value())
-    if not state.is_unedited(key, step) { continue }
+    if not state.step_holds(key, step) { continue }
     ttl = step.set_after(move.stage, move.short_ttl).ttl
     earliest = max(earliest, record_outlasted(state, key, ttl, move.short_ttl, now))
   }
@@ -115,12 +115,14 @@ pub fn switch_time(state: State, move_id: Str, now: Moment) -> Moment {
     }
 
     invariant every key: VersionKey {
-      if state.is_awaited_host(move_id, key) and domains[..done].has((move_id, key.0.domain)) {
+      if state.is_awaited_address_record(move_id, key)
+          and domains[..done].has((move_id, key.0.domain)) {
         is_forgotten_by(state, key, now, earliest)
       }
     }
 
-    earliest = max(earliest, all_forgotten(state.hosts_to_outlast(listed, old_addresses), now))
+    earliest =
+      max(earliest, all_forgotten(state.address_records_to_outlast(listed, old_addresses), now))
   }
 
   earliest
@@ -152,7 +154,7 @@ pub fn all_forgotten(versions: [OldVersion], now: Moment) -> Moment {
   earliest
 }
 
-// Returns none if the address stays in use even after every open move.
+// Returns none if the address stays in use even after every unfinished move.
 pub fn Forecast.earliest_free(edit self, state: State, address: Addr) -> Moment? {
   if retirement.is_reserved(state, address) { return none }
   var earliest = @now
@@ -176,7 +178,7 @@ fn Forecast.earliest_release(edit self, state: State, key: RecordKey, address: A
 
 // Returns none if the record has no switch ahead of it.
 fn Forecast.find_release(edit self, state: State, key: RecordKey) -> Release? {
-  move_id = try state.open_move_of(key)
+  move_id = try state.holder_of(key)
   switched = state.step((move_id, key)).set_after(:switched, state.move(move_id).short_ttl)
   at = (try @earliest_switch(state, move_id)) + Duration.from_seconds(switched.ttl)
   Release { kept: Set.of(switched.addresses()), at }

@@ -8,18 +8,18 @@ import ./records { RecordSet, Ttl }
 import ./stages { final_ttl, only_applies }
 import ./state { RecordKey, State, VersionKey }
 
-// Whether the record is as it was, unless the move had it in hand with a lifetime over `ttl`. Then
+// Whether the record is as it was, unless the move held it with a lifetime over `ttl`. Then
 // it has that lifetime.
 spec fn is_capped(before: State, after: State, id: Text, key: RecordKey, ttl: Ttl) -> Bool {
-  if before.is_in_hand(id, key) and before.records.row(key) is some(was) and was.set.ttl > ttl {
+  if before.holds_spec(id, key) and before.records.row(key) is some(was) and was.set.ttl > ttl {
     after.records.row(key)?.set == RecordSet { ttl, values: was.set.values }
-      and after.is_in_hand(id, key)
+      and after.holds_spec(id, key)
   } else {
     is_untouched(before, after, id, key)
   }
 }
 
-// Nothing has happened but that the move has written records that it had in hand, and noted that.
+// Nothing has happened but that the move has written records that it held, and noted that.
 // This says nothing of `moves`.
 spec fn only_caps(before: State, after: State, id: Text) -> Bool {
   (every now: Moment { only_applies(before, after, id, now) })
@@ -68,7 +68,7 @@ pub fn lower_short_ttl(edit state: State, id: Str, short_ttl: Ttl) {
     identical(state, old state)
   }
 
-  // A lower one caps a shortened move's unedited records, and no other record is written.
+  // A lower one caps a shortened move's held records, and no other record is written.
   claim if succeeds and (old state).moves.row(id) is some(was) {
     every key: RecordKey {
       if was.stage == :shortened and short_ttl < was.short_ttl {
@@ -118,7 +118,7 @@ fn cap_lifetimes(edit state: State, id: Str, ttl: Ttl) {
 
     key = plan_key.1
     var step = state.step(plan_key)
-    if not state.is_unedited(key, step) { continue }
+    if not state.step_holds(key, step) { continue }
     set = state.record(key).set
     if set.ttl <= ttl { continue }
     domains.write_record(edit state, key, RecordSet { ..set, ttl }, id)

@@ -136,7 +136,7 @@ test "each record whose mail would start to fail gets a warning, and no other do
 }
 
 // What a catch-up does with a domain's stragglers.
-type Fate = taken | too_late | excepted | held | left_out
+type Fate = taken | too_late | excepted | blocked | left_out
 
 test "the same holds after a catch-up, whether or not it takes what was saved" with scenarios {
   set_time_limit(120s)
@@ -160,7 +160,7 @@ test "the same holds after a catch-up, whether or not it takes what was saved" w
     old_address = address_of(changes.keys()[0])
     ttl = if fate == :too_late { 86_400 } else { 300 }
     _ = put(owner, "a.de {ttl} TXT v=spf1 ip4:{old_address} ip6:{old_address} ip4:203.0.113.1")
-    if fate == :held {
+    if fate == :blocked {
       expect scenes.upload(ada, [("203.0.113.1", "203.0.113.2")]).status() == 201
     }
 

@@ -98,8 +98,8 @@ test "when a catch-up races with an edit and a switch, the edit is kept and no s
 
     after = ada.get(move)
     outcome = (statuses, after.int_at("records"), after.int_at("skipped"))
-    is_unskipped = outcome == ([200, 200, 409], 2, 0)  // the edit, the catch-up, and the switch
-    expect is_unskipped
+    is_held = outcome == ([200, 200, 409], 2, 0)  // the edit, the catch-up, and the switch
+    expect is_held
       or outcome == ([200, 200, 409], 2, 1)  // the catch-up, the switch, and the edit
       or outcome == ([200, 200, 200], 2, 1)  // the catch-up, the edit, and the switch
       or outcome == ([409, 200, 200], 1, 0)  // the switch before the catch-up
@@ -107,7 +107,7 @@ test "when a catch-up races with an edit and a switch, the edit is kept and no s
     publish(ada)
     move_clock(1h)
     for action in ["switch", "restore"] { _ = ada.post("{move}/{action}", "") }
-    address = if is_unskipped { "198.51.100.1" } else { "192.0.2.1" }
+    address = if is_held { "198.51.100.1" } else { "192.0.2.1" }
     expect shown(ann) == ["ann.de 3600 A 198.51.100.1", "shop.ann.de 900 A {address},203.0.113.1"]
   })
 }

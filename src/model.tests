@@ -10,7 +10,7 @@ import ./lookups { PlainRecord, leads_to_moved }
 import ./lowering { lower_short_ttl }
 import ./model_records { Answer, Key, ipv4_machines, ipv6_machines, longest_ttl, zone_names }
 import ./names { Name }
-import ./planner { CrossedMove, RecordInOpenMove }
+import ./planner { CrossedMove, RecordHeld }
 import ./plans { Move, Stage }
 import ./records { Kind }
 import ./retirement { Standing }
@@ -18,7 +18,7 @@ import ./roles { Role }
 import ./samples { ip, pick, record_set }
 import ./stages
 import ./state { Domain, RecordKey, State }
-import ./stragglers { Search }
+import ./stragglers { StragglerSearch }
 import ./zone_file { export_zone }
 
 const machines: List<Text> = ipv4_machines + ipv6_machines
@@ -31,7 +31,7 @@ data ModelMove {
   changes: Map<Text, Text>,
   short_ttl: Int,
   left_out: List<Text>,
-  unedited: Records,
+  held: Records,
   stage: Stage,
 }
 
@@ -168,19 +168,19 @@ fn World.edit_record(edit self, key: Key, answer: Answer?) {
 
   @expect_written(key, answer)
   for edit move in @moves {
-    if move.unedited.swap_remove(key) is not none and move.is_open() { @seen.push("an edit") }
+    if move.held.swap_remove(key) is not none and move.is_unfinished() { @seen.push("an edit") }
   }
 }
 
-fn ModelMove.is_open(self) -> Bool { @stage is not :restored | :canceled }
+fn ModelMove.is_unfinished(self) -> Bool { @stage is not :restored | :canceled }
 
 fn World.upload(edit self, changes: Map<Text, Text>, short_ttl: Int, left_out: [Text]) {
-  var unedited = copy @expected
-  unedited.retain((key, answer) => {
+  var held = copy @expected
+  held.retain((key, answer) => {
     changes.any((from, _) => answer.names(from)) and not left_out.has(key.zone)
   })
 
-  overlaps = @moves.any(move => move.is_open() and move.unedited.any((key, _) => unedited.has(key)))
+  overlaps = @moves.any(move => move.is_unfinished() and move.held.any((key, _) => held.has(key)))
   crossed = @moves.find_where(move => {
     move.stage is :planned | :shortened
       and changes.any((from, to) => move.changes.values().has(from) or move.changes.has(to))
@@ -193,7 +193,7 @@ fn World.upload(edit self, changes: Map<Text, Text>, short_ttl: Int, left_out: [
     planner.plan_move(edit state, id, move, new_addresses, Set.of(left_out.map(zone => Name(zone))))
   }) catch e {
     if overlaps {
-      expect e is RecordInOpenMove(_)
+      expect e is RecordHeld(_)
     } else {
       expect e is CrossedMove(refusal) and refusal.move_id == crossed.map(index => move_id(index))
       @seen.push("a crossed move")
@@ -203,13 +203,13 @@ fn World.upload(edit self, changes: Map<Text, Text>, short_ttl: Int, left_out: [
   }
 
   expect not overlaps and crossed is none
-  @moves.push(ModelMove { changes, short_ttl, left_out, unedited, stage: :planned })
+  @moves.push(ModelMove { changes, short_ttl, left_out, held, stage: :planned })
   expect @state.steps.all().under(id).keys().map(key => key.1)
-    == unedited.keys().map(stored_key).sorted()
+    == held.keys().map(stored_key).sorted()
 
   aliases = @check_aliases(@moves.size - 1)
   if not aliases.is_empty() { @seen.push("an alias") }
-  @find_hosts(@moves.size - 1, (unedited.keys() + aliases).map(key => key.zone))
+  @find_address_records(@moves.size - 1, (held.keys() + aliases).map(key => key.zone))
 }
 
 // Like real ids, these sort in the order of their uploads.
@@ -218,14 +218,14 @@ fn move_id(index: Int) -> Text { index.zero_pad(3) }
 // Returns the aliases that the move should have just found.
 fn World.check_aliases(self, index: Int) -> List<Key> {
   move = @moves[index]
-  aliases = @aliases_of(move.unedited).filter(key => not move.left_out.has(key.zone))
+  aliases = @aliases_of(move.held).filter(key => not move.left_out.has(key.zone))
   expect @state.aliases.all().under(move_id(index)).keys().map(key => key.1)
     == aliases.map(stored_key).sorted()
   aliases
 }
 
 // A visitor who remembers one of these would still reach an old machine after the switch.
-fn World.find_hosts(edit self, index: Int, zones: [Text]) {
+fn World.find_address_records(edit self, index: Int, zones: [Text]) {
   move = @moves[index]
   for edit it in @replaced {
     if it.key.type is "A" | "AAAA"
@@ -236,8 +236,8 @@ fn World.find_hosts(edit self, index: Int, zones: [Text]) {
   }
 }
 
-fn World.awaits_host(self, index: Int, host: Replaced) -> Bool {
-  host.found_by.has(index) and host.answer.ttl > @moves[index].short_ttl
+fn World.awaits_address_record(self, index: Int, replaced: Replaced) -> Bool {
+  replaced.found_by.has(index) and replaced.answer.ttl > @moves[index].short_ttl
 }
 
 fn World.stragglers(self, index: Int, zone: Str) -> Records {
@@ -247,7 +247,7 @@ fn World.stragglers(self, index: Int, zone: Str) -> Records {
     key.zone == zone
       and not move.left_out.has(key.zone)
       and move.changes.any((from, _) => answer.names(from))
-      and not move.unedited.has(key)
+      and not move.held.has(key)
   })
 
   records
@@ -255,10 +255,10 @@ fn World.stragglers(self, index: Int, zone: Str) -> Records {
 
 // Changes only the model.
 fn World.take_zone(edit self, index: Int, zone: Text) {
-  @find_hosts(index, [zone])
+  @find_address_records(index, [zone])
   (stage, short_ttl) = (@moves[index].stage, @moves[index].short_ttl)
   for key, answer in @stragglers(index, zone) {
-    @moves[index].unedited[key] = answer
+    @moves[index].held[key] = answer
     if stage == :shortened and answer.ttl > short_ttl {
       @expect_written(key, answer.with_ttl(short_ttl))
     }
@@ -269,16 +269,16 @@ fn World.take_zone(edit self, index: Int, zone: Text) {
 fn World.switch_second(self, index: Int) -> Int {
   move = @moves[index]
   var ends: List<Int> = [@seconds]
-  for key, _ in move.unedited {
+  for key, _ in move.held {
     if @expected.get(key) is some(answer) and answer.ttl > move.short_ttl {
       ends.push(@seconds + answer.ttl)
     }
   }
 
   for it in @still_counted() {
-    is_own = move.unedited.get(it.key) is some(original)
-      and it.answer.ttl > min(original.ttl, move.short_ttl)
-    if is_own or @awaits_host(index, it) {
+    is_own =
+      move.held.get(it.key) is some(original) and it.answer.ttl > min(original.ttl, move.short_ttl)
+    if is_own or @awaits_address_record(index, it) {
       ends.push(it.counts_until else (@seconds + it.answer.ttl))
     }
   }
@@ -288,12 +288,12 @@ fn World.switch_second(self, index: Int) -> Int {
 
 // Compares a zone's stragglers with the service's, and returns when they'd be ready, if ever.
 fn World.check_stragglers(edit self, index: Int, zone: Text) -> Int? {
-  search = Search(@state, move_id(index), @now()) else panic("its switch is ahead")
+  search = StragglerSearch(@state, move_id(index), @now()) else panic("its switch is ahead")
   keys = @stragglers(index, zone).keys()
   expect search.domains(@state).has(Name(zone)) == not keys.is_empty()
   if keys.is_empty() { return none }
 
-  holder = @open_moves().filter(other => keys.any(key => @moves[other].unedited.has(key))).min()
+  holder = @unfinished_moves().filter(other => keys.any(key => @moves[other].held.has(key))).min()
   var trial = copy self
   trial.take_zone(index, zone)
   ready_at = if holder is none { some(trial.switch_second(index)) } else { none }
@@ -301,7 +301,7 @@ fn World.check_stragglers(edit self, index: Int, zone: Text) -> Int? {
   expect behind.keys == keys.map(stored_key).sorted()
   expect behind.held_by == holder.map(other => move_id(other))
   expect behind.ready_at == ready_at.map(second => Moment.from_seconds(second))
-  if holder is not none { @seen.push("a held domain") }
+  if holder is not none { @seen.push("a blocked domain") }
   ready_at
 }
 
@@ -341,8 +341,8 @@ fn World.lower(edit self, index: Int, short_ttl: Int) {
   })
 
   @moves[index].short_ttl = short_ttl
-  for key, _ in move.unedited {
-    answer = @expected.get(key) else panic("an unedited record is there")
+  for key, _ in move.held {
+    answer = @expected.get(key) else panic("a held record is there")
     if move.stage == :shortened and answer.ttl > short_ttl {
       @expect_written(key, answer.with_ttl(short_ttl))
       @seen.push("a lowered record")
@@ -357,17 +357,15 @@ fn World.lower(edit self, index: Int, short_ttl: Int) {
   if earliest > present { @seen.push("a lowering that adds a wait") }
 }
 
-// No record is unskipped in two unfinished moves, and each move skips what the model does.
-fn World.check_unskipped(self) {
-  var unskipped = Set<RecordKey>()
-  for index in @open_moves() {
+// No record is held by two unfinished moves, and each move skips what the model does.
+fn World.check_held(self) {
+  var held = Set<RecordKey>()
+  for index in @unfinished_moves() {
     id = move_id(index)
-    keys = @state.steps.keys_in(:under(id))
-      .map(key => key.1)
-      .filter(key => @state.has_unskipped(id, key))
-    expect keys == @moves[index].unedited.keys().map(stored_key).sorted()
-    expect not keys.any(key => unskipped.has(key))
-    unskipped.extend(keys)
+    keys = @state.steps.keys_in(:under(id)).map(key => key.1).filter(key => @state.holds(id, key))
+    expect keys == @moves[index].held.keys().map(stored_key).sorted()
+    expect not keys.any(key => held.has(key))
+    held.extend(keys)
   }
 }
 
@@ -393,12 +391,12 @@ fn World.aliases_of(self, moved: Records) -> List<Key> {
 
 fn World.is_wait_over(self, index: Int) -> Bool {
   @has_outlasted_own_records(@moves[index])
-    and not @still_counted().any(it => @awaits_host(index, it))
+    and not @still_counted().any(it => @awaits_address_record(index, it))
 }
 
 fn World.has_outlasted_own_records(self, move: ModelMove) -> Bool {
   @still_counted().all(it => {
-    original = move.unedited.get(it.key) else return true
+    original = move.held.get(it.key) else return true
     it.answer.ttl <= min(original.ttl, move.short_ttl)
   })
 }
@@ -422,7 +420,7 @@ fn World.advance(edit self, index: Int, wants_cancel: Bool) {
 
   expect stage != :switched or @is_wait_over(index)
   @moves[index].stage = stage
-  for key, original in move.unedited {
+  for key, original in move.held {
     is_short = stage is :shortened | :switched
     ttl = if is_short { min(original.ttl, move.short_ttl) } else { original.ttl }
     values = if stage is :switched | :restored { original.moved(move.changes) } else { original }
@@ -466,7 +464,7 @@ fn World.hurry(take self) -> Outcome {
   for _ in 0..=2 * longest_ttl {
     for _ in 0..2 {  // A move that has nothing to wait for is shortened and switched at once.
       world.publish()
-      for index in world.open_moves() {
+      for index in world.unfinished_moves() {
         world.advance(index, wants_cancel: false)
         if world.moves[index].stage == :switched { outcome.switched_at[index] = world.now() }
       }
@@ -518,7 +516,7 @@ fn random_changes(edit rng: Rng) -> Map<Text, Text> {
 
 fn World.take_random_step(edit self, edit rng: Rng) {
   zone = pick(edit rng, zone_names)
-  waiting = @open_moves().filter(index => @moves[index].stage != :switched)
+  waiting = @unfinished_moves().filter(index => @moves[index].stage != :switched)
   match rng.below(31) {
     0..=3 => {
       key = model_records.random_key(edit rng)
@@ -534,8 +532,8 @@ fn World.take_random_step(edit self, edit rng: Rng) {
       if not changes.is_empty() { @upload(changes, short_ttl: rng.below(4), left_out) }
     }
     7..=14 => {
-      open = @open_moves()
-      if rng.choice(open) is some(index) { @advance(index, wants_cancel: rng.below(24) == 0) }
+      unfinished = @unfinished_moves()
+      if rng.choice(unfinished) is some(index) { @advance(index, wants_cancel: rng.below(24) == 0) }
     }
     15 => @make_export(zone)
     16 => @load(zone)
@@ -558,8 +556,8 @@ fn World.take_random_step(edit self, edit rng: Rng) {
   }
 }
 
-fn World.open_moves(self) -> List<Int> {
-  List.filled_by(@moves.size, index => index).filter(index => @moves[index].is_open())
+fn World.unfinished_moves(self) -> List<Int> {
+  List.filled_by(@moves.size, index => index).filter(index => @moves[index].is_unfinished())
 }
 
 // Returns what the run got as far as trying.
@@ -568,7 +566,7 @@ fn play(seed: Int) -> List<Text> {
   for step in 0..400 {
     world.take_random_step(edit rng)
     for zone in zone_names { world.check_zone_file(zone) }
-    world.check_unskipped()
+    world.check_held()
     for machine in machines {
       expect not (world.is_declared_free(machine) and world.is_needed(machine))
       standing = retirement.standing(world.state, ip(machine), world.now())
@@ -605,7 +603,7 @@ test "nothing is switched or freed early or late, and no edit is lost" {
     "a catch-up that adds a wait",
     "a crossed move",
     "a domain that's too late",
-    "a held domain",
+    "a blocked domain",
     "a lowering when planned",
     "a lowering when shortened",
     "a lowering that adds a wait",

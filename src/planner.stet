@@ -18,7 +18,7 @@ pub type NewAddresses = Map<Addr, Addr>
   })
 
 // A second move would take the shortened lifetime for the one to restore.
-pub data RecordInOpenMove { key: RecordKey, move_id: Text }
+pub data RecordHeld { key: RecordKey, move_id: Text }
 
 // A catch-up of either move would take the records that the other had already switched.
 pub data CrossedMove { move_id: Text }
@@ -71,7 +71,7 @@ spec fn only_plans(before: State, after: State, id: Text) -> Bool {
 spec fn only_adds_steps(before: State, after: State, id: Text) -> Bool {
   every key: PlanKey {
     after.steps.row(key) == before.steps.row(key)
-      or (key.0 == id and before.steps.row(key) is none and not before.is_in_open_move(key.1))
+      or (key.0 == id and before.steps.row(key) is none and not before.has_holder(key.1))
   }
 }
 
@@ -242,7 +242,7 @@ pub fn step_for(record: Record, new_addresses: NewAddresses) -> Step {
 pub fn aliases_of(state: State, moved: [RecordKey], left_out: Set<Name>) -> Map<RecordKey, Name> {
   claim every key, _ in result { not left_out.has(key.domain) }
 
-  aliases.leading_to(state, moved.filter(key => key.is_host()), left_out)
+  aliases.leading_to(state, moved.filter(key => key.is_address_record()), left_out)
 }
 
 fn affected_records(
@@ -294,12 +294,12 @@ fn require_movable(
   left_out: Set<Name>,
 ) {
   claim if succeeds {
-    every key in keys { not state.is_in_open_move(key) }
+    every key in keys { not state.has_holder(key) }
   }
 
   var bytes = 0
   for key in keys {
-    if state.open_move_of(key) is some(move_id) { fail RecordInOpenMove { key, move_id } }
+    if state.holder_of(key) is some(move_id) { fail RecordHeld { key, move_id } }
     bytes += key.bytes_for(state.record(key).set)
     if bytes > max_move_bytes { fail too_large(state, new_addresses, left_out) }
   }

@@ -4,12 +4,12 @@ import ./names { Name }
 import ./records { RecordSet, Ttl, Value }
 
 // How far a move has got.
-pub table Stage | is_open: Bool | awaits_switch: Bool {
-  planned       | true          | true
-  shortened     | true          | true
-  switched      | true          | false
-  restored      | false         | false
-  canceled      | false         | false
+pub table Stage | is_unfinished: Bool | awaits_switch: Bool {
+  planned       | true                | true
+  shortened     | true                | true
+  switched      | true                | false
+  restored      | false               | false
+  canceled      | false               | false
 }
 
 pub table may_follow(earlier: Stage, later: Stage) -> Bool {
@@ -23,7 +23,7 @@ pub table may_follow(earlier: Stage, later: Stage) -> Bool {
 // No stage comes twice or is skipped, and there's no way back from a switch.
 claim every earlier: Stage, later: Stage {
   if may_follow(earlier, later) {
-    earlier.is_open
+    earlier.is_unfinished
       and if later == :canceled { earlier.awaits_switch } else { Int(later) == Int(earlier) + 1 }
   }
 }
@@ -47,7 +47,7 @@ pub data Step {
 pub fn Step.set_after(self, stage: Stage, short_ttl: Ttl) -> RecordSet {
   // No stage lengthens a lifetime, and a finished move leaves it as it was.
   claim result.ttl <= @original.ttl
-  claim if not stage.is_open { result.ttl == @original.ttl }
+  claim if not stage.is_unfinished { result.ttl == @original.ttl }
 
   // The lifetime is short on both sides of the switch, and no value changes before it.
   claim if stage is :shortened | :switched { result.ttl <= short_ttl }

@@ -95,7 +95,7 @@ pub State is saved_state.Stored {
     kept_seen = tx.keeps_rule(
       "a move has only seen a revision that its record had",
       steps.all_changes(before.steps, ((_, key), _, later) => {
-        if later is some(step) { after.is_unedited(key, step) } else { true }
+        if later is some(step) { after.step_holds(key, step) } else { true }
       }),
     )
     proved require kept_seen
@@ -103,7 +103,7 @@ pub State is saved_state.Stored {
     kept_edited = tx.keeps_rule(
       "a move takes up a new or edited record only at its upload or in a catch-up",
       steps.all_changes(before.steps, ((id, key), earlier, _) => {
-        before.has_unskipped(id, key) or may_plan(before, after, id, earlier is none, tx.role)
+        before.holds(id, key) or may_plan(before, after, id, earlier is none, tx.role)
       }),
     )
     proved require kept_edited
@@ -120,10 +120,10 @@ pub State is saved_state.Stored {
     proved require kept_short_ttl
 
     kept_lowering = tx.keeps_rule(
-      "a lower short lifetime only caps those of a shortened move's unedited records",
+      "a lower short lifetime only caps those of a shortened move's held records",
       moves.all_changes(before.moves, (id, earlier, later) => {
         if is_lowering(earlier, later) and later is some(move) {
-          is_capped(before, after, id, move)
+          is_lowering_applied(before, after, id, move)
         } else {
           true
         }
@@ -143,7 +143,7 @@ pub State is saved_state.Stored {
       "a step is never removed, and stays as it was planned until its record is edited",
       steps.all_changes(before.steps, ((id, key), earlier, later) => {
         later is some(step)
-          and (not before.has_unskipped(id, key)
+          and (not before.holds(id, key)
             or (step.original == earlier?.original and step.new_values == earlier?.new_values))
       }),
     )
@@ -152,8 +152,8 @@ pub State is saved_state.Stored {
     kept_start = tx.keeps_rule(
       "a step starts from its record as it is, which no other move has shortened",
       steps.all_changes(before.steps, ((id, key), _, later) => {
-        before.has_unskipped(id, key)
-          or (later?.original == before.records.get(key)?.set and before.open_move_of(key) is none)
+        before.holds(id, key)
+          or (later?.original == before.records.get(key)?.set and before.holder_of(key) is none)
       }),
     )
     proved require kept_start
@@ -166,7 +166,7 @@ pub State is saved_state.Stored {
           and may_plan(before, after, id, earlier is none, tx.role)
       })
         and steps.all_changes(before.steps, ((id, key), _, _) => {
-          before.has_unskipped(id, key) or listed_domains.has((id, key.domain))
+          before.holds(id, key) or listed_domains.has((id, key.domain))
         })
         and aliases.all_changes(before.aliases, ((id, key), _, _) => {
           not is_upload(before, after, id) or listed_domains.has((id, key.domain))
@@ -217,10 +217,10 @@ pub State is saved_state.Stored {
 
     // Stages
     kept_stage = tx.keeps_rule(
-      "a stage gives each unedited record what the plan has for it",
+      "a stage gives each held record what the plan has for it",
       moves.all_changes(before.moves, (id, earlier, later) => {
         if earlier is not none and later is some(move) and not is_lowering(earlier, later) {
-          is_applied(before, after, id, move)
+          is_stage_applied(before, after, id, move)
         } else {
           true
         }
@@ -231,7 +231,7 @@ pub State is saved_state.Stored {
     kept_caught_up = tx.keeps_rule(
       "a record that a move takes up is brought to the move's stage",
       steps.all_changes(before.steps, ((id, key), _, _) => {
-        before.has_unskipped(id, key) or is_at_stage(after, id, key)
+        before.holds(id, key) or is_at_stage(after, id, key)
       }),
     )
     proved require kept_caught_up
@@ -350,11 +350,11 @@ spec fn State.has_sound_plans(self) -> Bool {
 
 pub proof fn new_state_has_sound_plans() { claim State {}.has_sound_plans() }
 
-// No record is unskipped in two unfinished moves.
+// No record is held by two unfinished moves.
 spec fn State.shares_no_record(self) -> Bool {
   every id: Text, other: Text, key: RecordKey {
-    if @is_in_hand(id, key)
-        and @is_in_hand(other, key)
+    if @holds_spec(id, key)
+        and @holds_spec(other, key)
         and @is_unfinished(id)
         and @is_unfinished(other) {
       id == other
@@ -362,18 +362,14 @@ spec fn State.shares_no_record(self) -> Bool {
   }
 }
 
-spec fn State.is_unfinished(self, id: Text) -> Bool {
-  @moves.row(id)?.stage is some(:planned | :shortened | :switched)
-}
-
 pub proof fn new_state_shares_no_record() { claim State {}.shares_no_record() }
 
-// Once a record has been saved or deleted by anything but a move, that move never has it in hand
-// again, unless a catch-up plans it from the save that's there then.
+// Once a record has been saved or deleted by anything but a move, that move never holds it again,
+// unless a catch-up plans it from the save that's there then.
 spec fn notices_edits(before: State, after: State) -> Bool {
   every id: Text, key: RecordKey {
-    if before.steps.row((id, key)) is not none and after.is_in_hand(id, key) {
-      (before.is_in_hand(id, key) or is_taken(before, after, id, key))
+    if before.steps.row((id, key)) is not none and after.holds_spec(id, key) {
+      (before.holds_spec(id, key) or is_planned_afresh(before, after, id, key))
         and (after.records.row(key) == before.records.row(key)
           or after.records.row(key)?.move_id == id)
     }
@@ -389,8 +385,8 @@ fn has_serials_in_order(was: Domain, now: Domain) -> Bool {
 fn may_write(before: State, after: State, key: RecordKey, later: Record?, user_id: Str) -> Bool {
   if later?.move_id is some(move_id) {
     // A move only writes as it takes the record, commits a stage or lowers its short lifetime.
-    if is_taken(before, after, move_id, key) { return true }
-    return before.has_unskipped(move_id, key)
+    if is_planned_afresh(before, after, move_id, key) { return true }
+    return before.holds(move_id, key)
       and before.moves.get(move_id) is some(was)
       and (after.moves.get(move_id)?.stage != was.stage
         or is_lowering(was, after.moves.get(move_id)))
@@ -429,13 +425,13 @@ fn is_lowering(earlier: Move?, later: Move?) -> Bool {
     and move == Move { ..was, short_ttl: move.short_ttl }
 }
 
-// Whether each unedited record is still the move's, and was written only to cut its lifetime down
-// to the short one.
-fn is_capped(before: State, after: State, move_id: Str, move: Move) -> Bool {
+// Whether the move still holds each record that it held, and wrote it only to cut its lifetime
+// down to the short one.
+fn is_lowering_applied(before: State, after: State, move_id: Str, move: Move) -> Bool {
   before.steps.keys_in(:under(move_id)).all(((_, key)) => {
-    if not before.has_unskipped(move_id, key) { return true }
+    if not before.holds(move_id, key) { return true }
     was = before.record(key)
-    after.has_unskipped(move_id, key)
+    after.holds(move_id, key)
       and if move.stage == :shortened and was.set.ttl > move.short_ttl {
         after.records.get(key)?.set == RecordSet { ttl: move.short_ttl, values: was.set.values }
       } else {
@@ -445,9 +441,9 @@ fn is_capped(before: State, after: State, move_id: Str, move: Move) -> Bool {
 }
 
 // Whether the move has planned the record afresh, from the very save that it had.
-fn is_taken(before: State, after: State, move_id: Str, key: RecordKey) -> Bool {
-  not before.has_unskipped(move_id, key)
-    and after.has_unskipped(move_id, key)
+fn is_planned_afresh(before: State, after: State, move_id: Str, key: RecordKey) -> Bool {
+  not before.holds(move_id, key)
+    and after.holds(move_id, key)
     and after.steps.get((move_id, key))?.original == before.records.get(key)?.set
 }
 
@@ -458,10 +454,10 @@ fn is_at_stage(state: State, move_id: Str, key: RecordKey) -> Bool {
     and state.records.get(key)?.set == step.set_after(move.stage, move.short_ttl)
 }
 
-fn is_applied(before: State, after: State, move_id: Str, move: Move) -> Bool {
+fn is_stage_applied(before: State, after: State, move_id: Str, move: Move) -> Bool {
   before.steps.keys_in(:under(move_id)).all(plan_key => {
     step = before.step(plan_key)
-    not before.is_unedited(plan_key.1, step)
+    not before.step_holds(plan_key.1, step)
       or after.records.get(plan_key.1)?.set == step.set_after(move.stage, move.short_ttl)
   })
 }

@@ -5,7 +5,7 @@ import ./plans { Move, Stage, may_follow }
 import ./records { Ttl }
 import ./state { PlanKey, RecordKey, State, only_writes }
 
-// Nothing has happened but that the move has written records that it had in hand, and noted that.
+// Nothing has happened but that the move has written records that it held, and noted that.
 pub spec fn only_applies(before: State, after: State, id: Text, now: Moment) -> Bool {
   only_writes(before, after, id, now)
     and identical(after.address_changes, before.address_changes)
@@ -13,8 +13,8 @@ pub spec fn only_applies(before: State, after: State, id: Text, now: Moment) -> 
     and every key: PlanKey {
       after.steps.row(key) == before.steps.row(key)
         or (key.0 == id
-          and before.is_in_hand(id, key.1)
-          and after.is_in_hand(id, key.1)
+          and before.holds_spec(id, key.1)
+          and after.holds_spec(id, key.1)
           and after.steps.row(key)?.original == before.steps.row(key)?.original
           and after.steps.row(key)?.new_values == before.steps.row(key)?.new_values)
     }
@@ -22,7 +22,7 @@ pub spec fn only_applies(before: State, after: State, id: Text, now: Moment) -> 
 
 // The lifetime that the record would have, if the move were restored or canceled now.
 pub spec fn final_ttl(state: State, id: Text, key: RecordKey) -> Ttl? {
-  if state.is_in_hand(id, key) {
+  if state.holds_spec(id, key) {
     state.steps.row((id, key))?.original.ttl
   } else {
     state.records.row(key)?.set.ttl
@@ -38,7 +38,7 @@ pub fn commit(edit state: State, id: Str, stage: Stage, now: Moment) {
 
   // A record that was edited, deleted or added since the move saw it is left as it is.
   claim every key: RecordKey {
-    if not (old state).is_in_hand(id, key) {
+    if not (old state).holds_spec(id, key) {
       state.records.row(key) == (old state).records.row(key)
     }
   }
@@ -46,7 +46,7 @@ pub fn commit(edit state: State, id: Str, stage: Stage, now: Moment) {
   // Every other record of the move gets what the plan has for this stage.
   claim if succeeds {
     every key: RecordKey {
-      if (old state).is_in_hand(id, key) and (old state).steps.row((id, key)) is some(step) {
+      if (old state).holds_spec(id, key) and (old state).steps.row((id, key)) is some(step) {
         state.records.row(key)?.set == step.set_after(stage, (old state).move(id).short_ttl)
       }
     }
@@ -56,7 +56,8 @@ pub fn commit(edit state: State, id: Str, stage: Stage, now: Moment) {
   claim if succeeds {
     every key: RecordKey {
       final_ttl(state, id, key) == final_ttl(old state, id, key)
-        and (stage.is_open or state.records.row(key)?.set.ttl == final_ttl(old state, id, key))
+        and (stage.is_unfinished
+          or state.records.row(key)?.set.ttl == final_ttl(old state, id, key))
     }
   }
 
@@ -86,18 +87,18 @@ pub fn commit(edit state: State, id: Str, stage: Stage, now: Moment) {
   keys = state.steps.keys_in(:under(id))
   for done, plan_key in keys {
     invariant every key: RecordKey {
-      if not (old state).is_in_hand(id, key) or not keys[..done].has((id, key)) {
+      if not (old state).holds_spec(id, key) or not keys[..done].has((id, key)) {
         state.records.row(key) == (old state).records.row(key)
           and state.steps.row((id, key)) == (old state).steps.row((id, key))
       }
     }
 
     invariant every key: RecordKey {
-      if (old state).is_in_hand(id, key)
+      if (old state).holds_spec(id, key)
           and keys[..done].has((id, key))
           and (old state).steps.row((id, key)) is some(step) {
         state.records.row(key)?.set == step.set_after(stage, move.short_ttl)
-          and state.is_in_hand(id, key)
+          and state.holds_spec(id, key)
       }
     }
 
@@ -114,7 +115,7 @@ pub fn commit(edit state: State, id: Str, stage: Stage, now: Moment) {
 pub fn apply_step(edit state: State, move: Move, plan_key: PlanKey) {
   (move_id, key) = plan_key
   var step = state.step(plan_key)
-  if not state.is_unedited(key, step) { return }
+  if not state.step_holds(key, step) { return }
   set = step.set_after(move.stage, move.short_ttl)
   if set != state.record(key).set { domains.write_record(edit state, key, set, move_id) }
   step.revision = state.record(key).revision

@@ -41,7 +41,9 @@ pub fn RecordKey.kind(self) -> Kind {
   Kind.from_name(@kind_name) else panic("a key is made from a Kind")
 }
 
-pub fn RecordKey.is_host(self) -> Bool { @kind_name == Kind.a.name or @kind_name == Kind.aaaa.name }
+pub fn RecordKey.is_address_record(self) -> Bool {
+  @kind_name == Kind.a.name or @kind_name == Kind.aaaa.name
+}
 
 // About how much of a zone file the set takes under this key. Quotas count this.
 pub fn RecordKey.bytes_for(self, set: RecordSet) -> Size {
@@ -201,37 +203,47 @@ pub fn State.step(self, key: PlanKey) -> Step {
   @steps.get(key) else panic("a step is never removed")
 }
 
-// Whether the record is still as its move last saw it.
-pub fn State.is_unedited(self, key: RecordKey, step: Step) -> Bool {
-  @records.get(key) is some(record) and record.revision == step.revision
-}
-
-// Whether the move has a step for the record, and has seen the record's latest revision.
-pub spec fn State.is_in_hand(self, id: Text, key: RecordKey) -> Bool {
+// A move holds a record from when it plans it until the customer edits it, and skips it after that.
+// A finished move has let go of its records, but this and the next two functions leave the stage to
+// their callers. This one is for claims, so it's kept apart from the code.
+pub spec fn State.holds_spec(self, id: Text, key: RecordKey) -> Bool {
   @steps.row((id, key)) is some(step)
     and @records.row(key) is some(record)
     and record.revision == step.revision
 }
 
-pub fn State.has_unskipped(self, id: Str, key: RecordKey) -> Bool {
-  claim result == @is_in_hand(id, key)
+pub fn State.holds(self, id: Str, key: RecordKey) -> Bool {
+  claim result == @holds_spec(id, key)
 
-  @steps.get((id, key)) is some(step) and @is_unedited(key, step)
+  @steps.get((id, key)) is some(step) and @step_holds(key, step)
 }
 
-pub spec fn State.is_in_open_move(self, key: RecordKey) -> Bool {
-  any id: Text {
-    @is_in_hand(id, key) and @moves.row(id)?.stage is some(:planned | :shortened | :switched)
-  }
+// The same as `holds`, for a caller that has already read the move's step.
+pub fn State.step_holds(self, key: RecordKey, step: Step) -> Bool {
+  @records.get(key) is some(record) and record.revision == step.revision
 }
 
-// The move that still has a stage to apply to this record.
-pub fn State.open_move_of(self, key: RecordKey) -> Text? {
-  claim (result is not none) == @is_in_open_move(key)
+// Whether a stage has skipped the record, or the next one will. An edit after the move has finished
+// doesn't count.
+pub fn State.is_skipped(self, move: Move, key: RecordKey, step: Step) -> Bool {
+  if move.stage.is_unfinished { not @step_holds(key, step) } else { step.reached != move.stage }
+}
+
+spec fn State.is_unfinished(self, id: Text) -> Bool {
+  @moves.row(id)?.stage is some(:planned | :shortened | :switched)
+}
+
+pub spec fn State.has_holder(self, key: RecordKey) -> Bool {
+  any id: Text { @holds_spec(id, key) and @is_unfinished(id) }
+}
+
+// The unfinished move that holds the record.
+pub fn State.holder_of(self, key: RecordKey) -> Text? {
+  claim (result is not none) == @has_holder(key)
 
   for row in @steps.all_with_key(it => it.record, key) {
     move_id = row.key().0
-    if @move(move_id).stage.is_open and @is_unedited(key, row.value()) { return move_id }
+    if @move(move_id).stage.is_unfinished and @step_holds(key, row.value()) { return move_id }
   }
 
   none
@@ -242,7 +254,7 @@ pub fn State.open_move_of(self, key: RecordKey) -> Text? {
 pub fn State.versions_to_outlast(self, plan_key: PlanKey) -> List<OldVersion> {
   (move_id, key) = plan_key
   step = @step(plan_key)
-  if not @is_unedited(key, step) { return [] }
+  if not @step_holds(key, step) { return [] }
   @versions_longer_than(key, step.set_after(:shortened, @move(move_id).short_ttl).ttl)
 }
 
@@ -298,7 +310,7 @@ pub spec fn State.is_crossed_by(self, id: Text, change: AddressChange) -> Bool {
 pub spec fn State.is_straggler(self, id: Text, key: RecordKey) -> Bool {
   @records.row(key) is some(record)
     and @left_out.row((id, key.domain)) is none
-    and not @is_in_hand(id, key)
+    and not @holds_spec(id, key)
     and any address: Addr {
       @is_old_address(id, address) and record.set.points_to(address)
     }
@@ -314,7 +326,7 @@ pub fn State.left_out_of(self, move_id: Str) -> List<Name> {
 
 // Whether this is an A or AAAA record's version that had been replaced when its domain had this
 // serial, and that named one of the move's old addresses with a lifetime over the short one.
-pub spec fn State.is_replaced_host(self, id: Text, key: VersionKey, serial: Int) -> Bool {
+pub spec fn State.is_replaced_address_record(self, id: Text, key: VersionKey, serial: Int) -> Bool {
   @old_versions.row(key) is some(version)
     and key.0.kind_name is "a" | "aaaa"
     and version.replaced_in <= serial
@@ -325,13 +337,14 @@ pub spec fn State.is_replaced_host(self, id: Text, key: VersionKey, serial: Int)
 
 // Whether it's such a version in a domain that the move lists, and was replaced before the upload
 // or a catch-up that took the domain.
-pub spec fn State.is_awaited_host(self, id: Text, key: VersionKey) -> Bool {
-  @listed_domains.row((id, key.0.domain)) is some(serial) and @is_replaced_host(id, key, serial)
+pub spec fn State.is_awaited_address_record(self, id: Text, key: VersionKey) -> Bool {
+  @listed_domains.row((id, key.0.domain)) is some(serial)
+    and @is_replaced_address_record(id, key, serial)
 }
 
 // The switch also waits for these, in each domain that its move lists. Another record may answer
 // for their names now, but whoever remembers one still goes to an old machine.
-pub fn State.hosts_to_outlast(
+pub fn State.address_records_to_outlast(
   self,
   listed: (Text, Name),
   old_addresses: Set<Addr>,
@@ -342,7 +355,7 @@ pub fn State.hosts_to_outlast(
 
   claim every key: VersionKey {
     if key.0.domain == listed.1
-        and @is_awaited_host(listed.0, key)
+        and @is_awaited_address_record(listed.0, key)
         and @old_versions.row(key) is some(version) {
       result.has(version)
     }
@@ -350,15 +363,15 @@ pub fn State.hosts_to_outlast(
 
   claim every version in result {
     any key: VersionKey {
-      @is_awaited_host(listed.0, key) and @old_versions.row(key) == version
+      @is_awaited_address_record(listed.0, key) and @old_versions.row(key) == version
     }
   }
 
   serial = @listed_domains.get(listed) else panic("a listed domain is never removed")
-  @replaced_hosts(listed.0, listed.1, serial, old_addresses)
+  @replaced_address_records(listed.0, listed.1, serial, old_addresses)
 }
 
-pub fn State.replaced_hosts(
+pub fn State.replaced_address_records(
   self,
   move_id: Str,
   domain: Name,
@@ -371,7 +384,7 @@ pub fn State.replaced_hosts(
 
   claim every key: VersionKey {
     if key.0.domain == domain
-        and @is_replaced_host(move_id, key, serial)
+        and @is_replaced_address_record(move_id, key, serial)
         and @old_versions.row(key) is some(version) {
       result.has(version)
     }
@@ -380,7 +393,7 @@ pub fn State.replaced_hosts(
   claim every version in result {
     any key: VersionKey {
       key.0.domain == domain
-        and @is_replaced_host(move_id, key, serial)
+        and @is_replaced_address_record(move_id, key, serial)
         and @old_versions.row(key) == version
     }
   }
@@ -390,22 +403,22 @@ pub fn State.replaced_hosts(
   for row in @old_versions.all_with_key(it => it.domain, domain) {
     invariant every key: VersionKey {
       if key.0.domain == domain
-          and @is_replaced_host(move_id, key, serial)
+          and @is_replaced_address_record(move_id, key, serial)
           and @old_versions.row(key) is some(awaited) {
         versions.has(awaited) or _rest.rows_left().has(key)
       }
     }
 
     version = row.value()
-    prove @is_replaced_host(move_id, row.key(), serial)
+    prove @is_replaced_address_record(move_id, row.key(), serial)
       == (version.replaced_in <= serial
         and version.ttl > short_ttl
         and version.addresses.any(address => old_addresses.has(address))
-        and row.key().0.is_host())
+        and row.key().0.is_address_record())
     if version.replaced_in <= serial
         and version.ttl > short_ttl
         and version.addresses.any(address => old_addresses.has(address))
-        and row.key().0.is_host() {
+        and row.key().0.is_address_record() {
       versions.push(version)
     }
   }
@@ -419,7 +432,7 @@ pub fn State.may_switch(self, move_id: Str, now: Moment) -> Bool {
       if @steps.row((move_id, key)) is not none { @has_waited((move_id, key), now) }
     })
       and every key: VersionKey {
-        if @is_awaited_host(move_id, key) and @old_versions.row(key) is some(version) {
+        if @is_awaited_address_record(move_id, key) and @old_versions.row(key) is some(version) {
           version.withdrawn_at is some(withdrawn) and withdrawn + 1s * version.ttl <= now
         }
       })
@@ -427,14 +440,14 @@ pub fn State.may_switch(self, move_id: Str, now: Moment) -> Bool {
   old_addresses = @old_addresses(move_id)
   @steps.keys_in(:under(move_id)).all(key => @has_waited(key, now))
     and @listed_domains.keys_in(:under(move_id)).all(listed => {
-      @hosts_to_outlast(listed, old_addresses).all(version => version.is_forgotten(now))
+      @address_records_to_outlast(listed, old_addresses).all(version => version.is_forgotten(now))
     })
 }
 
 fn State.has_waited(self, plan_key: PlanKey, now: Moment) -> Bool {
   // Every version that had a longer lifetime than the shortened record was withdrawn at least that
   // long ago.
-  claim if result and @is_in_hand(plan_key.0, plan_key.1) {
+  claim if result and @holds_spec(plan_key.0, plan_key.1) {
     every revision: Int {
       if @old_versions.row((plan_key.1, revision)) is some(version)
           and version.ttl > min(@step(plan_key).original.ttl, @move(plan_key.0).short_ttl) {
@@ -444,9 +457,4 @@ fn State.has_waited(self, plan_key: PlanKey, now: Moment) -> Bool {
   }
 
   @versions_to_outlast(plan_key).all(version => version.is_forgotten(now))
-}
-
-// Whether a stage has skipped the record, or the next one will.
-pub fn State.is_skipped(self, move: Move, key: RecordKey, step: Step) -> Bool {
-  if move.stage.is_open { not @is_unedited(key, step) } else { step.reached != move.stage }
 }

@@ -255,7 +255,7 @@ test "a move takes up a new or edited record only at its upload or in a catch-up
   }) == rule
 }
 
-test "a catch-up takes a record's latest save, and none that another move has" {
+test "a catch-up takes a record's latest save, and none that another move holds" {
   rule = "a step starts from its record as it is, which no other move has shortened"
   var before = with_straggler(www, :planned)
   expect broken_rule(before, "ada", :administrator, state => {
@@ -317,8 +317,8 @@ fn set_short_ttl(edit state: State, short_ttl: Ttl) {
   _ = state.moves.update("m", move => { move.short_ttl = short_ttl })
 }
 
-test "a lower short lifetime only caps those of a shortened move's unedited records" {
-  rule = "a lower short lifetime only caps those of a shortened move's unedited records"
+test "a lower short lifetime only caps those of a shortened move's held records" {
+  rule = "a lower short lifetime only caps those of a shortened move's held records"
   var before = with_move()
   is_shortened = each(false, true)
   if is_shortened { stages.commit(edit before, "m", :shortened, Moment.epoch()) }
@@ -477,8 +477,8 @@ test "a move has no alias or warning in a domain that it left out" {
     == unless(not is_left_out, rule)
 }
 
-test "a stage gives each unedited record what the plan has for it" {
-  rule = "a stage gives each unedited record what the plan has for it"
+test "a stage gives each held record what the plan has for it" {
+  rule = "a stage gives each held record what the plan has for it"
   has_other_values = each(false, true)
   expect broken_rule(with_move(), "ada", :administrator, state => {
     _ = state.moves.update("m", move => { move.stage = :shortened })

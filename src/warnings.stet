@@ -7,7 +7,7 @@ import ./spf
 import ./state { range_key, RecordKey, State }
 
 // Returns each record that has such a policy, with the first change that it fails. The move's steps
-// have to be stored first, since its switch changes only the records that it has unskipped.
+// have to be stored first, since its switch changes only the records that it holds.
 pub fn failing_policies(
   state: State,
   move_id: Str,
@@ -22,7 +22,7 @@ pub fn failing_policies(
   if keys.is_empty() { return failing }
   (old_machines, new_machines) = (Machines(from), Machines(to))
   for key in keys {
-    is_moved = state.has_unskipped(move_id, key)
+    is_moved = state.holds(move_id, key)
     var failed = BitSet()
     for text in state.record(key).set.texts() {
       switched = if is_moved { spf.moved(text, new_addresses) } else { text }

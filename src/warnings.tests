@@ -18,7 +18,7 @@ test "the search is brief when 10,000 policies each cover 10,000 changes" {
     key = RecordKey("a.de", Name("{i}.a.de"), :txt)
     domains.write_record(edit state, key, set)
 
-    // A policy that the move has takes the most work.
+    // A policy that the move holds takes the most work.
     state.steps.put(("m", key), Step { original: set, new_values: set.values, revision: i + 1 })
   }
 

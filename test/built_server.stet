@@ -77,7 +77,7 @@ pub fn upload(api: web.Client, changes: List<Change>, leave_out: List<Text> = []
   api.post_json<Move>("/moves", json.encode(NewMove { changes, short_ttl: 1, leave_out }))
 }
 
-// Takes every straggler that isn't held, and returns how many.
+// Takes the stragglers of every domain that isn't blocked, and returns how many.
 pub fn catch_up(api: web.Client, move: Move) -> Int {
   api.post_json<CaughtUp>("/moves/{move.id}/catch-up", `{"switch_by":"9999-01-01T00:00:00Z"}`).taken
 }

@@ -9,7 +9,7 @@ import ../catch_up { catch_up }
 import ../names { Name }
 import ../planner { MoveTooLarge }
 import ../state { database }
-import ../stragglers { Behind, Search }
+import ../stragglers { Behind, StragglerSearch }
 import ./moves { DomainNames, MoveView, read_domains, too_large_response }
 import ./views { Listing, Paging, listing }
 
@@ -32,7 +32,8 @@ fn list_stragglers(
   now = Clock.now()
   database.read(request, state => {
     if not state.moves.has(id) { fail error.not_found() }
-    search = Search(state, id, now) else return Listing<BehindView> { items: [], next: none }
+    search = StragglerSearch(state, id, now)
+      else return Listing<BehindView> { items: [], next: none }
     names = search.domains(state)
     page = state.domains.all().page<Name>(paging.from, paging.limit, (domain, _) => {
       if names.has(domain) { domain } else { none }

@@ -64,7 +64,7 @@ test "stragglers are skipped or unlisted records, and each domain's are listed i
   })
 }
 
-test "a domain is held by the earliest unfinished move that has one of its stragglers" {
+test "a domain is blocked by the earliest unfinished move that holds one of its stragglers" {
   with_server(() => {
     ann = customer("ann")
     scene = shortened()
@@ -152,7 +152,7 @@ fn with_deleted_wildcard(ann: TestClient) -> Scene {
   scene
 }
 
-test "a taken domain's replaced hosts are waited for, and another edit skips its record again" {
+test "a taken domain's replaced address records are waited for, and a new edit is skipped" {
   with_server(() => {
     ann = customer("ann")
     scene = with_deleted_wildcard(ann)
@@ -202,7 +202,7 @@ test "a record that's gone or has moved away stays skipped, and a cancel keeps e
   })
 }
 
-test "a held domain is taken once the other move ends, and a left-out one never is" {
+test "a blocked domain is taken once the other move ends, and a left-out one never is" {
   with_server(() => {
     (ann, bob) = (customer("ann"), customer("bob", ["bob.de 3600 A 192.0.2.1"]))
     serial = serial_of(bob)
@@ -349,7 +349,7 @@ test "an alias that a catch-up drops leaves its domain's wait" {
   })
 }
 
-test "aliases lead only to unskipped records, and a left-out domain gets none and no warning" {
+test "aliases lead only to held records, and a left-out domain gets none and no warning" {
   with_server(() => {
     ann = customer("ann", [
       "ann.de 60 A 192.0.2.1",

@@ -6,7 +6,7 @@ import server/http { Request, Response, Staff }
 import server/verbs { Verbs }
 import ../forecast { Forecast }
 import ../names { Name }
-import ../planner { CrossedMove, DomainShare, MoveTooLarge, NewAddresses, RecordInOpenMove }
+import ../planner { CrossedMove, DomainShare, MoveTooLarge, NewAddresses, RecordHeld }
 import ../plans { Move, Stage }
 import ../records { Ttl }
 import ../state { database, State }
@@ -114,7 +114,7 @@ fn upload(caller: Staff<Text>, request: Request, new: NewMove) -> Response {
     move = Move { uploaded_at: tx.now, short_ttl: new.short_ttl }
     planner.plan_move(edit state, id, move, new_addresses, left_out) catch e {
       return match e {
-        RecordInOpenMove(held) => overlap_response(held)
+        RecordHeld(held) => overlap_response(held)
         MoveTooLarge(refusal) => too_large_response(refusal)
         CrossedMove(crossed) => crossed_response(crossed)
       }
@@ -124,7 +124,7 @@ fn upload(caller: Staff<Text>, request: Request, new: NewMove) -> Response {
   })
 }
 
-fn overlap_response(held: RecordInOpenMove) -> Response {
+fn overlap_response(held: RecordHeld) -> Response {
   message = "{held.key.name} {held.key.kind().code} is in a move that isn't finished"
   conflict_with(held.move_id, code: "overlap", message)
 }

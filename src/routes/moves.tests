@@ -67,7 +67,7 @@ test "changes that are ambiguous or mix IPv4 with IPv6 are refused" {
   })
 }
 
-test "a record is in one open move at a time" {
+test "a record is held by one move at a time" {
   with_server(() => {
     ada = administrator()
     _ = add_customer(ada, "ann", ["a.ann.de 60 A 192.0.2.2", "ann.de 60 A 192.0.2.1,192.0.2.2"])
@@ -192,7 +192,7 @@ test "up to 1,000 domains are left out, and they're shown in order" {
   })
 }
 
-type Obstacle = many_records | many_bytes | open_move | long_lifetime | deleted_record
+type Obstacle = many_records | many_bytes | unfinished_move | long_lifetime | deleted_record
 
 // Adds bob.de, which gets a move from 192.0.2.1 refused or delayed.
 fn add_obstacle(ada: scenarios.TestClient, obstacle: Obstacle) {
@@ -200,13 +200,13 @@ fn add_obstacle(ada: scenarios.TestClient, obstacle: Obstacle) {
   lines: List<Text> = match obstacle {
     :many_records => List.filled_by(10_000, i => "{i}.bob.de 300 A 192.0.2.1")
     :many_bytes => List.filled_by(100, i => "{i}.bob.de 300 TXT {policy}")
-    :open_move => ["bob.de 300 A 192.0.2.1,192.0.2.2"]
+    :unfinished_move => ["bob.de 300 A 192.0.2.1,192.0.2.2"]
     :long_lifetime | :deleted_record => ["bob.de 86400 A 192.0.2.1"]
   }
 
   bob = add_customer(ada, "bob", lines)
   _ = scenes.put(bob, "www.bob.de 300 CNAME ann.de")
-  if obstacle == :open_move { _ = scenes.upload(ada, [("192.0.2.2", "198.51.100.2")]) }
+  if obstacle == :unfinished_move { _ = scenes.upload(ada, [("192.0.2.2", "198.51.100.2")]) }
   if obstacle == :deleted_record { _ = bob.delete("/domains/bob.de/records/bob.de/A") }
 }
 

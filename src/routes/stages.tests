@@ -234,7 +234,7 @@ test "an operator takes back an upload, which frees its records for another" {
   })
 }
 
-test "an administrator cancels a shortened move, which puts back the unedited lifetimes" {
+test "an administrator cancels a shortened move, which puts back its held records' lifetimes" {
   with_server(() => {
     ada = administrator()
     ann = add_customer(ada, "ann", [website, "www.ann.de 3600 A 192.0.2.1"])
