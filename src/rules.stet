@@ -256,13 +256,7 @@ pub State is saved_state.Stored {
     )
     proved require kept_administrator
 
-    kept_wait = tx.keeps_rule(
-      "a switch waits for the longer lifetimes to run out",
-      moves.all_changes(before.moves, (id, _, later) => {
-        later?.stage != :switched or before.may_switch(id, tx.now)
-      }),
-    )
-    proved require kept_wait
+    check_wait(before, after, edit tx)
 
     // Old versions
     kept_old_version = tx.keeps_rule(
