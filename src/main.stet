@@ -1,5 +1,5 @@
 // Stages a server move across customers' domain records. NOTES.md lists what must never happen,
-// and `State.rules` refuses any change that would break a rule about the stored data.
+// and rules.stet has the rules that every change to the stored data follows.
 import cores
 import settings
 import system

@@ -1,5 +1,7 @@
-// The rules that every change to the stored data follows. Each is checked before a change is saved,
-// and its `proved require` has it proved for every route.
+// The rules that every change to the stored data follows. `keeps_rule` or `guard_rule` checks one
+// before a change is saved, and `proved require` has it proved for every route. Most have both. The
+// two on roles are only checked, while the one on crossed moves and those in `prove_consistent` are
+// only proved.
 part of state
 
 import server/saved_state { Tx }
@@ -10,287 +12,321 @@ pub State is saved_state.Stored {
   keeps_members = true
 
   fn rules(before: State, after: State, edit tx: Tx) {
-    // A new table won't compile until it's listed here. Give it a rule, or write `name: _`.
+    // A new table won't compile until it's listed here. Give it a rule below, if it needs one.
     State {
-      domains,
-      records,
-      old_versions,
-      moves,
-      address_changes,
-      steps,
-      aliases,
-      warnings,
-      listed_domains,
-      left_out,
+      domains: _,
+      records: _,
+      old_versions: _,
+      moves: _,
+      address_changes: _,
+      steps: _,
+      aliases: _,
+      warnings: _,
+      listed_domains: _,
+      left_out: _,
     } = after
 
-    // Accounts
-    tx.guard_rule(
-      "only an administrator sets a role, and never their own",
-      tx.members.new_roles()
-        .all(new => tx.role >= Role.administrator.level and new.id != tx.user_id),
-    )
-
-    // `tx.role` is what the caller had when their request began, but this reads what's stored.
-    tx.guard_rule(
-      "whoever sets a role is still an administrator",
-      tx.members.new_roles().is_empty()
-        or (tx.members.get(tx.user_id) is some(caller) and caller.role >= Role.administrator.level),
-    )
-
-    // Domains and their publications
-    kept_owner = tx.keeps_rule(
-      "an operator registers a domain, and it stays with its customer",
-      domains.all_changes(before.domains, (_, earlier, later) => {
-        if earlier is none {
-          tx.role >= Role.operator.level
-        } else {
-          later?.owner == earlier?.owner
-        }
-      }),
-    )
-    proved require kept_owner
-
-    kept_confirmer = tx.keeps_rule(
-      "only an administrator confirms a publication",
-      domains.all_changes(before.domains, (_, earlier, later) => {
-        (later?.published_serial else 0) == (earlier?.published_serial else 0)
-          or tx.role >= Role.administrator.level
-      }),
-    )
-    proved require kept_confirmer
-
-    kept_serials = tx.keeps_rule(
-      "serials never go back, and only one that exists is confirmed",
-      domains.all_changes(before.domains, (_, earlier, later) => match (earlier, later) {
-        (none, some(domain)) => domain.published_serial == 0 and domain.serial >= 0
-        (some(was), some(domain)) => has_serials_in_order(was, domain)
-        (_, none) => false
-      }),
-    )
-    proved require kept_serials
-
-    // Records, and customers' edits
-    kept_writer = tx.keeps_rule(
-      "only its customer edits a record, or a move that has seen its latest edit",
-      records.all_changes(
-        before.records,
-        (key, _, later) => may_write(before, after, key, later, tx.user_id),
-      ),
-    )
-    proved require kept_writer
-
-    kept_revision = tx.keeps_rule(
-      "each write gives a record a revision that was never used before",
-      records.all_changes(before.records, (key, _, later) => {
-        if later is some(record) {
-          before.is_new_serial(after, key.domain, record.revision)
-        } else {
-          true
-        }
-      }),
-    )
-    proved require kept_revision
-
-    kept_seen = tx.keeps_rule(
-      "a move has only seen a revision that its record had",
-      steps.all_changes(before.steps, ((_, key), _, later) => {
-        if later is some(step) { after.step_holds(key, step) } else { true }
-      }),
-    )
-    proved require kept_seen
-
-    kept_edited = tx.keeps_rule(
-      "a move takes up a new or edited record only at its upload or in a catch-up",
-      steps.all_changes(before.steps, ((id, key), earlier, _) => {
-        before.holds(id, key) or may_plan(before, after, id, earlier is none, tx.role)
-      }),
-    )
-    proved require kept_edited
-
-    // Plans
-    kept_short_ttl = tx.keeps_rule(
-      "an operator uploads a move, and only who may catch it up lowers its short lifetime",
-      moves.all_changes(before.moves, (_, earlier, later) => {
-        was = earlier else return tx.role >= Role.operator.level
-        if is_lowering(earlier, later) { return may_amend(was, tx.role) }
-        later?.short_ttl == was.short_ttl and later?.uploaded_at == was.uploaded_at
-      }),
-    )
-    proved require kept_short_ttl
-
-    kept_lowering = tx.keeps_rule(
-      "a lower short lifetime only caps those of a shortened move's held records",
-      moves.all_changes(before.moves, (id, earlier, later) => {
-        if is_lowering(earlier, later) and later is some(move) {
-          is_lowering_applied(before, after, id, move)
-        } else {
-          true
-        }
-      }),
-    )
-    proved require kept_lowering
-
-    kept_changes = tx.keeps_rule(
-      "a move's address changes stay as they were uploaded",
-      address_changes.all_changes(before.address_changes, ((id, _), earlier, _) => {
-        earlier is none and is_upload(before, after, id)
-      }),
-    )
-    proved require kept_changes
-
-    kept_steps = tx.keeps_rule(
-      "a step is never removed, and stays as it was planned until its record is edited",
-      steps.all_changes(before.steps, ((id, key), earlier, later) => {
-        later is some(step)
-          and (not before.holds(id, key)
-            or (step.original == earlier?.original and step.new_values == earlier?.new_values))
-      }),
-    )
-    proved require kept_steps
-
-    kept_start = tx.keeps_rule(
-      "a step starts from its record as it is, which no other move has shortened",
-      steps.all_changes(before.steps, ((id, key), _, later) => {
-        before.holds(id, key)
-          or (later?.original == before.records.get(key)?.set and before.holder_of(key) is none)
-      }),
-    )
-    proved require kept_start
-
-    kept_listed = tx.keeps_rule(
-      "a move keeps the serial that each of its domains had at the upload, or when last taken",
-      listed_domains.all_changes(before.listed_domains, ((id, name), earlier, later) => {
-        later is some(serial)
-          and serial == before.domains.get(name)?.serial
-          and may_plan(before, after, id, earlier is none, tx.role)
-      })
-        and steps.all_changes(before.steps, ((id, key), _, _) => {
-          before.holds(id, key) or listed_domains.has((id, key.domain))
-        })
-        and aliases.all_changes(before.aliases, ((id, key), _, _) => {
-          not is_upload(before, after, id) or listed_domains.has((id, key.domain))
-        }),
-    )
-    proved require kept_listed
-
-    kept_left_out = tx.keeps_rule(
-      "a move's left-out domains stay as they were uploaded",
-      left_out.all_changes(before.left_out, ((id, _), earlier, _) => {
-        earlier is none and is_upload(before, after, id)
-      }),
-    )
-    proved require kept_left_out
-
-    kept_findings = tx.keeps_rule(
-      "a move's aliases and warnings change only at its upload or in a catch-up",
-      aliases.all_changes(before.aliases, ((id, _), earlier, _) => {
-        may_plan(before, after, id, earlier is none, tx.role)
-      })
-        and warnings.all_changes(before.warnings, ((id, _), earlier, _) => {
-          may_plan(before, after, id, earlier is none, tx.role)
-        }),
-    )
-    proved require kept_findings
-
-    finds_none_left_out = aliases.all_changes(before.aliases, ((id, key), _, later) => {
-      later is none or not left_out.has((id, key.domain))
-    })
-      and warnings.all_changes(before.warnings, ((id, key), _, later) => {
-        later is none or not left_out.has((id, key.domain))
-      })
-
-    tx.guard_rule(
-      "a move has no alias or warning in a domain that it left out",
-      finds_none_left_out,
-    )
-
-    spares_left_out = listed_domains.all_changes(
-      before.listed_domains,
-      (key, _, _) => not left_out.has(key),
-    )
-      and records.all_changes(before.records, (key, _, later) => {
-        not (later?.move_id is some(id) and left_out.has((id, key.domain)))
-      })
-
-    tx.guard_rule("a move never lists or writes a domain that it left out", spares_left_out)
-
-    // Stages
-    kept_stage = tx.keeps_rule(
-      "a stage gives each held record what the plan has for it",
-      moves.all_changes(before.moves, (id, earlier, later) => {
-        if earlier is not none and later is some(move) and not is_lowering(earlier, later) {
-          is_stage_applied(before, after, id, move)
-        } else {
-          true
-        }
-      }),
-    )
-    proved require kept_stage
-
-    kept_caught_up = tx.keeps_rule(
-      "a record that a move takes up is brought to the move's stage",
-      steps.all_changes(before.steps, ((id, key), _, _) => {
-        before.holds(id, key) or is_at_stage(after, id, key)
-      }),
-    )
-    proved require kept_caught_up
-
-    kept_order = tx.keeps_rule(
-      "a move's stages go in order",
-      moves.all_changes(before.moves, (_, earlier, later) => match (earlier, later) {
-        (none, some(move)) => move.stage == :planned
-        (some(was), some(move)) => may_follow(was.stage, move.stage) or is_lowering(earlier, later)
-        (_, none) => false
-      }),
-    )
-    proved require kept_order
-
-    kept_administrator = tx.keeps_rule(
-      "only an administrator commits a stage",
-      moves.all_changes(before.moves, (_, earlier, later) => {
-        (earlier?.stage, later?.stage) is (none, _) | (some(:planned), some(:canceled))
-          or is_lowering(earlier, later)
-          or tx.role >= Role.administrator.level
-      }),
-    )
-    proved require kept_administrator
-
+    check_roles(edit tx)
+    check_domains(before, after, edit tx)
+    check_records(before, after, edit tx)
+    check_steps(before, after, edit tx)
+    check_short_ttls(before, after, edit tx)
+    check_address_changes(before, after, edit tx)
+    check_listed_domains(before, after, edit tx)
+    check_findings(before, after, edit tx)
+    check_left_out(before, after, edit tx)
+    check_stages(before, after, edit tx)
     check_wait(before, after, edit tx)
+    check_old_versions(before, after, edit tx)
+    prove_consistent(before, after, tx)
+  }
+}
 
-    // Old versions
-    kept_old_version = tx.keeps_rule(
-      "a replaced record is kept as an old version",
-      records.all_changes(before.records, (key, earlier, _) => {
-        if earlier is some(replaced) { has_old_version(before, after, key, replaced) } else { true }
+fn check_roles(edit tx: Tx) {
+  tx.guard_rule(
+    "only an administrator sets a role, and never their own",
+    tx.members.new_roles().all(new => tx.role >= Role.administrator.level and new.id != tx.user_id),
+  )
+
+  // `tx.role` is what the caller had when their request began, but this reads what's stored.
+  tx.guard_rule(
+    "whoever sets a role is still an administrator",
+    tx.members.new_roles().is_empty()
+      or (tx.members.get(tx.user_id) is some(caller) and caller.role >= Role.administrator.level),
+  )
+}
+
+fn check_domains(before: State, after: State, edit tx: Tx) {
+  kept_owner = tx.keeps_rule(
+    "an operator registers a domain, and it stays with its customer",
+    after.domains.all_changes(before.domains, (_, earlier, later) => {
+      if earlier is none { tx.role >= Role.operator.level } else { later?.owner == earlier?.owner }
+    }),
+  )
+  proved require kept_owner
+
+  kept_confirmer = tx.keeps_rule(
+    "only an administrator confirms a publication",
+    after.domains.all_changes(before.domains, (_, earlier, later) => {
+      (later?.published_serial else 0) == (earlier?.published_serial else 0)
+        or tx.role >= Role.administrator.level
+    }),
+  )
+  proved require kept_confirmer
+
+  kept_serials = tx.keeps_rule(
+    "serials never go back, and only one that exists is confirmed",
+    after.domains.all_changes(before.domains, (_, earlier, later) => match (earlier, later) {
+      (none, some(domain)) => domain.published_serial == 0 and domain.serial >= 0
+      (some(was), some(domain)) => has_serials_in_order(was, domain)
+      (_, none) => false
+    }),
+  )
+  proved require kept_serials
+}
+
+fn check_records(before: State, after: State, edit tx: Tx) {
+  kept_writer = tx.keeps_rule(
+    "only its customer edits a record, or a move that has seen its latest edit",
+    after.records.all_changes(
+      before.records,
+      (key, _, later) => may_write(before, after, key, later, tx.user_id),
+    ),
+  )
+  proved require kept_writer
+
+  kept_revision = tx.keeps_rule(
+    "each write gives a record a revision that was never used before",
+    after.records.all_changes(before.records, (key, _, later) => {
+      if later is some(record) {
+        before.is_new_serial(after, key.domain, record.revision)
+      } else {
+        true
+      }
+    }),
+  )
+  proved require kept_revision
+}
+
+fn check_steps(before: State, after: State, edit tx: Tx) {
+  kept_seen = tx.keeps_rule(
+    "a move has only seen a revision that its record had",
+    after.steps.all_changes(before.steps, ((_, key), _, later) => {
+      if later is some(step) { after.step_holds(key, step) } else { true }
+    }),
+  )
+  proved require kept_seen
+
+  kept_edited = tx.keeps_rule(
+    "a move takes up a new or edited record only at its upload or in a catch-up",
+    after.steps.all_changes(before.steps, ((id, key), earlier, _) => {
+      before.holds(id, key) or may_plan(before, after, id, earlier is none, tx.role)
+    }),
+  )
+  proved require kept_edited
+
+  kept_steps = tx.keeps_rule(
+    "a step is never removed, and stays as it was planned until its record is edited",
+    after.steps.all_changes(before.steps, ((id, key), earlier, later) => {
+      later is some(step)
+        and (not before.holds(id, key)
+          or (step.original == earlier?.original and step.new_values == earlier?.new_values))
+    }),
+  )
+  proved require kept_steps
+
+  kept_start = tx.keeps_rule(
+    "a step starts from its record as it is, which no other move has shortened",
+    after.steps.all_changes(before.steps, ((id, key), _, later) => {
+      before.holds(id, key)
+        or (later?.original == before.records.get(key)?.set and before.holder_of(key) is none)
+    }),
+  )
+  proved require kept_start
+
+  kept_caught_up = tx.keeps_rule(
+    "a record that a move takes up is brought to the move's stage",
+    after.steps.all_changes(before.steps, ((id, key), _, _) => {
+      before.holds(id, key) or is_at_stage(after, id, key)
+    }),
+  )
+  proved require kept_caught_up
+}
+
+fn check_short_ttls(before: State, after: State, edit tx: Tx) {
+  kept_short_ttl = tx.keeps_rule(
+    "an operator uploads a move, and only who may catch it up lowers its short lifetime",
+    after.moves.all_changes(before.moves, (_, earlier, later) => {
+      was = earlier else return tx.role >= Role.operator.level
+      if is_lowering(earlier, later) { return may_amend(was, tx.role) }
+      later?.short_ttl == was.short_ttl and later?.uploaded_at == was.uploaded_at
+    }),
+  )
+  proved require kept_short_ttl
+
+  kept_lowering = tx.keeps_rule(
+    "a lower short lifetime only caps those of a shortened move's held records",
+    after.moves.all_changes(before.moves, (id, earlier, later) => {
+      if is_lowering(earlier, later) and later is some(move) {
+        is_lowering_applied(before, after, id, move)
+      } else {
+        true
+      }
+    }),
+  )
+  proved require kept_lowering
+}
+
+fn check_address_changes(before: State, after: State, edit tx: Tx) {
+  kept_changes = tx.keeps_rule(
+    "a move's address changes stay as they were uploaded",
+    after.address_changes.all_changes(before.address_changes, ((id, _), earlier, _) => {
+      earlier is none and is_upload(before, after, id)
+    }),
+  )
+  proved require kept_changes
+
+  // This alone of an upload's rules isn't checked at a save. The others look only at the rows that
+  // changed and at their records, but this would repeat the upload's search of every other move's
+  // addresses, finished or not, while all writers wait. Its proof supposes nothing of the stored
+  // data, so there's no case left for a check to catch.
+  if not tx.skips_proof {
+    proved require crosses_no_move(before, after)
+  }
+}
+
+fn check_listed_domains(before: State, after: State, edit tx: Tx) {
+  kept_listed = tx.keeps_rule(
+    "a move keeps the serial that each of its domains had at the upload, or when last taken",
+    after.listed_domains.all_changes(before.listed_domains, ((id, name), earlier, later) => {
+      later is some(serial)
+        and serial == before.domains.get(name)?.serial
+        and may_plan(before, after, id, earlier is none, tx.role)
+    })
+      and after.steps.all_changes(before.steps, ((id, key), _, _) => {
+        before.holds(id, key) or after.listed_domains.has((id, key.domain))
+      })
+      and after.aliases.all_changes(before.aliases, ((id, key), _, _) => {
+        not is_upload(before, after, id) or after.listed_domains.has((id, key.domain))
       }),
-    )
-    proved require kept_old_version
+  )
+  proved require kept_listed
+}
 
-    keeps_lifetimes = old_versions.all_changes(before.old_versions, ((key, _), earlier, later) => {
-      if earlier is some(version) { may_become(after, key, version, later, tx.now) } else { true }
+fn check_findings(before: State, after: State, edit tx: Tx) {
+  kept_findings = tx.keeps_rule(
+    "a move's aliases and warnings change only at its upload or in a catch-up",
+    after.aliases.all_changes(before.aliases, ((id, _), earlier, _) => {
+      may_plan(before, after, id, earlier is none, tx.role)
+    })
+      and after.warnings.all_changes(before.warnings, ((id, _), earlier, _) => {
+        may_plan(before, after, id, earlier is none, tx.role)
+      }),
+  )
+  proved require kept_findings
+}
+
+fn check_left_out(before: State, after: State, edit tx: Tx) {
+  kept_left_out = tx.keeps_rule(
+    "a move's left-out domains stay as they were uploaded",
+    after.left_out.all_changes(before.left_out, ((id, _), earlier, _) => {
+      earlier is none and is_upload(before, after, id)
+    }),
+  )
+  proved require kept_left_out
+
+  finds_none_left_out = after.aliases.all_changes(before.aliases, ((id, key), _, later) => {
+    later is none or not after.left_out.has((id, key.domain))
+  })
+    and after.warnings.all_changes(before.warnings, ((id, key), _, later) => {
+      later is none or not after.left_out.has((id, key.domain))
     })
 
-    tx.guard_rule(
-      "an old version counts for its whole lifetime after a publication",
-      keeps_lifetimes,
-    )
+  tx.guard_rule("a move has no alias or warning in a domain that it left out", finds_none_left_out)
 
-    if not tx.skips_proof {
-      proved require crosses_no_move(before, after)
+  spares_left_out = after.listed_domains.all_changes(
+    before.listed_domains,
+    (key, _, _) => not after.left_out.has(key),
+  )
+    and after.records.all_changes(before.records, (key, _, later) => {
+      not (later?.move_id is some(id) and after.left_out.has((id, key.domain)))
+    })
 
-      // These proofs need to know how the stored revisions and plans came about.
-      proved require if before.has_sound_revisions() { after.has_sound_revisions() }
-      proved require if before.has_sound_revisions() { keeps_lifetimes }
-      proved require if before.has_sound_revisions() { notices_edits(before, after) }
-      proved require if before.has_sound_plans() { after.has_sound_plans() }
-      proved require if before.has_sound_revisions()
-          and before.has_sound_plans()
-          and before.shares_no_record() {
-        after.shares_no_record()
+  tx.guard_rule("a move never lists or writes a domain that it left out", spares_left_out)
+
+  if not tx.skips_proof {
+    proved require if before.has_sound_plans() { finds_none_left_out and spares_left_out }
+  }
+}
+
+fn check_stages(before: State, after: State, edit tx: Tx) {
+  kept_stage = tx.keeps_rule(
+    "a stage gives each held record what the plan has for it",
+    after.moves.all_changes(before.moves, (id, earlier, later) => {
+      if earlier is not none and later is some(move) and not is_lowering(earlier, later) {
+        is_stage_applied(before, after, id, move)
+      } else {
+        true
       }
+    }),
+  )
+  proved require kept_stage
 
-      proved require if before.has_sound_plans() { finds_none_left_out and spares_left_out }
+  kept_order = tx.keeps_rule(
+    "a move's stages go in order",
+    after.moves.all_changes(before.moves, (_, earlier, later) => match (earlier, later) {
+      (none, some(move)) => move.stage == :planned
+      (some(was), some(move)) => may_follow(was.stage, move.stage) or is_lowering(earlier, later)
+      (_, none) => false
+    }),
+  )
+  proved require kept_order
+
+  kept_administrator = tx.keeps_rule(
+    "only an administrator commits a stage",
+    after.moves.all_changes(before.moves, (_, earlier, later) => {
+      (earlier?.stage, later?.stage) is (none, _) | (some(:planned), some(:canceled))
+        or is_lowering(earlier, later)
+        or tx.role >= Role.administrator.level
+    }),
+  )
+  proved require kept_administrator
+}
+
+fn check_old_versions(before: State, after: State, edit tx: Tx) {
+  kept_old_version = tx.keeps_rule(
+    "a replaced record is kept as an old version",
+    after.records.all_changes(before.records, (key, earlier, _) => {
+      if earlier is some(replaced) { has_old_version(before, after, key, replaced) } else { true }
+    }),
+  )
+  proved require kept_old_version
+
+  keeps_lifetimes = after.old_versions.all_changes(
+    before.old_versions,
+    ((key, _), earlier, later) => {
+      if earlier is some(version) { may_become(after, key, version, later, tx.now) } else { true }
+    },
+  )
+
+  tx.guard_rule("an old version counts for its whole lifetime after a publication", keeps_lifetimes)
+
+  if not tx.skips_proof {
+    proved require if before.has_sound_revisions() { keeps_lifetimes }
+  }
+}
+
+// Some proofs need to know how the stored revisions and plans came about. A new store is consistent
+// in these ways, and every route keeps it so. They're about all rows, so a save doesn't check them.
+fn prove_consistent(before: State, after: State, tx: Tx) {
+  if not tx.skips_proof {
+    proved require if before.has_sound_revisions() { after.has_sound_revisions() }
+    proved require if before.has_sound_revisions() { notices_edits(before, after) }
+    proved require if before.has_sound_plans() { after.has_sound_plans() }
+    proved require if before.has_sound_revisions()
+        and before.has_sound_plans()
+        and before.shares_no_record() {
+      after.shares_no_record()
     }
   }
 }
