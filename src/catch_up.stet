@@ -7,7 +7,7 @@ import ./names { Name }
 import ./planner { DomainShare, MoveTooLarge, NewAddresses, max_move_bytes, max_steps }
 import ./plans { AddressChange, Alias }
 import ./stages
-import ./state { PlanKey, RecordKey, State, VersionKey, only_writes }
+import ./state { PlanKey, RecordKey, State, VersionKey, is_untouched, only_writes }
 import ./stragglers { StragglerSearch, adds_no_wait_past }
 import ./warnings
 
@@ -26,11 +26,6 @@ spec fn is_taken(before: State, after: State, id: Text, key: RecordKey) -> Bool 
 spec fn is_moved(state: State, id: Text, key: RecordKey, new_addresses: Map<Addr, Addr>) -> Bool {
   state.steps.row((id, key)) is some(step)
     and step.original.moves_to(step.new_values, new_addresses)
-}
-
-pub spec fn is_untouched(before: State, after: State, id: Text, key: RecordKey) -> Bool {
-  after.records.row(key) == before.records.row(key)
-    and after.steps.row((id, key)) == before.steps.row((id, key))
 }
 
 spec fn may_take(state: State, id: Text, key: RecordKey, excepted: Set<Name>) -> Bool {

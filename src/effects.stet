@@ -55,6 +55,27 @@ pub spec fn keeps_plans(before: State, after: State) -> Bool {
   })
 }
 
+// Nothing has happened but that the move has written records that it held, and noted that.
+pub spec fn only_applies(before: State, after: State, id: Text, now: Moment) -> Bool {
+  only_writes(before, after, id, now)
+    and identical(after.address_changes, before.address_changes)
+    and identical(after.aliases, before.aliases)
+    and every key: PlanKey {
+      after.steps.row(key) == before.steps.row(key)
+        or (key.0 == id
+          and before.holds_spec(id, key.1)
+          and after.holds_spec(id, key.1)
+          and after.steps.row(key)?.original == before.steps.row(key)?.original
+          and after.steps.row(key)?.new_values == before.steps.row(key)?.new_values)
+    }
+}
+
+// Whether the record, and the move's step for it, are as they were.
+pub spec fn is_untouched(before: State, after: State, id: Text, key: RecordKey) -> Bool {
+  after.records.row(key) == before.records.row(key)
+    and after.steps.row((id, key)) == before.steps.row((id, key))
+}
+
 // Nothing has happened but that publications were confirmed.
 pub spec fn only_confirms(before: State, after: State, now: Moment) -> Bool {
   identical(after, State { ..before, domains: after.domains, old_versions: after.old_versions })

@@ -1,12 +1,10 @@
 // Lowers a move's short lifetime, before its switch.
 import error
-import ./catch_up { is_untouched }
-import ./domains
 import ./forecast { is_ready_by }
 import ./plans { Move }
 import ./records { RecordSet, Ttl }
-import ./stages { final_ttl, only_applies }
-import ./state { RecordKey, State, VersionKey }
+import ./stages { final_ttl }
+import ./state { RecordKey, State, VersionKey, is_untouched, only_applies }
 
 // Whether the record is as it was, unless the move held it with a lifetime over `ttl`. Then
 // it has that lifetime.
@@ -117,12 +115,11 @@ fn cap_lifetimes(edit state: State, id: Str, ttl: Ttl) {
     }
 
     key = plan_key.1
-    var step = state.step(plan_key)
+    step = state.step(plan_key)
     if not state.step_holds(key, step) { continue }
     set = state.record(key).set
-    if set.ttl <= ttl { continue }
-    domains.write_record(edit state, key, RecordSet { ..set, ttl }, id)
-    step.revision = state.record(key).revision
-    state.steps.put(plan_key, step)
+    if set.ttl > ttl {
+      stages.write_held(edit state, plan_key, step, RecordSet { ..set, ttl })
+    }
   }
 }

@@ -1,24 +1,9 @@
 // Committing the stages of a move.
 import error
 import ./domains
-import ./plans { Move, Stage, may_follow }
-import ./records { Ttl }
-import ./state { PlanKey, RecordKey, State, only_writes }
-
-// Nothing has happened but that the move has written records that it held, and noted that.
-pub spec fn only_applies(before: State, after: State, id: Text, now: Moment) -> Bool {
-  only_writes(before, after, id, now)
-    and identical(after.address_changes, before.address_changes)
-    and identical(after.aliases, before.aliases)
-    and every key: PlanKey {
-      after.steps.row(key) == before.steps.row(key)
-        or (key.0 == id
-          and before.holds_spec(id, key.1)
-          and after.holds_spec(id, key.1)
-          and after.steps.row(key)?.original == before.steps.row(key)?.original
-          and after.steps.row(key)?.new_values == before.steps.row(key)?.new_values)
-    }
-}
+import ./plans { Move, Stage, Step, may_follow }
+import ./records { RecordSet, Ttl }
+import ./state { PlanKey, RecordKey, State, only_applies }
 
 // The lifetime that the record would have, if the move were restored or canceled now.
 pub spec fn final_ttl(state: State, id: Text, key: RecordKey) -> Ttl? {
@@ -113,12 +98,18 @@ pub fn commit(edit state: State, id: Str, stage: Stage, now: Moment) {
 
 // Brings one record to the move's stage, unless its customer has edited it.
 pub fn apply_step(edit state: State, move: Move, plan_key: PlanKey) {
-  (move_id, key) = plan_key
   var step = state.step(plan_key)
-  if not state.step_holds(key, step) { return }
+  if not state.step_holds(plan_key.1, step) { return }
+  step.reached = move.stage
   set = step.set_after(move.stage, move.short_ttl)
+  write_held(edit state, plan_key, step, set)
+}
+
+// Gives a held record this set, and stores its step with the record's revision, so that the move
+// still holds it. Every write by a move goes through here.
+pub fn write_held(edit state: State, plan_key: PlanKey, take step: Step, take set: RecordSet) {
+  (move_id, key) = plan_key
   if set != state.record(key).set { domains.write_record(edit state, key, set, move_id) }
   step.revision = state.record(key).revision
-  step.reached = move.stage
   state.steps.put(plan_key, step)
 }
