@@ -1,5 +1,7 @@
-// Finds the CNAME, MX, NS and SRV records that lead to some others, in any stored domain.
+// Finds the CNAME, MX, NS and SRV records in any stored domain that lead to a moved A or AAAA
+// record.
 import ./names { Name }
+import ./plans { Alias }
 import ./state { RecordKey, State }
 
 // Returns each such record outside the left-out domains, with the first of its targets that was
@@ -8,10 +10,11 @@ pub fn leading_to(
   state: State,
   moved: [RecordKey],
   left_out: Set<Name> = Set(),
-) -> Map<RecordKey, Name> {
+) -> Map<RecordKey, Alias> {
   claim every key, _ in result { not left_out.has(key.domain) }
 
-  var search = AliasSearch { left_out, pending: moved }, started = Set<(Name, Name)>()
+  pending = moved.filter(key => key.is_address_record())
+  var search = AliasSearch { left_out, pending }, started = Set<(Name, Name)>()
   while search.pending.pop() is some(reached) {
     invariant identical(search.left_out, left_out)
 
@@ -37,7 +40,7 @@ pub fn leading_to(
 type AliasSearch {
   left_out: Set<Name>,
   pending: List<RecordKey>,
-  found: Map<RecordKey, Name> = Map(),
+  found: Map<RecordKey, Alias> = Map(),
   links: Map<Name, Set<Name>> = Map(),
 }
   claim every key, _ in @found { not @left_out.has(key.domain) }
@@ -54,7 +57,7 @@ fn AliasSearch.add(edit self, take key: RecordKey, target: Name) {
   if @left_out.has(key.domain) {
     @links.get_or_insert(key.domain, Set()).add(key.name)
   } else {
-    @found[key] = target
+    @found[key] = Alias { target }
   }
 
   // Only a CNAME makes its own name stand for its target's address.

@@ -2,7 +2,6 @@ import random { Rng }
 import tasks
 import ./domains
 import ./lookups { PlainRecord, leads_to_moved }
-import ./planner
 import ./records { Kind }
 import ./samples { pick, record_set }
 import ./state { Domain }
@@ -110,7 +109,7 @@ fn compare_with_lookups(seed: Int) -> Size {
   for key, record in plain {
     leading = record.targets.filter(target => leads_to_moved(some_domains, records, target))
     expect found.has(key) == not leading.is_empty()
-    if found.get(key) is some(target) { expect leading.has(Text(target)) }
+    if found.get(key) is some(alias) { expect leading.has(Text(alias.target)) }
   }
 
   expect found.all((key, _) => plain.has(key))
@@ -218,6 +217,5 @@ test "a left-out alias takes little time, and no memory unless another points to
   (count, link_count) = (2_000, one_of(edit rng, [0, 1, 100]))
   add_aliases(edit state, edit rng, count, link_count)
   limits = tasks.Limits { cpu: :total(20us * count), memory: 50_000 + 1_000 * link_count }
-  expect tasks.isolated(limits, () => planner.aliases_of(state, moved, Set.of([Name("b.de")])).size)
-    == 0
+  expect tasks.isolated(limits, () => leading_to(state, moved, Set.of([Name("b.de")])).size) == 0
 }

@@ -2,12 +2,14 @@
 import addr { Addr }
 import error
 import server/store
+import ./aliases
+import ./findings
 import ./forecast { is_ready_by }
 import ./names { Name }
 import ./planner { DomainShare, MoveTooLarge, NewAddresses, max_move_bytes, max_steps }
-import ./plans { AddressChange, Alias }
+import ./plans { AddressChange }
 import ./stages
-import ./state { PlanKey, RecordKey, State, VersionKey, is_untouched, only_writes }
+import ./state { PlanKey, RecordKey, State, VersionKey, is_untouched, keeps_others, only_writes }
 import ./stragglers { StragglerSearch, adds_no_wait_past }
 import ./warnings
 
@@ -30,15 +32,6 @@ spec fn is_moved(state: State, id: Text, key: RecordKey, new_addresses: Map<Addr
 
 spec fn may_take(state: State, id: Text, key: RecordKey, excepted: Set<Name>) -> Bool {
   state.is_straggler(id, key) and not state.has_holder(key) and not excepted.has(key.domain)
-}
-
-// Nothing has happened to the table but in this move's rows.
-spec fn keeps_others<K: store.SavedKey, V: Copy + Owned + Equal, By: store.Indexes<(Text, K), V>>(
-  before: store.Table<(Text, K), V, store.InMemory, By>,
-  after: store.Table<(Text, K), V, store.InMemory, By>,
-  id: Text,
-) -> Bool {
-  every key: (Text, K) { key.0 == id or after.row(key) == before.row(key) }
 }
 
 // Whether each row that has changed is this move's, and is gone or isn't in a left-out domain.
@@ -130,11 +123,11 @@ pub fn catch_up(
   keys = choose(state, search, max(search.earliest_switch, switch_by else now), excepted)
   new_addresses = uploaded_changes(state, id)
 
-  // As at an upload, these are the serials from before any record is shortened.
-  list_domains(edit state, id, keys)
+  // Only a taken record lists its domain, so an alias that's found adds no wait, and one that's
+  // gone drops none.
+  findings.list_domains(edit state, id, keys, aliases: Map())
   take_records(edit state, id, keys, new_addresses)
-  refresh_aliases(edit state, id)
-  refresh_warnings(edit state, id, new_addresses)
+  refresh_findings(edit state, id, new_addresses)
   keys.size
 }
 
@@ -197,23 +190,6 @@ fn uploaded_changes(state: State, id: Str) -> NewAddresses {
   Map.of(state.address_changes.all().under(id).values(), change => (change.from, change.to))
 }
 
-fn list_domains(edit state: State, id: Str, keys: Set<RecordKey>) {
-  claim identical(state, State { ..old state, listed_domains: state.listed_domains })
-  claim every key in keys {
-    state.listed_domains.row((id, key.domain)) is some(serial)
-      and serial == state.domains.row(key.domain)?.serial
-  }
-
-  claim every listed: (Text, Name) {
-    state.listed_domains.row(listed) == (old state).listed_domains.row(listed)
-      or (listed.0 == id and any key in keys { key.domain == listed.1 })
-  }
-
-  for key in keys {
-    state.listed_domains.put((id, key.domain), state.domain(key.domain).serial)
-  }
-}
-
 spec fn only_takes(before: State, after: State, id: Text) -> Bool {
   identical(after, State {
     ..before,
@@ -267,36 +243,14 @@ fn take_records(edit state: State, id: Str, keys: Set<RecordKey>, new_addresses:
   }
 }
 
-// This lists no domain, so an alias that's found adds no wait, and one that's gone drops none. Like
-// `refresh_warnings`, it writes only the rows that differ, since there may be very many.
-fn refresh_aliases(edit state: State, id: Str) {
-  claim identical(state, State { ..old state, aliases: state.aliases })
+fn refresh_findings(edit state: State, id: Str, new_addresses: NewAddresses) {
+  claim identical(state, State { ..old state, aliases: state.aliases, warnings: state.warnings })
   claim only_finds((old state).aliases, state.aliases, id, state)
-
-  left_out = Set.of(state.left_out_of(id))
-  planned = state.steps.keys_in(:under(id)).map(((_, key)) => key)
-  targets = planner.aliases_of(state, planned.filter(key => state.holds(id, key)), left_out)
-  for key in state.aliases.keys_in(:under(id)) {
-    if not targets.has(key.1) { state.aliases.remove(key) }
-  }
-
-  for key, target in targets {
-    if state.aliases.get((id, key))?.target != target {
-      state.aliases.put((id, key), Alias { target })
-    }
-  }
-}
-
-fn refresh_warnings(edit state: State, id: Str, new_addresses: NewAddresses) {
-  claim identical(state, State { ..old state, warnings: state.warnings })
   claim only_finds((old state).warnings, state.warnings, id, state)
 
-  failing = warnings.failing_policies(state, id, new_addresses, Set.of(state.left_out_of(id)))
-  for key in state.warnings.keys_in(:under(id)) {
-    if not failing.has(key.1) { state.warnings.remove(key) }
-  }
-
-  for key, change in failing {
-    if state.warnings.get((id, key)) != change { state.warnings.put((id, key), change) }
-  }
+  left_out = Set.of(state.left_out_of(id))
+  held = state.steps.keys_in(:under(id)).map(((_, key)) => key).filter(key => state.holds(id, key))
+  findings.replace_all(edit state.aliases, id, aliases.leading_to(state, held, left_out))
+  failing = warnings.failing_policies(state, id, new_addresses, left_out)
+  findings.replace_all(edit state.warnings, id, failing)
 }

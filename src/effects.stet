@@ -76,6 +76,18 @@ pub spec fn is_untouched(before: State, after: State, id: Text, key: RecordKey) 
     and after.steps.row((id, key)) == before.steps.row((id, key))
 }
 
+// Nothing has happened to the table but in this move's rows.
+pub spec fn keeps_others<K: store.SavedKey, V: Copy + Owned + Equal, By: store.Indexes<(
+  Text,
+  K,
+), V>>(
+  before: store.Table<(Text, K), V, store.InMemory, By>,
+  after: store.Table<(Text, K), V, store.InMemory, By>,
+  id: Text,
+) -> Bool {
+  every key: (Text, K) { key.0 == id or after.row(key) == before.row(key) }
+}
+
 // Nothing has happened but that publications were confirmed.
 pub spec fn only_confirms(before: State, after: State, now: Moment) -> Bool {
   identical(after, State { ..before, domains: after.domains, old_versions: after.old_versions })

@@ -2,8 +2,9 @@
 import addr { Addr }
 import server/store
 import ./aliases
+import ./findings
 import ./names { Name }
-import ./plans { AddressChange, Alias, Move, Step }
+import ./plans { AddressChange, Move, Step }
 import ./state { address_key, PlanKey, Record, RecordKey, State }
 import ./warnings
 
@@ -181,6 +182,37 @@ pub fn plan_move(
   keys = affected_records(state, new_addresses, left_out)
   require_movable(state, keys, new_addresses, left_out)
   require_uncrossed(state, new_addresses)
+  require_new_id(state, id)
+  add_steps(edit state, id, keys, new_addresses)
+
+  found = aliases.leading_to(state, keys.keys(), left_out)
+  findings.replace_all(edit state.aliases, id, found)
+  findings.list_domains(edit state, id, keys, found)
+  failing = warnings.failing_policies(state, id, new_addresses, left_out)
+  findings.replace_all(edit state.warnings, id, failing)
+
+  add_changes(edit state, id, new_addresses)
+  add_left_out(edit state, id, left_out)
+  state.moves.insert(id, move)
+}
+
+// findings.stet replaces any rows that a move has, but an upload only adds them.
+fn require_new_id(state: State, id: Str) {
+  claim every key: RecordKey {
+    state.aliases.row((id, key)) is none and state.warnings.row((id, key)) is none
+  }
+
+  claim every name: Name { state.listed_domains.row((id, name)) is none }
+
+  is_new = state.aliases.keys_in(:under(id)).is_empty()
+    and state.warnings.keys_in(:under(id)).is_empty()
+    and state.listed_domains.keys_in(:under(id)).is_empty()
+  if not is_new { panic("a move's id is never used twice") }
+}
+
+fn add_steps(edit state: State, id: Str, keys: Set<RecordKey>, new_addresses: NewAddresses) {
+  proved require every key in keys { not state.has_holder(key) }
+
   for key in keys {
     invariant only_adds_steps(old state, state, id)
     invariant every added: RecordKey {
@@ -189,46 +221,22 @@ pub fn plan_move(
 
     state.steps.insert((id, key), step_for(state.record(key), new_addresses))
   }
+}
 
-  targets = aliases_of(state, keys.keys(), left_out)
-  for key, target in targets {
-    invariant only_adds((old state).aliases, state.aliases, id)
-    invariant every added: RecordKey {
-      if is_added((old state).aliases, state.aliases, (id, added)) { targets.has(added) }
-    }
-
-    state.aliases.insert((id, key), Alias { target })
-  }
-
-  for name in domains_of(keys, targets) {
-    invariant only_adds((old state).listed_domains, state.listed_domains, id)
-
-    state.listed_domains.insert((id, name), state.domain(name).serial)
-  }
-
-  prove every key: RecordKey {
-    if keys.has(key) or targets.has(key) { state.listed_domains.row((id, key.domain)) is not none }
-  }
-
-  for key, change in warnings.failing_policies(state, id, new_addresses, left_out) {
-    invariant only_adds((old state).warnings, state.warnings, id)
-
-    state.warnings.insert((id, key), change)
-  }
-
+fn add_changes(edit state: State, id: Str, new_addresses: NewAddresses) {
   for index, entry in new_addresses.entry_list() {
     invariant only_adds((old state).address_changes, state.address_changes, id)
 
     state.address_changes.insert((id, index), AddressChange { from: entry.key, to: entry.value })
   }
+}
 
+fn add_left_out(edit state: State, id: Str, left_out: Set<Name>) {
   for name in left_out {
     invariant only_adds((old state).left_out, state.left_out, id)
 
     state.left_out.insert((id, name), ())
   }
-
-  state.moves.insert(id, move)
 }
 
 pub fn step_for(record: Record, new_addresses: NewAddresses) -> Step {
@@ -237,12 +245,6 @@ pub fn step_for(record: Record, new_addresses: NewAddresses) -> Step {
 
   new_values = record.set.moved(new_addresses).values
   Step { original: record.set, new_values, revision: record.revision }
-}
-
-pub fn aliases_of(state: State, moved: [RecordKey], left_out: Set<Name>) -> Map<RecordKey, Name> {
-  claim every key, _ in result { not left_out.has(key.domain) }
-
-  aliases.leading_to(state, moved.filter(key => key.is_address_record()), left_out)
 }
 
 fn affected_records(
@@ -270,21 +272,6 @@ fn affected_records(
   }
 
   keys
-}
-
-fn domains_of(keys: Set<RecordKey>, targets: Map<RecordKey, Name>) -> Set<Name> {
-  claim every key: RecordKey {
-    if keys.has(key) or targets.has(key) { result.has(key.domain) }
-  }
-
-  claim every name in result {
-    any key: RecordKey { key.domain == name and (keys.has(key) or targets.has(key)) }
-  }
-
-  var names = Set<Name>()
-  for key in keys { names.add(key.domain) }
-  for key, _ in targets { names.add(key.domain) }
-  names
 }
 
 fn require_movable(
