@@ -5,8 +5,9 @@ import server/store
 import ./aliases
 import ./findings
 import ./forecast { is_ready_by }
+import ./move_size { DomainShare, MoveTooLarge }
 import ./names { Name }
-import ./planner { DomainShare, MoveTooLarge, NewAddresses, max_move_bytes, max_steps }
+import ./planner { NewAddresses }
 import ./plans { AddressChange }
 import ./stages
 import ./state { PlanKey, RecordKey, State, VersionKey, is_untouched, keeps_others, only_writes }
@@ -156,27 +157,13 @@ fn choose(
       shares.push(DomainShare { domain, records: behind.keys.size })
 
       // Past the limit, the refusal needs only the counts.
-      if keys.size <= max_steps { keys.extend(behind.keys) }
+      if not move_size.is_too_many(keys.size) { keys.extend(behind.keys) }
     }
   }
 
-  if keys.size > max_steps or not has_room(state, search.move_id, keys) {
-    fail MoveTooLarge(shares)
-  }
+  if move_size.exceeded_after(state, search.move_id, keys) is not none { fail MoveTooLarge(shares) }
 
   keys
-}
-
-// A record that's taken again counts once, with its new size.
-fn has_room(state: State, id: Str, keys: Set<RecordKey>) -> Bool {
-  var sizes = Map<RecordKey, Size>()
-  for row in state.steps.all().under(id) {
-    key = row.key().1
-    sizes[key] = key.bytes_for(row.value().original)
-  }
-
-  for key in keys { sizes[key] = key.bytes_for(state.record(key).set) }
-  sizes.size <= max_steps and sizes.values().sum() <= max_move_bytes
 }
 
 fn uploaded_changes(state: State, id: Str) -> NewAddresses {

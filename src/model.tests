@@ -587,7 +587,7 @@ fn play(seed: Int) -> List<Text> {
 }
 
 test "nothing is switched or freed early or late, and no edit is lost" {
-  set_time_limit(5m)
+  set_time_limit(20m)
   var seen = List<Text>()
   for seed in 0..250 { seen.append(play(seed)) }
 

@@ -3,14 +3,11 @@ import addr { Addr }
 import server/store
 import ./aliases
 import ./findings
+import ./move_size { DomainShare, MoveTooLarge }
 import ./names { Name }
 import ./plans { AddressChange, Move, Step }
 import ./state { address_key, PlanKey, Record, RecordKey, State }
 import ./warnings
-
-// Each stage is saved as one change, so that it's all or nothing. These keep it small enough.
-pub const max_steps = 10_000
-pub const max_move_bytes = 2_000_000
 
 // The new address for each old one. It's of the same family, and isn't an old one itself.
 pub type NewAddresses = Map<Addr, Addr>
@@ -23,18 +20,6 @@ pub data RecordHeld { key: RecordKey, move_id: Text }
 
 // A catch-up of either move would take the records that the other had already switched.
 pub data CrossedMove { move_id: Text }
-
-// `largest` has the domains with the most records in the move, and how many each has.
-pub data MoveTooLarge { largest: List<DomainShare> }
-pub data DomainShare { domain: Name, records: Int }
-
-const max_largest = 10
-
-pub fn MoveTooLarge.new(shares: [DomainShare]) -> MoveTooLarge {
-  var largest = shares.sorted_by(share => (-share.records, share.domain))
-  largest.truncate(max_largest)
-  MoveTooLarge { largest }
-}
 
 spec fn is_affected(state: State, key: RecordKey, new_addresses: Map<Addr, Addr>) -> Bool {
   state.records.row(key) is some(record)
@@ -179,8 +164,7 @@ pub fn plan_move(
   // It adds this move's plan and nothing else, and a refusal changes nothing.
   claim if succeeds { only_plans(old state, state, id) } else { identical(state, old state) }
 
-  keys = affected_records(state, new_addresses, left_out)
-  require_movable(state, keys, new_addresses, left_out)
+  keys = records_to_plan(state, id, new_addresses, left_out)
   require_uncrossed(state, new_addresses)
   require_new_id(state, id)
   add_steps(edit state, id, keys, new_addresses)
@@ -247,8 +231,9 @@ pub fn step_for(record: Record, new_addresses: NewAddresses) -> Step {
   Step { original: record.set, new_values, revision: record.revision }
 }
 
-fn affected_records(
+fn records_to_plan(
   state: State,
+  id: Str,
   new_addresses: Map<Addr, Addr>,
   left_out: Set<Name>,
 ) -> Set<RecordKey> {
@@ -259,36 +244,51 @@ fn affected_records(
   }
 
   claim if succeeds {
-    every key in result { not left_out.has(key.domain) }
+    every key in result { not left_out.has(key.domain) and not state.has_holder(key) }
   }
+
+  keys = affected_records(state, new_addresses, left_out)
+  if move_size.exceeded_after(state, id, keys) is some(measured) {
+    // An overlap among the records that were measured is refused before the size.
+    require_no_holder(state, Set.of(keys.keys()[..measured]))
+    fail too_large(state, new_addresses, left_out)
+  }
+
+  require_no_holder(state, keys)
+  keys
+}
+
+// It stops once it has too many for a move.
+fn affected_records(
+  state: State,
+  new_addresses: Map<Addr, Addr>,
+  left_out: Set<Name>,
+) -> Set<RecordKey> {
+  claim move_size.is_too_many(result.size) or every key: RecordKey {
+    if is_affected(state, key, new_addresses) and not left_out.has(key.domain) { result.has(key) }
+  }
+
+  claim every key in result { not left_out.has(key.domain) }
 
   var keys = Set<RecordKey>()
   for from, _ in new_addresses {
     for row in state.records.all_with_key(it => it.address, address_key(from)) {
       key = row.key()
       if not left_out.has(key.domain) { keys.add(key) }
-      if keys.size > max_steps { fail too_large(state, new_addresses, left_out) }
+      if move_size.is_too_many(keys.size) { return keys }
     }
   }
 
   keys
 }
 
-fn require_movable(
-  state: State,
-  keys: Set<RecordKey>,
-  new_addresses: Map<Addr, Addr>,
-  left_out: Set<Name>,
-) {
+fn require_no_holder(state: State, keys: Set<RecordKey>) {
   claim if succeeds {
     every key in keys { not state.has_holder(key) }
   }
 
-  var bytes = 0
   for key in keys {
     if state.holder_of(key) is some(move_id) { fail RecordHeld { key, move_id } }
-    bytes += key.bytes_for(state.record(key).set)
-    if bytes > max_move_bytes { fail too_large(state, new_addresses, left_out) }
   }
 }
 

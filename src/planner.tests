@@ -73,7 +73,7 @@ test "a refusal counts every record without holding them all in memory" {
 
   counts = tasks.isolated(tasks.Limits { memory: 20_000_000 }, () => {
     changes = mapping([("192.0.2.1", "198.51.100.1")])
-    _ = affected_records(state, changes, Set()) catch refusal {
+    _ = records_to_plan(state, "m", changes, Set()) catch MoveTooLarge(refusal) {
       return refusal.largest.map(share => share.records)
     }
 

@@ -6,8 +6,8 @@ import server/http { Request, Response, Staff }
 import server/verbs { Verbs }
 import ../access
 import ../catch_up { catch_up }
+import ../move_size { MoveTooLarge }
 import ../names { Name }
-import ../planner { MoveTooLarge }
 import ../state { database }
 import ../stragglers { Behind, StragglerSearch }
 import ./moves { DomainNames, MoveView, read_domains, too_large_response }

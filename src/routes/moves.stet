@@ -5,8 +5,9 @@ import json { Json }
 import server/http { Request, Response, Staff }
 import server/verbs { Verbs }
 import ../forecast { Forecast }
+import ../move_size { DomainShare, MoveTooLarge }
 import ../names { Name }
-import ../planner { CrossedMove, DomainShare, MoveTooLarge, NewAddresses, RecordHeld }
+import ../planner { CrossedMove, NewAddresses, RecordHeld }
 import ../plans { Move, Stage }
 import ../records { Ttl }
 import ../state { database, State }
@@ -142,7 +143,7 @@ fn conflict_with(move_id: Str, code: Str, message: Str) -> Response {
 data TooLargeView is Json { error: Text, message: Text, largest: List<DomainShare> }
 
 pub fn too_large_response(refusal: MoveTooLarge) -> Response {
-  message = "a move has at most {planner.max_steps} records and {planner.max_move_bytes} bytes"
+  message = "a move has at most {move_size.max_steps} records and {move_size.max_move_bytes} bytes"
   view = TooLargeView { error: "move_too_large", message, largest: refusal.largest }
   http.json(422, json.encode(view))
 }
