@@ -10,8 +10,9 @@ import ../move_size { MoveTooLarge }
 import ../names { Name }
 import ../state { database }
 import ../stragglers { Behind, StragglerSearch }
-import ./moves { DomainNames, MoveView, read_domains, too_large_response }
-import ./views { Listing, Paging, listing }
+import ./domain_lists { DomainNames, read_domains }
+import ./refusals
+import ./views { Listing, MoveView, Paging, listing }
 
 pub fn add_routes(edit router: http.Router<Text>) {
   router.read("GET /moves/:id/stragglers", list_stragglers)
@@ -70,8 +71,8 @@ fn take_stragglers(
       wishes.switch_by,
       excepted,
       tx.now,
-    ) catch MoveTooLarge(refusal) {
-      return too_large_response(refusal)
+    ) catch MoveTooLarge(too_large) {
+      return refusals.move_too_large(too_large)
     }
 
     http.json_of(200, CaughtUpView { move: format.Flat(MoveView(state, id, tx.now)), taken })

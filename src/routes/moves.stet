@@ -5,14 +5,15 @@ import json { Json }
 import server/http { Request, Response, Staff }
 import server/verbs { Verbs }
 import ../forecast { Forecast }
-import ../move_size { DomainShare, MoveTooLarge }
+import ../move_size { MoveTooLarge }
 import ../names { Name }
 import ../planner { CrossedMove, NewAddresses, RecordHeld }
 import ../plans { Move, Stage }
 import ../records { Ttl }
-import ../state { database, State }
-import ./addresses { AddressView }
-import ./views { AliasView, Listing, Paging, StepView, listing }
+import ../state { database }
+import ./domain_lists { DomainNames, read_domains }
+import ./refusals
+import ./views { AddressView, AliasView, Listing, MoveView, Paging, StepView, listing }
 
 pub fn add_routes(edit router: http.Router<Text>) {
   router.with(http.Options { max_body: 2_000_000, cpu: 10s }, group => {
@@ -27,44 +28,8 @@ pub fn add_routes(edit router: http.Router<Text>) {
   router.read("GET /moves/:id/addresses", list_addresses)
 }
 
-pub data MoveView {
-  id: Text,
-  stage: Stage,
-  uploaded_at: Moment,
-  short_ttl: Ttl,
-  records: Int,
-  aliases: Int,
-  warnings: Int,
-  skipped: Int,
-  left_out: List<Name>,
-  earliest_switch: Moment?,
-  earliest_retirement: Moment?,
-}
-
-pub MoveView is Json { writes_null = true }
-
-pub fn MoveView.new(state: State, id: Str, now: Moment) -> MoveView {
-  move = error.found(state.moves.get(id))
-  steps = state.steps.all().under(id).to_list()
-  var forecast = Forecast(now)
-  MoveView {
-    id,
-    stage: move.stage,
-    uploaded_at: move.uploaded_at,
-    short_ttl: move.short_ttl,
-    records: steps.size,
-    aliases: state.aliases.count_under(id),
-    warnings: state.warnings.count_under(id),
-    skipped: steps.count((((_, key), step)) => state.is_skipped(move, key, step)),
-    left_out: state.left_out_of(id),
-    earliest_switch: forecast.earliest_switch(state, id),
-    earliest_retirement: forecast.earliest_retirement(state, id),
-  }
-}
-
 data NewChange { from: Addr, to: Addr }
 type NewChanges = List<NewChange> where 1 <= it.size <= 10_000
-pub type DomainNames = List<Text> where it.size <= 1_000
 data NewMove is Json { changes: NewChanges, short_ttl: Ttl = 300, leave_out: DomainNames = [] }
 
 fn read_changes(changes: [NewChange]) -> NewAddresses {
@@ -97,16 +62,6 @@ fn read_changes(changes: [NewChange]) -> NewAddresses {
   new_addresses
 }
 
-pub fn read_domains(state: State, field: Str, texts: [Text]) -> Set<Name> {
-  var names = Set<Name>()
-  for index, text in texts {
-    name = state.registered_name(text)
-    names.add(error.check_field("{field}[{index}]", name, "must be a stored domain"))
-  }
-
-  names
-}
-
 fn upload(caller: Staff<Text>, request: Request, new: NewMove) -> Response {
   new_addresses = read_changes(new.changes)
   database.write(request, caller, (state, tx) => {
@@ -115,37 +70,14 @@ fn upload(caller: Staff<Text>, request: Request, new: NewMove) -> Response {
     move = Move { uploaded_at: tx.now, short_ttl: new.short_ttl }
     planner.plan_move(edit state, id, move, new_addresses, left_out) catch e {
       return match e {
-        RecordHeld(held) => overlap_response(held)
-        MoveTooLarge(refusal) => too_large_response(refusal)
-        CrossedMove(crossed) => crossed_response(crossed)
+        RecordHeld(held) => refusals.overlap(held)
+        MoveTooLarge(too_large) => refusals.move_too_large(too_large)
+        CrossedMove(crossed) => refusals.crossed_moves(crossed)
       }
     }
 
     http.json_of(201, MoveView(state, id, tx.now))
   })
-}
-
-fn overlap_response(held: RecordHeld) -> Response {
-  message = "{held.key.name} {held.key.kind().code} is in a move that isn't finished"
-  conflict_with(held.move_id, code: "overlap", message)
-}
-
-fn crossed_response(crossed: CrossedMove) -> Response {
-  message = "an address can't be old in one move and new in another while both have a switch ahead"
-  conflict_with(crossed.move_id, code: "crossed_moves", message)
-}
-
-fn conflict_with(move_id: Str, code: Str, message: Str) -> Response {
-  body = json.object().put("error", code).put("message", message).put("move", move_id)
-  http.json(409, body.finish())
-}
-
-data TooLargeView is Json { error: Text, message: Text, largest: List<DomainShare> }
-
-pub fn too_large_response(refusal: MoveTooLarge) -> Response {
-  message = "a move has at most {move_size.max_steps} records and {move_size.max_move_bytes} bytes"
-  view = TooLargeView { error: "move_too_large", message, largest: refusal.largest }
-  http.json(422, json.encode(view))
 }
 
 data MoveSummary is Json { id: Text, stage: Stage, uploaded_at: Moment }

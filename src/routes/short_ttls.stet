@@ -7,7 +7,7 @@ import ../access
 import ../lowering { lower_short_ttl }
 import ../records { Ttl }
 import ../state { database }
-import ./moves { MoveView }
+import ./views { MoveView }
 
 pub fn add_routes(edit router: http.Router<Text>) {
   // This may write as many records as a stage does.

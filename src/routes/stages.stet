@@ -5,7 +5,7 @@ import ../access
 import ../plans { Stage }
 import ../stages
 import ../state { database }
-import ./moves { MoveView }
+import ./views { MoveView }
 
 pub fn add_routes(edit router: http.Router<Text>) {
   // The largest move takes about a second to switch.
