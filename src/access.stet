@@ -12,6 +12,12 @@ pub fn require_administrator(caller: Staff<Text>) {
   if caller.role < Role.administrator.level { fail not_administrator() }
 }
 
+// For use inside a change. The store's rules go by `tx.role`, and their proofs don't know that it's
+// the caller's.
+pub fn require_administrator_in(tx: Tx) {
+  if tx.role < Role.administrator.level { fail not_administrator() }
+}
+
 // An operator may only take back an upload, before it has changed any record.
 pub fn require_may_commit(state: State, tx: Tx, move_id: Str, stage: Stage) {
   if stage == :canceled and error.found(state.moves.get(move_id)).stage == :planned { return }
@@ -32,16 +38,12 @@ pub fn require_may_set_role(tx: Tx, account_id: Str) {
   }
 }
 
-// Tests the role that the store's rules see.
-pub fn require_administrator_in(tx: Tx) {
-  if tx.role < Role.administrator.level { fail not_administrator() }
-}
-
 fn not_administrator() -> error.Error { error.forbidden("only an administrator may do that") }
 
 fn sees_every_domain(caller: SignedIn<Text>) -> Bool { caller.role >= Role.operator.level }
 
-// Rule 4, for claims. It doesn't call `sees_every_domain`, or a slip there would change both.
+// A customer sees only their own domains (rule 4 in NOTES.md). This is for claims, so it doesn't
+// call `sees_every_domain`, or a slip there would change both.
 spec fn may_see(state: State, caller: SignedIn<Text>, name: Name) -> Bool {
   state.domains.row(name) is some(domain)
     and (domain.owner == caller.id or caller.role >= Role.operator.level)

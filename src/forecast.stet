@@ -1,6 +1,7 @@
 // The earliest times for a switch and a retirement. They suppose that from now on each stage is
-// committed and published as soon as it can be. They're for planning: a commit or a standing never
-// relies on them.
+// committed and published as soon as it can be. A catch-up decides by them which domains to take.
+// But waits.stet decides whether a switch may be committed, and retirement.stet whether an address
+// is free, and neither relies on them.
 import addr { Addr }
 import ./old_versions { OldVersion }
 import ./records { Ttl }

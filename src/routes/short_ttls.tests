@@ -195,7 +195,6 @@ test "an edited or deleted record stays skipped, and no alias or warning is foun
   })
 }
 
-// This and the next two tests are about the open question in NOTES.md.
 test "the switch is delayed only if the earlier short lifetime would outlast it" {
   with_server(() => {
     _ = Customers()

@@ -43,7 +43,7 @@ test "a warning has the first change that fails, and a left-out domain gets none
   })
 }
 
-test "warnings are fixed at the upload, and come in pages" {
+test "a customer's edit alone changes no warning, and warnings come in pages" {
   with_server(() => {
     otto = scenes.add_operator(administrator(), "otto")
     customer = add_customer(otto, "a", [office_policy, "mail.{office_policy}"])

@@ -44,8 +44,10 @@ type LoadedZones = List<LoadedZone> where it.size <= 1_000
 data Publication is Json { zones: LoadedZones }
 
 fn confirm_published(caller: Staff<Text>, request: Request, publication: Publication) -> Response {
+  // A request that repeats an idempotency key doesn't run the change, so only this check covers it.
   access.require_administrator(caller)
   database.write(request, caller, (state, tx) => {
+    // The proof that only an administrator confirms a publication needs this one.
     access.require_administrator_in(tx)
     spec before = state
     for index, zone in publication.zones {

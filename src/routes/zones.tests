@@ -75,3 +75,16 @@ test "a publication with a bad zone names it, and confirms none of the others" {
     }
   })
 }
+
+test "a demoted administrator's repeat of a publication is refused" {
+  with_server(() => {
+    ada = administrator()
+    _ = add_customer(ada, "ann", [])
+    (bob, id) = scenes.sign_up("bob")
+    repeating = bob.with_header("idempotency-key", "publication")
+    for (role, status) in [("administrator", 204), ("operator", 403)] {
+      expect ada.put("/accounts/{id}/role", "\{\"role\":\"{role}\"}").status() == 204
+      expect confirm(repeating, "ann.de", 1).status() == status
+    }
+  })
+}
