@@ -18,7 +18,7 @@ fn set_up_customer(name: Str) -> Customer {
   _ = ada.post("/moves/{canceled}/catch-up", `{}`)
   _ = ada.put("/moves/{canceled}/short-ttl", `{"short_ttl":30}`)
   _ = ada.post("/moves/{canceled}/cancel", "")
-  _ = ada.post("{scenes.path_of(scenes.upload_without(ada, ["{name}.de"]))}/cancel", "")
+  _ = ada.post("{scenes.path_of(scenes.upload(ada, leave_out: ["{name}.de"]))}/cancel", "")
   move = scenes.upload(ada, [(first, second)]).text_at("id")
   for action in ["shorten", "switch", "restore"] { _ = ada.post("/moves/{move}/{action}", "") }
   _ = scenes.confirm(ada, "{name}.de", owner.get("/domains").int_at("items.0.serial"))

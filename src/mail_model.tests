@@ -112,7 +112,7 @@ fn listed_warnings(staff: TestClient, move: Str) -> List<Warning> {
 // Returns the move's path.
 fn upload(staff: TestClient, changes: Map<Int, Int>, leave_out: List<Text> = []) -> Text {
   pairs = changes.map((from, to) => (address_of(from), address_of(to)))
-  path_of(scenes.upload_without(staff, leave_out, pairs.map(pair => (pair.0[..], pair.1[..]))))
+  path_of(scenes.upload(staff, pairs.map(pair => (pair.0[..], pair.1[..])), leave_out))
 }
 
 test "each record whose mail would start to fail gets a warning, and no other does" with scenarios {

@@ -104,25 +104,27 @@ pub fn status_of(staff: TestClient, address: Str) -> Text {
   staff.get("/addresses/{address}").text_at("status")
 }
 
-fn changes_json(changes: [(Str, Str)]) -> Text {
-  items = changes.map(((from, to)) => json.object().put("from", from).put("to", to).finish())
-  "[{items.join(",")}]"
-}
+data ChangeJson { from: Text, to: Text }
+data UploadJson is Json { changes: List<ChangeJson>, leave_out: List<Text>?, short_ttl: Int? }
 
-pub fn upload(staff: TestClient, changes: [(Str, Str)]) -> Reply {
-  staff.post("/moves", "\{\"changes\":{changes_json(changes)}}")
-}
-
-pub fn upload_without(
+// A field that's none isn't sent.
+pub fn upload(
   staff: TestClient,
-  leave_out: List<Text>,
   changes: [(Str, Str)] = [("192.0.2.1", "198.51.100.1")],
+  leave_out: List<Text>? = none,
+  short_ttl: Int? = none,
 ) -> Reply {
-  names = json.encode(leave_out)
-  staff.post("/moves", "\{\"changes\":{changes_json(changes)},\"leave_out\":{names}}")
+  items = changes.map(((from, to)) => ChangeJson { from, to })
+  staff.post("/moves", json.encode(UploadJson { changes: items, leave_out, short_ttl }))
 }
 
 // Uploads a move from 192.0.2.1 to 198.51.100.1, and returns its path.
-pub fn plan(staff: TestClient) -> Text { path_of(upload(staff, [("192.0.2.1", "198.51.100.1")])) }
+pub fn plan(staff: TestClient) -> Text { path_of(upload(staff)) }
 
 pub fn path_of(uploaded: Reply) -> Text { "/moves/{uploaded.text_at("id")}" }
+
+// Returns the stage that the move reached, or else the error's code. This publishes nothing.
+pub fn commit_stage(staff: TestClient, move: Str, action: Str) -> Text {
+  reply = staff.post("{move}/{action}", "")
+  reply.text_at(if reply.status() == 200 { "stage" } else { "error" })
+}

@@ -1,23 +1,15 @@
 import json
 import time
 import server/scenarios { Reply, TestClient, kill, move_clock, start }
-import ../move_scenes { Scene, counts, now, refusal, serial_of }
-import ../scenes { add_customer, add_operator, administrator, path_of, publish, shown, with_server }
+import ../move_scenes { Scene, counts, refusal, serial_of }
+import ../scenes { add_customer, add_operator, administrator, path_of, shown, with_server }
 
 with scenarios
 
-// A move from 192.0.2.1 that has web.host.de, whose lifetime is a day.
-fn uploaded(leave_out: List<Text> = []) -> Scene {
-  ada = administrator()
-  _ = add_customer(ada, "host", ["web.host.de 86400 A 192.0.2.1"])
-  publish(ada)
-  Scene { ada, path: path_of(scenes.upload_without(ada, leave_out)), began: now() }
-}
-
-fn shortened(leave_out: List<Text> = []) -> Scene {
-  scene = uploaded(leave_out)
-  expect scene.commit("shorten") == "shortened"
-  Scene { ..scene, began: now() }
+// A move from 192.0.2.1 that holds web.host.de, whose lifetime is a day.
+fn website_move(leave_out: List<Text> = []) -> Scene {
+  _ = customer("host", ["web.host.de 86400 A 192.0.2.1"])
+  move_scenes.uploaded(leave_out)
 }
 
 fn customer(name: Str, lines: [Text] = []) -> TestClient {
@@ -41,7 +33,7 @@ test "stragglers are skipped or unlisted records, and each domain's are listed i
   with_server(() => {
     bob = customer("bob", ["a.bob.de 60 A 192.0.2.1", "b.bob.de 60 A 192.0.2.1"])
     (ann, cy, dan) = (customer("ann"), customer("cy"), customer("dan"))
-    scene = shortened(leave_out: ["dan.de"])
+    scene = website_move(leave_out: ["dan.de"]).shortened()
     expect scene.stragglers() == []
 
     scene.save(bob, ["a.bob.de 60 A 192.0.2.1"])
@@ -67,7 +59,7 @@ test "stragglers are skipped or unlisted records, and each domain's are listed i
 test "a domain is blocked by the earliest unfinished move that holds one of its stragglers" {
   with_server(() => {
     ann = customer("ann")
-    scene = shortened()
+    scene = website_move().shortened()
     scene.save(ann, ["a.ann.de 60 A 192.0.2.1,192.0.2.3", "b.ann.de 60 A 192.0.2.1,192.0.2.2"])
     others = [2, 3].map(n => path_of(scenes.upload(scene.ada, [("192.0.2.{n}", "198.51.100.{n}")])))
     for path in others {
@@ -87,7 +79,7 @@ test "a domain is blocked by the earliest unfinished move that holds one of its 
 test "an edited policy is taken, and moved with all that its customer saved" {
   with_server(() => {
     ann = customer("ann", ["ann.de 3600 TXT v=spf1 ip4:192.0.2.1 -all"])
-    scene = shortened()
+    scene = website_move().shortened()
     scene.wait_until(1_000)
     scene.save(ann, ["ann.de 7200 TXT v=spf1 ip4:192.0.2.1 -all,verify=abc"])
     expect scene.show().int_at("skipped") == 1
@@ -118,7 +110,7 @@ test "an edited policy is taken, and moved with all that its customer saved" {
 test "a domain that would delay the switch is taken only if it's ready by switch_by" {
   with_server(() => {
     (ann, bob) = (customer("ann"), customer("bob"))
-    scene = shortened()
+    scene = website_move().shortened()
     scene.wait_until(80_000)
     scene.save(ann, ["shop.ann.de 86400 A 192.0.2.1", "blog.ann.de 60 A 192.0.2.1"])
     scene.save(bob, ["bob.de 3600 A 192.0.2.1"])
@@ -143,7 +135,7 @@ test "a domain that would delay the switch is taken only if it's ready by switch
 
 // Ann has replaced a wildcard, whose lifetime is two days, with shop.ann.de.
 fn with_deleted_wildcard(ann: TestClient) -> Scene {
-  scene = shortened()
+  scene = website_move().shortened()
   scene.wait_until(1_000)
   scene.save(ann, ["*.ann.de 172800 A 192.0.2.1"])
   scene.wait_until(2_000)
@@ -187,7 +179,7 @@ test "a listed ready_at is just late enough as switch_by" {
 test "a record that's gone or has moved away stays skipped, and a cancel keeps every edit" {
   with_server(() => {
     ann = customer("ann", ["a", "b", "c"].map(host => "{host}.ann.de 3600 A 192.0.2.1"))
-    scene = shortened()
+    scene = website_move().shortened()
     scene.delete(ann, "a.ann.de", "A")
     saved: List<Text> = ["b.ann.de 600 A 203.0.113.9", "c.ann.de 600 A 192.0.2.1,203.0.113.9"]
     scene.save(ann, saved)
@@ -206,7 +198,7 @@ test "a blocked domain is taken once the other move ends, and a left-out one nev
   with_server(() => {
     (ann, bob) = (customer("ann"), customer("bob", ["bob.de 3600 A 192.0.2.1"]))
     serial = serial_of(bob)
-    scene = shortened(leave_out: ["bob.de"])
+    scene = website_move(leave_out: ["bob.de"]).shortened()
     scene.save(ann, ["x.ann.de 300 A 192.0.2.1,192.0.2.2", "y.ann.de 300 A 192.0.2.1"])
     second = scenes.upload(scene.ada, [("192.0.2.2", "198.51.100.2")])
     expect scene.stragglers() == [("ann.de", 2, none)]
@@ -224,7 +216,7 @@ test "a blocked domain is taken once the other move ends, and a left-out one nev
 
 test "both fields may be left out, and a bad one is named" {
   with_server(() => {
-    scene = shortened()
+    scene = website_move().shortened()
     for body in ["", `{}`, `{"switch_by":null}`] { expect scene.catch_up(body).status() == 200 }
     for value in [`"saturday"`, `""`, `1800000000`, `"2027-03-06"`] {
       reply = scene.catch_up("\{\"switch_by\":{value}}")
@@ -243,7 +235,7 @@ test "both fields may be left out, and a bad one is named" {
 test "a switch_by that has passed doesn't keep out what delays nothing" {
   with_server(() => {
     ann = customer("ann")
-    scene = shortened()
+    scene = website_move().shortened()
     scene.save(ann, ["ann.de 3600 A 192.0.2.1"])
     expect scene.catch_up_by(-1).int_at("taken") == 1
   })
@@ -251,7 +243,7 @@ test "a switch_by that has passed doesn't keep out what delays nothing" {
 
 test "up to 1,000 of the longest names are excepted, for one call" {
   with_server(() => {
-    scene = shortened()
+    scene = website_move().shortened()
     name = "{"a".repeat(63)}.".repeat(3) + "{"a".repeat(58)}.de"
     line = "{name} 60 A 192.0.2.1"
     expect scenes.register(scene.ada, name, scenes.sign_up("ann").1, [line]).status() == 201
@@ -266,7 +258,7 @@ test "a catch-up that would make its move too large is refused, until a domain i
   set_time_limit(5m)
   with_server(() => {
     ann = customer("ann")
-    scene = shortened()
+    scene = website_move().shortened()
     bob = customer("bob", List.filled_by(9_999, i => "{i}.bob.de 3600 A 192.0.2.1"))
     scene.save(ann, ["ann.de 3600 A 192.0.2.1"])
     refused = scene.catch_up()
@@ -293,7 +285,7 @@ test "a catch-up that would make its move too large is refused, until a domain i
 test "an operator catches up a planned move, and each catch-up finds aliases and warnings afresh" {
   with_server(() => {
     ann = customer("ann")
-    scene = uploaded()
+    scene = website_move()
     otto = add_operator(scene.ada, "otto")
     scene.save(ann, [
       "shop.ann.de 3600 A 192.0.2.1",
@@ -325,7 +317,7 @@ test "an operator catches up a planned move, and each catch-up finds aliases and
 test "an alias that a catch-up finds adds no wait" {
   with_server(() => {
     ann = customer("ann")
-    scene = shortened()
+    scene = website_move().shortened()
     scene.save(ann, ["www.ann.de 172800 A 192.0.2.1"])
     scene.delete(ann, "www.ann.de", "A")
     scene.save(ann, ["www.ann.de 3600 CNAME web.host.de"])
@@ -342,7 +334,7 @@ test "an alias that a catch-up drops leaves its domain's wait" {
   with_server(() => {
     ann = customer("ann", ["old.ann.de 172800 A 192.0.2.1", "www.ann.de 60 CNAME web.host.de"])
     _ = ann.delete("/domains/ann.de/records/old.ann.de/A")
-    scene = shortened()
+    scene = website_move().shortened()
     scene.delete(ann, "www.ann.de", "CNAME")
     reply = scene.catch_up()
     expect reply.int_at("aliases") == 0 and scene.seconds_at(reply, "earliest_switch") == 172_800
@@ -357,7 +349,7 @@ test "aliases lead only to held records, and a left-out domain gets none and no 
       "b.ann.de 60 CNAME ann.de",
     ])
     bob = customer("bob", ["bob.de 60 A 192.0.2.1"])
-    scene = shortened(leave_out: ["bob.de"])
+    scene = website_move(leave_out: ["bob.de"]).shortened()
     scene.save(bob, ["via.bob.de 60 CNAME web.host.de", "bob.de 60 TXT v=spf1 ip4:192.0.2.0/24"])
     scene.save(ann, [
       "ann.de 60 A 192.0.2.1",
@@ -387,7 +379,7 @@ test "a warning found afresh names the first uploaded change that its policy now
 test "a policy that a catch-up doesn't take is judged as it's stored" {
   with_server(() => {
     ann = customer("ann", ["ann.de 3600 TXT v=spf1 ip4:192.0.2.0/24 -all"])
-    scene = shortened()
+    scene = website_move().shortened()
     expect scene.show().int_at("warnings") == 1
 
     policy = "v=spf1 ip4:192.0.2.0/24 ip4:192.0.2.1 -all"

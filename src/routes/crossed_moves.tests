@@ -1,17 +1,13 @@
 import server/scenarios { Reply, TestClient, kill, start }
-import ../move_scenes { Scene, now, refusal }
-import ../scenes {
-  add_customer, administrator, path_of, plan, publish, upload, upload_without, with_server,
-}
+import ../move_scenes { Scene, now, refusal, uploaded }
+import ../scenes { add_customer, administrator, path_of, upload, with_server }
 
 with scenarios
 
-// A move from Ann's address to Bob's.
-fn uploaded(ada: TestClient) -> Scene {
-  _ = add_customer(ada, "ann", ["ann.de 300 A 192.0.2.1"])
-  _ = add_customer(ada, "bob", ["bob.de 300 A 198.51.100.1"])
-  publish(ada)
-  Scene { ada, path: plan(ada), began: now() }
+// `uploaded` then moves Ann's address to Bob's.
+fn add_ann_and_bob(ada: TestClient) -> (TestClient, TestClient) {
+  ann = add_customer(ada, "ann", ["ann.de 300 A 192.0.2.1"])
+  (ann, add_customer(ada, "bob", ["bob.de 300 A 198.51.100.1"]))
 }
 
 // The path of the move that the upload was refused for crossing.
@@ -24,7 +20,8 @@ test "an upload that crosses a move is refused, whatever it leaves out, and stor
   is_shortened = each(false, true)
   with_server(() => {
     ada = administrator()
-    scene = uploaded(ada)
+    _ = add_ann_and_bob(ada)
+    scene = uploaded()
     if is_shortened {
       expect scene.commit("shorten") == "shortened"
       kill()
@@ -33,7 +30,7 @@ test "an upload that crosses a move is refused, whatever it leaves out, and stor
 
     onward: [(Str, Str)] = [("198.51.100.1", "198.51.100.2")]
     expect crossed(upload(ada, [("198.51.100.1", "192.0.2.1")])) == scene.path
-    expect crossed(upload_without(ada, ["bob.de"], onward)) == scene.path
+    expect crossed(upload(ada, onward, leave_out: ["bob.de"])) == scene.path
     expect crossed(upload(ada, [("192.0.2.2", "192.0.2.1")])) == scene.path
     expect crossed(upload(ada, [("192.0.2.3", "192.0.2.4"), ("192.0.2.2", "::ffff:192.0.2.1")]))
       == scene.path
@@ -48,7 +45,8 @@ test "an upload that crosses a move is refused, whatever it leaves out, and stor
 test "an upload that crosses several moves names the earliest that has a switch ahead" {
   with_server(() => {
     ada = administrator()
-    first = uploaded(ada)
+    _ = add_ann_and_bob(ada)
+    first = uploaded()
     expect first.commit("shorten") == "shortened"
     second = Scene { ..first, path: path_of(upload(ada, [("192.0.2.2", "198.51.100.1")])) }
     onward: [(Str, Str)] = [("198.51.100.1", "198.51.100.2")]
@@ -69,7 +67,8 @@ test "an upload that crosses several moves names the earliest that has a switch 
 test "the way back opens at the restore, and also moves what had the new address all along" {
   with_server(() => {
     ada = administrator()
-    there = uploaded(ada)
+    (ann, bob) = add_ann_and_bob(ada)
+    there = uploaded()
     expect there.commit("shorten") == "shortened" and there.commit("switch") == "switched"
     opposite: [(Str, Str)] = [("198.51.100.1", "192.0.2.1")]
     expect refusal(upload(ada, opposite)) == "409 overlap"
@@ -80,17 +79,15 @@ test "the way back opens at the restore, and also moves what had the new address
     back = Scene { ..there, path: path_of(reply) }
     expect back.commit("shorten") == "shortened" and back.commit("switch") == "switched"
     expect back.commit("restore") == "restored"
-    for name in ["ann", "bob"] {
-      expect scenes.shown(scenes.log_in(name)) == ["{name}.de 300 A 192.0.2.1"]
-    }
+    expect scenes.shown(ann) == ["ann.de 300 A 192.0.2.1"]
+    expect scenes.shown(bob) == ["bob.de 300 A 192.0.2.1"]
   })
 }
 
 test "two addresses are swapped through a third, one move after another" {
   with_server(() => {
     ada = administrator()
-    ann = add_customer(ada, "ann", ["ann.de 300 A 192.0.2.1"])
-    bob = add_customer(ada, "bob", ["bob.de 300 A 198.51.100.1"])
+    (ann, bob) = add_ann_and_bob(ada)
     (a, b, spare) = ("192.0.2.1", "198.51.100.1", "203.0.113.1")
     for (from, to) in [(a, spare), (b, a), (spare, b)] {
       expect scenes.status_of(ada, to) == "free"

@@ -1,8 +1,7 @@
 import time
 import server/scenarios
 import ../scenes {
-  add_customer, add_operator, administrator, path_of, plan, publish, status_of, upload_without,
-  with_server,
+  add_customer, add_operator, administrator, path_of, plan, publish, status_of, with_server,
 }
 
 with scenarios
@@ -145,7 +144,7 @@ test "a domain that makes a move too large is left out, and moved afterward" {
     expect refused.json_at("largest")
       == `[{"domain":"bob.de","records":10000},{"domain":"ann.de","records":1}]`
 
-    first = upload_without(ada, ["BOB.de.", "bob.de"])
+    first = scenes.upload(ada, leave_out: ["BOB.de.", "bob.de"])
     expect first.status() == 201 and first.int_at("records") == 1
     expect first.json_at("left_out") == `["bob.de"]`
     expect first.json_at("earliest_retirement") == "null"
@@ -170,12 +169,12 @@ test "aliases are followed through a left-out domain, and one that's inside it i
     _ = scenes.register(ada, "in.bob.de", scenes.sign_up("ina").1, ["in.bob.de 300 A 192.0.2.1"])
     publish(ada)
     for unknown in ["none.de", "via.bob.de", "not a name", ""] {
-      refused = upload_without(ada, ["bob.de", unknown])
+      refused = scenes.upload(ada, leave_out: ["bob.de", unknown])
       expect refused.status() == 400 and refused.text_at("field") == "leave_out[1]"
     }
 
     expect ada.get("/moves").int_at("items.size") == 0
-    move = path_of(upload_without(ada, ["bob.de"]))
+    move = path_of(scenes.upload(ada, leave_out: ["bob.de"]))
     expect column(ada.get("{move}/records"), "name") == ["ann.de", "in.bob.de"]
     expect column(ada.get("{move}/aliases"), "name") == ["www.ann.de"]
     for action in ["shorten", "switch"] { expect ada.post("{move}/{action}", "").status() == 200 }
@@ -187,8 +186,9 @@ test "up to 1,000 domains are left out, and they're shown in order" {
     ada = administrator()
     for name in ["bob", "ann"] { _ = add_customer(ada, name, []) }
     names = List.filled<Text>(999, "bob.de") + ["ann.de"]
-    expect ada.get(path_of(upload_without(ada, names))).json_at("left_out") == `["ann.de","bob.de"]`
-    expect upload_without(ada, names + ["ann.de"]).status() == 400
+    expect ada.get(path_of(scenes.upload(ada, leave_out: names))).json_at("left_out")
+      == `["ann.de","bob.de"]`
+    expect scenes.upload(ada, leave_out: names + ["ann.de"]).status() == 400
   })
 }
 
@@ -223,7 +223,7 @@ test "whatever a customer does to hold up a move, it goes ahead once their domai
     }
 
     add_obstacle(ada, obstacle)
-    reply = upload_without(ada, if is_left_out { ["bob.de"] } else { [] })
+    reply = scenes.upload(ada, leave_out: if is_left_out { ["bob.de"] } else { [] })
     goes_ahead = reply.status() == 201
       and ada.post("{path_of(reply)}/shorten", "").status() == 200
       and ada.post("{path_of(reply)}/switch", "").status() == 200

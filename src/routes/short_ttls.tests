@@ -1,6 +1,6 @@
 import server/scenarios { Reply, TestClient, kill, move_clock, start }
-import ../move_scenes { Scene, counts, now, refusal, serial_of }
-import ../scenes { add_customer, add_operator, administrator, path_of, publish, with_server }
+import ../move_scenes { Scene, counts, refusal, serial_of, uploaded }
+import ../scenes { add_customer, add_operator, administrator, publish, with_server }
 
 with scenarios
 
@@ -23,20 +23,6 @@ fn with_lifetimes(web: Int, a: Int, b: Int, address: Str = "192.0.2.1") -> List<
   ["web.host.de {web} A {address}", "a.ann.de {a} A {address}", "b.ann.de {b} A {address}"]
 }
 
-fn uploaded(leave_out: List<Text> = []) -> Scene {
-  ada = administrator()
-  publish(ada)
-  plan = `"short_ttl":3600,"changes":[{"from":"192.0.2.1","to":"198.51.100.1"}]`
-  reply = ada.post("/moves", "\{{plan},\"leave_out\":{json.encode(leave_out)}}")
-  Scene { ada, path: path_of(reply), began: now() }
-}
-
-fn shortened(leave_out: List<Text> = []) -> Scene {
-  scene = uploaded(leave_out)
-  expect scene.commit("shorten") == "shortened"
-  Scene { ..scene, began: now() }
-}
-
 // This publishes nothing.
 fn Scene.lower_as(self, caller: TestClient, short_ttl: Int) -> Reply {
   caller.put("{@path}/short-ttl", json.object().put("short_ttl", short_ttl).finish())
@@ -48,14 +34,10 @@ fn Scene.lower(self, short_ttl: Int) -> Reply {
   reply
 }
 
-fn Scene.forecast(self, reply: Reply) -> (Int?, Int?) {
-  (@seconds_at(reply, "earliest_switch"), @seconds_at(reply, "earliest_retirement"))
-}
-
 test "a shortened move's records get the lower lifetime, and the time that it has waited counts" {
   with_server(() => {
     customers = Customers()
-    scene = shortened()
+    scene = uploaded(short_ttl: 3_600).shortened()
     (before, (host, ann)) = (scene.show(), customers.serials())
     expect scene.forecast(before) == (86_400, 90_000)
 
@@ -91,7 +73,7 @@ test "a shortened move's records get the lower lifetime, and the time that it ha
 test "it may be lowered again and again, and a cancel still puts the first lifetimes back" {
   with_server(() => {
     customers = Customers()
-    scene = shortened()
+    scene = uploaded(short_ttl: 3_600).shortened()
     (host, ann) = customers.serials()
     for second in [1_000, 2_000] {
       scene.wait_until(second)
@@ -116,7 +98,7 @@ test "it may be lowered again and again, and a cancel still puts the first lifet
 test "an operator lowers it only in a planned move, where no record is written" {
   with_server(() => {
     customers = Customers()
-    scene = uploaded()
+    scene = uploaded(short_ttl: 3_600)
     (otto, serials) = (add_operator(scene.ada, "otto"), customers.serials())
     expect scene.lower_as(customers.ann, 60).status() == 403
     reply = scene.lower_as(otto, 60)
@@ -134,7 +116,7 @@ test "an operator lowers it only in a planned move, where no record is written" 
 test "a bad value, an unknown move and a switched one are refused, and nothing changes" {
   with_server(() => {
     customers = Customers()
-    scene = shortened()
+    scene = uploaded(short_ttl: 3_600).shortened()
     serials = customers.serials()
     scene.wait_until(1_000)
     values = ["3601", "-1", `"soon"`, `"60"`, "1.5", "null", "99999999999999999999"]
@@ -160,7 +142,7 @@ test "it writes no alias, left-out domain or straggler, and a later catch-up use
   with_server(() => {
     customers = Customers(["www.ann.de 7200 CNAME web.host.de"])
     bob = add_customer(administrator(), "bob", ["bob.de 7200 A 192.0.2.1"])
-    scene = shortened(leave_out: ["bob.de"])
+    scene = uploaded(leave_out: ["bob.de"], short_ttl: 3_600).shortened()
     scene.wait_until(500)
     others: List<Text> = ["shop.ann.de 300 A 192.0.2.1", "www.ann.de 7200 CNAME web.host.de."]
     scene.save(customers.ann, others[..1])
@@ -181,7 +163,7 @@ test "it writes no alias, left-out domain or straggler, and a later catch-up use
 test "an edited or deleted record stays skipped, and no alias or warning is found afresh" {
   with_server(() => {
     customers = Customers(["ann.de 60 TXT v=spf1 ip4:192.0.2.0/24"])
-    scene = shortened()
+    scene = uploaded(short_ttl: 3_600).shortened()
     saved: List<Text> = ["a.ann.de 600 A 192.0.2.1", "www.ann.de 600 CNAME web.host.de."]
     scene.save(customers.ann, saved)
     scene.delete(customers.ann, "b.ann.de", "A")
@@ -198,7 +180,7 @@ test "an edited or deleted record stays skipped, and no alias or warning is foun
 test "the switch is delayed only if the earlier short lifetime would outlast it" {
   with_server(() => {
     _ = Customers()
-    scene = shortened()
+    scene = uploaded(short_ttl: 3_600).shortened()
     (lowered_at, switch_at) = each((82_799, 86_400), (85_800, 89_400), (100_000, 103_600))
     scene.wait_until(lowered_at)
     expect scene.forecast(scene.lower(60)) == (switch_at, switch_at + 60)
@@ -212,7 +194,7 @@ test "the switch is delayed only if the earlier short lifetime would outlast it"
 test "the earlier short lifetime runs out only once the lower one is published" {
   with_server(() => {
     _ = Customers()
-    scene = shortened()
+    scene = uploaded(short_ttl: 3_600).shortened()
     expect scene.forecast(scene.lower_as(scene.ada, 60)) == (86_400, 86_460)
     scene.wait_until(90_000)
     expect scene.commit("switch") == "too_early"  // This publishes it at last.
@@ -228,7 +210,7 @@ test "a host that was deleted before the upload is waited for if it's over the n
     ])
 
     expect ann.delete("/domains/ann.de/records/*.ann.de/A").status() == 204
-    scene = shortened()
+    scene = uploaded(short_ttl: 3_600).shortened()
     expect scene.forecast(scene.lower(3_000)) == (0, 3_000)
     expect scene.forecast(scene.lower(2_999)) == (3_000, 3_030)
     expect scene.commit("switch") == "too_early"
@@ -241,7 +223,7 @@ test "a shorten and four lowerings leave a customer all of their 50,000, and are
     pool = "pool.ann.de 86400 A " + List.filled_by(100, i => "203.0.113.{i + 1}").join(",")
     lines = List.filled_by(10_000, i => "h{i + 1}.ann.de 86400 A 192.0.2.1") + [pool]
     ann = add_customer(administrator(), "ann", lines)
-    scene = shortened()
+    scene = uploaded(short_ttl: 3_600).shortened()
     for short_ttl in [1800, 900, 600, 300] { expect scene.lower(short_ttl).status() == 200 }
 
     // These are published together, since each export of this zone is slow.

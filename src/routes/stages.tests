@@ -1,40 +1,35 @@
-import time
-import server/scenarios { TestClient, checkpoint, kill, move_clock, start }
+import server/scenarios { kill, move_clock, start }
+import ../move_scenes { Scene, now }
 import ../scenes {
-  add_customer, add_operator, administrator, plan, publish, put, shown, status_of, with_server,
+  add_customer, add_operator, administrator, commit_stage, plan, publish, put, shown, status_of,
+  with_server,
 }
 
 with scenarios
 
 const website = "ann.de 3600 A 192.0.2.1"
 
-// Returns the stage that the move reached, or else the error's code.
-fn send(client: TestClient, move: Str, action: Str) -> Text {
-  reply = client.post("{move}/{action}", "")
-  reply.text_at(if reply.status() == 200 { "stage" } else { "error" })
-}
-
 test "a move shortens, switches and restores, and then the old address is free" {
   with_server(() => {
     ada = administrator()
     ann = add_customer(ada, "ann", [website])
     move = plan(ada)
-    expect send(ada, move, "shorten") == "shortened"
+    expect commit_stage(ada, move, "shorten") == "shortened"
     expect shown(ann) == ["ann.de 300 A 192.0.2.1"]
     publish(ada)
 
     kill()
     start([])
     move_clock(59m)
-    expect send(ada, move, "switch") == "too_early"
+    expect commit_stage(ada, move, "switch") == "too_early"
     move_clock(1m)
-    expect send(ada, move, "switch") == "switched"
+    expect commit_stage(ada, move, "switch") == "switched"
     expect shown(ann) == ["ann.de 300 A 198.51.100.1"]
     publish(ada)
 
     move_clock(4m)
     expect status_of(ada, "192.0.2.1") == "remembered"
-    expect send(ada, move, "restore") == "restored"
+    expect commit_stage(ada, move, "restore") == "restored"
     expect ada.get("/zones/ann.de").contains("ann.de. 3600 IN A 198.51.100.1")
     move_clock(1m)
     expect status_of(ada, "192.0.2.1") == "free"
@@ -47,10 +42,10 @@ test "the wait for a switch doesn't start until the short lifetimes are publishe
     _ = add_customer(ada, "ann", [website])
     move = plan(ada)
     stale_serial = ada.get("/zones").int_at("items.0.serial")
-    _ = send(ada, move, "shorten")
+    _ = commit_stage(ada, move, "shorten")
     expect scenes.confirm(ada, "ann.de", stale_serial).status() == 204
     move_clock(48h)
-    expect send(ada, move, "switch") == "too_early"
+    expect commit_stage(ada, move, "switch") == "too_early"
   })
 }
 
@@ -60,11 +55,11 @@ test "a switch also waits for a lifetime that the customer had just shortened" {
     ann = add_customer(ada, "ann", [website])
     _ = put(ann, "ann.de 60 A 192.0.2.1")
     move = plan(ada)
-    _ = send(ada, move, "shorten")
+    _ = commit_stage(ada, move, "shorten")
     expect shown(ann) == ["ann.de 60 A 192.0.2.1"]
     publish(ada)
     move_clock(59m)
-    expect send(ada, move, "switch") == "too_early"
+    expect commit_stage(ada, move, "switch") == "too_early"
   })
 }
 
@@ -76,19 +71,13 @@ test "a switch also waits for an earlier version that named no single address" {
     ann = add_customer(ada, "ann", ["ann.de 3600 TXT v=spf1 ip4:192.0.2.0/24 -all"])
     _ = put(ann, "ann.de 60 TXT v=spf1 ip4:192.0.2.1 -all")
     move = plan(ada)
-    _ = send(ada, move, "shorten")
+    _ = commit_stage(ada, move, "shorten")
     publish(ada)
     move_clock(59m)
-    expect send(ada, move, "switch") == "too_early"
+    expect commit_stage(ada, move, "switch") == "too_early"
     move_clock(1m)
-    expect send(ada, move, "switch") == "switched"
+    expect commit_stage(ada, move, "switch") == "switched"
   })
-}
-
-// Whether the move forecasts this time, to the second. Each request takes a little time.
-fn forecasts(client: TestClient, move: Str, field: Str, wanted: Moment) -> Bool {
-  shown_time = time.parse(client.get(move).text_at(field)) else return false
-  wanted - 500ms < shown_time < wanted + 500ms
 }
 
 test "a switch waits for a wildcard that was deleted before the upload" {
@@ -99,19 +88,19 @@ test "a switch waits for a wildcard that was deleted before the upload" {
     _ = put(ann, "shop.ann.de 300 A 192.0.2.1")
     expect ann.delete("/domains/ann.de/records/*.ann.de/A").status() == 204
     publish(ada)
-    confirmed = Moment.from_ms(checkpoint().at)
+    confirmed = now()
     move_clock(1h)
     move = plan(ada)
-    _ = send(ada, move, "shorten")
-    expect forecasts(ada, move, "earliest_switch", confirmed + 86_400s)
-    expect forecasts(ada, move, "earliest_retirement", confirmed + 86_700s)
+    _ = commit_stage(ada, move, "shorten")
+    scene = Scene { ada, path: move, began: confirmed }
+    expect scene.forecast(scene.show()) == (86_400, 86_700)
 
     kill()
     start([])
-    move_clock(confirmed + 86_399s - Moment.from_ms(checkpoint().at))
-    expect send(ada, move, "switch") == "too_early"
+    scene.wait_until(86_399)
+    expect commit_stage(ada, move, "switch") == "too_early"
     move_clock(2s)
-    expect send(ada, move, "switch") == "switched"
+    expect commit_stage(ada, move, "switch") == "switched"
   })
 }
 
@@ -129,14 +118,14 @@ test "a switch waits for a deleted record only if the move lists something in it
     shortened = ada.post("{move}/shorten", "")
     expect shortened.int_at("records") == 1
     expect shortened.int_at("aliases") == if has_alias { 1 } else { 0 }
-    expect send(ada, move, "switch") == if has_alias { "too_early" } else { "switched" }
+    expect commit_stage(ada, move, "switch") == if has_alias { "too_early" } else { "switched" }
     publish(ada)
 
     move_clock(86_399s)
     if has_alias {
-      expect send(ada, move, "switch") == "too_early"
+      expect commit_stage(ada, move, "switch") == "too_early"
       move_clock(2s)
-      expect send(ada, move, "switch") == "switched"
+      expect commit_stage(ada, move, "switch") == "switched"
     } else {
       expect status_of(ada, "192.0.2.1") == "remembered"
       move_clock(2s)
@@ -154,7 +143,7 @@ test "only an administrator commits the stages, in order and once each" {
     for next in actions {
       expect otto.post("{move}/{next}", "").status() == 403
       for other in actions {
-        if other != next { expect send(ada, move, other) == "wrong_stage" }
+        if other != next { expect commit_stage(ada, move, other) == "wrong_stage" }
       }
 
       expect ada.post("{move}/{next}", "").status() == 200
@@ -175,7 +164,7 @@ test "a customer's edit before any stage is kept, while the other records move" 
         _ = ann.delete("/domains/ann.de/records/gone.ann.de/A")
       }
 
-      _ = send(ada, move, action)
+      _ = commit_stage(ada, move, action)
       publish(ada)
       move_clock(1h)
     }
@@ -195,7 +184,7 @@ test "a save after the restore isn't skipped or a straggler, but puts its addres
     publish(ada)
     move = plan(ada)
     for action in ["shorten", "switch", "restore"] {
-      _ = send(ada, move, action)
+      _ = commit_stage(ada, move, action)
       publish(ada)
     }
 
@@ -229,7 +218,7 @@ test "an operator takes back an upload, which frees its records for another" {
   with_server(() => {
     otto = add_operator(administrator(), "otto")
     _ = add_customer(otto, "ann", [website])
-    expect send(otto, plan(otto), "cancel") == "canceled"
+    expect commit_stage(otto, plan(otto), "cancel") == "canceled"
     expect otto.get(plan(otto)).int_at("records") == 1
   })
 }
@@ -239,14 +228,14 @@ test "an administrator cancels a shortened move, which puts back its held record
     ada = administrator()
     ann = add_customer(ada, "ann", [website, "www.ann.de 3600 A 192.0.2.1"])
     move = plan(ada)
-    _ = send(ada, move, "shorten")
+    _ = commit_stage(ada, move, "shorten")
 
     // She asks for the lifetime that it happens to have.
     _ = put(ann, "www.ann.de 300 A 192.0.2.1")
     expect add_operator(ada, "otto").post("{move}/cancel", "").status() == 403
-    expect send(ada, move, "cancel") == "canceled"
+    expect commit_stage(ada, move, "cancel") == "canceled"
     expect shown(ann) == [website, "www.ann.de 300 A 192.0.2.1"]
-    expect send(ada, move, "switch") == "wrong_stage"
+    expect commit_stage(ada, move, "switch") == "wrong_stage"
   })
 }
 
@@ -254,7 +243,7 @@ test "a switched move can't be canceled" {
   with_server(() => {
     ada = administrator()
     move = plan(ada)
-    for action in ["shorten", "switch"] { _ = send(ada, move, action) }
-    expect send(ada, move, "cancel") == "wrong_stage"
+    for action in ["shorten", "switch"] { _ = commit_stage(ada, move, action) }
+    expect commit_stage(ada, move, "cancel") == "wrong_stage"
   })
 }

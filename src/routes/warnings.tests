@@ -39,7 +39,7 @@ test "a warning has the first change that fails, and a left-out domain gets none
     changes: [(Str, Str)] = [("2001:db8:1::25", "2001:db8:2::25"), ("192.0.2.1", "198.51.100.1")]
     expect ada.get("{path_of(scenes.upload(ada, changes))}/warnings").json_at("items")
       == `[{"domain":"a.de","name":"a.de","from":"2001:db8:1::25","to":"2001:db8:2::25"}]`
-    expect scenes.upload_without(ada, ["a.de"], changes).int_at("warnings") == 0
+    expect scenes.upload(ada, changes, leave_out: ["a.de"]).int_at("warnings") == 0
   })
 }
 
