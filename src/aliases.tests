@@ -3,13 +3,12 @@ import tasks
 import ./domains
 import ./lookups { PlainRecord, leads_to_moved }
 import ./records { Kind }
+import ./sample_states { with_domains }
 import ./samples { pick, record_set }
-import ./state { Domain }
 
 // The names of the aliases that lead to `target`. Each record is a name, a type and a value.
 fn found_among(target: Name, records: [(Name, Kind, Text)]) -> List<Name> {
-  var state = State {}
-  state.domains.put("a.de", Domain { owner: "ann", serial: 0 })
+  var state = with_domains(["a.de"])
   for (name, kind, value) in records {
     set = record_set(kind, 60, [value])
     domains.put_record(edit state, RecordKey("a.de", name, kind), set, Moment.epoch())
@@ -77,11 +76,9 @@ fn random_record(edit rng: Rng) -> (RecordKey, List<Text>, List<Text>) {
 
 // Returns how many aliases there were.
 fn compare_with_lookups(seed: Int) -> Size {
-  var rng = random.new(seed), state = State {}, plain = Map<RecordKey, PlainRecord>()
-  for name in some_domains {
-    state.domains.put(Name(name), Domain { owner: "ann", serial: 0 })
-  }
-
+  var rng = random.new(seed)
+  var state = with_domains(some_domains)
+  var plain = Map<RecordKey, PlainRecord>()
   for _ in 0..rng.below(16) {
     (key, values, targets) = random_record(edit rng)
     domains.put_record(
@@ -175,8 +172,7 @@ test "the search takes at most a second for each megabyte stored, whatever the r
   limits = tasks.Limits { cpu: :total(1us * bytes) }
   var alias_count = 0
   for seed in 0..60 {
-    var rng = random.new(seed), state = State {}
-    state.domains.put("a.de", Domain { owner: "ann", serial: 0 })
+    var rng = random.new(seed), state = with_domains(["a.de"])
     moved = crowd(edit state, edit rng, bytes)
     alias_count += tasks.isolated(limits, () => leading_to(state, moved).size)
   }
@@ -208,11 +204,7 @@ fn add_aliases(edit state: State, edit rng: Rng, count: Size, link_count: Size) 
 
 test "a left-out alias takes little time, and no memory unless another points to it" {
   set_time_limit(120s)
-  var rng = random.new(each(0..40)), state = State {}
-  for name in ["a.de", "b.de"] {
-    state.domains.put(Name("{name}"), Domain { owner: "ann", serial: 0 })
-  }
-
+  var rng = random.new(each(0..40)), state = with_domains(["a.de", "b.de"])
   moved = [RecordKey("a.de", "*.a.de", :a), RecordKey("a.de", "*.a.de", :aaaa)]
   (count, link_count) = (2_000, one_of(edit rng, [0, 1, 100]))
   add_aliases(edit state, edit rng, count, link_count)

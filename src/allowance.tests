@@ -8,9 +8,10 @@ import ./names { Name }
 import ./planner
 import ./plans { Move, Stage }
 import ./records { RecordSet }
+import ./sample_states { with_domains }
 import ./samples { mapping }
 import ./stages
-import ./state { Domain, RecordKey, State }
+import ./state { RecordKey, State }
 
 const allowance = 50_000
 
@@ -22,7 +23,7 @@ const address_counts = [0, 1, 2_499, 5_000]
 data Entry { addresses: Int, ttl: Int, ends_at: Moment? = none }
 
 type Run {
-  state: State = State {},
+  state: State,
   now: Moment = Moment.epoch(),
   ledger: List<Entry> = [],
   move_id: Text? = none,
@@ -94,8 +95,7 @@ fn Run.go_on_with_move(edit self, edit rng: Rng) -> Text {
 
 test "an edit is refused just when the customer's own would pass 50,000, whatever moves write" {
   set_time_limit(5m)
-  var run = Run {}, rng = random.new(0)
-  run.state.domains.put("ann.de", Domain { owner: "ann", serial: 0 })
+  var run = Run { state: with_domains(["ann.de"]) }, rng = random.new(0)
   for _ in 0..1_000 {
     match rng.below(20) {
       0..=1 => for _ in 0..rng.below(40) { run.edit_record(edit rng) }

@@ -1,26 +1,13 @@
 import tasks
-import ./domains
 import ./plans { Move }
-import ./samples { mapping, record_set }
-import ./state { Domain }
+import ./sample_states { add_long_named_records, save_policy }
+import ./samples { mapping }
 
 const now = Moment.epoch()
 
 fn upload(edit state: State) {
   changes = mapping([("192.0.2.1", "198.51.100.1")])
   planner.plan_move(edit state, "m", Move { uploaded_at: now, short_ttl: 60 }, changes)
-}
-
-// Saves an SPF policy that counts as `bytes` bytes.
-fn save_policy(edit state: State, domain: Name, number: Int, bytes: Size, ttl: Int = 60) {
-  if not state.domains.has(domain) {
-    state.domains.put(domain, Domain { owner: "ann", serial: 0 })
-  }
-
-  key = RecordKey(domain, Name("{number.zero_pad(5)}.{domain}"), :txt)
-  set = record_set(:txt, ttl, ["v=spf1 ip4:192.0.2.1".pad_end(bytes - 32)])
-  expect key.bytes_for(set) == bytes
-  domains.write_record(edit state, key, set)
 }
 
 test "a move has up to 2 MB of records, and one that's taken again counts with its new size" {
@@ -41,20 +28,11 @@ test "a move has up to 2 MB of records, and one that's taken again counts with i
   expect catch_up(edit state, "m", none, excepted, now) == 1
 }
 
-// These records' keys alone take 35 MB.
 test "a refusal counts every straggler without holding them all in memory" {
   set_time_limit(120s)
   var state = State {}
   upload(edit state)
-  set = record_set(:a, 60, ["192.0.2.1"])
-  for number in 10..30 {
-    domain = Name("{"a".repeat(63)}.".repeat(3) + "{"a".repeat(51)}{number}.de")
-    state.domains.put(domain, Domain { owner: "ann", serial: 0 })
-    for i in 0..3_500 {
-      domains.write_record(edit state, RecordKey(domain, Name("{i}.{domain}"), :a), set)
-    }
-  }
-
+  add_long_named_records(edit state)
   counts = tasks.isolated(tasks.Limits { memory: 20_000_000 }, () => {
     search = StragglerSearch(state, "m", now) else panic("the move is planned")
     _ = choose(state, search, now, Set()) catch refusal {

@@ -1,18 +1,12 @@
 import tasks
+import ./sample_states { with_domains }
 import ./samples { ip, record_set }
-import ./state { Domain }
 
 const start = Moment.epoch()
 const www = RecordKey("ann.de", "www.ann.de", :a)
 
-fn with_domain() -> State {
-  var state = State {}
-  state.domains.put("ann.de", Domain { owner: "ann", serial: 0 })
-  state
-}
-
 test "a domain holds a megabyte of records" {
-  var state = with_domain()
+  var state = with_domains(["ann.de"])
   set = record_set(:txt, 60, ["a".repeat(7_970)])  // With its name, this counts as 8,000 bytes.
   for i in 100..225 {
     put_record(edit state, RecordKey("ann.de", Name("{i}.ann.de"), :txt), set, start)
@@ -23,7 +17,7 @@ test "a domain holds a megabyte of records" {
 }
 
 test "a publication withdraws only the versions that its export had replaced" {
-  var state = with_domain()
+  var state = with_domains(["ann.de"])
   for i in 1..=3 {
     put_record(edit state, www, record_set(:a, 60, ["192.0.2.{i}"]), start)
   }
@@ -41,7 +35,7 @@ test "a publication withdraws only the versions that its export had replaced" {
 
 test "a publication clears 100,000 of a domain's forgotten addresses, and the next one goes on" {
   set_time_limit(120s)
-  var state = with_domain()
+  var state = with_domains(["ann.de"])
   set = record_set(:a, 60, List.filled_by(100, i => "192.0.2.{i}"))
   for _ in 0..=1_002 { write_record(edit state, www, set) }
   confirm_published(edit state, "ann.de", 1_002, start)
@@ -54,7 +48,7 @@ test "a publication clears 100,000 of a domain's forgotten addresses, and the ne
 
 test "edits are refused while too many addresses could be remembered" {
   set_time_limit(120s)
-  var state = with_domain()
+  var state = with_domains(["ann.de"])
   set = record_set(:a, 60, List.filled_by(100, i => "192.0.2.{i}"))
   for _ in 0..=500 { put_record(edit state, www, set, start) }
   confirm_published(edit state, "ann.de", 501, start)
@@ -67,7 +61,7 @@ test "edits are refused while too many addresses could be remembered" {
 
 test "at the limit, an edit is accepted only if forgotten versions make up for all that it adds" {
   set_time_limit(120s)
-  var state = with_domain()
+  var state = with_domains(["ann.de"])
   mail = RecordKey("ann.de", "mail.ann.de", :a)
   large = record_set(:a, 120, List.filled_by(100, i => "192.0.2.{i}"))
   small = record_set(:a, 60, ["192.0.2.1"])
@@ -86,7 +80,7 @@ test "at the limit, an edit is accepted only if forgotten versions make up for a
 }
 
 test "a replaced record that had no address counts toward that limit too" {
-  var state = with_domain()
+  var state = with_domains(["ann.de"])
   key = RecordKey("ann.de", "ann.de", :txt)
   for _ in 0..=3 {
     put_record(edit state, key, record_set(:txt, 60, ["hello"]), start)
@@ -100,7 +94,7 @@ const brief = tasks.Limits { cpu: :total(50ms) }
 
 test "an edit is brief when the domain is full of forgotten versions" {
   set_time_limit(120s)
-  var state = with_domain()
+  var state = with_domains(["ann.de"])
   set = record_set(:a, 60, ["192.0.2.1"])
   for _ in 0..=50_000 { write_record(edit state, www, set) }
   confirm_published(edit state, "ann.de", 50_001, start)
@@ -114,7 +108,7 @@ test "an edit is brief when the domain is full of forgotten versions" {
 // A domain that's nearly out of bytes, and whose old versions have `total` addresses, `each_size`
 // at a time. They're published at `start`, and the first tenth have a shorter lifetime.
 fn with_history(total: Size, each_size: Size) -> State {
-  var state = with_domain()
+  var state = with_domains(["ann.de"])
   filler = record_set(:txt, 60, ["a".repeat(7_970)])
   for i in 100..224 {
     write_record(edit state, RecordKey("ann.de", Name("{i}.ann.de"), :txt), filler)

@@ -1,9 +1,9 @@
 import ./domains
 import ./planner
 import ./plans { Move }
+import ./sample_states { with_domains }
 import ./samples { ip, mapping, record_set }
 import ./stages
-import ./state { Domain }
 
 const start = Moment.epoch()
 const www = RecordKey("ann.de", "www.ann.de", :a)
@@ -11,8 +11,7 @@ const mail = RecordKey("ann.de", "mail.ann.de", :a)
 
 // A website with a lifetime of an hour and a mail server with one of a day, in the move "m".
 fn planned() -> State {
-  var state = State {}
-  state.domains.put("ann.de", Domain { owner: "ann", serial: 0 })
+  var state = with_domains(["ann.de"])
   domains.put_record(edit state, www, record_set(:a, 3_600, ["192.0.2.1", "192.0.2.9"]), start)
   domains.put_record(edit state, mail, record_set(:a, 86_400, ["192.0.2.2"]), start)
   changes = mapping([("192.0.2.1", "198.51.100.1"), ("192.0.2.2", "198.51.100.2")])

@@ -2,23 +2,16 @@ import tasks
 import ./domains
 import ./plans { Stage }
 import ./records { RecordSet }
+import ./sample_states { add_long_named_records, save_policy, with_domains }
 import ./samples { mapping, record_set }
 import ./stages
-import ./state { Domain }
 import ./zone_file { export_zone }
 
 // Plans a move of `count` SPF policies, each of which counts as `bytes` bytes. Returns how many
 // steps that stored, and any refusal.
 fn plan_policies(count: Size, bytes: Size) -> (Size, MoveTooLarge?) {
   var state = State {}
-  state.domains.put("ann.de", Domain { owner: "ann", serial: 0 })
-  set = record_set(:txt, 60, ["v=spf1 ip4:192.0.2.1".pad_end(bytes - 32)])
-  for i in 0..count {
-    key = RecordKey("ann.de", Name("{i.zero_pad(5)}.ann.de"), :txt)
-    expect key.bytes_for(set) == bytes
-    domains.write_record(edit state, key, set)
-  }
-
+  for number in 0..count { save_policy(edit state, "ann.de", number, bytes) }
   move = Move { uploaded_at: Moment.epoch(), short_ttl: 10 }
   plan_move(edit state, "m", move, mapping([("192.0.2.1", "198.51.100.1")])) catch MoveTooLarge(e) {
     return (state.steps.size(), e)
@@ -44,12 +37,10 @@ test "a move of over 10,000 records is refused" {
 
 test "an overlap is refused before the size, up to the record that takes the move past 2 MB" {
   var state = State {}
-  state.domains.put("ann.de", Domain { owner: "ann", serial: 0 })
   overlapping = each(0, 250, 251)
-  for i in 0..252 {
-    policy = "v=spf1 ip4:192.0.2.1" + if i == overlapping { " ip4:192.0.2.2" } else { "" }
-    key = RecordKey("ann.de", Name("{i.zero_pad(5)}.ann.de"), :txt)
-    domains.write_record(edit state, key, record_set(:txt, 60, [policy.pad_end(8_000 - 32)]))
+  for number in 0..252 {
+    terms = if number == overlapping { "ip4:192.0.2.1 ip4:192.0.2.2" } else { "ip4:192.0.2.1" }
+    save_policy(edit state, "ann.de", number, 8_000, terms: terms)
   }
 
   move = Move { uploaded_at: Moment.epoch(), short_ttl: 10 }
@@ -58,19 +49,10 @@ test "an overlap is refused before the size, up to the record that takes the mov
     and (e is MoveTooLarge(_)) == (overlapping > 250)
 }
 
-// These records' keys alone take 35 MB.
 test "a refusal counts every record without holding them all in memory" {
   set_time_limit(120s)
   var state = State {}
-  set = record_set(:a, 60, ["192.0.2.1"])
-  for number in 10..30 {
-    domain = Name("{"a".repeat(63)}.".repeat(3) + "{"a".repeat(51)}{number}.de")
-    state.domains.put(domain, Domain { owner: "ann", serial: 0 })
-    for i in 0..3_500 {
-      domains.write_record(edit state, RecordKey(domain, Name("{i}.{domain}"), :a), set)
-    }
-  }
-
+  add_long_named_records(edit state)
   counts = tasks.isolated(tasks.Limits { memory: 20_000_000 }, () => {
     changes = mapping([("192.0.2.1", "198.51.100.1")])
     _ = records_to_plan(state, "m", changes, Set()) catch MoveTooLarge(refusal) {
@@ -84,8 +66,7 @@ test "a refusal counts every record without holding them all in memory" {
 }
 
 test "a quoted text that an earlier release stored is carried through a move, and exported" {
-  var state = State {}
-  state.domains.put("ann.de", Domain { owner: "ann", serial: 0 })
+  var state = with_domains(["ann.de"])
   servers = record_set(:ns, 60, ["ns.hoster.de"])
   domains.write_record(edit state, RecordKey.of_name_servers("ann.de"), servers)
   (key, quoted) = (RecordKey("ann.de", "ann.de", :txt), `"v=spf1 ip4:192.0.2.1 -all"`)

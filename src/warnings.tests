@@ -1,15 +1,14 @@
 import tasks
 import ./domains
 import ./plans { Step }
+import ./sample_states { with_domains }
 import ./samples { ip, record_set }
-import ./state { Domain }
 
 // A customer chooses their policies, so none may make an upload slow. Comparing each of these with
 // each change would take 200 million steps.
 test "the search is brief when 10,000 policies each cover 10,000 changes" {
   set_time_limit(120s)
-  var state = State {}
-  state.domains.put("a.de", Domain { owner: "ann", serial: 0 })
+  var state = with_domains(["a.de"])
   var changes = Map<Addr, Addr>()
   for i in 0..10_000 {
     host = "{i / 256}.{i % 256}"
