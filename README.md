@@ -154,7 +154,7 @@ These rules are in src/rules.stet. Nearly all are also checked before each chang
 - After the upload, only a catch-up takes records into a move, or changes its aliases and warnings. A taken record is planned as it is then, and brought to the move's stage.
 - A move's short lifetime never goes up. Lowering it in a shortened move gives the new one to each held record that had a longer one. Those keep their values and stay held, and no other record is written.
 
-\* These proofs suppose that the stored data is consistent, in the ways that `prove_consistent` lists. A new store is, and every route is proved to keep it so. Nothing checks data that was changed by other means.
+\* These proofs suppose that the stored data is consistent, in the ways that the end of `State.rules` lists. A new store is, and every route is proved to keep it so. Nothing checks data that was changed by other means.
 
 ### Proved of the functions that decide
 Each proof stops at its function. That the routes pass it the right input, and word its answer rightly, is only tested.

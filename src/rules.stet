@@ -1,7 +1,7 @@
 // The rules that every change to the stored data follows. `keeps_rule` or `guard_rule` checks one
 // before a change is saved, and `proved require` has it proved for every route. Most have both. The
-// two on roles are only checked, while the one on crossed moves and those in `prove_consistent` are
-// only proved.
+// two on roles are only checked, while the one on crossed moves and those on the data's consistency
+// are only proved.
 part of state
 
 import server/saved_state { Tx }
@@ -38,7 +38,20 @@ pub State is saved_state.Stored {
     check_stages(before, after, edit tx)
     check_wait(before, after, edit tx)
     check_old_versions(before, after, edit tx)
-    prove_consistent(before, after, tx)
+
+    // Some proofs need to know how the stored revisions and plans came about. A new store is
+    // consistent in these ways, and every route keeps it so. Don't move these to a function: this
+    // one passes the others' `proved require`s on to the routes only if it has one of its own.
+    if not tx.skips_proof {
+      proved require if before.has_sound_revisions() { after.has_sound_revisions() }
+      proved require if before.has_sound_revisions() { notices_edits(before, after) }
+      proved require if before.has_sound_plans() { after.has_sound_plans() }
+      proved require if before.has_sound_revisions()
+          and before.has_sound_plans()
+          and before.shares_no_record() {
+        after.shares_no_record()
+      }
+    }
   }
 }
 
@@ -313,21 +326,6 @@ fn check_old_versions(before: State, after: State, edit tx: Tx) {
 
   if not tx.skips_proof {
     proved require if before.has_sound_revisions() { keeps_lifetimes }
-  }
-}
-
-// Some proofs need to know how the stored revisions and plans came about. A new store is consistent
-// in these ways, and every route keeps it so. They're about all rows, so a save doesn't check them.
-fn prove_consistent(before: State, after: State, tx: Tx) {
-  if not tx.skips_proof {
-    proved require if before.has_sound_revisions() { after.has_sound_revisions() }
-    proved require if before.has_sound_revisions() { notices_edits(before, after) }
-    proved require if before.has_sound_plans() { after.has_sound_plans() }
-    proved require if before.has_sound_revisions()
-        and before.has_sound_plans()
-        and before.shares_no_record() {
-      after.shares_no_record()
-    }
   }
 }
 
