@@ -37,6 +37,13 @@ pub fn start() -> exec.Child {
   server
 }
 
+// Panics unless the server stops cleanly within the time limit.
+pub fn stop(take server: exec.Child, time_limit: Duration) {
+  if exec.stop(server, :term, time_limit) is not :exited(0) {
+    panic("the server didn't stop cleanly")
+  }
+}
+
 // Returns the administrator's client and id.
 pub fn log_in() -> (web.Client, Text) {
   url = settings.url("URL") else panic("URL isn't set")

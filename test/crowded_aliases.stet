@@ -1,7 +1,6 @@
 // Uploads a move through the built server, for a machine on which one customer has filled their
 // domain with wildcards and aliases.
-import exec
-import ./built_server { Change, Record, register, start, upload }
+import ./built_server { Change, Record, register, start, stop, upload }
 
 const machine = "192.0.2.1"
 
@@ -29,5 +28,5 @@ fn main() {
 
   move = upload(api, [Change { from: machine, to: "198.51.100.1" }])
   if (move.records, move.aliases) != (21, 1) { panic("the plan has the wrong records") }
-  if exec.stop(server, :term, 10s) is not :exited(0) { panic("the server didn't stop cleanly") }
+  stop(server, 10s)
 }

@@ -4,21 +4,15 @@ import exec
 import json { Json }
 import tasks
 import web
-import ./built_server { Change, Move, Record, catch_up, publish, register, send, start, status_of }
-
-const ttl = 2
+import ./built_server { Change, Move, Record, catch_up, publish, register, send, start, stop }
+import ./networks { add_mail_policies, machine, require_moved, ttl, upload }
 
 data Behind { records: Int }
 data Stragglers is Json { items: List<Behind> }
 data Records is Json { items: List<Record> }
 
-fn machine(network: Int, number: Int) -> Text { "10.{network}.{number / 256}.{number % 256}" }
-
-// Moves the first `count` machines of a network to the next network.
 fn shortened(api: web.Client, network: Int, count: Size) -> Move {
-  changes =
-    List.filled_by(count, i => Change { from: machine(network, i), to: machine(network + 1, i) })
-  move = built_server.upload(api, changes)
+  move = upload(api, network, count)
   send(api, "POST", "/moves/{move.id}/shorten")
   move
 }
@@ -36,16 +30,6 @@ fn add_websites(api: web.Client, customer: Str) {
       records.push(Record { name: "www{i}.{domain}", type: "CNAME", ttl, values: [host] })
     }
 
-    register(api, customer, domain, records)
-  }
-}
-
-// About the most bytes that a move may have, in records that are full of addresses.
-fn add_mail_policies(api: web.Client, customer: Str) {
-  policy = "v=spf1 " + List.filled_by(500, i => "ip4:{machine(2, i)}").join(" ")
-  for domain in ["mail1.de", "mail2.de"] {
-    records =
-      List.filled_by(130, i => Record { name: "{i}.{domain}", type: "TXT", ttl, values: [policy] })
     register(api, customer, domain, records)
   }
 }
@@ -82,7 +66,6 @@ fn main() {
     for move in [websites, mail] { send(api, "POST", "/moves/{move.id}/{action}") }
   }
 
-  statuses = List.filled_by(4, network => status_of(api, machine(network, 499)))
-  if statuses != ["free", "in_use", "free", "in_use"] { panic("the addresses are {statuses}") }
-  if exec.stop(server, :term, 10s) is not :exited(0) { panic("the server didn't stop cleanly") }
+  require_moved(api)
+  stop(server, 10s)
 }

@@ -1,9 +1,10 @@
 // Confirms the largest publication through the built server: 100,000 replaced versions, whose names
 // are as long as they can be. It fails if that route has only a request's usual memory.
-import exec
 import tasks
 import web
-import ./built_server { Change, Record, Zone, confirm, publish, register, send, start, upload }
+import ./built_server {
+  Change, Record, Zone, confirm, publish, register, send, start, stop, upload,
+}
 
 const machine = "192.0.2.1"
 const ttl = 2
@@ -36,5 +37,5 @@ fn main() {
 
   for _ in 0..50_000 / (2 * records_per_domain) { replace_each_record_twice(api) }
   confirm(api, domains.map(domain => Zone { domain, serial: published_serial + 50_000 }))
-  if exec.stop(server, :term, 60s) is not :exited(0) { panic("the server didn't stop cleanly") }
+  stop(server, 60s)
 }

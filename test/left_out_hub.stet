@@ -1,6 +1,7 @@
 // Catches a move up after one save has made 600,000 left-out aliases lead to it.
-import exec
-import ./built_server { Change, Record, catch_up, send, register, register_aliases, start, upload }
+import ./built_server {
+  Change, Record, catch_up, send, register, register_aliases, start, stop, upload,
+}
 
 fn main() {
   server = start()
@@ -14,5 +15,5 @@ fn main() {
   taken = catch_up(api, move)
   after = api.get_json<built_server.Move>("/moves/{move.id}")
   if (taken, after.records, after.aliases) != (1, 2, 0) { panic("the plan has the wrong records") }
-  if exec.stop(server, :term, 60s) is not :exited(0) { panic("the server didn't stop cleanly") }
+  stop(server, 60s)
 }

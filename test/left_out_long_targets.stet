@@ -1,6 +1,5 @@
 // Uploads a move of a wildcard, which 136,000 left-out aliases reach by a name of 122 labels.
-import exec
-import ./built_server { Change, Record, register, register_aliases, start, upload }
+import ./built_server { Change, Record, register, register_aliases, start, stop, upload }
 
 fn main() {
   server = start()
@@ -21,5 +20,5 @@ fn main() {
   move = upload(api, changes, leave_out: crowded)
   if Clock.monotonic() - began > 5s { panic("the upload took over half of its time limit") }
   if (move.records, move.aliases) != (2, 0) { panic("the plan has the wrong records") }
-  if exec.stop(server, :term, 60s) is not :exited(0) { panic("the server didn't stop cleanly") }
+  stop(server, 60s)
 }

@@ -4,7 +4,9 @@ import exec
 import json { Json }
 import tasks
 import web
-import ./built_server { Change, Move, Record, publish, register, send, start, status_of, upload }
+import ./built_server {
+  Change, Move, Record, publish, register, send, start, status_of, stop, upload,
+}
 
 const quick_ttl = 3
 
@@ -87,5 +89,5 @@ fn main() {
     if not records.has(wanted) { panic("the records are {records}") }
   }
 
-  if exec.stop(server, :term, 10s) is not :exited(0) { panic("the server didn't stop cleanly") }
+  stop(server, 10s)
 }
