@@ -4,6 +4,8 @@
 None.
 
 ## Rules that must always hold
+README.md explains the terms.
+
 1. No switch is committed while a longer lifetime that it must wait for is running, and a customer's edit alone never lengthens the wait. A catch-up never puts `earliest_switch` later than both its `switch_by` and what it was.
 2. An old address is never declared free while a known record points to it, even in a left-out domain, or could still be remembered.
 3. A customer's intervening edit is never overwritten. A move never writes a record that was saved after its upload, unless a catch-up has taken that very save.
@@ -18,31 +20,24 @@ None.
 12. Nothing that a move writes uses up a customer's allowance of edits.
 
 ## Other rules
-- An operator registers each domain for a customer, with the records that it's serving. What it served before that is unknown here. No domain or account is removed or transferred, and no password is changed.
+- No domain or account is removed or transferred, and no password is changed.
 - `ADMIN_NAME` adds its account once. A restart doesn't undo that account's demotion.
 - A, AAAA, CNAME, MX, NS, SRV, TXT and CAA records are stored. Any other is refused, so a domain that needs one, or DNSSEC, has to have it added to the export.
 - Only each record's form is checked, so a name server may refuse a zone. An export that wasn't loaded mustn't be confirmed, so a switch that waits for it is held up until the customer mends it.
 - Names are written in full, in ASCII (`xn--mller-kva.de` for müller.de). Case and a final dot don't matter.
 - An IPv4-mapped address (`::ffff:192.0.2.1`) is that IPv4 address. In an SPF policy, it keeps that form when it's moved. A mapped range (`ip6:::ffff:192.0.2.0/120`) covers IPv4 addresses, but a wider one such as `ip6:::/0` doesn't.
-- An SPF policy points to an address if it names that single address (`ip4:192.0.2.1`). It's switched with the other records, so the old machine should stop sending then. A range or a malformed term is neither counted nor changed.
+- An SPF policy is switched with the other records, so the old machine should stop sending then. A malformed term points to no address, and isn't changed.
 - For warnings, each of a record's policies is judged by itself, and only this move's switch is taken into account. A range's bits past its prefix are ignored, as in `ip4:192.0.2.1/24`.
 - A domain needs an NS record at its own name, and a CNAME can't share its name with another record.
-- Staff read every domain, but change its records only by a move.
 - A lifetime is 0 to 30 days, so that no lifetime can delay a switch for longer. A record has up to 100 values and 8,000 bytes, and a domain about 1 MB of records. A move to longer addresses may take them past that.
-- A zone's SOA record is generated, from its first name server and `hostmaster@` the domain. Its serial goes up by one for each record written, from the `serial` given at registration.
-- Confirming a serial that's older than the last confirmed one, or that doesn't exist yet, is refused. The serial to confirm is the one that `GET /zones` lists, since the SOA record's starts again from 0 after 4,294,967,295.
+- A zone's SOA record is generated, from its first name server and `hostmaster@` the domain. Its serial goes up by one for each record written, and starts again from 0 after 4,294,967,295. The one that `GET /zones` lists doesn't start again, and that's the one to confirm.
 - A publication that covers more than about 100,000 replaced records may be refused as too large, and then has to be sent in parts. Each clears about 100,000 of a domain's forgotten addresses from the store, and leaves any more to the next.
-- A customer's edit is refused if their own saves and deletes in that domain would then have replaced over 50,000 addresses that could still be remembered. A replaced record that had no address counts as one. What a move replaced counts only if a release from before rule 12 stored it, and then until it runs out.
-- In one move, each old address has one new address of the same family, and no address is both old and new. Several may go to the same new one.
-- An upload that needs a record which another unfinished move has unskipped is refused whole.
-- A move covers the records that exist when it's uploaded, and those that a catch-up takes: up to 10,000 in all and about 2 MB, for up to 10,000 address changes. A skipped record counts with the size that it had when it was planned or last taken.
-- A straggler that another move has since changed is taken as that move left it. So if an earlier release stored two crossed moves, a catch-up of one can still take a record that the other has switched.
+- A customer's edit is refused if their own saves and deletes in that domain would then have replaced over 50,000 addresses that could still be remembered. A replaced record that had no address counts as one.
+- A move has up to 10,000 address changes. Each old address has one new address of the same family, and no address is both old and new. Several may go to the same new one.
+- A skipped record counts toward its move's 2 MB with the size that it had when it was planned or last taken.
+- A straggler that another move has since changed is taken as that move left it.
 - A catch-up may be sent without a body. An operator's gets 403 unless the move is `planned`, even where an administrator's would get 409.
-- A late lowering is accepted, and delays the switch. If a lifetime over the new value would still be running at `earliest_switch`, that moves to when the lifetime has run out (rule 1).
-- Lowering the short lifetime doesn't write a skipped record, however long its lifetime is (rule 3). A well-formed value that's too high gets its 400 only after any 404, 403 or 409.
+- A lowering whose value is well formed but too high gets its 400 only after any 404, 403 or 409.
 - Warnings and aliases have no limit of their own, but an upload is saved as one change. With more than about 100,000 of them it may get 413, and some domains then have to be left out. So may a catch-up that adds or drops that many. `except` doesn't help there, and the move goes on as it was.
-- An alias is a CNAME, MX, NS or SRV record that leads to one of the move's unskipped address records, at its upload or its latest catch-up, through any CNAMEs and wildcards. One that leads only to a left-out domain's record isn't listed. A chain isn't followed through a domain that's stored elsewhere. If one stored domain is inside another, a record of the target's very name counts in either. Otherwise only the inner domain decides whether a wildcard covers the target.
-- An alias is listed, and never shortened or changed. Its customer sees the target that they wrote, and nothing of another domain's records.
-- Any save of a record counts as an edit, even with the same values. A move's remaining stages skip an edited record unless a catch-up takes it. Either way it ends with the lifetime that was saved, even a short one. If a skipped record still has an old address, that stays in use until the customer or a further move changes it.
-- A switched move can't be canceled. To go back, restore it and upload the opposite changes. Those also move any record that had the new address all along, and can't separate addresses that were merged.
-- An address that no stored record has ever pointed to is free, even a mistyped one. A free address is in use again if a customer points a record to it.
+- A chain of aliases isn't followed through a domain that's stored elsewhere. If one stored domain is inside another, a record of the target's very name counts in either. Otherwise only the inner domain decides whether a wildcard covers the target.
+- An alias's customer sees the target that they wrote, and nothing of another domain's records.
