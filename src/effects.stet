@@ -77,15 +77,12 @@ pub spec fn is_untouched(before: State, after: State, id: Text, key: RecordKey) 
 }
 
 // Nothing has happened to the table but in this move's rows.
-pub spec fn keeps_others<K: store.SavedKey, V: Copy + Owned + Equal, By: store.Indexes<(
-  Text,
-  K,
-), V>>(
-  before: store.Table<(Text, K), V, store.InMemory, By>,
-  after: store.Table<(Text, K), V, store.InMemory, By>,
+pub spec fn keeps_others<V: Copy + Owned + Equal, By: store.Indexes<PlanKey, V>>(
+  before: store.Table<PlanKey, V, store.InMemory, By>,
+  after: store.Table<PlanKey, V, store.InMemory, By>,
   id: Text,
 ) -> Bool {
-  every key: (Text, K) { key.0 == id or after.row(key) == before.row(key) }
+  every key: PlanKey { key.0 == id or after.row(key) == before.row(key) }
 }
 
 // Nothing has happened but that publications were confirmed.

@@ -202,7 +202,7 @@ test "the earlier short lifetime runs out only once the lower one is published" 
   })
 }
 
-test "a host that was deleted before the upload is waited for if it's over the new value" {
+test "an A record that was deleted before the upload is waited for if it's over the new value" {
   with_server(() => {
     ann = add_customer(administrator(), "ann", [
       "*.ann.de 3000 A 192.0.2.1",
